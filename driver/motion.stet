@@ -1,0 +1,118 @@
+// How one needle moves toward its target, a tick at a time.
+//
+// Distances are in a fine unit, chosen for each motor so that its acceleration limit is one unit
+// per tick per tick. Braking is then exact in whole numbers, so nothing drifts or needs rounding.
+//
+// No profile is stored. A Motion tracks its stopping point, which is where it would come to rest if
+// it braked from now on. Each tick takes the highest speed that doesn't carry that point past the
+// target, so a new target is planned for in the very next tick, with a few sums and comparisons.
+
+// These two keep a lane's numbers within 32 bits, and its slack within 64.
+pub const max_step_size = 1 << 30
+pub const reach = 1 << 30  // The most steps that there can be between a needle and its target.
+
+// A motor's limits, in fine units and ticks.
+pub data Limits { step_size: i32, top_speed: i32 }
+  where 1 <= top_speed <= step_size <= max_step_size
+
+pub data Motion {
+  step_size: i32,
+  top_speed: i32,
+  cruise: i32,  // The speed that's planned for this move.
+  speed: i32,
+  slack: Int,       // From the stopping point to the target.
+  steps_left: i32,  // From the motor's step to the target, in whole steps.
+  offset: i32,      // From the motor's step to the ideal position, which lies between steps.
+}
+
+pub fn Motion.at_rest(limits: Limits) -> Motion {
+  claim result.is_sound() and result.is_settled()
+  claim result.step_size == limits.step_size and result.top_speed == limits.top_speed
+
+  Limits { step_size, top_speed } = limits
+  Motion { step_size, top_speed, cruise: top_speed, speed: 0, slack: 0, steps_left: 0, offset: 0 }
+}
+
+pub fn Motion.is_settled(self) -> Bool { @speed == 0 and @slack == 0 }
+
+// The motion one tick later. This is one lane of a vector loop, so it has no branches or guards.
+// None of its sums really wraps, as its claims show.
+pub inline fn Motion.next(self) -> Motion {
+  proved require @is_sound()
+
+  claim result.is_sound() and result.has_limits_of(self) and result.cruise == @cruise
+  claim -1 <= result.speed - @speed <= 1
+  claim result.distance() == @distance() - result.speed
+  claim -1 <= result.steps_left - @steps_left <= 1
+
+  // The stopping point never leaves the target behind, and a settled needle stays put.
+  claim min(@slack, 0) <= result.slack <= max(@slack, 0)
+  claim if @is_settled() { result == self }
+
+  is_forward = (@speed > 0) | ((@speed == 0) & (@slack > 0))
+  pace = if is_forward { @speed } else { 0 -% @speed }
+  room = if is_forward { @slack } else { 0 -% @slack }
+
+  // Braking leaves the stopping point where it is. Holding the pace moves it on by that pace, and
+  // speeding up moves it on by the old pace and the new one.
+  can_speed_up = (pace < @cruise) & (room > Int(pace) + Int(pace))
+  can_hold = (pace <= @cruise) & (room >= pace)
+  new_pace = if can_speed_up { pace +% 1 } else if can_hold { pace } else { pace -% 1 }
+  used = if can_speed_up { pace +% new_pace } else if can_hold { pace } else { 0 }
+  speed = if is_forward { new_pace } else { 0 -% new_pace }
+  slack = @slack -% Int(if is_forward { used } else { 0 -% used })
+
+  // The motor steps when the ideal position gets all the way to another step. If it stepped at the
+  // halfway mark, a needle that turned around there would get two steps in quick succession.
+  moved = @offset +% speed
+  steps_up = moved >= @step_size
+  steps_down = moved <= 0 -% @step_size
+  step: i32 = if steps_up { 1 } else if steps_down { -1 } else { 0 }
+  offset = moved -% (if steps_up { @step_size } else if steps_down { 0 -% @step_size } else { 0 })
+
+  Motion { ..self, speed, slack, offset, steps_left: @steps_left -% step }
+}
+
+// Moves the target by some steps. The needle carries on from where it is, at the speed that it has.
+pub fn Motion.move_target(edit self, steps: Int) {
+  proved require @is_sound()
+  require -reach <= steps <= reach
+  require (@steps_left + steps).abs() < reach
+  require (@slack + steps * @step_size).abs() <= reach * Int(@step_size)
+
+  claim @is_sound()
+  claim @steps_left == old @steps_left + steps and @slack == old @slack + steps * @step_size
+  claim self == Motion { ..old self, steps_left: @steps_left, slack: @slack }
+
+  @steps_left = i32(@steps_left + steps)
+  @slack += steps * @step_size
+}
+
+// From the ideal position to the target.
+pub fn Motion.distance(self) -> Int { Int(@steps_left) * @step_size - @offset }
+
+// The claims are written in terms of the definitions below.
+
+pub spec fn Motion.is_sound(self) -> Bool {
+  1 <= @cruise <= @top_speed <= @step_size <= max_step_size
+    and -@top_speed <= @speed <= @top_speed
+    and -@step_size < @offset < @step_size
+    and 2 * (@distance() - @slack) == twice_braking_distance(@speed)
+    and @stays_within(-reach, reach)
+}
+
+// Whether the ideal position and the stopping point are both in a range of steps, which is counted
+// from the target.
+pub spec fn Motion.stays_within(self, low: Int, high: Int) -> Bool {
+  low * @step_size <= -@distance() <= high * @step_size
+    and low * @step_size <= -@slack <= high * @step_size
+}
+
+pub spec fn Motion.has_limits_of(self, other: Motion) -> Bool {
+  @step_size == other.step_size and @top_speed == other.top_speed
+}
+
+// Braking from a speed of 4 covers 3 + 2 + 1 units.
+spec fn twice_braking_distance(speed: Int) -> Int {
+  if speed >= 0 { speed * (speed - 1) } else { -speed * (speed + 1) }
+}

@@ -1,0 +1,55 @@
+import ./plain { PlainMotion }
+
+fn speeds_until_settled(take start: Motion) -> List<i32> {
+  var motion = start, speeds = List<i32>()
+  while not motion.is_settled() {
+    motion = motion.next()
+    speeds.push(motion.speed)
+  }
+
+  speeds
+}
+
+test "a move speeds up, cruises and brakes onto its target" {
+  var motion = Motion.at_rest(Limits { step_size: 10, top_speed: 3 })
+  motion.move_target(2)
+  expect speeds_until_settled(motion) == [1, 2, 3, 3, 3, 3, 2, 2, 1, 0]
+}
+
+test "a target that jumps behind the needle is reached by braking first" {
+  var motion = Motion.at_rest(Limits { step_size: 10, top_speed: 3 })
+  motion.move_target(5)
+  for _ in 0..3 { motion = motion.next() }
+  motion.move_target(-5)
+  expect speeds_until_settled(motion) == [2, 1, 0, -1, -2, -3, -2, -1, 0]
+}
+
+test "the largest limits and the longest move fit their lanes" (is_forward: Bool) {
+  var motion = Motion.at_rest(Limits { step_size: max_step_size, top_speed: max_step_size })
+  sign = if is_forward { 1 } else { -1 }
+  motion.move_target(sign * (reach - 1))
+  for _ in 0..1000 { motion = motion.next() }
+  expect motion.speed == sign * 1000
+  expect motion.distance() == sign * ((reach - 1) * max_step_size - 500_500)
+}
+
+type Small = Int where 1 <= it <= 40
+data Change { target: i8, cruise: Small, ticks: u8 }
+
+test "it moves just as the plain version does" (top: Small, extra: u8, changes: List<Change>) {
+  step_size = top + extra
+  var motion = Motion.at_rest(Limits { step_size: i32(step_size), top_speed: i32(top) })
+  var plain = PlainMotion { step_size, cruise: top }
+  for change in changes {
+    motion.move_target(change.target - plain.target)
+    motion.cruise = i32(min(change.cruise, top))
+    plain.target = change.target
+    plain.cruise = motion.cruise
+    for _ in 0..change.ticks {
+      motion = motion.next()
+      plain.tick()
+      expect motion.speed == plain.speed
+      expect plain.target - motion.steps_left == plain.step
+    }
+  }
+}
