@@ -1,0 +1,52 @@
+// What a stepper motor can do, and what that comes to in ticks of the timer.
+import ./motion { Limits, max_step_size }
+
+// Ticks per second.
+pub type TickRate = Int where 1 <= it <= 1_000_000
+
+pub type Positive = Int where it >= 1
+
+// How a motor's four inputs are driven. `patterns` has a hex digit for each step of the cycle, from
+// the right, in which input 1 is the lowest bit.
+pub table Coils | cycle: i32 | patterns: u32 {
+  full_step     | 4          | 0x9c63
+  half_step     | 8          | 0x98c4_6231
+  six_state     | 6          | 0x8e_6719
+}
+
+pub data Motor {
+  coils: Coils,
+  max_speed: Positive,         // In steps per second.
+  max_acceleration: Positive,  // In steps per second per second.
+}
+
+// Speeds are whole numbers, so a motor that could reach its top speed in a few ticks would have
+// only a few to choose from, and would lurch between them. It's given at least this many.
+const speed_levels = 256
+
+// The fewest ticks that there may be between two steps.
+pub fn Motor.step_interval(self, tick_rate: TickRate) -> Int {
+  claim 1 <= result <= tick_rate and result * @max_speed >= tick_rate
+  claim (result - 1) * @max_speed < tick_rate
+
+  (tick_rate - 1) / @max_speed + 1
+}
+
+// Returns none if the motor gains so little speed in a tick that a Motion couldn't count it.
+pub fn Motor.limits(self, tick_rate: TickRate) -> Limits? {
+  claim (result is none) == (tick_rate * tick_rate > @max_acceleration * max_step_size)
+
+  // An acceleration of 1, and the top speed, are within the motor's limits in steps and seconds.
+  claim if result is some(limits) {
+    tick_rate * tick_rate <= @max_acceleration * limits.step_size
+      and limits.top_speed * tick_rate <= @max_speed * limits.step_size
+      and limits.top_speed * @step_interval(tick_rate) <= limits.step_size
+  }
+
+  // Steps can only fall on ticks. So the top speed is one step in a whole number of ticks, since a
+  // speed that's only right on average would send some of its steps too soon.
+  interval = @step_interval(tick_rate)
+  step_size = max((tick_rate * tick_rate - 1) / @max_acceleration + 1, speed_levels * interval)
+  if step_size > max_step_size { return none }
+  Limits { step_size: i32(step_size), top_speed: i32(step_size / interval) }
+}
