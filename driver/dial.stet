@@ -1,0 +1,145 @@
+// A dial's face: which step shows which reading, how far its needle can travel, and where its index
+// sensor is.
+
+// The limit keeps a needle's fine position within 64 bits.
+pub type Step = Int where -(1 << 24) <= it <= 1 << 24
+
+// A reading, and the step at which the needle shows it.
+pub type Mark = (F64, Step)
+
+// An index sensor, which is on while the needle is at any step from first to last.
+pub data Sensor { first: Step, last: Step }
+
+pub fn Sensor.width(self) -> Int { @last - @first + 1 }
+
+// The number is the steps between the end stops, or in one turn.
+pub type Travel = end_stops(Step) | compass(Step) | multi_turn(Step)
+
+// A stalled rotor comes to rest up to half a coil cycle from its stop, so that's how far the real
+// stops may be from where homing puts them. Marks have to stay this many steps clear.
+pub const stop_clearance = 4
+
+// A sensor has to be farther from the stops, so that a needle has room to brake after passing it.
+const sensor_clearance = 8
+
+pub type DialError =
+  | too_few_marks
+  | readings_must_rise(Int)  // Both of these hold the position of the mark at fault.
+  | mark_too_near_stop(Int)
+  | marks_must_span_one_turn
+  | sensor_too_narrow
+  | sensor_too_wide
+  | sensor_too_near_stop
+
+DialError is Shown {
+  fn text(self) -> Text {
+    match self {
+      :too_few_marks => "a dial needs at least two marks"
+      :readings_must_rise(at) => "mark {at} needs a finite reading, above the one before it"
+      :mark_too_near_stop(at) => "mark {at} must be {stop_clearance} steps clear of the end stops"
+      :marks_must_span_one_turn => "a compass's last mark must be one turn from its first"
+      :sensor_too_narrow => "an index sensor must be on for at least two steps"
+      :sensor_too_wide => "an index sensor must be on for less than half a turn"
+      :sensor_too_near_stop =>
+        "an index sensor must be {sensor_clearance} steps clear of the end stops"
+    }
+  }
+}
+
+pub type Dial { marks: List<Mark>, pub readonly travel: Travel, pub readonly sensor: Sensor? }
+  claim @marks.size >= 2
+  claim every mark in @marks { is_clear_of_stops(mark.1, @travel) }
+  claim if @sensor is some(sensor) {
+    sensor_error(sensor, @travel) is none
+  } else {
+    @travel is :end_stops(_)
+  }
+
+// A dial whose needle has `span` steps between its end stops. Step 0 is at the low stop.
+pub fn Dial.with_stops(span: Step, marks: [Mark], sensor: Sensor? = none) -> Dial {
+  checked_dial(marks, :end_stops(span), sensor)
+}
+
+// A dial whose needle goes the short way around. Its marks cover one turn, such as from 0 to 360.
+pub fn Dial.compass(steps_per_turn: Step, marks: [Mark], sensor: Sensor) -> Dial {
+  dial = checked_dial(marks, :compass(steps_per_turn), sensor)
+  if (marks[marks.size - 1].1 - marks[0].1).abs() != steps_per_turn {
+    fail DialError.marks_must_span_one_turn
+  }
+
+  dial
+}
+
+// A dial whose needle makes every turn, as on an altimeter. Its marks cover all of its turns.
+pub fn Dial.multi_turn(steps_per_turn: Step, marks: [Mark], sensor: Sensor) -> Dial {
+  checked_dial(marks, :multi_turn(steps_per_turn), sensor)
+}
+
+fn checked_dial(marks: [Mark], travel: Travel, sensor: Sensor?) -> Dial {
+  proved require sensor is not none or travel is :end_stops(_)
+
+  if marks.size < 2 { fail DialError.too_few_marks }
+  for at, (reading, step) in marks {
+    invariant every mark in marks[..at] { is_clear_of_stops(mark.1, travel) }
+
+    rises = at == 0 or reading > marks[at - 1].0
+    if not rises or not (reading - marks[0].0).is_finite() { fail DialError.readings_must_rise(at) }
+    if not is_clear_of_stops(step, travel) { fail DialError.mark_too_near_stop(at) }
+  }
+
+  if sensor is some(fitted) and sensor_error(fitted, travel) is some(error) { fail error }
+  Dial { marks, travel, sensor }
+}
+
+pub fn is_clear_of_stops(step: Step, travel: Travel) -> Bool {
+  :end_stops(span) = travel else return true
+  stop_clearance <= step <= span - stop_clearance
+}
+
+// A pass is recognized by the sensor's width. One step is too easy for noise to imitate, and at
+// half a turn the two directions would look alike.
+fn sensor_error(sensor: Sensor, travel: Travel) -> DialError? {
+  if sensor.width() < 2 { return :sensor_too_narrow }
+  match travel {
+    :end_stops(span) if sensor.first < sensor_clearance or sensor.last > span - sensor_clearance =>
+      :sensor_too_near_stop
+    :compass(turn) | :multi_turn(turn) if 2 * sensor.width() >= turn => :sensor_too_wide
+    else => none
+  }
+}
+
+// The step of the lowest reading.
+pub fn Dial.first_step(self) -> Step {
+  claim is_clear_of_stops(result, @travel)
+
+  @marks[0].1
+}
+
+// The calibrated step for a reading, which is the nearest one on a straight line between two marks.
+// A reading beyond the marks stays at the end of the scale, or on a compass wraps around. Returns
+// none for NaN or an infinity.
+pub fn Dial.step_for(self, reading: F64) -> Step? {
+  claim (result is not none) == reading.is_finite()
+  claim if result is some(step) { is_clear_of_stops(step, @travel) }
+
+  if not reading.is_finite() { return none }
+  shown = if @travel is :compass(_) { @wrapped(reading) } else { reading }
+  above = @marks.partition_point(mark => mark.0 <= shown)
+  if above == 0 { return @marks[0].1 }
+  if above == @marks.size { return @marks[above - 1].1 }
+
+  (low, from) = @marks[above - 1]
+  (high, to) = @marks[above]
+  exact = F64(from) + (shown - low) / (high - low) * F64(to - from)
+  exact.round().to_int(min(from, to), max(from, to)) else panic("it lies between its two marks")
+}
+
+fn Dial.wrapped(self, reading: F64) -> F64 {
+  low = @marks[0].0
+  high = @marks[@marks.size - 1].0
+  if low <= reading < high { return reading }
+
+  // Each is reduced by itself, since the difference of two huge numbers could overflow.
+  turn = high - low
+  low + (reading.floor_mod(turn) - low.floor_mod(turn)).floor_mod(turn)
+}
