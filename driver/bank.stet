@@ -1,0 +1,108 @@
+// Eight motors side by side, which advance together as one vector and fill one output word.
+import ./motion { Limits, Motion }
+import ./motor { Coils }
+
+pub const lanes = 8
+
+pub type Lane = Int where 0 <= it < lanes
+
+// Each array has one of a Motion's fields, or one fact about the coils, for every lane.
+pub type Bank {
+  step_size: [i32; lanes],
+  top_speed: [i32; lanes],
+  cruise: [i32; lanes],
+  speed: [i32; lanes],
+  slack: [Int; lanes],
+  steps_left: [i32; lanes],
+  offset: [i32; lanes],
+  patterns: [u32; lanes],
+  cycle: [i32; lanes],
+  phase: [i32; lanes],
+}
+  claim every lane in 0..lanes { @motion(lane).is_sound() }
+  claim every lane in 0..lanes { 0 <= @phase[lane] < @cycle[lane] <= 8 }
+
+// A bank with no motors. Its lanes stand still, with their outputs off.
+pub fn Bank.new() -> Bank {
+  Bank {
+    step_size: [1; lanes],
+    top_speed: [1; lanes],
+    cruise: [1; lanes],
+    speed: [0; lanes],
+    slack: [0; lanes],
+    steps_left: [0; lanes],
+    offset: [0; lanes],
+    patterns: [0; lanes],
+    cycle: [1; lanes],
+    phase: [0; lanes],
+  }
+}
+
+// Gives a lane its coils, at the start of their cycle.
+pub fn Bank.connect(edit self, lane: Lane, coils: Coils) {
+  @patterns[lane] = coils.patterns
+  @cycle[lane] = coils.cycle
+  @phase[lane] = 0
+}
+
+pub inline fn Bank.motion(self, lane: Lane) -> Motion {
+  Motion {
+    step_size: @step_size[lane],
+    top_speed: @top_speed[lane],
+    cruise: @cruise[lane],
+    speed: @speed[lane],
+    slack: @slack[lane],
+    steps_left: @steps_left[lane],
+    offset: @offset[lane],
+  }
+}
+
+pub fn Bank.set_motion(edit self, lane: Lane, motion: Motion) {
+  proved require motion.is_sound()
+
+  claim @motion(lane) == motion
+  claim every other in 0..lanes { other == lane or @motion(other) == (old self).motion(other) }
+
+  @step_size[lane] = motion.step_size
+  @top_speed[lane] = motion.top_speed
+  @cruise[lane] = motion.cruise
+  @speed[lane] = motion.speed
+  @slack[lane] = motion.slack
+  @steps_left[lane] = motion.steps_left
+  @offset[lane] = motion.offset
+}
+
+// How many steps a lane's coils are into their cycle.
+pub fn Bank.phase_of(self, lane: Lane) -> Int { @phase[lane] }
+
+// Advances every lane by a tick, and returns their coil patterns, with lane 0 in the lowest 4 bits.
+inline fn Bank.advance(edit self) -> u32 {
+  claim every lane in 0..lanes { @motion(lane) == (old self).motion(lane).next() }
+
+  var word: u32 = 0
+  for lane in 0..lanes {
+    before = @motion(lane)
+    after = before.next()
+    @speed[lane] = after.speed
+    @slack[lane] = after.slack
+    @steps_left[lane] = after.steps_left
+    @offset[lane] = after.offset
+
+    // As in Motion.next, the wrapping operators and the mask only keep guards out of the vector.
+    cycle = @cycle[lane]
+    turned = @phase[lane] +% (before.steps_left -% after.steps_left)
+    phase = if turned < 0 { cycle -% 1 } else if turned == cycle { 0 } else { turned }
+    @phase[lane] = phase
+    word |= ((@patterns[lane] >> (4 * (phase & 7))) & 0xf) << (4 * lane)
+  }
+
+  word
+}
+
+// Advances every bank by a tick. The last bank is farthest along the chain, so its word comes
+// first.
+pub simd fn advance_all(edit banks: [Bank], edit words: [u32]) {
+  require words.size == banks.size
+
+  for at in 0..banks.size { words[words.size - 1 - at] = banks[at].advance() }
+}
