@@ -56,35 +56,36 @@ pub type Dial { marks: List<Mark>, pub readonly travel: Travel, pub readonly sen
   }
 
 // A dial whose needle has `span` steps between its end stops. Step 0 is at the low stop.
-pub fn Dial.with_stops(span: Step, marks: [Mark], sensor: Sensor? = none) -> Dial {
+pub fn Dial.with_stops(span: Step, marks: [Mark], sensor: Sensor? = none) -> Dial fails DialError {
   checked_dial(marks, :end_stops(span), sensor)
 }
 
 // A dial whose needle goes the short way around. Its marks cover one turn, such as from 0 to 360.
-pub fn Dial.compass(steps_per_turn: Step, marks: [Mark], sensor: Sensor) -> Dial {
+pub fn Dial.compass(steps_per_turn: Step, marks: [Mark], sensor: Sensor) -> Dial fails DialError {
   dial = checked_dial(marks, :compass(steps_per_turn), sensor)
   if (marks[marks.size - 1].1 - marks[0].1).abs() != steps_per_turn {
-    fail DialError.marks_must_span_one_turn
+    fail :marks_must_span_one_turn
   }
 
   dial
 }
 
 // A dial whose needle makes every turn, as on an altimeter. Its marks cover all of its turns.
-pub fn Dial.multi_turn(steps_per_turn: Step, marks: [Mark], sensor: Sensor) -> Dial {
+pub fn Dial.multi_turn(steps_per_turn: Step, marks: [Mark], sensor: Sensor) -> Dial
+    fails DialError {
   checked_dial(marks, :multi_turn(steps_per_turn), sensor)
 }
 
-fn checked_dial(marks: [Mark], travel: Travel, sensor: Sensor?) -> Dial {
+fn checked_dial(marks: [Mark], travel: Travel, sensor: Sensor?) -> Dial fails DialError {
   proved require sensor is not none or travel is :end_stops(_)
 
-  if marks.size < 2 { fail DialError.too_few_marks }
+  if marks.size < 2 { fail :too_few_marks }
   for at, (reading, step) in marks {
     invariant every mark in marks[..at] { is_clear_of_stops(mark.1, travel) }
 
     rises = at == 0 or reading > marks[at - 1].0
-    if not rises or not (reading - marks[0].0).is_finite() { fail DialError.readings_must_rise(at) }
-    if not is_clear_of_stops(step, travel) { fail DialError.mark_too_near_stop(at) }
+    if not rises or not (reading - marks[0].0).is_finite() { fail :readings_must_rise(at) }
+    if not is_clear_of_stops(step, travel) { fail :mark_too_near_stop(at) }
   }
 
   if sensor is some(fitted) and sensor_error(fitted, travel) is some(error) { fail error }
@@ -109,7 +110,7 @@ fn sensor_error(sensor: Sensor, travel: Travel) -> DialError? {
 }
 
 // The step of the lowest reading.
-pub fn Dial.first_step(self) -> Step {
+internal fn Dial.first_step(self) -> Step {
   claim is_clear_of_stops(result, @travel)
 
   @marks[0].1

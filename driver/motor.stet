@@ -25,7 +25,7 @@ pub data Motor {
 const speed_levels = 256
 
 // The fewest ticks that there may be between two steps.
-pub fn Motor.step_interval(self, tick_rate: TickRate) -> Int {
+internal fn Motor.step_interval(self, tick_rate: TickRate) -> Int {
   claim 1 <= result <= tick_rate and result * @max_speed >= tick_rate
   claim (result - 1) * @max_speed < tick_rate
 
@@ -33,7 +33,7 @@ pub fn Motor.step_interval(self, tick_rate: TickRate) -> Int {
 }
 
 // Returns none if the motor gains so little speed in a tick that a Motion couldn't count it.
-pub fn Motor.limits(self, tick_rate: TickRate) -> Limits? {
+internal fn Motor.limits(self, tick_rate: TickRate) -> Limits? {
   claim (result is none) == (tick_rate * tick_rate > @max_acceleration * max_step_size)
 
   // An acceleration of 1, and the top speed, are within the motor's limits in steps and seconds.
