@@ -2,8 +2,11 @@
 
 pub module
 
+import ./driver/bank { Bank, lanes }
 import ./driver/dial
+import ./driver/motion { Motion }
 import ./driver/motor
+import ./driver/needle as needle_module { Needle }
 
 pub type Coils = motor.Coils
 pub type Motor = motor.Motor
@@ -16,3 +19,138 @@ pub type Mark = dial.Mark
 pub type Sensor = dial.Sensor
 pub type Step = dial.Step
 pub type Travel = dial.Travel
+
+pub type Instrument = needle_module.Instrument
+pub type Status = needle_module.Status
+
+// The timer is so fast, and this needle's motor so slow to speed up, that its gain in one tick is
+// too small to count. max_acceleration has to be at least tick_rate * tick_rate / 2^30.
+pub data TimerTooFast { needle: Int }
+
+TimerTooFast is Shown {
+  fn text(self) -> Text {
+    "needle {@needle}'s max_acceleration is too low for this tick rate"
+  }
+}
+
+// A reading was NaN or an infinity.
+pub data NotFinite { needle: Int }
+
+NotFinite is Shown {
+  fn text(self) -> Text { "the reading for needle {@needle} isn't a finite number" }
+}
+
+// All the needles on one chain of shift registers. They're numbered from 0, nearest first.
+pub type Panel {
+  needles: List<Needle>,
+  banks: List<Bank>,  // Needle n is lane n % 8 of bank n / 8.
+  last_sensors: List<u8>,
+  is_any_homing: Bool = true,
+
+  // The latest tick's output. Shift it out in order, highest bits first, and then latch it. Each
+  // needle has 4 bits, and needle 0 has the lowest 4 of the last word.
+  pub readonly words: List<u32>,
+}
+  claim @banks.size == @words.size == @last_sensors.size == (@needles.size + lanes - 1) / lanes
+
+// Every needle starts homing at the first tick, and then goes to its dial's lowest reading unless
+// it has been given another.
+pub fn Panel.new(tick_rate: TickRate, instruments: [Instrument]) -> Panel fails TimerTooFast {
+  bank_count = (instruments.size + lanes - 1) / lanes
+  var needles = List<Needle>(), banks = List.filled(bank_count, Bank.new())
+  for at, instrument in instruments {
+    (needle, motion) = Needle.start(instrument, tick_rate) else fail TimerTooFast { needle: at }
+    needles.push(needle)
+    banks[at / lanes].connect(at % lanes, instrument.motor.coils)
+    banks[at / lanes].set_motion(at % lanes, motion)
+  }
+
+  Panel {
+    needles,
+    banks,
+    last_sensors: List.filled(bank_count, u8(0)),
+    words: List.filled(bank_count, u32(0)),
+  }
+}
+
+// How many needles there are.
+pub fn Panel.size(self) -> Int { @needles.size }
+
+// Gives a needle a new reading, at any time between ticks. A refused reading changes nothing.
+pub fn Panel.show(edit self, needle: Int, reading: F64) fails NotFinite {
+  require 0 <= needle < @size()
+
+  var motion = @motion(needle)
+  if not @needles[needle].show(edit motion, reading) { fail NotFinite { needle } }
+  @banks[needle / lanes].set_motion(needle % lanes, motion)
+}
+
+// Homes a needle again, and then returns it to its latest reading.
+pub fn Panel.home(edit self, needle: Int) {
+  require 0 <= needle < @size()
+
+  var motion = @motion(needle)
+  @needles[needle].home(edit motion, @banks[needle / lanes].phase_of(needle % lanes))
+  @banks[needle / lanes].set_motion(needle % lanes, motion)
+  @is_any_homing = true
+}
+
+// Advances every needle by one tick, and builds `words`. `sensors` has a byte for each word, in
+// which needle n's index sensor is bit n % 8 of byte n / 8. Read them just before the call.
+pub fn Panel.tick(edit self, sensors: [u8]) {
+  require sensors.size == @words.size
+
+  for at, byte in sensors {
+    if byte != @last_sensors[at] { @sensors_changed(at, byte) }
+  }
+
+  if @is_any_homing { @check_homing() }
+  bank.advance_all(edit @banks, edit @words)
+}
+
+pub fn Panel.status(self, needle: Int) -> Status {
+  require 0 <= needle < @size()
+
+  @needles[needle].status
+}
+
+// The step that a needle is at, or none unless it's homed. A compass's is within its first turn.
+pub fn Panel.position(self, needle: Int) -> Int? {
+  require 0 <= needle < @size()
+
+  if @status(needle) != :homed { return none }
+  step = @needles[needle].position(@motion(needle))
+  if @needles[needle].dial.travel is :compass(turn) { step.floor_mod(turn) } else { step }
+}
+
+// Whether a needle is homed, and at rest on its latest reading.
+pub fn Panel.is_settled(self, needle: Int) -> Bool {
+  require 0 <= needle < @size()
+
+  @status(needle) == :homed and @motion(needle).is_settled()
+}
+
+fn Panel.motion(self, needle: Size) -> Motion { @banks[needle / lanes].motion(needle % lanes) }
+
+fn Panel.sensors_changed(edit self, at: Size, byte: u8) {
+  changed = byte ^ replace(edit @last_sensors[at], byte)
+  for needle in at * lanes..min((at + 1) * lanes, @size()) {
+    bit = u8(1) << (needle % lanes)
+    if (changed & bit) == 0 { continue }
+    var motion = @motion(needle)
+    @needles[needle].sensor_changed(edit motion, (byte & bit) != 0)
+    @banks[needle / lanes].set_motion(needle % lanes, motion)
+  }
+}
+
+fn Panel.check_homing(edit self) {
+  @is_any_homing = false
+  for needle in 0..@size() {
+    if @needles[needle].status != :homing { continue }
+    @is_any_homing = true
+    var motion = @motion(needle)
+    if not motion.is_settled() { continue }
+    @needles[needle].finish_homing(edit motion)
+    @banks[needle / lanes].set_motion(needle % lanes, motion)
+  }
+}

@@ -88,6 +88,12 @@ pub fn Motion.move_target(edit self, steps: Int) {
   @slack += steps * @step_size
 }
 
+// Plans to move at a quarter of the top speed, which is gentle enough for homing.
+pub fn Motion.crawl(edit self) { @cruise = max(@top_speed / 4, 1) }
+
+// Where the needle would come to rest if it braked now, in whole steps from its target.
+pub fn Motion.stopping_point(self) -> Int { -@slack / @step_size }
+
 // From the ideal position to the target.
 pub fn Motion.distance(self) -> Int { Int(@steps_left) * @step_size - @offset }
 

@@ -1,0 +1,158 @@
+// Decides where one needle should go. This runs when something happens to the needle, such as a
+// reading or a sensor's edge, and leaves the work of each tick to its Motion.
+import ./dial { Dial, Sensor, Step }
+import ./motion { Motion }
+import ./motor { Motor, TickRate }
+
+pub data Instrument { motor: Motor, dial: Dial }
+
+// A needle is `index_not_found` if it searched for two turns without passing its sensor.
+pub type Status = homing | homed | index_not_found
+
+pub type Needle {
+  pub readonly dial: Dial,
+  cycle: Int,
+  pub readonly status: Status = :homing,
+
+  // The calibrated step of the latest reading.
+  wanted: Step,
+
+  // The step that the Motion is heading for. Until the needle is homed, it's only a guess.
+  target: Int = 0,
+
+  // Where the needle was when its sensor came on, while that's still on.
+  sensor_on_at: Int? = none,
+}
+
+// Returns a needle that has begun homing, and its motion, or none if its motor has no Limits.
+pub fn Needle.start(instrument: Instrument, tick_rate: TickRate) -> (Needle, Motion)? {
+  claim if result is some((_, motion)) { motion.is_sound() }
+
+  Instrument { motor, dial } = instrument
+  var motion = Motion.at_rest(try motor.limits(tick_rate))
+  var needle = Needle { dial, cycle: motor.coils.cycle, wanted: dial.first_step() }
+  needle.home(edit motion, 0)
+  (needle, motion)
+}
+
+// The step that the motor has been sent to. On a compass it may be out by whole turns.
+pub fn Needle.position(self, motion: Motion) -> Int { @target - motion.steps_left }
+
+// Heads for a reading's step, or remembers it until the needle is homed. Returns false, and changes
+// nothing, if the reading isn't finite.
+pub fn Needle.show(edit self, edit motion: Motion, reading: F64) -> Bool {
+  proved require motion.is_sound()
+  claim motion.is_sound()
+
+  step = @dial.step_for(reading) else return false
+  if step == @wanted { return true }
+  @wanted = step
+  if @status == :homed { @aim(edit motion) }
+  true
+}
+
+// Starts homing. `phase` is how far the coils are into their cycle.
+pub fn Needle.home(edit self, edit motion: Motion, phase: Int) {
+  proved require motion.is_sound()
+  claim motion.is_sound()
+
+  to_stopping_point = motion.stopping_point()
+  steps = match @dial.travel {
+    // Wherever it starts, it stalls on the low stop. A stalled rotor's place depends on the last
+    // pattern in its coils, so the run always ends at the start of a cycle.
+    :end_stops(span) => {
+      far_enough = to_stopping_point - span - 2 * @cycle
+      far_enough - (phase + motion.steps_left + far_enough).floor_mod(@cycle)
+    }
+
+    // Searching toward step 0 keeps failed searches from winding an altimeter up and up.
+    :compass(turn) | :multi_turn(turn) => {
+      to_stopping_point + if @position(motion) <= 0 { 2 * turn } else { -2 * turn }
+    }
+  }
+
+  motion.move_target(steps)
+  motion.crawl()
+  @target += steps
+  @status = :homing
+}
+
+// Call this when a needle that's homing has come to the end of its run.
+pub fn Needle.finish_homing(edit self, edit motion: Motion) {
+  proved require motion.is_sound() and motion.is_settled()
+  claim motion.is_sound()
+
+  if @dial.travel is :end_stops(_) {
+    @target = 0
+    @sensor_on_at = none
+    @status = :homed
+    @aim(edit motion)
+  } else {
+    @status = :index_not_found
+  }
+}
+
+// Call this when the index sensor goes on or off.
+pub fn Needle.sensor_changed(edit self, edit motion: Motion, is_on: Bool) {
+  proved require motion.is_sound()
+  claim motion.is_sound()
+
+  sensor = @dial.sensor else return
+  position = @position(motion)
+  if is_on {
+    @sensor_on_at = position
+    return
+  }
+
+  on_at = @sensor_on_at.take() else return
+  actual = step_after_pass(sensor, @steps_between(on_at, position)) else return
+  if @status != :homing or @dial.travel is :end_stops(_) { return }
+
+  @target += @steps_between(position, actual)
+  @status = :homed
+  @aim(edit motion)
+}
+
+// Where a needle must be if its sensor stayed on while it moved by some steps. Only a pass over the
+// sensor's whole width says. Anything else is noise, a jam, or a needle that turned back.
+fn step_after_pass(sensor: Sensor, steps: Int) -> Int? {
+  if steps == sensor.width() { return sensor.last + 1 }
+  if steps == -sensor.width() { return sensor.first - 1 }
+  none
+}
+
+// Points the motion at the wanted step.
+fn Needle.aim(edit self, edit motion: Motion) {
+  proved require motion.is_sound()
+  claim motion.is_sound()
+
+  // A compass has to reach its stopping point whichever way it goes, so the short way starts there.
+  to_stopping_point = motion.stopping_point()
+  steps = match @dial.travel {
+    :compass(turn) => to_stopping_point + short_way(@target + to_stopping_point, @wanted, turn)
+    :end_stops(_) | :multi_turn(_) => @wanted - @target
+  }
+
+  motion.move_target(steps)
+  motion.cruise = motion.top_speed
+  @target = @wanted
+}
+
+// How far it is between two steps, as far as a sensor can tell. It can't count whole turns.
+fn Needle.steps_between(self, from: Int, to: Int) -> Int {
+  match @dial.travel {
+    :end_stops(_) => to - from
+    :compass(turn) | :multi_turn(turn) => short_way(from, to, turn)
+  }
+}
+
+// The shortest move between two steps on a circle. Exactly half a turn is made forward.
+fn short_way(from: Int, to: Int, turn: Int) -> Int {
+  require turn > 0
+
+  claim (from + result - to) % turn == 0
+  claim -turn < 2 * result <= turn
+
+  forward = (to - from).floor_mod(turn)
+  if forward > turn / 2 { forward - turn } else { forward }
+}

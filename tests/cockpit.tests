@@ -1,0 +1,80 @@
+// A panel wired to simulated hardware, with small dials so that tests are quick.
+import needles { Dial, Instrument, Motor, Panel, Sensor }
+import ../rig { Rig }
+
+pub const tick_rate = 1000
+pub const motor = Motor { coils: :six_state, max_speed: 500, max_acceleration: 1500 }
+
+// On all three dials, a reading is the number of its own step.
+pub fn gauge(fitted: Motor = motor) -> Instrument {
+  dial = Dial.with_stops(200, [(4.0, 4), (196.0, 196)], Sensor { first: 60, last: 64 })
+  Instrument { motor: fitted, dial }
+}
+
+pub fn compass(fitted: Motor = motor) -> Instrument {
+  dial = Dial.compass(120, [(0.0, 0), (120.0, 120)], Sensor { first: -2, last: 2 })
+  Instrument { motor: fitted, dial }
+}
+
+pub fn altimeter(fitted: Motor = motor) -> Instrument {
+  dial = Dial.multi_turn(100, [(-100.0, -100), (5000.0, 5000)], Sensor { first: 30, last: 33 })
+  Instrument { motor: fitted, dial }
+}
+
+pub data Cockpit {
+  panel: Panel,
+  rig: Rig,
+  paths: List<List<Int>>,  // Each needle's real position after each tick.
+}
+
+pub fn Cockpit.new(instruments: [Instrument], start: Int = 0, low_stop: Int = 0) -> Cockpit {
+  var rig = Rig.new(tick_rate)
+  for instrument in instruments {
+    rig.mount(instrument.motor, instrument.dial, start, low_stop)
+  }
+
+  Cockpit {
+    panel: Panel.new(tick_rate, instruments),
+    rig,
+    paths: instruments.map(_ => List<Int>()),
+  }
+}
+
+// A cockpit with one needle, which is homed and at rest on a reading, and has no path yet.
+pub fn Cockpit.showing(instrument: Instrument, reading: F64) -> Cockpit {
+  var cockpit = Cockpit.new([instrument])
+  cockpit.go_to(reading)
+  cockpit.paths[0].clear()
+  cockpit
+}
+
+pub fn Cockpit.run(edit self, ticks: Int) {
+  for _ in 0..ticks {
+    @panel.tick(@rig.sensors)
+    @rig.latch(@panel.words)
+    for at in 0..@paths.size { @paths[at].push(@position(at)) }
+  }
+}
+
+pub fn Cockpit.settle(edit self) {
+  for _ in 0..3000 {
+    @run(20)
+    if List.filled_by(@panel.size(), at => at).all(at => @panel.is_settled(at)) { return }
+  }
+
+  panic("the needles didn't settle in a minute")
+}
+
+pub fn Cockpit.go_to(edit self, reading: F64) {
+  @panel.show(0, reading)
+  @settle()
+}
+
+pub fn Cockpit.position(self, needle: Int = 0) -> Int { @rig.needle(needle).position }
+
+// How many steps the first needle has really made along its path, in either direction.
+pub fn Cockpit.steps_made(self) -> Int {
+  var steps = 0
+  for at in 1..@paths[0].size { steps += (@paths[0][at] - @paths[0][at - 1]).abs() }
+  steps
+}

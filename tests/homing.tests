@@ -1,0 +1,46 @@
+import needles { Coils, Motor }
+import ./cockpit { Cockpit, altimeter, compass, gauge, motor }
+
+test "a gauge homes from anywhere, wherever its stop falls in the coil cycle" {
+  instrument = gauge(Motor { ..motor, coils: each(Coils.all) })
+  var cockpit = Cockpit.new([instrument], each(0, 97, 200), low_stop: each(-1, 0, 2))
+  expect cockpit.panel.status(0) == :homing and cockpit.panel.position(0) is none
+  cockpit.settle()
+  expect cockpit.position() == 4 and cockpit.panel.position(0) == 4
+}
+
+test "a compass homes on its sensor from anywhere" {
+  var cockpit = Cockpit.new([compass()], each(-3, -2, -1, 2, 3, 60, 119))
+  cockpit.go_to(77.0)
+  expect cockpit.position().floor_mod(120) == 77 and cockpit.panel.position(0) == 77
+}
+
+test "an altimeter starts on the turn that's nearest to step 0" {
+  var cockpit = Cockpit.new([altimeter()], each(-49, 0, 31, 50))
+  cockpit.go_to(250.0)
+  expect cockpit.position() == 250
+}
+
+test "homing again in mid-move returns to the latest reading" {
+  var cockpit = Cockpit.showing(each(gauge(), altimeter()), 10.0)
+  cockpit.panel.show(0, 190.0)
+  cockpit.run(each(0, 333, 500))
+  cockpit.panel.home(0)
+  cockpit.run(100)
+  cockpit.go_to(151.0)
+  expect cockpit.position() == 151
+}
+
+test "a dead sensor is reported, and homing can be tried again" {
+  var cockpit = Cockpit.new([altimeter()])
+  cockpit.rig.needle(0).forced_sensor = each(false, true)
+  cockpit.panel.show(0, 420.0)
+  cockpit.run(2500)
+  expect cockpit.panel.status(0) == :index_not_found and cockpit.position() == 200
+  expect cockpit.panel.position(0) is none and not cockpit.panel.is_settled(0)
+
+  cockpit.rig.needle(0).forced_sensor = none
+  cockpit.panel.home(0)
+  cockpit.settle()
+  expect cockpit.position() == 420
+}
