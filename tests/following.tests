@@ -1,0 +1,95 @@
+import needles { Dial, Instrument, Motor, NotFinite, Panel, TimerTooFast }
+import ./cockpit { Cockpit, altimeter, compass, gauge, motor }
+
+fn compass_move(from: F64, to: F64) -> (Int, Int) {
+  var cockpit = Cockpit.showing(compass(), from)
+  start = cockpit.position()
+  cockpit.go_to(to)
+  (cockpit.position() - start, cockpit.steps_made())
+}
+
+test compass_move {
+  115.0, 5.0   => (10, 10)
+  5.0, 115.0   => (-10, 10)
+  10.0, 70.0   => (60, 60)
+  70.0, 10.0   => (60, 60)
+  10.0, 71.0   => (-59, 59)
+  0.0, 120.0   => (0, 0)
+  20.0, -700.0 => (0, 0)
+}
+
+test "a compass keeps turning one way for as long as its heading does" {
+  var cockpit = Cockpit.showing(compass(), 0.0)
+  start = cockpit.position()
+  direction = each(1, -1)
+  for step in 1..=600 {
+    cockpit.panel.show(0, F64((direction * step).floor_mod(120)))
+    cockpit.run(5)
+  }
+
+  cockpit.settle()
+  expect cockpit.position() - start == direction * 600 and cockpit.steps_made() == 600
+  expect cockpit.panel.position(0) == 0
+}
+
+test "an altimeter makes every turn, up and down" {
+  var cockpit = Cockpit.showing(altimeter(), 0.0)
+  cockpit.go_to(790.0)
+  expect cockpit.position() == 790 and cockpit.panel.position(0) == 790
+  cockpit.go_to(-10.0)
+  expect cockpit.position() == -10 and cockpit.steps_made() == 1590
+}
+
+test "a gauge that's thrown from end to end stays off its stops" {
+  var cockpit = Cockpit.new([gauge(Motor { ..motor, coils: :half_step })], 50, each(-3, 4))
+  cockpit.settle()
+  bumps = cockpit.rig.needle(0).bumps
+  for swing in 1..12 {
+    cockpit.panel.show(0, if swing % 2 == 0 { -1e9 } else { 1e9 })
+    cockpit.run(swing * 90)
+  }
+
+  cockpit.settle()
+  expect cockpit.rig.needle(0).bumps == bumps and cockpit.position() == 196
+}
+
+test "a reading that isn't a number is refused, and the needle carries on" {
+  var cockpit = Cockpit.showing(each(gauge(), compass()), 10.0)
+  cockpit.panel.show(0, 50.0)
+  expect cockpit.panel.show(0, each(F64.nan(), F64.infinity())) fails NotFinite { needle: 0 }
+  cockpit.settle()
+  expect cockpit.panel.position(0) == 50
+}
+
+test "needles in different words each get their own reading and sensor" {
+  kinds = [gauge(), compass(), altimeter()]
+  var cockpit = Cockpit.new(List.filled_by(19, at => kinds[at % 3]), 17)
+  for at in 0..19 { cockpit.panel.show(at, F64(10 + 2 * at)) }
+  cockpit.settle()
+  expect cockpit.panel.words.size == 3 and (cockpit.panel.words[0] >> 12) == 0
+  for at in 0..19 {
+    expect cockpit.panel.position(at) == 10 + 2 * at
+    expect cockpit.position(at).floor_mod(120) == 10 + 2 * at
+  }
+}
+
+test "sensor inputs with no sensor behind them are ignored" {
+  dial = Dial.with_stops(20, [(0.0, 4), (1.0, 16)])
+  var panel = Panel.new(1000, [Instrument { motor, dial }])
+  for tick in 0..1000 {
+    panel.tick([if tick % 7 < 3 { 0xff } else { 0 }])
+  }
+
+  expect panel.position(0) == 4
+}
+
+test "a panel may be empty" {
+  var panel = Panel.new(1000, [])
+  panel.tick([])
+  expect panel.words.is_empty()
+}
+
+test "a motor that's too sluggish for the timer is named" {
+  sluggish = gauge(Motor { ..motor, max_acceleration: 900 })
+  expect Panel.new(1_000_000, [gauge(), sluggish]) fails TimerTooFast { needle: 1 }
+}
