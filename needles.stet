@@ -130,6 +130,14 @@ pub fn Panel.is_settled(self, needle: Int) -> Bool {
   @status(needle) == :homed and @motion(needle).is_settled()
 }
 
+// How many times a needle's index sensor has shown that it had slipped. A count that keeps growing
+// means that the needle binds, or that its motor's limits are set too high.
+pub fn Panel.slips_corrected(self, needle: Int) -> Int {
+  require 0 <= needle < @size()
+
+  @needles[needle].slips_corrected
+}
+
 fn Panel.motion(self, needle: Size) -> Motion { @banks[needle / lanes].motion(needle % lanes) }
 
 fn Panel.sensors_changed(edit self, at: Size, byte: u8) {

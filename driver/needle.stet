@@ -1,7 +1,7 @@
 // Decides where one needle should go. This runs when something happens to the needle, such as a
 // reading or a sensor's edge, and leaves the work of each tick to its Motion.
-import ./dial { Dial, Sensor, Step }
-import ./motion { Motion }
+import ./dial { Dial, Sensor, Step, stop_clearance }
+import ./motion { Limits, Motion }
 import ./motor { Motor, TickRate }
 
 pub data Instrument { motor: Motor, dial: Dial }
@@ -13,6 +13,7 @@ pub type Needle {
   pub readonly dial: Dial,
   cycle: Int,
   pub readonly status: Status = :homing,
+  pub readonly slips_corrected: Int = 0,
 
   // The calibrated step of the latest reading.
   wanted: Step,
@@ -29,10 +30,22 @@ pub fn Needle.start(instrument: Instrument, tick_rate: TickRate) -> (Needle, Mot
   claim if result is some((_, motion)) { motion.is_sound() }
 
   Instrument { motor, dial } = instrument
-  var motion = Motion.at_rest(try motor.limits(tick_rate))
+  var motion = Motion.at_rest(limits_on_dial(try motor.limits(tick_rate), dial))
   var needle = Needle { dial, cycle: motor.coils.cycle, wanted: dial.first_step() }
   needle.home(edit motion, 0)
   (needle, motion)
+}
+
+// A needle that has slipped only learns where it is as it leaves its sensor, perhaps at top speed.
+// So that speed is kept low enough for it to brake between the sensor and either end stop.
+fn limits_on_dial(limits: Limits, dial: Dial) -> Limits {
+  :end_stops(span) = dial.travel else return limits
+  sensor = dial.sensor else return limits
+
+  // By then the motor is a step past the sensor, and the ideal position up to one more.
+  room = min(sensor.first, span - sensor.last) - 2 - stop_clearance
+  safe_speed = (2 * room * limits.step_size).isqrt()
+  Limits { ..limits, top_speed: i32(min(Int(limits.top_speed), safe_speed)) }
 }
 
 // The step that the motor has been sent to. On a compass it may be out by whole turns.
@@ -92,7 +105,8 @@ pub fn Needle.finish_homing(edit self, edit motion: Motion) {
   }
 }
 
-// Call this when the index sensor goes on or off.
+// Call this when the index sensor goes on or off. A pass over it corrects a slip, or homes a needle
+// that has no end stops.
 pub fn Needle.sensor_changed(edit self, edit motion: Motion, is_on: Bool) {
   proved require motion.is_sound()
   claim motion.is_sound()
@@ -106,9 +120,15 @@ pub fn Needle.sensor_changed(edit self, edit motion: Motion, is_on: Bool) {
 
   on_at = @sensor_on_at.take() else return
   actual = step_after_pass(sensor, @steps_between(on_at, position)) else return
-  if @status != :homing or @dial.travel is :end_stops(_) { return }
+  error = @steps_between(position, actual)
+  match @status {
+    :homed if error != 0 => @slips_corrected += 1
+    :homing if @dial.travel is not :end_stops(_) => {}
+    :homed | :homing | :index_not_found => return
+  }
 
-  @target += @steps_between(position, actual)
+  // The motion is really heading for another step than was thought, so it has to be aimed again.
+  @target += error
   @status = :homed
   @aim(edit motion)
 }
