@@ -21,6 +21,7 @@ pub type Step = dial.Step
 pub type Travel = dial.Travel
 
 pub type Instrument = needle_module.Instrument
+pub type Smoothing = needle_module.Smoothing
 pub type Status = needle_module.Status
 
 // The timer is so fast, and this needle's motor so slow to speed up, that its gain in one tick is

@@ -11,6 +11,9 @@
 pub const max_step_size = 1 << 30
 pub const reach = 1 << 30  // The most steps that there can be between a needle and its target.
 
+// A number of ticks, up to a minute at the fastest tick rate.
+pub type Glide = Int where 0 <= it <= 60_000_000
+
 // A motor's limits, in fine units and ticks.
 pub data Limits { step_size: i32, top_speed: i32 }
   where 1 <= top_speed <= step_size <= max_step_size
@@ -86,6 +89,26 @@ pub fn Motion.move_target(edit self, steps: Int) {
 
   @steps_left = i32(@steps_left + steps)
   @slack += steps * @step_size
+}
+
+// Plans the speed that the needle can hold for some ticks before it has to brake for its target.
+//
+// Racing to each reading and waiting for the next is what makes a needle stutter. At this speed
+// it's still under way when the next one comes. And if the readings change at a steady rate, the
+// plan settles on that very rate, however they're spaced, without ever guessing beyond the last
+// one.
+pub fn Motion.glide(edit self, ticks: Glide) {
+  proved require @is_sound()
+
+  claim @is_sound() and self == Motion { ..old self, cruise: @cruise }
+
+  // A needle that has to turn around starts its approach from its stopping point.
+  is_turning = (@speed > 0 and @slack < 0) or (@speed < 0 and @slack > 0)
+  approach = if is_turning { @slack.abs() } else { @distance().abs() }
+
+  // This solves speed * ticks + speed * speed / 2 == approach.
+  speed = (ticks * ticks + 2 * approach).isqrt() - ticks
+  @cruise = i32(speed.clamp(1, @top_speed))
 }
 
 // Plans to move at a quarter of the top speed, which is gentle enough for homing.

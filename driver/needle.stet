@@ -1,10 +1,19 @@
 // Decides where one needle should go. This runs when something happens to the needle, such as a
 // reading or a sensor's edge, and leaves the work of each tick to its Motion.
 import ./dial { Dial, Sensor, Step, stop_clearance }
-import ./motion { Limits, Motion }
+import ./motion { Glide, Limits, Motion }
 import ./motor { Motor, TickRate }
 
-pub data Instrument { motor: Motor, dial: Dial }
+pub type Smoothing = Duration where 0s <= it <= 60s
+
+pub data Instrument {
+  motor: Motor,
+  dial: Dial,
+
+  // The longest gap between readings that the needle should glide through without slowing. It
+  // trails a changing reading by about this long. At 0s it takes each move as fast as it can.
+  smoothing: Smoothing = 100ms,
+}
 
 // A needle is `index_not_found` if it searched for two turns without passing its sensor.
 pub type Status = homing | homed | index_not_found
@@ -12,6 +21,7 @@ pub type Status = homing | homed | index_not_found
 pub type Needle {
   pub readonly dial: Dial,
   cycle: Int,
+  smoothing_ticks: Glide,
   pub readonly status: Status = :homing,
   pub readonly slips_corrected: Int = 0,
 
@@ -29,9 +39,10 @@ pub type Needle {
 pub fn Needle.start(instrument: Instrument, tick_rate: TickRate) -> (Needle, Motion)? {
   claim if result is some((_, motion)) { motion.is_sound() }
 
-  Instrument { motor, dial } = instrument
+  Instrument { motor, dial, smoothing } = instrument
   var motion = Motion.at_rest(limits_on_dial(try motor.limits(tick_rate), dial))
-  var needle = Needle { dial, cycle: motor.coils.cycle, wanted: dial.first_step() }
+  smoothing_ticks = smoothing.micros() * tick_rate / 1_000_000
+  var needle = Needle { dial, cycle: motor.coils.cycle, smoothing_ticks, wanted: dial.first_step() }
   needle.home(edit motion, 0)
   (needle, motion)
 }
@@ -58,6 +69,9 @@ pub fn Needle.show(edit self, edit motion: Motion, reading: F64) -> Bool {
   claim motion.is_sound()
 
   step = @dial.step_for(reading) else return false
+
+  // Each new plan spreads what's left over the whole smoothing time, so a needle that was replanned
+  // for the same step again and again would creep, and arrive late.
   if step == @wanted { return true }
   @wanted = step
   if @status == :homed { @aim(edit motion) }
@@ -154,7 +168,7 @@ fn Needle.aim(edit self, edit motion: Motion) {
   }
 
   motion.move_target(steps)
-  motion.cruise = motion.top_speed
+  motion.glide(@smoothing_ticks)
   @target = @wanted
 }
 
