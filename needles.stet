@@ -53,6 +53,7 @@ pub type Panel {
   pub readonly words: List<u32>,
 }
   claim @banks.size == @words.size == @last_sensors.size == (@needles.size + lanes - 1) / lanes
+  claim every at, needle in @needles { needle.is_safe(@motion(at)) }
 
 // Every needle starts homing at the first tick, and then goes to its dial's lowest reading unless
 // it has been given another.
@@ -81,6 +82,14 @@ pub fn Panel.size(self) -> Int { @needles.size }
 pub fn Panel.show(edit self, needle: Int, reading: F64) fails NotFinite {
   require 0 <= needle < @size()
 
+  claim never allocates
+  claim fails == not reading.is_finite()
+  claim if succeeds {
+    @needles[needle].dial.step_for(reading) == @needles[needle].wanted
+  }
+
+  claim @continues(old self)
+
   var motion = @motion(needle)
   if not @needles[needle].show(edit motion, reading) { fail NotFinite { needle } }
   @banks[needle / lanes].set_motion(needle % lanes, motion)
@@ -89,6 +98,8 @@ pub fn Panel.show(edit self, needle: Int, reading: F64) fails NotFinite {
 // Homes a needle again, and then returns it to its latest reading.
 pub fn Panel.home(edit self, needle: Int) {
   require 0 <= needle < @size()
+
+  claim @continues(old self)
 
   var motion = @motion(needle)
   @needles[needle].home(edit motion, @banks[needle / lanes].phase_of(needle % lanes))
@@ -101,7 +112,19 @@ pub fn Panel.home(edit self, needle: Int) {
 pub fn Panel.tick(edit self, sensors: [u8]) {
   require sensors.size == @words.size
 
+  claim never allocates
+  claim terminates
+  claim @size() == old @size()
+
+  // Whatever the sensors say, no needle's speed changes by more than its motor's limit.
+  claim every at in 0..@size() {
+    @motion(at).has_limits_of((old self).motion(at))
+      and -1 <= @motion(at).speed - (old self).motion(at).speed <= 1
+  }
+
   for at, byte in sensors {
+    invariant @continues(old self)
+
     if byte != @last_sensors[at] { @sensors_changed(at, byte) }
   }
 
@@ -118,6 +141,19 @@ pub fn Panel.status(self, needle: Int) -> Status {
 // The step that a needle is at, or none unless it's homed. A compass's is within its first turn.
 pub fn Panel.position(self, needle: Int) -> Int? {
   require 0 <= needle < @size()
+
+  claim (result is not none) == (@status(needle) == :homed)
+  claim if result is some(step) and @needles[needle].dial.travel is :end_stops(span) {
+    0 <= step <= span
+  }
+
+  // A needle can only come to rest on exactly the step of its latest reading.
+  claim if result is some(step) and @is_settled(needle) {
+    match @needles[needle].dial.travel {
+      :compass(turn) => step == @needles[needle].wanted.floor_mod(turn)
+      :end_stops(_) | :multi_turn(_) => step == @needles[needle].wanted
+    }
+  }
 
   if @status(needle) != :homed { return none }
   step = @needles[needle].position(@motion(needle))
@@ -142,6 +178,8 @@ pub fn Panel.slips_corrected(self, needle: Int) -> Int {
 fn Panel.motion(self, needle: Size) -> Motion { @banks[needle / lanes].motion(needle % lanes) }
 
 fn Panel.sensors_changed(edit self, at: Size, byte: u8) {
+  claim @continues(old self)
+
   changed = byte ^ replace(edit @last_sensors[at], byte)
   for needle in at * lanes..min((at + 1) * lanes, @size()) {
     bit = u8(1) << (needle % lanes)
@@ -153,6 +191,8 @@ fn Panel.sensors_changed(edit self, at: Size, byte: u8) {
 }
 
 fn Panel.check_homing(edit self) {
+  claim @continues(old self)
+
   @is_any_homing = false
   for needle in 0..@size() {
     if @needles[needle].status != :homing { continue }
@@ -162,4 +202,10 @@ fn Panel.check_homing(edit self) {
     @needles[needle].finish_homing(edit motion)
     @banks[needle / lanes].set_motion(needle % lanes, motion)
   }
+}
+
+// Whether every needle still has the speed and the limits that it had in another panel.
+spec fn Panel.continues(self, other: Panel) -> Bool {
+  @needles.size == other.needles.size
+    and every at in 0..@needles.size { @motion(at).continues(other.motion(at)) }
 }

@@ -104,5 +104,11 @@ inline fn Bank.advance(edit self) -> u32 {
 pub simd fn advance_all(edit banks: [Bank], edit words: [u32]) {
   require words.size == banks.size
 
+  claim every at in 0..banks.size {
+    every lane in 0..lanes {
+      banks[at].motion(lane) == (old banks)[at].motion(lane).next()
+    }
+  }
+
   for at in 0..banks.size { words[words.size - 1 - at] = banks[at].advance() }
 }

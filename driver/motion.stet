@@ -51,6 +51,11 @@ pub inline fn Motion.next(self) -> Motion {
   // The stopping point never leaves the target behind, and a settled needle stays put.
   claim min(@slack, 0) <= result.slack <= max(@slack, 0)
   claim if @is_settled() { result == self }
+  claim every low: Int {
+    every high: Int {
+      if low <= 0 <= high and @stays_within(low, high) { result.stays_within(low, high) }
+    }
+  }
 
   is_forward = (@speed > 0) | ((@speed == 0) & (@slack > 0))
   pace = if is_forward { @speed } else { 0 -% @speed }
@@ -139,6 +144,11 @@ pub spec fn Motion.stays_within(self, low: Int, high: Int) -> Bool {
 
 pub spec fn Motion.has_limits_of(self, other: Motion) -> Bool {
   @step_size == other.step_size and @top_speed == other.top_speed
+}
+
+// Whether two motions differ only in their plans, so that going from one to the other has no jolt.
+pub spec fn Motion.continues(self, other: Motion) -> Bool {
+  @has_limits_of(other) and @speed == other.speed and @offset == other.offset
 }
 
 // Braking from a speed of 4 covers 3 + 2 + 1 units.

@@ -1,6 +1,6 @@
 // Decides where one needle should go. This runs when something happens to the needle, such as a
 // reading or a sensor's edge, and leaves the work of each tick to its Motion.
-import ./dial { Dial, Sensor, Step, stop_clearance }
+import ./dial { Dial, Sensor, Step, is_clear_of_stops, stop_clearance }
 import ./motion { Glide, Limits, Motion }
 import ./motor { Motor, TickRate }
 
@@ -26,7 +26,7 @@ pub type Needle {
   pub readonly slips_corrected: Int = 0,
 
   // The calibrated step of the latest reading.
-  wanted: Step,
+  pub readonly wanted: Step,
 
   // The step that the Motion is heading for. Until the needle is homed, it's only a guess.
   target: Int = 0,
@@ -37,7 +37,12 @@ pub type Needle {
 
 // Returns a needle that has begun homing, and its motion, or none if its motor has no Limits.
 pub fn Needle.start(instrument: Instrument, tick_rate: TickRate) -> (Needle, Motion)? {
-  claim if result is some((_, motion)) { motion.is_sound() }
+  claim if result is some((needle, motion)) {
+    needle.is_safe(motion)
+      and instrument.motor.limits(tick_rate) is some(limits)
+      and motion.step_size == limits.step_size
+      and motion.top_speed <= limits.top_speed
+  }
 
   Instrument { motor, dial, smoothing } = instrument
   var motion = Motion.at_rest(limits_on_dial(try motor.limits(tick_rate), dial))
@@ -50,6 +55,9 @@ pub fn Needle.start(instrument: Instrument, tick_rate: TickRate) -> (Needle, Mot
 // A needle that has slipped only learns where it is as it leaves its sensor, perhaps at top speed.
 // So that speed is kept low enough for it to brake between the sensor and either end stop.
 fn limits_on_dial(limits: Limits, dial: Dial) -> Limits {
+  claim result.step_size == limits.step_size and result.top_speed <= limits.top_speed
+  claim can_brake_after_sensor(dial, result.step_size, result.top_speed)
+
   :end_stops(span) = dial.travel else return limits
   sensor = dial.sensor else return limits
 
@@ -65,8 +73,17 @@ pub fn Needle.position(self, motion: Motion) -> Int { @target - motion.steps_lef
 // Heads for a reading's step, or remembers it until the needle is homed. Returns false, and changes
 // nothing, if the reading isn't finite.
 pub fn Needle.show(edit self, edit motion: Motion, reading: F64) -> Bool {
-  proved require motion.is_sound()
-  claim motion.is_sound()
+  proved require @is_safe(motion)
+
+  claim @is_safe(motion) and motion.continues(old motion) and identical(@dial, old @dial)
+  claim result == reading.is_finite() and @status == old @status
+  claim if result { @dial.step_for(reading) == @wanted } else { @wanted == old @wanted }
+
+  // A reading never makes a needle lose count, except that a compass forgets whole turns.
+  claim match @dial.travel {
+    :compass(turn) => (@position(motion) - (old self).position(old motion)) % turn == 0
+    :end_stops(_) | :multi_turn(_) => @position(motion) == (old self).position(old motion)
+  }
 
   step = @dial.step_for(reading) else return false
 
@@ -80,8 +97,10 @@ pub fn Needle.show(edit self, edit motion: Motion, reading: F64) -> Bool {
 
 // Starts homing. `phase` is how far the coils are into their cycle.
 pub fn Needle.home(edit self, edit motion: Motion, phase: Int) {
-  proved require motion.is_sound()
-  claim motion.is_sound()
+  proved require @is_safe(motion)
+
+  claim @is_safe(motion) and motion.continues(old motion) and identical(@dial, old @dial)
+  claim @wanted == old @wanted
 
   to_stopping_point = motion.stopping_point()
   steps = match @dial.travel {
@@ -106,8 +125,10 @@ pub fn Needle.home(edit self, edit motion: Motion, phase: Int) {
 
 // Call this when a needle that's homing has come to the end of its run.
 pub fn Needle.finish_homing(edit self, edit motion: Motion) {
-  proved require motion.is_sound() and motion.is_settled()
-  claim motion.is_sound()
+  proved require @is_safe(motion) and motion.is_settled()
+
+  claim @is_safe(motion) and motion.continues(old motion) and identical(@dial, old @dial)
+  claim @wanted == old @wanted
 
   if @dial.travel is :end_stops(_) {
     @target = 0
@@ -122,8 +143,10 @@ pub fn Needle.finish_homing(edit self, edit motion: Motion) {
 // Call this when the index sensor goes on or off. A pass over it corrects a slip, or homes a needle
 // that has no end stops.
 pub fn Needle.sensor_changed(edit self, edit motion: Motion, is_on: Bool) {
-  proved require motion.is_sound()
-  claim motion.is_sound()
+  proved require @is_safe(motion)
+
+  claim @is_safe(motion) and motion.continues(old motion) and identical(@dial, old @dial)
+  claim @wanted == old @wanted
 
   sensor = @dial.sensor else return
   position = @position(motion)
@@ -157,8 +180,11 @@ fn step_after_pass(sensor: Sensor, steps: Int) -> Int? {
 
 // Points the motion at the wanted step.
 fn Needle.aim(edit self, edit motion: Motion) {
-  proved require motion.is_sound()
-  claim motion.is_sound()
+  proved require @is_clear(motion)
+
+  claim @is_safe(motion) and motion.continues(old motion) and identical(@dial, old @dial)
+  claim @wanted == old @wanted
+  claim if @dial.travel is :compass(turn) { 2 * motion.slack.abs() < (turn + 2) * motion.step_size }
 
   // A compass has to reach its stopping point whichever way it goes, so the short way starts there.
   to_stopping_point = motion.stopping_point()
@@ -189,4 +215,28 @@ fn short_way(from: Int, to: Int, turn: Int) -> Int {
 
   forward = (to - from).floor_mod(turn)
   if forward > turn / 2 { forward - turn } else { forward }
+}
+
+// What always holds of a needle and its motion.
+pub spec fn Needle.is_safe(self, motion: Motion) -> Bool {
+  @is_clear(motion) and (@status != :homed or @target == @wanted)
+}
+
+// Once a needle with end stops is homed, both where it is and where it could stop are between them.
+spec fn Needle.is_clear(self, motion: Motion) -> Bool {
+  motion.is_sound()
+    and is_clear_of_stops(@wanted, @dial.travel)
+    and can_brake_after_sensor(@dial, motion.step_size, motion.top_speed)
+    and if @status == :homed and @dial.travel is :end_stops(span) {
+      motion.stays_within(-@target, span - @target)
+    } else {
+      true
+    }
+}
+
+spec fn can_brake_after_sensor(dial: Dial, step_size: Int, top_speed: Int) -> Bool {
+  :end_stops(span) = dial.travel else return true
+  sensor = dial.sensor else return true
+  top_speed * top_speed <= 2 * (sensor.first - 2) * step_size
+    and top_speed * top_speed <= 2 * (span - sensor.last - 2) * step_size
 }
