@@ -64,7 +64,11 @@ pub fn Rig.mount(edit self, motor: Motor, dial: Dial, position: Int = 0, low_sto
 }
 
 // A needle, by the order in which it was mounted.
-pub fn Rig.needle(self, needle: Int) -> edit Mechanism { @mechanisms[needle] }
+pub fn Rig.needle(self, needle: Int) -> edit Mechanism {
+  require 0 <= needle < @mechanisms.size
+
+  @mechanisms[needle]
+}
 
 // Shifts one tick's words down the chain, highest bits first, and lets the motors follow them.
 pub fn Rig.latch(edit self, words: [u32]) {
