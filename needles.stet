@@ -89,6 +89,9 @@ pub fn Panel.show(edit self, needle: Int, reading: F64) fails NotFinite {
   }
 
   claim @continues(old self)
+  claim every other in 0..@size() {
+    other == needle or @needles[other].wanted == (old @needles)[other].wanted
+  }
 
   var motion = @motion(needle)
   if not @needles[needle].show(edit motion, reading) { fail NotFinite { needle } }
@@ -99,7 +102,7 @@ pub fn Panel.show(edit self, needle: Int, reading: F64) fails NotFinite {
 pub fn Panel.home(edit self, needle: Int) {
   require 0 <= needle < @size()
 
-  claim @continues(old self)
+  claim @continues(old self) and @has_readings_of(old self)
 
   var motion = @motion(needle)
   @needles[needle].home(edit motion, @banks[needle / lanes].phase_of(needle % lanes))
@@ -114,7 +117,7 @@ pub fn Panel.tick(edit self, sensors: [u8]) {
 
   claim never allocates
   claim terminates
-  claim @size() == old @size()
+  claim @has_readings_of(old self)
 
   // Whatever the sensors say, no needle's speed changes by more than its motor's limit.
   claim every at in 0..@size() {
@@ -123,7 +126,7 @@ pub fn Panel.tick(edit self, sensors: [u8]) {
   }
 
   for at, byte in sensors {
-    invariant @continues(old self)
+    invariant @continues(old self) and @has_readings_of(old self)
 
     if byte != @last_sensors[at] { @sensors_changed(at, byte) }
   }
@@ -178,7 +181,7 @@ pub fn Panel.slips_corrected(self, needle: Int) -> Int {
 fn Panel.motion(self, needle: Size) -> Motion { @banks[needle / lanes].motion(needle % lanes) }
 
 fn Panel.sensors_changed(edit self, at: Size, byte: u8) {
-  claim @continues(old self)
+  claim @continues(old self) and @has_readings_of(old self)
 
   changed = byte ^ replace(edit @last_sensors[at], byte)
   for needle in at * lanes..min((at + 1) * lanes, @size()) {
@@ -191,7 +194,7 @@ fn Panel.sensors_changed(edit self, at: Size, byte: u8) {
 }
 
 fn Panel.check_homing(edit self) {
-  claim @continues(old self)
+  claim @continues(old self) and @has_readings_of(old self)
 
   @is_any_homing = false
   for needle in 0..@size() {
@@ -208,4 +211,9 @@ fn Panel.check_homing(edit self) {
 spec fn Panel.continues(self, other: Panel) -> Bool {
   @needles.size == other.needles.size
     and every at in 0..@needles.size { @motion(at).continues(other.motion(at)) }
+}
+
+spec fn Panel.has_readings_of(self, other: Panel) -> Bool {
+  @needles.size == other.needles.size
+    and every at, needle in @needles { needle.wanted == other.needles[at].wanted }
 }
