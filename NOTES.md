@@ -3,6 +3,7 @@
 ## Open questions
 - The spec doesn't say how a needle with end stops is homed. Here it's run slowly against its low stop, so homing is the one time that it's driven into a stop.
 - An index sensor only shows a slip when the needle passes it. Should a needle that stays away from its sensor go and check? Here it doesn't, since that would show a false reading in flight.
+- Nothing says how an altimeter knows which turn it's on at power-up. Here it's assumed to have been left near zero.
 
 ## Rules that must always hold
 1. No needle goes faster, or changes speed more sharply, than its motor allows, even when its target reverses.
@@ -12,3 +13,15 @@
 5. No step is lost: each tick's words move each motor by just the step that the driver counted.
 6. A needle that has slipped is right again once it has passed its index sensor.
 7. A reading that changes steadily moves its needle steadily, however unevenly the readings arrive.
+
+## Other rules
+- A reading beyond a dial's marks stays at the end of its scale. One between two steps goes to the nearer.
+- A reading that's given during homing is shown once the needle is homed. With none, the needle goes to its lowest mark.
+- A compass's short way is measured from where it could stop, so a fast one may carry on around. Exactly half a turn is made toward higher steps.
+- A step falls on a tick, so the top speed is rounded down to one step in a whole number of ticks. A needle takes at least 256 ticks to reach that speed.
+- Marks must be at least 4 steps from the end stops, and a sensor at least 8. A sensor near a stop lowers the needle's top speed, so that it can brake in time after finding a slip.
+- A sensor must be on for at least 2 steps, and for less than half a turn.
+- Homing runs at a quarter of the top speed. A needle that doesn't find its sensor in two turns stops, and waits to be homed again.
+- A sensor can't count turns, so an altimeter is taken to start within half a turn of step 0, and to slip by less than half a turn. If one motor drives several geared hands, put the sensor on the slowest, and give its turn as `steps_per_turn`.
+- Coils stay powered at rest.
+- `Panel.new` refuses a motor whose `max_acceleration` is under the tick rate squared over 2^30. That's 932 at the highest tick rate, of a million a second, and no limit below 32,768.
