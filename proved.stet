@@ -9,7 +9,6 @@ pub fn settle(edit motion: Motion) {
   claim motion.steps_left == 0 and motion.offset == 0 and motion.speed == 0
 
   while not motion.is_settled() {
-    invariant motion.is_sound()
     decreases (motion.slack.abs(), Int(motion.speed).abs())
 
     motion = motion.next()

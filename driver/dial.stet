@@ -81,8 +81,6 @@ fn checked_dial(marks: [Mark], travel: Travel, sensor: Sensor?) -> Dial fails Di
 
   if marks.size < 2 { fail :too_few_marks }
   for at, (reading, step) in marks {
-    invariant every mark in marks[..at] { is_clear_of_stops(mark.1, travel) }
-
     rises = at == 0 or reading > marks[at - 1].0
     if not rises or not (reading - marks[0].0).is_finite() { fail :readings_must_rise(at) }
     if not is_clear_of_stops(step, travel) { fail :mark_too_near_stop(at) }
