@@ -70,6 +70,11 @@ pub fn Cockpit.go_to(edit self, reading: F64) {
   @settle()
 }
 
+pub fn Cockpit.send_all(edit self, reading: F64) {
+  for at in 0..@panel.size() { @panel.show(at, reading) }
+  @settle()
+}
+
 pub fn Cockpit.position(self, needle: Int = 0) -> Int { @rig.needle(needle).position }
 
 // How many steps the first needle has really made along its path, in either direction.

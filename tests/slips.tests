@@ -1,5 +1,7 @@
-import needles { Dial, Instrument, Motor, Sensor }
+import needles { Dial, Instrument, Mark, Motor, Sensor }
 import ./cockpit { Cockpit, altimeter, compass, gauge, motor }
+
+const fast_motor = Motor { ..motor, max_speed: 1000, max_acceleration: 4000 }
 
 test "a knocked gauge is corrected as it passes its sensor, in either direction" {
   (from, to) = each((30, 150), (150, 30))
@@ -75,4 +77,70 @@ test "no sensor input, however wild, breaks the speed limit" (pulses: List<(u8, 
   }
 
   expect cockpit.rig.needle(0).rushed_steps == 0
+}
+
+test "each needle of a large panel has its own slip corrected, and no other's" {
+  kinds = [gauge(), compass(), altimeter()]
+  var cockpit = Cockpit.new(List.filled_by(27, at => kinds[at % 3]))
+  cockpit.send_all(20.0)
+  starts = List.filled_by(27, at => cockpit.position(at))
+  knocked = each(0..27)
+  cockpit.rig.needle(knocked).knock(-12)
+
+  // By the last of these, every needle has passed right over its sensor.
+  for reading in [70.0, 110.0, 150.0] { cockpit.send_all(reading) }
+  for at in 0..27 {
+    expect cockpit.position(at) == starts[at] + 130
+    expect cockpit.panel.slips_corrected(at) == Int(at == knocked)
+  }
+}
+
+test "needles that slip together are all corrected, even in the same tick" {
+  var cockpit = Cockpit.new(List.filled(70, gauge()))
+  cockpit.send_all(30.0)
+  for at in 0..70 {
+    cockpit.rig.needle(at).knock(if at % 5 == 0 { -18 } else { 12 })
+  }
+
+  cockpit.send_all(150.0)
+  for at in 0..70 {
+    expect cockpit.position(at) == 150 and cockpit.panel.slips_corrected(at) == 1
+  }
+}
+
+// Each slip is a whole number of coil cycles, up to nearly the most that its dial allows.
+test "a slip of thousands of steps is corrected" {
+  sensor = Sensor { first: 4000, last: 4009 }
+  marks: List<Mark> = [(4.0, 4), (8996.0, 8996)]
+  (dial, from, to) = each(
+    (Dial.with_stops(9000, marks, sensor), 3900, 8000),
+    (Dial.with_stops(9000, marks, sensor), 4100, 100),
+    (Dial.multi_turn(8000, marks, sensor), 3900, 8000),
+    (Dial.multi_turn(8000, marks, sensor), 4100, 100),
+  )
+
+  slip = each(300, 1026, 3888) * (from - to).sign()
+  var cockpit = Cockpit.showing(Instrument { motor: fast_motor, dial }, F64(from))
+  cockpit.rig.needle(0).knock(slip)
+  cockpit.go_to(F64(to))
+  expect cockpit.position() == to and cockpit.panel.slips_corrected(0) == 1
+}
+
+test "a large compass is corrected however far it has slipped" {
+  dial = Dial.compass(2400, [(0.0, 0), (360.0, 2400)], Sensor { first: 0, last: 9 })
+  var cockpit = Cockpit.showing(Instrument { motor: fast_motor, dial }, 90.0)
+  cockpit.rig.needle(0).knock(each(300, 1194, 1200, 1206, 2100))
+  turn = each(90.0, -90.0)
+  for quarters in 1..=8 { cockpit.go_to(90.0 + turn * F64(quarters)) }
+  expect cockpit.position().floor_mod(2400) == 600 and cockpit.panel.slips_corrected(0) == 1
+}
+
+test "every slip is corrected and counted, and not just the first" {
+  var cockpit = Cockpit.showing(gauge(Motor { ..motor, coils: :full_step }), 30.0)
+  for slips in 1..=6 {
+    cockpit.rig.needle(0).knock(4)
+    to = if slips % 2 == 1 { 150 } else { 30 }
+    cockpit.go_to(F64(to))
+    expect cockpit.position() == to and cockpit.panel.slips_corrected(0) == slips
+  }
 }
