@@ -51,7 +51,7 @@ Between two marks the scale is a straight line, so give an uneven dial as many a
 | `status(needle)` | Is `:homing`, `:homed` or `:index_not_found`. |
 | `position(needle)`, `is_settled(needle)`, `slips_corrected(needle)` | Say how a needle is doing. |
 
-A needle glides between readings, and trails them by about its Instrument's `smoothing`, which is 100 ms unless you set it. Make that longer than the longest gap between your readings.
+A needle glides between readings, and trails them by about its Instrument's `smoothing`, which is 100 ms unless you set it, plus the distance that it needs to brake. Make `smoothing` longer than the longest gap between your readings.
 
 Time is counted in ticks, so the limits hold if the words are latched evenly. After a late tick, don't send a burst to catch up. If readings arrive on another thread, queue them, and call `show` between ticks.
 

@@ -1,5 +1,5 @@
 // A panel wired to simulated hardware, with small dials so that tests are quick.
-import needles { Dial, Instrument, Motor, Panel, Sensor }
+import needles { Dial, Instrument, Motor, Panel, Sensor, TickRate }
 import ../rig { Rig }
 
 pub const tick_rate = 1000
@@ -22,27 +22,38 @@ pub fn altimeter(fitted: Motor = motor) -> Instrument {
 }
 
 pub data Cockpit {
+  rate: TickRate,
   panel: Panel,
   rig: Rig,
   paths: List<List<Int>>,  // Each needle's real position after each tick.
 }
 
-pub fn Cockpit.new(instruments: [Instrument], start: Int = 0, low_stop: Int = 0) -> Cockpit {
-  var rig = Rig.new(tick_rate)
+pub fn Cockpit.new(
+  instruments: [Instrument],
+  start: Int = 0,
+  low_stop: Int = 0,
+  rate: TickRate = tick_rate,
+) -> Cockpit {
+  var rig = Rig.new(rate)
   for instrument in instruments {
     rig.mount(instrument.motor, instrument.dial, start, low_stop)
   }
 
   Cockpit {
-    panel: Panel.new(tick_rate, instruments),
+    rate,
+    panel: Panel.new(rate, instruments),
     rig,
     paths: instruments.map(_ => List<Int>()),
   }
 }
 
 // A cockpit with one needle, which is homed and at rest on a reading, and has no path yet.
-pub fn Cockpit.showing(instrument: Instrument, reading: F64) -> Cockpit {
-  var cockpit = Cockpit.new([instrument])
+pub fn Cockpit.showing(
+  instrument: Instrument,
+  reading: F64,
+  rate: TickRate = tick_rate,
+) -> Cockpit {
+  var cockpit = Cockpit.new([instrument], rate: rate)
   cockpit.go_to(reading)
   cockpit.paths[0].clear()
   cockpit
@@ -57,7 +68,7 @@ pub fn Cockpit.run(edit self, ticks: Int) {
 }
 
 pub fn Cockpit.settle(edit self) {
-  for _ in 0..3000 {
+  for _ in 0..3 * @rate {
     @run(20)
     if List.filled_by(@panel.size(), at => at).all(at => @panel.is_settled(at)) { return }
   }

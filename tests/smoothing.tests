@@ -1,25 +1,36 @@
-import needles { Instrument }
-import ./cockpit { Cockpit, altimeter, gauge }
+import needles { Instrument, TickRate }
+import ./cockpit { Cockpit, altimeter, compass, gauge, tick_rate }
 
-// Climbs at a steady rate, with the given ticks between readings. Returns the fewest and the most
-// steps that the needle makes in any 50 ticks, once it's under way.
-fn climb(instrument: Instrument, steps_per_second: Int, gaps: [Int]) -> (Int, Int) {
-  var cockpit = Cockpit.showing(instrument, 0.0), now = 0, readings = 0
+// Changes a reading steadily for 4 seconds, with the given milliseconds between readings.
+fn fly(instrument: Instrument, steps_per_second: Int, gaps: [Int], rate: TickRate) -> Cockpit {
+  start = if steps_per_second < 0 { 1800 } else { 0 }
+  var cockpit = Cockpit.showing(instrument, F64(start), rate), now = 0, readings = 0
   while now < 4000 {
-    gap = gaps[readings % gaps.size]
-    cockpit.panel.show(0, F64(now * steps_per_second) / 1000.0)
-    cockpit.run(gap)
-    now += gap
+    next = now + gaps[readings % gaps.size]
+    cockpit.panel.show(0, F64(start) + F64(now * steps_per_second) / 1000.0)
+    cockpit.run(next * rate / 1000 - now * rate / 1000)
+    now = next
     readings += 1
   }
 
-  path = cockpit.paths[0]
-  paces = List.filled_by(2000, at => path[1950 + at] - path[1900 + at])
+  cockpit
+}
+
+// The fewest and the most steps that such a needle makes in any 50 ms, once it's under way.
+fn climb(
+  instrument: Instrument,
+  steps_per_second: Int,
+  gaps: [Int],
+  rate: TickRate = tick_rate,
+) -> (Int, Int) {
+  path = fly(instrument, steps_per_second, gaps, rate).paths[0]
+  from = 19 * rate / 10
+  paces = List.filled_by(2 * rate, at => path[from + at + rate / 20] - path[from + at])
   (paces.min() else panic("no paces"), paces.max() else panic("no paces"))
 }
 
 type Gap = Int where 1 <= it <= 90
-type Pace = Int where 3 <= it <= 20  // Steps in 50 ticks.
+type Pace = Int where 3 <= it <= 20  // Steps in 50 ms.
 
 test "a steady climb is shown steadily, however the readings are spaced" (
   gaps: [Gap; 12],
@@ -29,6 +40,31 @@ test "a steady climb is shown steadily, however the readings are spaced" (
 
   // Readings are rounded to whole steps, so one step either way is as even as it can be.
   expect pace - 1 <= slowest and fastest <= pace + 1
+}
+
+test "it's as steady at any tick rate, going down, and on a compass that passes north" {
+  pace = each(4, -4, 17, -17)
+  instrument = each(altimeter(), compass())
+  (slowest, fastest) = climb(instrument, 20 * pace, [90, 5, 8, 80, 30], each(500, 2500, 10_000))
+  expect pace - 1 <= slowest and fastest <= pace + 1
+}
+
+test "longer smoothing bridges longer gaps" {
+  gaps = [380, 20, 150, 7, 300]
+  rate = each(1000, 10_000)
+  (slowest, fastest) = climb(Instrument { ..altimeter(), smoothing: 400ms }, 200, gaps, rate)
+  expect 9 <= slowest and fastest <= 11
+  expect climb(altimeter(), 200, gaps, rate).0 == 0
+}
+
+test "a needle trails a reading by its smoothing time and its room to brake, at any tick rate" {
+  (smoothing, rate) = each((100ms, 1000), (100ms, 50_000), (30ms, 10_000), (500ms, 10_000))
+  cockpit = fly(Instrument { ..altimeter(), smoothing }, 200, [10], rate)
+
+  // A step takes 5 ms, and braking from this speed takes 13 steps. On average the latest reading is
+  // a step old, and the motor may be up to a step behind its ideal position.
+  expected = smoothing.ms() / 5 + 13 + 1
+  expect expected <= 800 - cockpit.position() <= expected + 1
 }
 
 test "without smoothing, the same climb stutters" {
