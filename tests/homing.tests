@@ -1,4 +1,4 @@
-import needles { Coils, Motor }
+import needles { Coils, Dial, Instrument, Motor }
 import ./cockpit { Cockpit, altimeter, compass, gauge, motor }
 
 test "a gauge homes from anywhere, wherever its stop falls in the coil cycle" {
@@ -43,4 +43,34 @@ test "a dead sensor is reported, and homing can be tried again" {
   cockpit.panel.home(0)
   cockpit.settle()
   expect cockpit.position() == 420
+}
+
+// The ticks between each of a needle's steps and the next.
+fn step_intervals(path: [Int]) -> List<Int> {
+  ticks = List.filled_by(path.size, at => at).filter(at => at > 0 and path[at] != path[at - 1])
+  List.filled_by(ticks.size - 1, at => ticks[at + 1] - ticks[at])
+}
+
+test "every kind of needle homes at a quarter of its top speed, whatever readings come" {
+  rate = each(1000, 10_000)
+
+  // This gauge has no sensor, since one near a stop would lower its top speed.
+  plain_gauge = Instrument { motor, dial: Dial.with_stops(200, [(4.0, 4), (196.0, 196)]) }
+  (instrument, start) = each((plain_gauge, 200), (compass(), 10), (altimeter(), 40))
+  var cockpit = Cockpit.new([instrument], start, rate: rate)
+  while cockpit.panel.status(0) == :homing {
+    cockpit.panel.show(0, F64(cockpit.paths[0].size % 100))
+    cockpit.run(1)
+  }
+
+  expect step_intervals(cockpit.paths[0]).min() == 4 * rate / motor.max_speed
+}
+
+test "a gauge that's homed while it races toward its stop has slowed down when it gets there" {
+  var cockpit = Cockpit.showing(Instrument { ..gauge(), smoothing: 0s }, 196.0)
+  cockpit.panel.show(0, 4.0)
+  cockpit.run(each(0..15) * 50)
+  cockpit.panel.home(0)
+  while cockpit.position() > 0 { cockpit.run(1) }
+  expect step_intervals(cockpit.paths[0]).last_items(4).all(ticks => ticks >= 8)
 }

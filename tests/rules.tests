@@ -1,5 +1,5 @@
 // Generated flights, judged only by what the simulated needles really do.
-import needles { Coils, Motor }
+import needles { Coils, Instrument, Motor }
 import ./cockpit { Cockpit, altimeter, compass, gauge, tick_rate }
 
 type Kind = gauge | compass | altimeter
@@ -8,6 +8,14 @@ type Acceleration = Int where 400 <= it <= 20_000
 type Reading = Int where -150 <= it <= 350
 type Event = show(Reading) | wait(u8) | home
 type Events = List<Event> where it.size <= 30
+
+fn Kind.instrument(self, motor: Motor) -> Instrument {
+  match self {
+    :gauge => gauge(motor)
+    :compass => compass(motor)
+    :altimeter => altimeter(motor)
+  }
+}
 
 // Over any two windows in a row, the distances differ by at most the acceleration times a window
 // squared. Each of the positions may be up to a step from the ideal one, which allows 4 steps more.
@@ -32,13 +40,7 @@ test "whatever a needle is told, it keeps its limits, clears its stops and lands
   events: Events,
 ) {
   motor = Motor { coils, max_speed, max_acceleration }
-  instrument = match kind {
-    :gauge => gauge(motor)
-    :compass => compass(motor)
-    :altimeter => altimeter(motor)
-  }
-
-  var cockpit = Cockpit.showing(instrument, 100.0), latest = 100
+  var cockpit = Cockpit.showing(kind.instrument(motor), 100.0), latest = 100
   for event in events + [:wait(0)] {
     bumps = cockpit.rig.needle(0).bumps
     was_homed = cockpit.panel.status(0) == :homed
@@ -70,5 +72,60 @@ test "whatever a needle is told, it keeps its limits, clears its stops and lands
   // A needle that stalls on its stop while homing is jolted by the stop, and not by the driver.
   if kind != :gauge or not events.has(:home) {
     expect keeps_to_acceleration(cockpit.paths[0], motor)
+  }
+}
+
+data Fitting {
+  kind: Kind,
+  coils: Coils,
+  max_speed: Speed,
+  max_acceleration: Acceleration,
+  smoothing_ms: u8,
+}
+
+type Mishap = show(Reading) | home | knock(i8) | jam(Bool) | force_sensor(Bool?)
+type Number = Int where 0 <= it < 18
+type Mishaps = List<(Number, Mishap, u8)> where it.size <= 30
+
+fn Cockpit.suffer(edit self, needle: Int, mishap: Mishap) {
+  match mishap {
+    :show(reading) => @panel.show(needle, F64(reading))
+    :home => @panel.home(needle)
+    :knock(steps) => @rig.needle(needle).knock(steps)
+    :jam(is_jammed) => @rig.needle(needle).is_jammed = is_jammed
+    :force_sensor(is_on) => @rig.needle(needle).forced_sensor = is_on
+  }
+}
+
+test "each needle of a mixed panel does just what it would do alone" (
+  fittings: [Fitting; 18],
+  mishaps: Mishaps,
+) {
+  instruments = fittings.map(fitting => {
+    Fitting { kind, coils, max_speed, max_acceleration, smoothing_ms } = fitting
+    instrument = kind.instrument(Motor { coils, max_speed, max_acceleration })
+    Instrument { ..instrument, smoothing: Duration.from_ms(smoothing_ms) }
+  })
+
+  // By the time of the first mishap, some of the needles are homed and some aren't.
+  var together = Cockpit.new(instruments, 17)
+  together.run(1500)
+  for (needle, mishap, ticks) in mishaps {
+    together.suffer(needle, mishap)
+    together.run(ticks)
+  }
+
+  for at, instrument in instruments {
+    var alone = Cockpit.new([instrument], 17)
+    alone.run(1500)
+    for (needle, mishap, ticks) in mishaps {
+      if needle == at { alone.suffer(0, mishap) }
+      alone.run(ticks)
+    }
+
+    expect alone.paths[0] == together.paths[at]
+    expect alone.panel.status(0) == together.panel.status(at)
+    expect alone.panel.position(0) == together.panel.position(at)
+    expect alone.panel.slips_corrected(0) == together.panel.slips_corrected(at)
   }
 }
