@@ -43,6 +43,7 @@ NotFinite is Shown {
 
 // All the needles on one chain of shift registers. They're numbered from 0, nearest first.
 pub type Panel {
+  tick_rate: ProofOnly<TickRate>,
   needles: List<Needle>,
   banks: List<Bank>,  // Needle n is lane n % 8 of bank n / 8.
   last_sensors: List<u8>,
@@ -54,10 +55,27 @@ pub type Panel {
 }
   claim @banks.size == @words.size == @last_sensors.size == (@needles.size + lanes - 1) / lanes
   claim every at, needle in @needles { needle.is_safe(@motion(at)) }
+  claim every at, needle in @needles {
+    needle.motor.allows(@motion(at).step_size, @motion(at).top_speed, @tick_rate)
+  }
+
+  claim every method { @has_settings_of(old self) }
 
 // Every needle starts homing at the first tick, and then goes to its dial's lowest reading unless
 // it has been given another.
 pub fn Panel.new(tick_rate: TickRate, instruments: [Instrument]) -> Panel fails TimerTooFast {
+  claim fails == any instrument in instruments {
+    tick_rate * tick_rate > instrument.motor.max_acceleration * (1 << 30)
+  }
+
+  claim if succeeds {
+    result.size() == instruments.size
+      and result.tick_rate == tick_rate
+      and every at, instrument in instruments {
+        result.needles[at].is_set_up_for(instrument, tick_rate)
+      }
+  }
+
   bank_count = (instruments.size + lanes - 1) / lanes
   var needles = List<Needle>(), banks = List.filled(bank_count, Bank.new())
   for at, instrument in instruments {
@@ -68,6 +86,7 @@ pub fn Panel.new(tick_rate: TickRate, instruments: [Instrument]) -> Panel fails 
   }
 
   Panel {
+    tick_rate: proof_only(tick_rate),
     needles,
     banks,
     last_sensors: List.filled(bank_count, u8(0)),
@@ -211,6 +230,12 @@ fn Panel.check_homing(edit self) {
 spec fn Panel.continues(self, other: Panel) -> Bool {
   @needles.size == other.needles.size
     and every at in 0..@needles.size { @motion(at).continues(other.motion(at)) }
+}
+
+spec fn Panel.has_settings_of(self, other: Panel) -> Bool {
+  @tick_rate == other.tick_rate
+    and @needles.size == other.needles.size
+    and every at, needle in @needles { needle.has_settings_of(other.needles[at]) }
 }
 
 spec fn Panel.has_readings_of(self, other: Panel) -> Bool {

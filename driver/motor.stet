@@ -35,13 +35,7 @@ internal fn Motor.step_interval(self, tick_rate: TickRate) -> Int {
 // Returns none if the motor gains so little speed in a tick that a Motion couldn't count it.
 internal fn Motor.limits(self, tick_rate: TickRate) -> Limits? {
   claim (result is none) == (tick_rate * tick_rate > @max_acceleration * max_step_size)
-
-  // An acceleration of 1, and the top speed, are within the motor's limits in steps and seconds.
-  claim if result is some(limits) {
-    tick_rate * tick_rate <= @max_acceleration * limits.step_size
-      and limits.top_speed * tick_rate <= @max_speed * limits.step_size
-      and limits.top_speed * @step_interval(tick_rate) <= limits.step_size
-  }
+  claim if result is some(limits) { @allows(limits.step_size, limits.top_speed, tick_rate) }
 
   // Steps can only fall on ticks. So the top speed is one step in a whole number of ticks, since a
   // speed that's only right on average would send some of its steps too soon.
@@ -49,4 +43,12 @@ internal fn Motor.limits(self, tick_rate: TickRate) -> Limits? {
   step_size = max((tick_rate * tick_rate - 1) / @max_acceleration + 1, speed_levels * interval)
   if step_size > max_step_size { return none }
   Limits { step_size: i32(step_size), top_speed: i32(step_size / interval) }
+}
+
+// Whether an acceleration of 1 and a top speed, in fine units and ticks, are within the motor's
+// limits in steps and seconds. The last line keeps every single step from coming too soon.
+pub spec fn Motor.allows(self, step_size: Int, top_speed: Int, tick_rate: TickRate) -> Bool {
+  tick_rate * tick_rate <= @max_acceleration * step_size
+    and top_speed * tick_rate <= @max_speed * step_size
+    and top_speed * @step_interval(tick_rate) <= step_size
 }

@@ -19,8 +19,8 @@ pub data Instrument {
 pub type Status = homing | homed | index_not_found
 
 pub type Needle {
+  pub readonly motor: Motor,
   pub readonly dial: Dial,
-  cycle: Int,
   smoothing_ticks: Glide,
   pub readonly status: Status = :homing,
   pub readonly slips_corrected: Int = 0,
@@ -34,6 +34,7 @@ pub type Needle {
   // Where the needle was when its sensor came on, while that's still on.
   sensor_on_at: Int? = none,
 }
+  claim every method { @has_settings_of(old self) }
 
 // Returns a needle that has begun homing, and its motion, or none if its motor has no Limits.
 pub fn Needle.start(instrument: Instrument, tick_rate: TickRate) -> (Needle, Motion)? {
@@ -42,12 +43,14 @@ pub fn Needle.start(instrument: Instrument, tick_rate: TickRate) -> (Needle, Mot
       and instrument.motor.limits(tick_rate) is some(limits)
       and motion.step_size == limits.step_size
       and motion.top_speed <= limits.top_speed
+      and instrument.motor.allows(motion.step_size, motion.top_speed, tick_rate)
+      and needle.is_set_up_for(instrument, tick_rate)
   }
 
   Instrument { motor, dial, smoothing } = instrument
   var motion = Motion.at_rest(limits_on_dial(try motor.limits(tick_rate), dial))
   smoothing_ticks = smoothing.micros() * tick_rate / 1_000_000
-  var needle = Needle { dial, cycle: motor.coils.cycle, smoothing_ticks, wanted: dial.first_step() }
+  var needle = Needle { motor, dial, smoothing_ticks, wanted: dial.first_step() }
   needle.home(edit motion, 0)
   (needle, motion)
 }
@@ -75,7 +78,7 @@ pub fn Needle.position(self, motion: Motion) -> Int { @target - motion.steps_lef
 pub fn Needle.show(edit self, edit motion: Motion, reading: F64) -> Bool {
   proved require @is_safe(motion)
 
-  claim @is_safe(motion) and motion.continues(old motion) and identical(@dial, old @dial)
+  claim @is_safe(motion) and motion.continues(old motion)
   claim result == reading.is_finite() and @status == old @status
   claim if result { @dial.step_for(reading) == @wanted } else { @wanted == old @wanted }
 
@@ -99,7 +102,7 @@ pub fn Needle.show(edit self, edit motion: Motion, reading: F64) -> Bool {
 pub fn Needle.home(edit self, edit motion: Motion, phase: Int) {
   proved require @is_safe(motion)
 
-  claim @is_safe(motion) and motion.continues(old motion) and identical(@dial, old @dial)
+  claim @is_safe(motion) and motion.continues(old motion)
   claim @wanted == old @wanted
 
   to_stopping_point = motion.stopping_point()
@@ -107,8 +110,9 @@ pub fn Needle.home(edit self, edit motion: Motion, phase: Int) {
     // Wherever it starts, it stalls on the low stop. A stalled rotor's place depends on the last
     // pattern in its coils, so the run always ends at the start of a cycle.
     :end_stops(span) => {
-      far_enough = to_stopping_point - span - 2 * @cycle
-      far_enough - (phase + motion.steps_left + far_enough).floor_mod(@cycle)
+      cycle = Int(@motor.coils.cycle)
+      far_enough = to_stopping_point - span - 2 * cycle
+      far_enough - (phase + motion.steps_left + far_enough).floor_mod(cycle)
     }
 
     // Searching toward step 0 keeps failed searches from winding an altimeter up and up.
@@ -127,7 +131,7 @@ pub fn Needle.home(edit self, edit motion: Motion, phase: Int) {
 pub fn Needle.finish_homing(edit self, edit motion: Motion) {
   proved require @is_safe(motion) and motion.is_settled()
 
-  claim @is_safe(motion) and motion.continues(old motion) and identical(@dial, old @dial)
+  claim @is_safe(motion) and motion.continues(old motion)
   claim @wanted == old @wanted
 
   if @dial.travel is :end_stops(_) {
@@ -145,7 +149,7 @@ pub fn Needle.finish_homing(edit self, edit motion: Motion) {
 pub fn Needle.sensor_changed(edit self, edit motion: Motion, is_on: Bool) {
   proved require @is_safe(motion)
 
-  claim @is_safe(motion) and motion.continues(old motion) and identical(@dial, old @dial)
+  claim @is_safe(motion) and motion.continues(old motion)
   claim @wanted == old @wanted
 
   sensor = @dial.sensor else return
@@ -182,7 +186,7 @@ fn step_after_pass(sensor: Sensor, steps: Int) -> Int? {
 fn Needle.aim(edit self, edit motion: Motion) {
   proved require @is_clear(motion)
 
-  claim @is_safe(motion) and motion.continues(old motion) and identical(@dial, old @dial)
+  claim @is_safe(motion) and motion.continues(old motion)
   claim @wanted == old @wanted
   claim if @dial.travel is :compass(turn) { 2 * motion.slack.abs() < (turn + 2) * motion.step_size }
 
@@ -215,6 +219,19 @@ fn short_way(from: Int, to: Int, turn: Int) -> Int {
 
   forward = (to - from).floor_mod(turn)
   if forward > turn / 2 { forward - turn } else { forward }
+}
+
+// Whether a needle has an instrument's motor and dial, and its smoothing time to within a tick.
+pub spec fn Needle.is_set_up_for(self, instrument: Instrument, tick_rate: Int) -> Bool {
+  @motor == instrument.motor
+    and identical(@dial, instrument.dial)
+    and 0 <= instrument.smoothing.micros() * tick_rate - @smoothing_ticks * 1_000_000 < 1_000_000
+}
+
+pub spec fn Needle.has_settings_of(self, other: Needle) -> Bool {
+  @motor == other.motor
+    and identical(@dial, other.dial)
+    and @smoothing_ticks == other.smoothing_ticks
 }
 
 // What always holds of a needle and its motion.
