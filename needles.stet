@@ -59,6 +59,12 @@ pub type Panel {
     needle.motor.allows(@motion(at).step_size, @motion(at).top_speed, @tick_rate)
   }
 
+  claim every at, needle in @needles {
+    @banks[at / lanes].has_coils(at % lanes, needle.motor.coils)
+  }
+  claim every at in @needles.size..@banks.size * lanes {
+    @banks[at / lanes].is_unconnected(at % lanes)
+  }
   claim every method { @has_settings_of(old self) }
 
 // Every needle starts homing at the first tick, and then goes to its dial's lowest reading unless
@@ -139,10 +145,16 @@ pub fn Panel.tick(edit self, sensors: [u8]) {
   claim @has_readings_of(old self)
 
   // Whatever the sensors say, no needle's speed changes by more than its motor's limit.
-  claim every at in 0..@size() {
-    @motion(at).has_limits_of((old self).motion(at))
-      and -1 <= @motion(at).speed - (old self).motion(at).speed <= 1
+  claim every at in 0..@size() { @motion(at).follows((old self).motion(at)) }
+
+  // Each motor's coils move through their sequence by just the step that its motion made.
+  claim every at, needle in @needles {
+    sequence = needle.motor.coils.sequence()
+    @phase(at) == ((old self).phase(at) + @step_since(old self, at)).floor_mod(sequence.size)
+      and @output(at) == sequence[@phase(at)]
   }
+
+  claim every spare in @size()..@words.size * lanes { @output(spare) == 0 }
 
   for at, byte in sensors {
     invariant @continues(old self) and @has_readings_of(old self)
@@ -226,10 +238,22 @@ fn Panel.check_homing(edit self) {
   }
 }
 
-// Whether every needle still has the speed and the limits that it had in another panel.
+// The 4 bits that the chain of shift registers holds for a needle, once `words` is latched.
+spec fn Panel.output(self, needle: Int) -> Int {
+  bank.digit(@words[@words.size - 1 - needle / lanes], needle % lanes)
+}
+
+spec fn Panel.phase(self, needle: Int) -> Int { @banks[needle / lanes].phase_of(needle % lanes) }
+
+spec fn Panel.step_since(self, earlier: Panel, needle: Int) -> Int {
+  @motion(needle).step_since(earlier.motion(needle))
+}
+
+// Whether every needle still has the speed, the limits and the coils that it had in another panel.
 spec fn Panel.continues(self, other: Panel) -> Bool {
-  @needles.size == other.needles.size
-    and every at in 0..@needles.size { @motion(at).continues(other.motion(at)) }
+  @needles.size == other.needles.size and @words == other.words and every at in 0..@needles.size {
+    @motion(at).continues(other.motion(at)) and @phase(at) == other.phase(at)
+  }
 }
 
 spec fn Panel.has_settings_of(self, other: Panel) -> Bool {

@@ -40,6 +40,8 @@ pub fn Bank.new() -> Bank {
 
 // Gives a lane its coils, at the start of their cycle.
 pub fn Bank.connect(edit self, lane: Lane, coils: Coils) {
+  claim @has_coils(lane, coils) by { cases coils }
+
   @patterns[lane] = coils.patterns
   @cycle[lane] = coils.cycle
   @phase[lane] = 0
@@ -77,10 +79,13 @@ pub fn Bank.phase_of(self, lane: Lane) -> Int { @phase[lane] }
 
 // Advances every lane by a tick, and returns their coil patterns, with lane 0 in the lowest 4 bits.
 inline fn Bank.advance(edit self) -> u32 {
-  claim every lane in 0..lanes { @motion(lane) == (old self).motion(lane).next() }
+  claim @follows(old self) and @is_output(result)
 
   var word: u32 = 0
   for lane in 0..lanes {
+    invariant every done in 0..lane { digit(word, done) == digit(@patterns[done], @phase[done]) }
+    invariant every later in lane..lanes { digit(word, later) == 0 }
+
     before = @motion(lane)
     after = before.next()
     @speed[lane] = after.speed
@@ -93,6 +98,7 @@ inline fn Bank.advance(edit self) -> u32 {
     turned = @phase[lane] +% (before.steps_left -% after.steps_left)
     phase = if turned < 0 { cycle -% 1 } else if turned == cycle { 0 } else { turned }
     @phase[lane] = phase
+    proof digit_is_placed(word, lane, @patterns[lane], phase)
     word |= ((@patterns[lane] >> (4 * (phase & 7))) & 0xf) << (4 * lane)
   }
 
@@ -104,11 +110,48 @@ inline fn Bank.advance(edit self) -> u32 {
 pub simd fn advance_all(edit banks: [Bank], edit words: [u32]) {
   require words.size == banks.size
 
-  claim every at in 0..banks.size {
-    every lane in 0..lanes {
-      banks[at].motion(lane) == (old banks)[at].motion(lane).next()
-    }
+  claim every at, bank in banks {
+    bank.follows((old banks)[at]) and bank.is_output(words[words.size - 1 - at])
   }
 
   for at in 0..banks.size { words[words.size - 1 - at] = banks[at].advance() }
+}
+
+// The claims are written in terms of the definitions below.
+
+// Whether every lane has moved on by a tick, and its coils by just the step that it counted.
+pub spec fn Bank.follows(self, earlier: Bank) -> Bool {
+  @patterns == earlier.patterns and @cycle == earlier.cycle and every lane in 0..lanes {
+    @motion(lane) == earlier.motion(lane).next()
+      and @phase[lane]
+        == turned(earlier.phase[lane], earlier.steps_left[lane] - @steps_left[lane], @cycle[lane])
+  }
+}
+
+// Whether a word holds each lane's present pattern.
+pub spec fn Bank.is_output(self, word: u32) -> Bool {
+  every lane in 0..lanes { digit(word, lane) == digit(@patterns[lane], @phase[lane]) }
+}
+
+pub spec fn Bank.has_coils(self, lane: Lane, coils: Coils) -> Bool {
+  @cycle[lane] == coils.sequence().size
+    and every at, pattern in coils.sequence() { digit(@patterns[lane], at) == pattern }
+}
+
+pub spec fn Bank.is_unconnected(self, lane: Lane) -> Bool { @patterns[lane] == 0 }
+
+// One of a word's hex digits, counted from the right.
+pub spec fn digit(word: u32, at: Int) -> Int { (word >> (4 * at)) & 0xf }
+
+// The place in a cycle that's a step on from another.
+pub spec fn turned(phase: Int, step: Int, cycle: Int) -> Int { (phase + step).floor_mod(cycle) }
+
+proof fn digit_is_placed(word: u32, lane: Lane, patterns: u32, phase: i32) {
+  require digit(word, lane) == 0 and 0 <= phase < 8
+
+  spec placed = word | (((patterns >> (4 * (phase & 7))) & 0xf) << (4 * lane))
+  claim digit(u32(placed), lane) == digit(patterns, phase)
+  claim every other in 0..8 {
+    other == lane or digit(u32(placed), other) == digit(word, other)
+  }
 }

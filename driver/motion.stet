@@ -43,10 +43,9 @@ pub fn Motion.is_settled(self) -> Bool { @speed == 0 and @slack == 0 }
 pub inline fn Motion.next(self) -> Motion {
   proved require @is_sound()
 
-  claim result.is_sound() and result.has_limits_of(self) and result.cruise == @cruise
-  claim -1 <= result.speed - @speed <= 1
+  claim result.is_sound() and result.follows(self) and result.cruise == @cruise
   claim result.distance() == @distance() - result.speed
-  claim -1 <= result.steps_left - @steps_left <= 1
+  claim result.steps_left == @steps_left - result.step_since(self)
 
   // The stopping point never leaves the target behind, and a settled needle stays put.
   claim min(@slack, 0) <= result.slack <= max(@slack, 0)
@@ -149,6 +148,20 @@ pub spec fn Motion.has_limits_of(self, other: Motion) -> Bool {
 // Whether two motions differ only in their plans, so that going from one to the other has no jolt.
 pub spec fn Motion.continues(self, other: Motion) -> Bool {
   @has_limits_of(other) and @speed == other.speed and @offset == other.offset
+}
+
+// Whether a motion could come a tick after another, whatever its plan. Its speed has changed by at
+// most 1, and its ideal position has moved by just that speed.
+pub spec fn Motion.follows(self, earlier: Motion) -> Bool {
+  @has_limits_of(earlier)
+    and -1 <= @speed - earlier.speed <= 1
+    and @step_since(earlier) * @step_size + @offset == earlier.offset + @speed
+}
+
+// The step that the motor makes in such a tick, which is -1, 0 or 1.
+pub spec fn Motion.step_since(self, earlier: Motion) -> Int {
+  moved = earlier.offset + @speed
+  if moved >= @step_size { 1 } else if moved <= -@step_size { -1 } else { 0 }
 }
 
 // Braking from a speed of 4 covers 3 + 2 + 1 units.

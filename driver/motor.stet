@@ -52,3 +52,12 @@ pub spec fn Motor.allows(self, step_size: Int, top_speed: Int, tick_rate: TickRa
     and top_speed * tick_rate <= @max_speed * step_size
     and top_speed * @step_interval(tick_rate) <= step_size
 }
+
+// The patterns of a cycle in order, written out for the claims. Input 1 is the lowest bit.
+pub spec fn Coils.sequence(self) -> [u32] {
+  match self {
+    :full_step => [0b0011, 0b0110, 0b1100, 0b1001]
+    :half_step => [0b0001, 0b0011, 0b0010, 0b0110, 0b0100, 0b1100, 0b1000, 0b1001]
+    :six_state => [0b1001, 0b0001, 0b0111, 0b0110, 0b1110, 0b1000]
+  }
+}
