@@ -67,6 +67,11 @@ pub type Panel {
   }
   claim every method { @has_settings_of(old self) }
 
+  // A needle that's homed stays homed, until it's told to home again.
+  claim every method except [home] {
+    every at, needle in old @needles { needle.status != :homed or @needles[at].status == :homed }
+  }
+
 // Every needle starts homing at the first tick, and then goes to its dial's lowest reading unless
 // it has been given another.
 pub fn Panel.new(tick_rate: TickRate, instruments: [Instrument]) -> Panel fails TimerTooFast {
@@ -114,8 +119,11 @@ pub fn Panel.show(edit self, needle: Int, reading: F64) fails NotFinite {
   }
 
   claim @continues(old self)
-  claim every other in 0..@size() {
-    other == needle or @needles[other].wanted == (old @needles)[other].wanted
+  claim every other in 0..@size() { other == needle or @matches(old self, other) }
+
+  // A reading that's refused, or is for the same step again, doesn't disturb its own needle either.
+  claim if fails or @needles[needle].wanted == (old @needles)[needle].wanted {
+    @matches(old self, needle)
   }
 
   var motion = @motion(needle)
@@ -128,6 +136,8 @@ pub fn Panel.home(edit self, needle: Int) {
   require 0 <= needle < @size()
 
   claim @continues(old self) and @has_readings_of(old self)
+  claim @status(needle) == :homing
+  claim every other in 0..@size() { other == needle or @matches(old self, other) }
 
   var motion = @motion(needle)
   @needles[needle].home(edit motion, @banks[needle / lanes].phase_of(needle % lanes))
@@ -156,8 +166,21 @@ pub fn Panel.tick(edit self, sensors: [u8]) {
 
   claim every spare in @size()..@words.size * lanes { @output(spare) == 0 }
 
+  // Unless its sensor shows a slip, a homed needle moves on by a tick, and counts the step it made.
+  claim every at in 0..@size() {
+    if (old self).status(at) == :homed and @slips_corrected(at) == (old self).slips_corrected(at) {
+      @motion(at) == (old self).motion(at).next()
+        and @count(at) == (old self).count(at) + @step_since(old self, at)
+        and if (old self).is_settled(at) {
+          @is_settled(at) and @step_since(old self, at) == 0
+        } else {
+          true
+        }
+    }
+  }
+
   for at, byte in sensors {
-    invariant @continues(old self) and @has_readings_of(old self)
+    invariant @continues(old self) and @has_readings_of(old self) and @keeps_plans_of(old self)
 
     if byte != @last_sensors[at] { @sensors_changed(at, byte) }
   }
@@ -209,10 +232,12 @@ pub fn Panel.slips_corrected(self, needle: Int) -> Int {
   @needles[needle].slips_corrected
 }
 
-fn Panel.motion(self, needle: Size) -> Motion { @banks[needle / lanes].motion(needle % lanes) }
+internal fn Panel.motion(self, needle: Size) -> Motion {
+  @banks[needle / lanes].motion(needle % lanes)
+}
 
 fn Panel.sensors_changed(edit self, at: Size, byte: u8) {
-  claim @continues(old self) and @has_readings_of(old self)
+  claim @continues(old self) and @has_readings_of(old self) and @keeps_plans_of(old self)
 
   changed = byte ^ replace(edit @last_sensors[at], byte)
   for needle in at * lanes..min((at + 1) * lanes, @size()) {
@@ -226,6 +251,7 @@ fn Panel.sensors_changed(edit self, at: Size, byte: u8) {
 
 fn Panel.check_homing(edit self) {
   claim @continues(old self) and @has_readings_of(old self)
+  claim every at, needle in old @needles { needle.status == :homing or @matches(old self, at) }
 
   @is_any_homing = false
   for needle in 0..@size() {
@@ -243,6 +269,8 @@ spec fn Panel.output(self, needle: Int) -> Int {
   bank.digit(@words[@words.size - 1 - needle / lanes], needle % lanes)
 }
 
+spec fn Panel.count(self, needle: Int) -> Int { @needles[needle].count(@motion(needle)) }
+
 spec fn Panel.phase(self, needle: Int) -> Int { @banks[needle / lanes].phase_of(needle % lanes) }
 
 spec fn Panel.step_since(self, earlier: Panel, needle: Int) -> Int {
@@ -253,6 +281,33 @@ spec fn Panel.step_since(self, earlier: Panel, needle: Int) -> Int {
 spec fn Panel.continues(self, other: Panel) -> Bool {
   @needles.size == other.needles.size and @words == other.words and every at in 0..@needles.size {
     @motion(at).continues(other.motion(at)) and @phase(at) == other.phase(at)
+  }
+}
+
+// Whether a needle is just as it was in another panel.
+spec fn Panel.matches(self, other: Panel, needle: Int) -> Bool {
+  identical(@needles[needle], other.needles[needle]) and @motion(needle) == other.motion(needle)
+}
+
+// Whether each needle that was homed in another panel has the same plan, or else had slipped.
+spec fn Panel.keeps_plans_of(self, other: Panel) -> Bool {
+  every at, before in other.needles {
+    before.status != :homed
+      or (@needles[at].status == :homed
+        and @needles[at].slips_corrected >= before.slips_corrected
+        and (@needles[at].slips_corrected > before.slips_corrected
+          or @motion(at) == other.motion(at)))
+  }
+}
+
+// Whether a step is the calibrated one for a reading. A compass's is within its first turn.
+internal spec fn Panel.is_step_for(self, needle: Int, reading: F64, step: Int) -> Bool {
+  face = @needles[needle].dial
+  calibrated = face.step_for(reading) else return false
+  if face.travel is :compass(turn) {
+    step == calibrated.floor_mod(turn)
+  } else {
+    step == calibrated
   }
 }
 

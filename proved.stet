@@ -1,17 +1,33 @@
 // Rules that span several ticks. Nothing calls these functions: they're here to be proved.
 import ./driver/motion { Motion }
+import ./needles { Panel }
 
-// If its target holds still, a needle comes to rest in the end, exactly on it.
-pub fn settle(edit motion: Motion) {
-  proved require motion.is_sound()
+// A homed needle that's given a reading comes to rest in the end, on exactly its step, unless its
+// sensor shows a slip first. The sensors take each of `inputs` in turn, so they may do anything.
+pub fn settle(edit panel: Panel, needle: Int, reading: F64, inputs: [List<u8>]) {
+  require 0 <= needle < panel.size() and panel.status(needle) == :homed and inputs.size > 0
 
   claim terminates
-  claim motion.steps_left == 0 and motion.offset == 0 and motion.speed == 0
+  claim if succeeds and panel.slips_corrected(needle) == (old panel).slips_corrected(needle) {
+    panel.is_settled(needle)
+      and panel.position(needle) is some(step)
+      and panel.is_step_for(needle, reading, step)
+  }
 
-  while not motion.is_settled() {
-    decreases (motion.slack.abs(), Int(motion.speed).abs())
+  slips = panel.slips_corrected(needle)
+  panel.show(needle, reading)
+  var at = 0
+  while not panel.is_settled(needle) {
+    invariant needle < panel.size()
+      and panel.status(needle) == :homed
+      and panel.slips_corrected(needle) == slips
+    decreases (panel.motion(needle).slack.abs(), Int(panel.motion(needle).speed).abs())
 
-    motion = motion.next()
+    spec before = panel.motion(needle)
+    panel.tick(inputs[at])
+    if panel.slips_corrected(needle) != slips { return }
+    prove panel.motion(needle) == before.next()
+    at = (at + 1) % inputs.size
   }
 }
 

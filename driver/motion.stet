@@ -50,6 +50,12 @@ pub inline fn Motion.next(self) -> Motion {
   // The stopping point never leaves the target behind, and a settled needle stays put.
   claim min(@slack, 0) <= result.slack <= max(@slack, 0)
   claim if @is_settled() { result == self }
+
+  // Any other needle gets nearer to settling: its stopping point closes in, or else it slows down.
+  claim if not @is_settled() and result.slack == @slack {
+    Int(result.speed).abs() < Int(@speed).abs()
+  }
+
   claim every low: Int {
     every high: Int {
       if low <= 0 <= high and @stays_within(low, high) { result.stays_within(low, high) }

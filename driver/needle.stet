@@ -84,8 +84,8 @@ pub fn Needle.show(edit self, edit motion: Motion, reading: F64) -> Bool {
 
   // A reading never makes a needle lose count, except that a compass forgets whole turns.
   claim match @dial.travel {
-    :compass(turn) => (@position(motion) - (old self).position(old motion)) % turn == 0
-    :end_stops(_) | :multi_turn(_) => @position(motion) == (old self).position(old motion)
+    :compass(turn) => (@count(motion) - (old self).count(old motion)) % turn == 0
+    :end_stops(_) | :multi_turn(_) => @count(motion) == (old self).count(old motion)
   }
 
   step = @dial.step_for(reading) else return false
@@ -150,7 +150,10 @@ pub fn Needle.sensor_changed(edit self, edit motion: Motion, is_on: Bool) {
   proved require @is_safe(motion)
 
   claim @is_safe(motion) and motion.continues(old motion)
-  claim @wanted == old @wanted
+  claim @wanted == old @wanted and @slips_corrected >= old @slips_corrected
+  claim if old @status == :homed {
+    @status == :homed and (@slips_corrected > old @slips_corrected or motion == old motion)
+  }
 
   sensor = @dial.sensor else return
   position = @position(motion)
@@ -220,6 +223,9 @@ fn short_way(from: Int, to: Int, turn: Int) -> Int {
   forward = (to - from).floor_mod(turn)
   if forward > turn / 2 { forward - turn } else { forward }
 }
+
+// The same as `position`, in a claim's exact arithmetic.
+pub spec fn Needle.count(self, motion: Motion) -> Int { @target - motion.steps_left }
 
 // Whether a needle has an instrument's motor and dial, and its smoothing time to within a tick.
 pub spec fn Needle.is_set_up_for(self, instrument: Instrument, tick_rate: Int) -> Bool {
