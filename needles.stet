@@ -179,6 +179,16 @@ pub fn Panel.tick(edit self, sensors: [u8]) {
     }
   }
 
+  // A real stop may be half a coil cycle inside step 0 or `span`. No step pushes a homed needle
+  // past there, even in the tick that finds a slip.
+  claim every at, needle in @needles {
+    if needle.status == :homed and needle.dial.travel is :end_stops(span) {
+      margin = needle.motor.coils.sequence().size / 2
+      (@step_since(old self, at) >= 0 or @count(at) >= margin)
+        and (@step_since(old self, at) <= 0 or @count(at) <= span - margin)
+    }
+  }
+
   for at, byte in sensors {
     invariant @continues(old self) and @has_readings_of(old self) and @keeps_plans_of(old self)
 

@@ -62,6 +62,14 @@ pub inline fn Motion.next(self) -> Motion {
     }
   }
 
+  claim every low: Int {
+    every high: Int {
+      if low <= 0 <= high and @stops_short_of(low, high) {
+        result.stops_short_of(low, high) and result.steps_short_of(self, low, high)
+      }
+    }
+  }
+
   is_forward = (@speed > 0) | ((@speed == 0) & (@slack > 0))
   pace = if is_forward { @speed } else { 0 -% @speed }
   room = if is_forward { @slack } else { 0 -% @slack }
@@ -145,6 +153,18 @@ pub spec fn Motion.is_sound(self) -> Bool {
 pub spec fn Motion.stays_within(self, low: Int, high: Int) -> Bool {
   low * @step_size <= -@distance() <= high * @step_size
     and low * @step_size <= -@slack <= high * @step_size
+}
+
+// Whether a needle that's moving could stop by the end of a range that it's moving toward. Unlike
+// `stays_within`, this lets it be outside the range, if it's at rest or on its way in.
+pub spec fn Motion.stops_short_of(self, low: Int, high: Int) -> Bool {
+  (@speed >= 0 or low * @step_size <= -@slack) and (@speed <= 0 or -@slack <= high * @step_size)
+}
+
+// Whether a step that the motor has just made, if any, didn't take it past the end of such a range.
+pub spec fn Motion.steps_short_of(self, earlier: Motion, low: Int, high: Int) -> Bool {
+  (@step_since(earlier) >= 0 or low <= -@steps_left)
+    and (@step_since(earlier) <= 0 or -@steps_left <= high)
 }
 
 pub spec fn Motion.has_limits_of(self, other: Motion) -> Bool {

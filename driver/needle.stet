@@ -246,12 +246,14 @@ pub spec fn Needle.is_safe(self, motion: Motion) -> Bool {
 }
 
 // Once a needle with end stops is homed, both where it is and where it could stop are between them.
+// Homing leaves it at step 0, but from there it only moves toward a stop if it can stay clear.
 spec fn Needle.is_clear(self, motion: Motion) -> Bool {
   motion.is_sound()
     and is_clear_of_stops(@wanted, @dial.travel)
     and can_brake_after_sensor(@dial, motion.step_size, motion.top_speed)
     and if @status == :homed and @dial.travel is :end_stops(span) {
       motion.stays_within(-@target, span - @target)
+        and motion.stops_short_of(stop_clearance - @target, span - stop_clearance - @target)
     } else {
       true
     }
@@ -260,6 +262,6 @@ spec fn Needle.is_clear(self, motion: Motion) -> Bool {
 spec fn can_brake_after_sensor(dial: Dial, step_size: Int, top_speed: Int) -> Bool {
   :end_stops(span) = dial.travel else return true
   sensor = dial.sensor else return true
-  top_speed * top_speed <= 2 * (sensor.first - 2) * step_size
-    and top_speed * top_speed <= 2 * (span - sensor.last - 2) * step_size
+  top_speed * top_speed <= 2 * (sensor.first - 2 - stop_clearance) * step_size
+    and top_speed * top_speed <= 2 * (span - sensor.last - 2 - stop_clearance) * step_size
 }
