@@ -126,6 +126,18 @@ pub fn Panel.show(edit self, needle: Int, reading: F64) fails NotFinite {
     @matches(old self, needle)
   }
 
+  // A compass goes the short way, and only forgets whole turns. Any other needle keeps its count,
+  // and has all the steps from there to its reading still to go.
+  claim if @status(needle) == :homed {
+    to_go = @motion(needle).steps_left
+    @count(needle) + to_go == @needles[needle].wanted and match @needles[needle].dial.travel {
+      :compass(turn) => (@count(needle) - (old self).count(needle)) % turn == 0
+        and @needles[needle].is_aimed_the_short_way(@motion(needle))
+        and (not (old self).is_settled(needle) or -turn < 2 * to_go <= turn)
+      :end_stops(_) | :multi_turn(_) => @count(needle) == (old self).count(needle)
+    }
+  }
+
   var motion = @motion(needle)
   if not @needles[needle].show(edit motion, reading) { fail NotFinite { needle } }
   @banks[needle / lanes].set_motion(needle % lanes, motion)

@@ -191,7 +191,7 @@ fn Needle.aim(edit self, edit motion: Motion) {
 
   claim @is_safe(motion) and motion.continues(old motion)
   claim @wanted == old @wanted
-  claim if @dial.travel is :compass(turn) { 2 * motion.slack.abs() < (turn + 2) * motion.step_size }
+  claim @is_aimed_the_short_way(motion)
 
   // A compass has to reach its stopping point whichever way it goes, so the short way starts there.
   to_stopping_point = motion.stopping_point()
@@ -242,7 +242,14 @@ pub spec fn Needle.has_settings_of(self, other: Needle) -> Bool {
 
 // What always holds of a needle and its motion.
 pub spec fn Needle.is_safe(self, motion: Motion) -> Bool {
-  @is_clear(motion) and (@status != :homed or @target == @wanted)
+  @is_clear(motion)
+    and (@status != :homed or (@target == @wanted and @is_aimed_the_short_way(motion)))
+}
+
+// A compass's target is within half a turn, give or take a step, of where it could stop.
+pub spec fn Needle.is_aimed_the_short_way(self, motion: Motion) -> Bool {
+  :compass(turn) = @dial.travel else return true
+  2 * motion.slack.abs() < (turn + 2) * motion.step_size
 }
 
 // Once a needle with end stops is homed, both where it is and where it could stop are between them.
