@@ -118,7 +118,8 @@ pub fn Panel.show(edit self, needle: Int, reading: F64) fails NotFinite {
     @needles[needle].dial.step_for(reading) == @needles[needle].wanted
   }
 
-  claim @continues(old self)
+  claim @continues(old self) and @last_sensors == old @last_sensors
+  claim @needles[needle].has_sensed_as((old @needles)[needle])
   claim every other in 0..@size() { other == needle or @matches(old self, other) }
 
   // A reading that's refused, or is for the same step again, doesn't disturb its own needle either.
@@ -148,7 +149,7 @@ pub fn Panel.home(edit self, needle: Int) {
   require 0 <= needle < @size()
 
   claim @continues(old self) and @has_readings_of(old self)
-  claim @status(needle) == :homing
+  claim @status(needle) == :homing and @last_sensors == old @last_sensors
   claim every other in 0..@size() { other == needle or @matches(old self, other) }
 
   var motion = @motion(needle)
@@ -191,6 +192,12 @@ pub fn Panel.tick(edit self, sensors: [u8]) {
     }
   }
 
+  // Every homed needle heeds its own sensor, before it makes its step.
+  claim @last_sensors == sensors
+  claim every at in 0..@size() {
+    @heeds_sensor(old self, at, @count(at) - @step_since(old self, at))
+  }
+
   // A real stop may be half a coil cycle inside step 0 or `span`. No step pushes a homed needle
   // past there, even in the tick that finds a slip.
   claim every at, needle in @needles {
@@ -203,6 +210,15 @@ pub fn Panel.tick(edit self, sensors: [u8]) {
 
   for at, byte in sensors {
     invariant @continues(old self) and @has_readings_of(old self) and @keeps_plans_of(old self)
+    invariant @last_sensors[..at] == sensors[..at]
+      and @last_sensors[at..] == (old @last_sensors)[at..]
+    invariant every needle in 0..@size() {
+      if needle < at * lanes {
+        @heeds_sensor(old self, needle, @count(needle))
+      } else {
+        @matches(old self, needle)
+      }
+    }
 
     if byte != @last_sensors[at] { @sensors_changed(at, byte) }
   }
@@ -260,9 +276,25 @@ internal fn Panel.motion(self, needle: Size) -> Motion {
 
 fn Panel.sensors_changed(edit self, at: Size, byte: u8) {
   claim @continues(old self) and @has_readings_of(old self) and @keeps_plans_of(old self)
+  claim @last_sensors == (old @last_sensors).with_item_at(at, byte)
+  claim every needle in 0..@size() {
+    if needle / lanes == at {
+      @heeds_sensor(old self, needle, @count(needle))
+    } else {
+      @matches(old self, needle)
+    }
+  }
 
   changed = byte ^ replace(edit @last_sensors[at], byte)
   for needle in at * lanes..min((at + 1) * lanes, @size()) {
+    invariant every other in 0..@size() {
+      if at * lanes <= other < needle {
+        @heeds_sensor(old self, other, @count(other))
+      } else {
+        @matches(old self, other)
+      }
+    }
+
     bit = u8(1) << (needle % lanes)
     if (changed & bit) == 0 { continue }
     var motion = @motion(needle)
@@ -304,6 +336,23 @@ spec fn Panel.continues(self, other: Panel) -> Bool {
   @needles.size == other.needles.size and @words == other.words and every at in 0..@needles.size {
     @motion(at).continues(other.motion(at)) and @phase(at) == other.phase(at)
   }
+}
+
+// Whether a needle that was homed in an earlier panel has done right by what its sensor did since.
+spec fn Panel.heeds_sensor(self, earlier: Panel, needle: Int, count: Int) -> Bool {
+  before = earlier.needles[needle]
+  before.status != :homed
+    or @needles[needle].heeds_sensor(
+      count,
+      before,
+      earlier.count(needle),
+      earlier.is_sensor_on(needle),
+      @is_sensor_on(needle),
+    )
+}
+
+spec fn Panel.is_sensor_on(self, needle: Int) -> Bool {
+  ((@last_sensors[needle / 8] >> (needle % 8)) & 1) == 1
 }
 
 // Whether a needle is just as it was in another panel.

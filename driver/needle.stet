@@ -79,7 +79,7 @@ pub fn Needle.show(edit self, edit motion: Motion, reading: F64) -> Bool {
   proved require @is_safe(motion)
 
   claim @is_safe(motion) and motion.continues(old motion)
-  claim result == reading.is_finite() and @status == old @status
+  claim result == reading.is_finite() and @status == old @status and @has_sensed_as(old self)
   claim if result { @dial.step_for(reading) == @wanted } else { @wanted == old @wanted }
 
   // A reading never makes a needle lose count, except that a compass forgets whole turns.
@@ -155,6 +155,10 @@ pub fn Needle.sensor_changed(edit self, edit motion: Motion, is_on: Bool) {
     @status == :homed and (@slips_corrected > old @slips_corrected or motion == old motion)
   }
 
+  claim if old @status == :homed {
+    @heeds_sensor(@count(motion), old self, (old self).count(old motion), not is_on, is_on)
+  }
+
   sensor = @dial.sensor else return
   position = @position(motion)
   if is_on {
@@ -207,6 +211,14 @@ fn Needle.aim(edit self, edit motion: Motion) {
 
 // How far it is between two steps, as far as a sensor can tell. It can't count whole turns.
 fn Needle.steps_between(self, from: Int, to: Int) -> Int {
+  claim @is_same_place(to, from + result)
+  claim @is_same_place(to, from) == (result == 0)
+  claim if @dial.sensor is some(sensor) {
+    width = sensor.last - sensor.first + 1
+    @is_same_place(to, from + width) == (result == width)
+      and @is_same_place(to, from - width) == (result == -width)
+  }
+
   match @dial.travel {
     :end_stops(_) => to - from
     :compass(turn) | :multi_turn(turn) => short_way(from, to, turn)
@@ -219,6 +231,9 @@ fn short_way(from: Int, to: Int, turn: Int) -> Int {
 
   claim (from + result - to) % turn == 0
   claim -turn < 2 * result <= turn
+  claim every way: Int {
+    if -turn < 2 * way <= turn and (to - (from + way)) % turn == 0 { way == result }
+  }
 
   forward = (to - from).floor_mod(turn)
   if forward > turn / 2 { forward - turn } else { forward }
@@ -238,6 +253,52 @@ pub spec fn Needle.has_settings_of(self, other: Needle) -> Bool {
   @motor == other.motor
     and identical(@dial, other.dial)
     and @smoothing_ticks == other.smoothing_ticks
+}
+
+// Whether a homed needle and its count are as they should be after its sensor is read. A pass over
+// the sensor that ends at the wrong count is corrected and counted, and nothing else changes
+// either.
+pub spec fn Needle.heeds_sensor(
+  self,
+  count: Int,
+  before: Needle,
+  count_before: Int,
+  was_on: Bool,
+  is_on: Bool,
+) -> Bool {
+  is_unchanged = count == count_before and @slips_corrected == before.slips_corrected
+  sensor = @dial.sensor else return is_unchanged
+  if is_on == was_on { return is_unchanged and @sensor_on_at == before.sensor_on_at }
+  if is_on {
+    return is_unchanged and @sensor_on_at is some(step) and step == count_before
+  }
+
+  on_at = before.sensor_on_at else return is_unchanged
+
+  width = sensor.last - sensor.first + 1
+  passed_up = @is_same_place(count_before, on_at + width)
+  passed_down = @is_same_place(count_before, on_at - width)
+  actual = if passed_up { sensor.last + 1 } else { sensor.first - 1 }
+  if not (passed_up or passed_down) or @is_same_place(count_before, actual) { return is_unchanged }
+  @is_same_place(count, actual)
+    and @slips_corrected == before.slips_corrected + 1
+    and if @dial.travel is :multi_turn(turn) {
+      2 * (count - count_before).abs() <= turn
+    } else {
+      true
+    }
+}
+
+// Whether two counts would have the needle pointing the same way.
+spec fn Needle.is_same_place(self, count: Int, other: Int) -> Bool {
+  match @dial.travel {
+    :end_stops(_) => count == other
+    :compass(turn) | :multi_turn(turn) => (count - other) % turn == 0
+  }
+}
+
+pub spec fn Needle.has_sensed_as(self, other: Needle) -> Bool {
+  @sensor_on_at == other.sensor_on_at and @slips_corrected == other.slips_corrected
 }
 
 // What always holds of a needle and its motion.
