@@ -65,6 +65,7 @@ pub type Panel {
   claim every at in @needles.size..@banks.size * lanes {
     @banks[at / lanes].is_unconnected(at % lanes)
   }
+  claim @is_any_homing or every needle in @needles { needle.status != :homing }
   claim every method { @has_settings_of(old self) }
 
   // A needle that's homed stays homed, until it's told to home again.
@@ -152,10 +153,10 @@ pub fn Panel.home(edit self, needle: Int) {
   claim @status(needle) == :homing and @last_sensors == old @last_sensors
   claim every other in 0..@size() { other == needle or @matches(old self, other) }
 
+  @is_any_homing = true
   var motion = @motion(needle)
   @needles[needle].home(edit motion, @banks[needle / lanes].phase_of(needle % lanes))
   @banks[needle / lanes].set_motion(needle % lanes, motion)
-  @is_any_homing = true
 }
 
 // Advances every needle by one tick, and builds `words`. `sensors` has a byte for each word, in
@@ -196,6 +197,14 @@ pub fn Panel.tick(edit self, sensors: [u8]) {
   claim @last_sensors == sensors
   claim every at in 0..@size() {
     @heeds_sensor(old self, at, @count(at) - @step_since(old self, at))
+  }
+
+  // A needle that's homing goes at a quarter of its top speed at most, or is braking to that.
+  claim every at, needle in @needles {
+    pace = Int(@motion(at).speed).abs()
+    needle.status != :homing
+      or 4 * pace <= @motion(at).top_speed
+      or pace < Int((old self).motion(at).speed).abs()
   }
 
   // A real stop may be half a coil cycle inside step 0 or `span`. No step pushes a homed needle
@@ -307,15 +316,17 @@ fn Panel.check_homing(edit self) {
   claim @continues(old self) and @has_readings_of(old self)
   claim every at, needle in old @needles { needle.status == :homing or @matches(old self, at) }
 
-  @is_any_homing = false
+  var is_any_homing = false
   for needle in 0..@size() {
     if @needles[needle].status != :homing { continue }
-    @is_any_homing = true
+    is_any_homing = true
     var motion = @motion(needle)
     if not motion.is_settled() { continue }
     @needles[needle].finish_homing(edit motion)
     @banks[needle / lanes].set_motion(needle % lanes, motion)
   }
+
+  @is_any_homing = is_any_homing
 }
 
 // The 4 bits that the chain of shift registers holds for a needle, once `words` is latched.

@@ -44,6 +44,7 @@ pub inline fn Motion.next(self) -> Motion {
   proved require @is_sound()
 
   claim result.is_sound() and result.follows(self) and result.cruise == @cruise
+  claim Int(result.speed).abs() <= max(Int(@cruise), Int(@speed).abs() - 1)
   claim result.distance() == @distance() - result.speed
   claim result.steps_left == @steps_left - result.step_since(self)
 

@@ -36,6 +36,7 @@ internal fn Motor.step_interval(self, tick_rate: TickRate) -> Int {
 internal fn Motor.limits(self, tick_rate: TickRate) -> Limits? {
   claim (result is none) == (tick_rate * tick_rate > @max_acceleration * max_step_size)
   claim if result is some(limits) { @allows(limits.step_size, limits.top_speed, tick_rate) }
+  claim if result is some(limits) { limits.top_speed >= speed_levels }
 
   // Steps can only fall on ticks. So the top speed is one step in a whole number of ticks, since a
   // speed that's only right on average would send some of its steps too soon.

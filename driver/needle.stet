@@ -59,6 +59,7 @@ pub fn Needle.start(instrument: Instrument, tick_rate: TickRate) -> (Needle, Mot
 // So that speed is kept low enough for it to brake between the sensor and either end stop.
 fn limits_on_dial(limits: Limits, dial: Dial) -> Limits {
   claim result.step_size == limits.step_size and result.top_speed <= limits.top_speed
+  claim if limits.top_speed >= 4 { result.top_speed >= 4 }
   claim can_brake_after_sensor(dial, result.step_size, result.top_speed)
 
   :end_stops(span) = dial.travel else return limits
@@ -100,7 +101,7 @@ pub fn Needle.show(edit self, edit motion: Motion, reading: F64) -> Bool {
 
 // Starts homing. `phase` is how far the coils are into their cycle.
 pub fn Needle.home(edit self, edit motion: Motion, phase: Int) {
-  proved require @is_safe(motion)
+  proved require @is_clear(motion)
 
   claim @is_safe(motion) and motion.continues(old motion)
   claim @wanted == old @wanted
@@ -191,7 +192,7 @@ fn step_after_pass(sensor: Sensor, steps: Int) -> Int? {
 
 // Points the motion at the wanted step.
 fn Needle.aim(edit self, edit motion: Motion) {
-  proved require @is_clear(motion)
+  proved require @is_clear(motion) and @status == :homed
 
   claim @is_safe(motion) and motion.continues(old motion)
   claim @wanted == old @wanted
@@ -305,6 +306,7 @@ pub spec fn Needle.has_sensed_as(self, other: Needle) -> Bool {
 pub spec fn Needle.is_safe(self, motion: Motion) -> Bool {
   @is_clear(motion)
     and (@status != :homed or (@target == @wanted and @is_aimed_the_short_way(motion)))
+    and (@status != :homing or 4 * motion.cruise <= motion.top_speed)
 }
 
 // A compass's target is within half a turn, give or take a step, of where it could stop.
@@ -317,6 +319,7 @@ pub spec fn Needle.is_aimed_the_short_way(self, motion: Motion) -> Bool {
 // Homing leaves it at step 0, but from there it only moves toward a stop if it can stay clear.
 spec fn Needle.is_clear(self, motion: Motion) -> Bool {
   motion.is_sound()
+    and motion.top_speed >= 4
     and is_clear_of_stops(@wanted, @dial.travel)
     and can_brake_after_sensor(@dial, motion.step_size, motion.top_speed)
     and if @status == :homed and @dial.travel is :end_stops(span) {
