@@ -336,7 +336,9 @@ spec fn Panel.output(self, needle: Int) -> Int {
 
 spec fn Panel.count(self, needle: Int) -> Int { @needles[needle].count(@motion(needle)) }
 
-spec fn Panel.phase(self, needle: Int) -> Int { @banks[needle / lanes].phase_of(needle % lanes) }
+internal spec fn Panel.phase(self, needle: Int) -> Int {
+  @banks[needle / lanes].phase_of(needle % lanes)
+}
 
 spec fn Panel.step_since(self, earlier: Panel, needle: Int) -> Int {
   @motion(needle).step_since(earlier.motion(needle))
@@ -391,6 +393,10 @@ internal spec fn Panel.is_step_for(self, needle: Int, reading: F64, step: Int) -
   } else {
     step == calibrated
   }
+}
+
+internal spec fn Panel.drives(self, needle: Int, fitted: Motor, tick_rate: TickRate) -> Bool {
+  @needles[needle].motor == fitted and @tick_rate == tick_rate
 }
 
 spec fn Panel.has_settings_of(self, other: Panel) -> Bool {

@@ -1,6 +1,5 @@
 // Rules that span several ticks. Nothing calls these functions: they're here to be proved.
-import ./driver/motion { Motion }
-import ./needles { Panel }
+import ./needles { Instrument, Panel, TickRate }
 
 // A homed needle that's given a reading comes to rest in the end, on exactly its step, unless its
 // sensor shows a slip first. The sensors take each of `inputs` in turn, so they may do anything.
@@ -31,25 +30,49 @@ pub fn settle(edit panel: Panel, needle: Int, reading: F64, inputs: [List<u8>]) 
   }
 }
 
-// Two steps are never less than `interval` ticks apart, in the same direction or not, however the
-// plan changes between them. Motor.limits claims that a motor's own interval meets the requirement.
-pub fn ticks_between_steps(start: Motion, plans: [(i32, i32)], interval: Int) -> Int? {
-  proved require start.is_sound() and start.top_speed * interval <= start.step_size
+pub type Call = show(Int, F64) | home(Int) | tick(List<u8>)
 
-  claim if result is some(ticks) { ticks >= interval }
+// Makes a panel, and any calls on it. Returns whether one motor's inputs, as the words give them,
+// never changed twice within the time of one step at its `max_speed`.
+pub fn keeps_steps_apart(
+  tick_rate: TickRate,
+  instruments: [Instrument],
+  needle: Int,
+  calls: [Call],
+) -> Bool {
+  require 0 <= needle < instruments.size
 
-  var motion = start.next()
-  if motion.steps_left == start.steps_left { return none }
-  for waited, (steps, cruise) in plans {
-    invariant motion.is_sound() and motion.has_limits_of(start)
-    invariant Int(motion.offset).abs() < (waited + 1) * start.top_speed
+  claim if succeeds { result }
 
-    motion.move_target(steps)
-    motion.cruise = cruise.clamp(1, motion.top_speed)
-    steps_left = motion.steps_left
-    motion = motion.next()
-    if motion.steps_left != steps_left { return waited + 1 }
+  motor = instruments[needle].motor
+  var panel = Panel.new(tick_rate, instruments)
+  var latched: u32? = none, ticks_since_step: Size? = none
+  for call in calls {
+    invariant panel.size() == instruments.size and panel.drives(needle, motor, tick_rate)
+    invariant if latched is some(inputs) { inputs == motor.coils.sequence()[panel.phase(needle)] }
+    invariant if ticks_since_step is some(ticks) {
+      Int(panel.motion(needle).offset).abs() < (ticks + 1) * panel.motion(needle).top_speed
+    }
+
+    match call {
+      :show(at, reading) => panel.show(at, reading) catch _ {}
+      :home(at) => panel.home(at)
+      :tick(sensors) => {
+        panel.tick(sensors)
+        inputs = (panel.words[panel.words.size - 1 - needle / 8] >> (4 * (needle % 8))) & 0xf
+        if ticks_since_step is some(ticks) { ticks_since_step = ticks + 1 }
+        if latched is some(before) and before != inputs {
+          if ticks_since_step is some(ticks) and i128(ticks) * motor.max_speed < tick_rate {
+            return false
+          }
+
+          ticks_since_step = 0
+        }
+
+        latched = inputs
+      }
+    }
   }
 
-  none
+  true
 }
