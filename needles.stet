@@ -65,6 +65,7 @@ pub type Panel {
   claim every at in @needles.size..@banks.size * lanes {
     @banks[at / lanes].is_unconnected(at % lanes)
   }
+  claim every at, needle in @needles { needle.is_homing_in_step(@motion(at), @phase(at)) }
   claim @is_any_homing or every needle in @needles { needle.status != :homing }
   claim every method { @has_settings_of(old self) }
 

@@ -104,7 +104,7 @@ pub fn Needle.home(edit self, edit motion: Motion, phase: Int) {
   proved require @is_clear(motion)
 
   claim @is_safe(motion) and motion.continues(old motion)
-  claim @wanted == old @wanted
+  claim @wanted == old @wanted and @is_homing_in_step(motion, phase)
 
   to_stopping_point = motion.stopping_point()
   steps = match @dial.travel {
@@ -300,6 +300,13 @@ spec fn Needle.is_same_place(self, count: Int, other: Int) -> Bool {
 
 pub spec fn Needle.has_sensed_as(self, other: Needle) -> Bool {
   @sensor_on_at == other.sensor_on_at and @slips_corrected == other.slips_corrected
+}
+
+// A gauge's run against its stop will end with its coils at the start of their cycle.
+pub spec fn Needle.is_homing_in_step(self, motion: Motion, phase: Int) -> Bool {
+  @status != :homing
+    or @dial.travel is not :end_stops(_)
+    or (phase + motion.steps_left) % @motor.coils.sequence().size == 0
 }
 
 // What always holds of a needle and its motion.

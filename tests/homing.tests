@@ -74,3 +74,51 @@ test "a gauge that's homed while it races toward its stop has slowed down when i
   while cockpit.position() > 0 { cockpit.run(1) }
   expect step_intervals(cockpit.paths[0]).last_items(4).all(ticks => ticks >= 8)
 }
+
+test "any gauge of a panel can be homed again, wherever its coils are in their cycle" {
+  var cockpit = Cockpit.new(List.filled(11, gauge()))
+  for at in 0..11 { cockpit.panel.show(at, F64(100 + at)) }
+  cockpit.settle()
+  for at in 0..11 {
+    cockpit.rig.needle(at).knock(12)
+    cockpit.panel.home(at)
+  }
+
+  cockpit.settle()
+  for at in 0..11 { expect cockpit.position(at) == 100 + at }
+}
+
+test "a long gauge homes from its far end" {
+  dial = Dial.with_stops(20_000, [(0.0, 4), (1.0, 19_996)])
+  fast = Motor { coils: :half_step, max_speed: 10_000, max_acceleration: 100_000 }
+  var cockpit = Cockpit.new([Instrument { motor: fast, dial }], 20_000, each(-3, 4), 10_000)
+  cockpit.settle()
+  expect cockpit.position() == 4
+}
+
+test "with no reading, a needle goes to its lowest mark" {
+  var cockpit = Cockpit.new([altimeter()])
+  cockpit.settle()
+  expect cockpit.position() == -100
+}
+
+test "a sensor that came on before a gauge was homed says nothing when it goes off" {
+  var cockpit = Cockpit.showing(gauge(), 20.0)
+  cockpit.rig.needle(0).forced_sensor = true
+  cockpit.run(2)
+  cockpit.panel.home(0)
+  cockpit.go_to(25.0)
+  cockpit.rig.needle(0).forced_sensor = none
+  cockpit.run(500)
+  expect cockpit.position() == 25 and cockpit.panel.slips_corrected(0) == 0
+}
+
+test "failed searches go two turns each, and don't wind an altimeter up" {
+  var cockpit = Cockpit.new([altimeter()])
+  cockpit.rig.needle(0).forced_sensor = false
+  for expected in [200, 0, 200, 0] {
+    cockpit.run(2500)
+    expect cockpit.panel.status(0) == :index_not_found and cockpit.position() == expected
+    cockpit.panel.home(0)
+  }
+}
