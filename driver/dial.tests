@@ -75,3 +75,44 @@ test "any finite reading is somewhere on any compass" (low: F64, high: F64, read
     expect dial.step_for(reading) is some(step) and 0 <= step <= 1080
   }
 }
+
+type Lowest = Int where -1000 <= it <= 1000
+
+// Whether a step is a nearest one to the straight line between two marks, in exact arithmetic.
+fn is_nearest(step: Int, reading: Int, marks: [(Int, Int)]) -> Bool {
+  shown = reading.clamp(marks[0].0, marks[marks.size - 1].0)
+  for at in 1..marks.size {
+    (low, from) = marks[at - 1]
+    (high, to) = marks[at]
+    if shown <= high {
+      return 2 * ((step - from) * (high - low) - (shown - low) * (to - from)).abs() <= high - low
+    }
+  }
+
+  false
+}
+
+test "every reading on an uneven scale goes to the nearest step" (
+  lowest: Lowest,
+  first: Step,
+  rest: [(u8, Step); 4],
+) {
+  var marks: List<(Int, Int)> = [(lowest, first)]
+  for at, (gap, step) in rest { marks.push((marks[at].0 + 1 + gap, step)) }
+  dial = Dial.multi_turn(1080, marks.map(((reading, step)) => (F64(reading), Step(step))), sensor)
+  for reading in marks[0].0 - 2..=marks[4].0 + 2 {
+    expect dial.step_for(F64(reading)) is some(step) and is_nearest(step, reading, marks)
+  }
+}
+
+test "a compass shows the same step a whole turn later, wherever its scale starts" (
+  lowest: Lowest,
+  turns: i8,
+) {
+  marks: List<(Int, Int)> = [(lowest, 50), (lowest + 90, 331), (lowest + 360, 1130)]
+  dial = Dial.compass(1080, marks.map(((reading, step)) => (F64(reading), Step(step))), sensor)
+  for reading in Int(lowest)..lowest + 360 {
+    expect dial.step_for(F64(reading + 360 * Int(turns))) is some(step)
+      and is_nearest(step, reading, marks)
+  }
+}
