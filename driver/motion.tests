@@ -24,6 +24,19 @@ test "a target that jumps behind the needle is reached by braking first" {
   expect speeds_until_settled(motion) == [2, 1, 0, -1, -2, -3, -2, -1, 0]
 }
 
+test "a needle that has to turn around plans its glide from where it will stop" {
+  sign = each(1, -1)
+  var motion = Motion.at_rest(Limits { step_size: 100, top_speed: 100 })
+  motion.move_target(sign * 1000)
+  for _ in 0..50 { motion = motion.next() }
+
+  // It's about halfway to where it could stop, which is step 25. Going back 12 steps from there is
+  // 50 ticks at a speed of 20, and then 200 units of braking.
+  motion.move_target(sign * (13 - 1000))
+  motion.glide(50)
+  expect motion.cruise == 20
+}
+
 test "the largest limits and the longest move fit their lanes" (is_forward: Bool) {
   var motion = Motion.at_rest(Limits { step_size: max_step_size, top_speed: max_step_size })
   sign = if is_forward { 1 } else { -1 }

@@ -1,4 +1,4 @@
-import needles { Dial, Instrument, Motor, NotFinite, Panel, TimerTooFast }
+import needles { Dial, Instrument, Motor, NotFinite, Panel, Sensor, TimerTooFast }
 import ./cockpit { Cockpit, altimeter, compass, gauge, motor }
 
 fn compass_move(from: F64, to: F64) -> (Int, Int) {
@@ -92,4 +92,28 @@ test "a panel may be empty" {
 test "a motor that's too sluggish for the timer is named" {
   sluggish = gauge(Motor { ..motor, max_acceleration: 900 })
   expect Panel.new(1_000_000, [gauge(), sluggish]) fails TimerTooFast { needle: 1 }
+}
+
+// A driver that barely moved its needles would keep to every limit.
+test "without smoothing, a long move takes just as long as its motor's limits make it" {
+  (rate, max_speed, max_acceleration) =
+    each((1000, 250, 500), (10_000, 2500, 5000), (40_000, 4000, 8000))
+  fitted = Motor { coils: :half_step, max_speed, max_acceleration }
+  var cockpit = Cockpit.showing(Instrument { ..altimeter(fitted), smoothing: 0s }, 0.0, rate)
+  cockpit.panel.show(0, F64(max_speed))
+  while not cockpit.panel.is_settled(0) { cockpit.run(1) }
+
+  // Each of these takes half a second to speed up, half a second to cruise and as long to brake.
+  expect (cockpit.paths[0].size - 3 * rate / 2).abs() <= 2
+  expect cockpit.position() == max_speed and cockpit.rig.needle(0).rushed_steps == 0
+}
+
+test "a sensor near a stop slows a needle no more than braking needs" {
+  sensor = each(Sensor { first: 36, last: 39 }, Sensor { first: 961, last: 964 })
+  dial = Dial.with_stops(1000, [(4.0, 4), (996.0, 996)], sensor)
+  var cockpit = Cockpit.showing(Instrument { motor, dial, smoothing: 0s }, 4.0)
+  cockpit.go_to(996.0)
+
+  // It has 30 steps to brake in, which is enough at 300 steps a second.
+  expect 299 <= cockpit.paths[0][2000] - cockpit.paths[0][1000] <= 301
 }

@@ -95,3 +95,5 @@ test "a needle never passes a reading that stops changing" {
   cockpit.settle()
   expect cockpit.paths[0].is_sorted() and cockpit.position() == 480
 }
+
+test "smoothing is 100 ms unless it's set" { expect gauge().smoothing == 100ms }
