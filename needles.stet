@@ -248,6 +248,13 @@ pub fn Panel.position(self, needle: Int) -> Int? {
   require 0 <= needle < @size()
 
   claim (result is not none) == (@status(needle) == :homed)
+  claim if result is some(step) {
+    match @needles[needle].dial.travel {
+      :compass(turn) => step == @count(needle).floor_mod(turn)
+      :end_stops(_) | :multi_turn(_) => step == @count(needle)
+    }
+  }
+
   claim if result is some(step) and @needles[needle].dial.travel is :end_stops(span) {
     0 <= step <= span
   }
