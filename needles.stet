@@ -55,6 +55,10 @@ pub type Panel {
 }
   claim @banks.size == @words.size == @last_sensors.size == (@needles.size + lanes - 1) / lanes
   claim every at, needle in @needles { needle.is_safe(@motion(at)) }
+  claim every at, needle in @needles { needle.is_homing_in_step(@motion(at), @phase(at)) }
+  claim @is_any_homing or every needle in @needles { needle.status != :homing }
+
+  // Each lane has the limits and the coils of its own needle's motor, and a spare lane has none.
   claim every at, needle in @needles {
     needle.motor.allows(@motion(at).step_size, @motion(at).top_speed, @tick_rate)
   }
@@ -62,11 +66,11 @@ pub type Panel {
   claim every at, needle in @needles {
     @banks[at / lanes].has_coils(at % lanes, needle.motor.coils)
   }
+
   claim every at in @needles.size..@banks.size * lanes {
     @banks[at / lanes].is_unconnected(at % lanes)
   }
-  claim every at, needle in @needles { needle.is_homing_in_step(@motion(at), @phase(at)) }
-  claim @is_any_homing or every needle in @needles { needle.status != :homing }
+
   claim every method { @has_settings_of(old self) }
 
   // A needle that's homed stays homed, until it's told to home again.
@@ -336,6 +340,8 @@ fn Panel.check_homing(edit self) {
 
   @is_any_homing = is_any_homing
 }
+
+// The claims are written in terms of the definitions below.
 
 // The 4 bits that the chain of shift registers holds for a needle, once `words` is latched.
 spec fn Panel.output(self, needle: Int) -> Int {

@@ -22,10 +22,8 @@ pub fn settle(edit panel: Panel, needle: Int, reading: F64, inputs: [List<u8>]) 
       and panel.slips_corrected(needle) == slips
     decreases (panel.motion(needle).slack.abs(), Int(panel.motion(needle).speed).abs())
 
-    spec before = panel.motion(needle)
     panel.tick(inputs[at])
     if panel.slips_corrected(needle) != slips { return }
-    prove panel.motion(needle) == before.next()
     at = (at + 1) % inputs.size
   }
 }

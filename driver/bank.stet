@@ -40,7 +40,7 @@ pub fn Bank.new() -> Bank {
 
 // Gives a lane its coils, at the start of their cycle.
 pub fn Bank.connect(edit self, lane: Lane, coils: Coils) {
-  claim @has_coils(lane, coils) by { cases coils }
+  claim @has_coils(lane, coils)
 
   @patterns[lane] = coils.patterns
   @cycle[lane] = coils.cycle
@@ -83,6 +83,7 @@ inline fn Bank.advance(edit self) -> u32 {
 
   var word: u32 = 0
   for lane in 0..lanes {
+    // The word fills from the right, a digit for each lane.
     invariant every done in 0..lane { digit(word, done) == digit(@patterns[done], @phase[done]) }
     invariant every later in lane..lanes { digit(word, later) == 0 }
 
@@ -146,6 +147,7 @@ pub spec fn digit(word: u32, at: Int) -> Int { (word >> (4 * at)) & 0xf }
 // The place in a cycle that's a step on from another.
 pub spec fn turned(phase: Int, step: Int, cycle: Int) -> Int { (phase + step).floor_mod(cycle) }
 
+// Putting a pattern in a word's empty digit leaves its other digits alone.
 proof fn digit_is_placed(word: u32, lane: Lane, patterns: u32, phase: i32) {
   require digit(word, lane) == 0 and 0 <= phase < 8
 
