@@ -63,18 +63,25 @@ Time is counted in ticks, so the limits hold if the words are latched evenly. Af
 Eight needles advance at once in a vector, and make one word. On one core of a recent Xeon, a tick of 48 moving needles takes 45 ns (85 ns without AVX-512), and a reading 26 ns. bench/main.stet runs an hour of that at 20,000 ticks a second, in under 4 seconds.
 
 ## What's proved
-These are about the driver's own count of each needle's motion, which the motor's step is always less than one step from.
-- A needle's speed, and its change in speed in a tick, stay within its limits, whatever the readings and sensors do. The limits that are worked out for a motor are no higher than the ones that you gave, and keep any two steps at least 1 / `max_speed` apart.
-- Once homed, a needle with end stops stays between them until you home it again, even just after a slip is corrected.
-- A motion whose target holds still comes to rest, and a needle can only be settled on exactly the step that was chosen for its latest reading.
-- A compass is never aimed more than half a turn, give or take a step, from where it could stop. An altimeter never loses count of its turns when its reading changes.
+These hold for a panel of any size, and for any readings and sensor inputs. They're about the words, and the driver's own count of each needle's motion, which the motor's step is always less than one step from. They say nothing about a call that panics.
+- **Settings.** Each needle has its own instrument's motor, dial and smoothing time, and keeps them. `Panel.new` only refuses a motor that's too slow to speed up for the tick rate.
+- **Limits.** A needle's speed, and its change in speed in a tick, stay within its motor's limits. After the first tick, its 4 bits in the words never change twice within 1 / `max_speed`.
+- **No lost steps.** Each tick's words hold every motor's coil pattern where Wiring says, and spare outputs are off. A pattern moves through its sequence by just the step that its needle made. A homed needle counts that step.
+- **End stops.** A homed needle stays homed until you home it again, and stays from step 0 to `span`. A real stop may be up to half a coil cycle inside those, and no step toward a stop takes the needle past there, even just after a slip is corrected.
+- **Arrival.** A homed needle whose reading holds still comes to rest on exactly the step that was chosen for it, and stays there. If its sensor shows a slip on the way, that starts again from the corrected count. Other needles' readings don't disturb it, and nor does the same reading again.
+- **Turns.** `show` aims a compass that has settled at most half a turn away, and a moving one at most half a turn and a step from where it could stop. It never changes an altimeter's count, so the needle has every turn still to make.
+- **Slips.** When a homed needle's sensor has been on for just its width, and goes off, the count is set to the step beyond the sensor, however wrong it was. On a dial with no stops that's give or take whole turns, and an altimeter's count changes by at most half a turn. No other sensor input changes a homed needle's count, or `slips_corrected`.
+- **Homing.** A needle that's homing goes at a quarter of its top speed at most, or is braking to that. A gauge's run ends at the start of a coil cycle.
 - `tick` always ends, and neither it nor `show` allocates.
 
 ## What's only tested
-- That the right step is chosen for a reading, and that each needle gets its own instrument's settings.
-- That the words hold the right coil patterns in the right places. They're compared with a plain version.
-- That the count matches the real needle, after homing and after a slip. This is tested on the simulated rig, and has never run on real motors.
-- That a steady change is shown without stutter.
+The tests of real needles use the simulated rig. Nothing has run on real motors.
+- That the step that's chosen for a reading is the nearest one. It's compared with exact arithmetic.
+- That homing ends, with a count that matches the real needle, and that a gauge has slowed down before it meets its stop.
+- That a real pass over a sensor gives the pulse that the driver looks for, and so that the real needle is right after a slip.
+- That a steady change is shown without stutter, at 500 to 10,000 ticks a second, and how far the needle trails it.
+- That a needle goes as fast as its limits allow.
+- That each needle of a panel does just what it would do alone, even while it's homing.
 - That no settings, readings or sensor inputs cause a panic.
 
 A needle's number, the size of `sensors`, and the ranges of tick rates, steps, motor limits and smoothing are checked at run time, and a bad one panics.
