@@ -85,7 +85,11 @@ test "any gauge of a panel can be homed again, wherever its coils are in their c
   }
 
   cockpit.settle()
-  for at in 0..11 { expect cockpit.position(at) == 100 + at }
+
+  // A needle that homed wrongly would be put right by its sensor, which counts that as a slip.
+  for at in 0..11 {
+    expect cockpit.position(at) == 100 + at and cockpit.panel.slips_corrected(at) == 0
+  }
 }
 
 test "a long gauge homes from its far end" {
