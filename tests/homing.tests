@@ -1,5 +1,5 @@
-import needles { Coils, Dial, Instrument, Motor }
-import ./cockpit { Cockpit, altimeter, compass, gauge, motor }
+import needles { Coils, Dial, Instrument, Motor, Panel }
+import ./cockpit { Cockpit, altimeter, compass, gauge, motor, tick_rate }
 
 test "a gauge homes from anywhere, wherever its stop falls in the coil cycle" {
   instrument = gauge(Motor { ..motor, coils: each(Coils.all) })
@@ -125,4 +125,15 @@ test "failed searches go two turns each, and don't wind an altimeter up" {
     expect cockpit.panel.status(0) == :index_not_found and cockpit.position() == expected
     cockpit.panel.home(0)
   }
+}
+
+test "an altimeter keeps its turn if its panel is restarted before any reading" {
+  var cockpit = Cockpit.new([altimeter()])
+  for _ in 0..3 {
+    cockpit.settle()
+    cockpit.panel = Panel.new(tick_rate, [altimeter()])
+  }
+
+  cockpit.go_to(250.0)
+  expect cockpit.position() == 250
 }
