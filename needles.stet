@@ -93,6 +93,14 @@ pub fn Panel.new(tick_rate: TickRate, instruments: [Instrument]) -> Panel fails 
       }
   }
 
+  // No sensor can tell which turn an altimeter starts on. So until it has a reading, it's wanted
+  // just where it's taken to start, which is where the next panel will look for it.
+  claim if succeeds {
+    every at, needle in result.needles {
+      needle.dial.travel is not :multi_turn(_) or needle.wanted == result.count(at)
+    }
+  }
+
   bank_count = (instruments.size + lanes - 1) / lanes
   var needles = List<Needle>(), banks = List.filled(bank_count, Bank.new())
   for at, instrument in instruments {
