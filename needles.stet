@@ -78,8 +78,8 @@ pub type Panel {
     every at, needle in old @needles { needle.status != :homed or @needles[at].status == :homed }
   }
 
-// Every needle starts homing at the first tick, and then goes to its dial's lowest reading unless
-// it has been given another.
+// Every needle starts homing at the first tick. Until it's given a reading, an altimeter then waits
+// at step 0, and any other needle at its dial's lowest reading.
 pub fn Panel.new(tick_rate: TickRate, instruments: [Instrument]) -> Panel fails TimerTooFast {
   claim fails == any instrument in instruments {
     tick_rate * tick_rate > instrument.motor.max_acceleration * (1 << 30)

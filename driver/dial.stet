@@ -107,11 +107,12 @@ fn sensor_error(sensor: Sensor, travel: Travel) -> DialError? {
   }
 }
 
-// The step of the lowest reading.
-internal fn Dial.first_step(self) -> Step {
+// Where a needle waits for its first reading. It may be switched off there, so an altimeter waits
+// at step 0, where it's taken to start. Any other needle shows its lowest reading.
+internal fn Dial.idle_step(self) -> Step {
   claim is_clear_of_stops(result, @travel)
 
-  @marks[0].1
+  if @travel is :multi_turn(_) { 0 } else { @marks[0].1 }
 }
 
 // The calibrated step for a reading, which is the nearest one on a straight line between two marks.

@@ -50,7 +50,7 @@ pub fn Needle.start(instrument: Instrument, tick_rate: TickRate) -> (Needle, Mot
   Instrument { motor, dial, smoothing } = instrument
   var motion = Motion.at_rest(limits_on_dial(try motor.limits(tick_rate), dial))
   smoothing_ticks = smoothing.micros() * tick_rate / 1_000_000
-  var needle = Needle { motor, dial, smoothing_ticks, wanted: dial.first_step() }
+  var needle = Needle { motor, dial, smoothing_ticks, wanted: dial.idle_step() }
   needle.home(edit motion, 0)
   (needle, motion)
 }

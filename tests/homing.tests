@@ -1,4 +1,4 @@
-import needles { Coils, Dial, Instrument, Motor, Panel }
+import needles { Coils, Dial, Instrument, Motor, Panel, Sensor }
 import ./cockpit { Cockpit, altimeter, compass, gauge, motor, tick_rate }
 
 test "a gauge homes from anywhere, wherever its stop falls in the coil cycle" {
@@ -100,10 +100,14 @@ test "a long gauge homes from its far end" {
   expect cockpit.position() == 4
 }
 
-test "with no reading, a needle goes to its lowest mark" {
-  var cockpit = Cockpit.new([altimeter()])
+test "with no reading, an altimeter goes to step 0, and any other needle to its lowest mark" {
+  backward = Dial.with_stops(200, [(0.0, 190), (1.0, 10)])
+  card = Dial.compass(120, [(0.0, 30), (360.0, 150)], Sensor { first: 0, last: 4 })
+  dials = [altimeter().dial, backward, card]
+  var cockpit = Cockpit.new(dials.map(dial => Instrument { motor, dial }), 17)
   cockpit.settle()
-  expect cockpit.position() == -100
+  expect cockpit.position(0) == 0
+  expect cockpit.position(1) == 190 and cockpit.position(2).floor_mod(120) == 30
 }
 
 test "a sensor that came on before a gauge was homed says nothing when it goes off" {
