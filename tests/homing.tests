@@ -141,3 +141,15 @@ test "an altimeter keeps its turn if its panel is restarted before any reading" 
   cockpit.go_to(250.0)
   expect cockpit.position() == 250
 }
+
+test "an altimeter that was stuck for a whole search is on the right turn once it's homed" {
+  var cockpit = Cockpit.new([altimeter()])
+  cockpit.rig.needle(0).is_jammed = true
+  cockpit.run(5000)
+  expect cockpit.panel.status(0) == :index_not_found
+
+  cockpit.rig.needle(0).is_jammed = false
+  cockpit.panel.home(0)
+  cockpit.go_to(420.0)
+  expect cockpit.position() == 420
+}
