@@ -356,7 +356,7 @@ spec fn Panel.output(self, needle: Int) -> Int {
   bank.digit(@words[@words.size - 1 - needle / lanes], needle % lanes)
 }
 
-spec fn Panel.count(self, needle: Int) -> Int { @needles[needle].count(@motion(needle)) }
+internal spec fn Panel.count(self, needle: Int) -> Int { @needles[needle].count(@motion(needle)) }
 
 internal spec fn Panel.phase(self, needle: Int) -> Int {
   @banks[needle / lanes].phase_of(needle % lanes)
@@ -419,6 +419,10 @@ internal spec fn Panel.is_step_for(self, needle: Int, reading: F64, step: Int) -
 
 internal spec fn Panel.drives(self, needle: Int, fitted: Motor, tick_rate: TickRate) -> Bool {
   @needles[needle].motor == fitted and @tick_rate == tick_rate
+}
+
+internal spec fn Panel.is_altimeter(self, needle: Int) -> Bool {
+  @needles[needle].dial.travel is :multi_turn(_)
 }
 
 spec fn Panel.has_settings_of(self, other: Panel) -> Bool {

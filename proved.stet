@@ -74,3 +74,26 @@ pub fn keeps_steps_apart(
 
   true
 }
+
+// Homes an altimeter, and makes any calls until it's homed. If it gives up, nothing can tell
+// whether its sensor was dead or it was stuck. So it's counted as back where it began, which is
+// right either way.
+pub fn search(edit panel: Panel, needle: Int, calls: [Call]) {
+  require 0 <= needle < panel.size() and panel.status(needle) != :homing
+  proved require panel.is_altimeter(needle)
+
+  claim if panel.status(needle) == :index_not_found {
+    panel.count(needle) == (old panel).count(needle) and panel.motion(needle).is_settled()
+  }
+
+  panel.home(needle)
+  for call in calls {
+    match call {
+      :show(at, reading) => panel.show(at, reading) catch _ {}
+      :home(at) => panel.home(at)
+      :tick(sensors) => panel.tick(sensors)
+    }
+
+    if panel.status(needle) == :homed { return }
+  }
+}

@@ -153,3 +153,41 @@ test "an altimeter that was stuck for a whole search is on the right turn once i
   cockpit.go_to(420.0)
   expect cockpit.position() == 420
 }
+
+type Fault = stuck_needle | sensor_off | sensor_on
+type Altitude = Int where -100 <= it <= 1000
+
+// A search that a fault spoils. Someone may lose patience, and start it again after some tens of
+// ms.
+data Search { fault: Fault, restarts: [u8?; 2] }
+
+test "no failed search costs an altimeter a turn, whatever made it fail" (
+  shown_first: Altitude?,
+  searches: [Search?; 3],
+) {
+  var cockpit = Cockpit.new([altimeter()])
+  if shown_first is some(reading) { cockpit.go_to(F64(reading)) }
+  for search in searches.filter_map(search => search) {
+    match search.fault {
+      :stuck_needle => cockpit.rig.needle(0).is_jammed = true
+      :sensor_off => cockpit.rig.needle(0).forced_sensor = false
+      :sensor_on => cockpit.rig.needle(0).forced_sensor = true
+    }
+
+    cockpit.panel.home(0)
+    for wait in search.restarts.filter_map(wait => wait) {
+      cockpit.run(10 * Int(wait))
+      cockpit.panel.home(0)
+    }
+
+    cockpit.run(5000)
+    expect cockpit.panel.status(0) == :index_not_found
+    cockpit.rig.needle(0).is_jammed = false
+    cockpit.rig.needle(0).forced_sensor = none
+    cockpit.run(2)
+  }
+
+  cockpit.panel.home(0)
+  cockpit.go_to(420.0)
+  expect cockpit.position() == 420
+}
