@@ -134,6 +134,7 @@ pub fn Panel.show(edit self, needle: Int, reading: F64) fails NotFinite {
 
   claim @continues(old self) and @last_sensors == old @last_sensors
   claim @needles[needle].has_sensed_as((old @needles)[needle])
+  claim @status(needle) == (old self).status(needle) and @keeps_searches_of(old self)
   claim every other in 0..@size() { other == needle or @matches(old self, other) }
 
   // A reading that's refused, or is for the same step again, doesn't disturb its own needle either.
@@ -164,6 +165,14 @@ pub fn Panel.home(edit self, needle: Int) {
 
   claim @continues(old self) and @has_readings_of(old self)
   claim @status(needle) == :homing and @last_sensors == old @last_sensors
+  claim @count(needle) == (old self).count(needle)
+  claim @search_start(needle)
+    == if (old self).status(needle) == :homing {
+      (old self).search_start(needle)
+    } else {
+      @count(needle)
+    }
+
   claim every other in 0..@size() { other == needle or @matches(old self, other) }
 
   @is_any_homing = true
@@ -206,6 +215,13 @@ pub fn Panel.tick(edit self, sensors: [u8]) {
     }
   }
 
+  // One that isn't homed counts its steps too, which is how an altimeter keeps its turns.
+  claim every at, needle in @needles {
+    needle.search_start == (old @needles)[at].search_start
+      and (needle.status == :homed
+        or @count(at) == (old self).count(at) + @step_since(old self, at))
+  }
+
   // Every homed needle heeds its own sensor, before it makes its step.
   claim @last_sensors == sensors
   claim every at in 0..@size() {
@@ -232,6 +248,7 @@ pub fn Panel.tick(edit self, sensors: [u8]) {
 
   for at, byte in sensors {
     invariant @continues(old self) and @has_readings_of(old self) and @keeps_plans_of(old self)
+    invariant @keeps_searches_of(old self)
     invariant @last_sensors[..at] == sensors[..at]
       and @last_sensors[at..] == (old @last_sensors)[at..]
     invariant every needle in 0..@size() {
@@ -305,6 +322,7 @@ internal fn Panel.motion(self, needle: Size) -> Motion {
 
 fn Panel.sensors_changed(edit self, at: Size, byte: u8) {
   claim @continues(old self) and @has_readings_of(old self) and @keeps_plans_of(old self)
+  claim @keeps_searches_of(old self)
   claim @last_sensors == (old @last_sensors).with_item_at(at, byte)
   claim every needle in 0..@size() {
     if needle / lanes == at {
@@ -333,7 +351,7 @@ fn Panel.sensors_changed(edit self, at: Size, byte: u8) {
 }
 
 fn Panel.check_homing(edit self) {
-  claim @continues(old self) and @has_readings_of(old self)
+  claim @continues(old self) and @has_readings_of(old self) and @keeps_searches_of(old self)
   claim every at, needle in old @needles { needle.status == :homing or @matches(old self, at) }
 
   var is_any_homing = false
@@ -405,6 +423,16 @@ spec fn Panel.keeps_plans_of(self, other: Panel) -> Bool {
           or @motion(at) == other.motion(at)))
   }
 }
+
+// Whether each needle still knows where its search began, and has the same count unless it's homed.
+spec fn Panel.keeps_searches_of(self, other: Panel) -> Bool {
+  every at, before in other.needles {
+    @needles[at].search_start == before.search_start
+      and (@needles[at].status == :homed or @count(at) == other.count(at))
+  }
+}
+
+internal spec fn Panel.search_start(self, needle: Int) -> Int { @needles[needle].search_start }
 
 // Whether a step is the calibrated one for a reading. A compass's is within its first turn.
 internal spec fn Panel.is_step_for(self, needle: Int, reading: F64, step: Int) -> Bool {

@@ -88,6 +88,11 @@ pub fn search(edit panel: Panel, needle: Int, calls: [Call]) {
 
   panel.home(needle)
   for call in calls {
+    invariant needle < panel.size()
+      and panel.is_altimeter(needle)
+      and panel.status(needle) != :homed
+    invariant panel.search_start(needle) == (old panel).count(needle)
+
     match call {
       :show(at, reading) => panel.show(at, reading) catch _ {}
       :home(at) => panel.home(at)

@@ -31,6 +31,9 @@ pub type Needle {
   // The step that the Motion is heading for. Until the needle is homed, it's only a guess.
   target: Int = 0,
 
+  // Where the needle was when it began homing.
+  pub readonly search_start: Int = 0,
+
   // Where the needle was when its sensor came on, while that's still on.
   sensor_on_at: Int? = none,
 }
@@ -106,6 +109,7 @@ pub fn Needle.home(edit self, edit motion: Motion, phase: Int) {
   claim @is_safe(motion) and motion.continues(old motion)
   claim @wanted == old @wanted and @is_homing_in_step(motion, phase)
 
+  if @status != :homing { @search_start = @position(motion) }
   to_stopping_point = motion.stopping_point()
   steps = match @dial.travel {
     // Wherever it starts, it stalls on the low stop. A stalled rotor's place depends on the last
@@ -116,7 +120,7 @@ pub fn Needle.home(edit self, edit motion: Motion, phase: Int) {
       far_enough - (phase + motion.steps_left + far_enough).floor_mod(cycle)
     }
 
-    // Searching toward step 0 keeps failed searches from winding an altimeter up and up.
+    // Searching toward step 0 keeps restarted searches from winding an altimeter up and up.
     :compass(turn) | :multi_turn(turn) => {
       to_stopping_point + if @position(motion) <= 0 { 2 * turn } else { -2 * turn }
     }
@@ -130,7 +134,7 @@ pub fn Needle.home(edit self, edit motion: Motion, phase: Int) {
 
 // Call this when a needle that's homing has come to the end of its run.
 pub fn Needle.finish_homing(edit self, edit motion: Motion) {
-  proved require @is_safe(motion) and motion.is_settled()
+  proved require @is_safe(motion) and @status == :homing and motion.is_settled()
 
   claim @is_safe(motion) and motion.continues(old motion)
   claim @wanted == old @wanted
@@ -140,6 +144,11 @@ pub fn Needle.finish_homing(edit self, edit motion: Motion) {
     @sensor_on_at = none
     @status = :homed
     @aim(edit motion)
+  } else if @dial.travel is :multi_turn(_) and @target != @search_start {
+    // If its sensor is dead it has made those turns, and if it's stuck it hasn't. Going back makes
+    // the count right either way.
+    motion.move_target(@search_start - @target)
+    @target = @search_start
   } else {
     @status = :index_not_found
   }
@@ -314,6 +323,10 @@ pub spec fn Needle.is_safe(self, motion: Motion) -> Bool {
   @is_clear(motion)
     and (@status != :homed or (@target == @wanted and @is_aimed_the_short_way(motion)))
     and (@status != :homing or 4 * motion.cruise <= motion.top_speed)
+    and (@status != :index_not_found or motion.is_settled())
+    and (@status != :index_not_found
+      or @dial.travel is not :multi_turn(_)
+      or @target == @search_start)
 }
 
 // A compass's target is within half a turn, give or take a step, of where it could stop.

@@ -35,8 +35,8 @@ test "a dead sensor is reported, and homing can be tried again" {
   var cockpit = Cockpit.new([altimeter()])
   cockpit.rig.needle(0).forced_sensor = each(false, true)
   cockpit.panel.show(0, 420.0)
-  cockpit.run(2500)
-  expect cockpit.panel.status(0) == :index_not_found and cockpit.position() == 200
+  cockpit.run(5000)
+  expect cockpit.panel.status(0) == :index_not_found and cockpit.position() == 0
   expect cockpit.panel.position(0) is none and not cockpit.panel.is_settled(0)
 
   cockpit.rig.needle(0).forced_sensor = none
@@ -121,10 +121,32 @@ test "a sensor that came on before a gauge was homed says nothing when it goes o
   expect cockpit.position() == 25 and cockpit.panel.slips_corrected(0) == 0
 }
 
-test "failed searches go two turns each, and don't wind an altimeter up" {
+test "an altimeter's failed searches each go two turns, and come back" {
   var cockpit = Cockpit.new([altimeter()])
   cockpit.rig.needle(0).forced_sensor = false
-  for expected in [200, 0, 200, 0] {
+  for searches in 1..=4 {
+    cockpit.run(5000)
+    expect cockpit.panel.status(0) == :index_not_found and cockpit.position() == 0
+    expect cockpit.paths[0].max() == 200 and cockpit.steps_made() == 400 * searches
+    cockpit.panel.home(0)
+  }
+}
+
+test "searches that keep being restarted don't wind an altimeter up" {
+  var cockpit = Cockpit.new([altimeter()])
+  cockpit.rig.needle(0).forced_sensor = false
+  for _ in 0..10 {
+    cockpit.run(1000)
+    cockpit.panel.home(0)
+  }
+
+  expect cockpit.paths[0].all(step => step.abs() <= 200)
+}
+
+test "a compass's failed searches go two turns each" {
+  var cockpit = Cockpit.new([compass()])
+  cockpit.rig.needle(0).forced_sensor = false
+  for expected in [240, 0, 240, 0] {
     cockpit.run(2500)
     expect cockpit.panel.status(0) == :index_not_found and cockpit.position() == expected
     cockpit.panel.home(0)
@@ -180,7 +202,8 @@ test "no failed search costs an altimeter a turn, whatever made it fail" (
       cockpit.panel.home(0)
     }
 
-    cockpit.run(5000)
+    // At most it has 2 turns to go and 6 to come back, at 125 steps a second.
+    cockpit.run(7000)
     expect cockpit.panel.status(0) == :index_not_found
     cockpit.rig.needle(0).is_jammed = false
     cockpit.rig.needle(0).forced_sensor = none
