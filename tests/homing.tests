@@ -214,3 +214,13 @@ test "no failed search costs an altimeter a turn, whatever made it fail" (
   cockpit.go_to(420.0)
   expect cockpit.position() == 420
 }
+
+test "a sensor that's wired the wrong way up is reported" {
+  var cockpit = Cockpit.new([each(compass(), altimeter())])
+  for _ in 0..5000 {
+    cockpit.panel.tick([cockpit.rig.sensors[0] ^ 1])
+    cockpit.rig.latch(cockpit.panel.words)
+  }
+
+  expect cockpit.panel.status(0) == :index_not_found
+}

@@ -144,3 +144,12 @@ test "every slip is corrected and counted, and not just the first" {
     expect cockpit.position() == to and cockpit.panel.slips_corrected(0) == slips
   }
 }
+
+test "a sensor that sticks on for most of a turn moves nothing" {
+  var cockpit = Cockpit.showing(altimeter(), 50.0)
+  cockpit.rig.needle(0).forced_sensor = true
+  cockpit.go_to(146.0)
+  cockpit.rig.needle(0).forced_sensor = none
+  cockpit.settle()
+  expect cockpit.position() == 146 and cockpit.panel.slips_corrected(0) == 0
+}
