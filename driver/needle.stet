@@ -286,8 +286,8 @@ pub spec fn Needle.heeds_sensor(
   on_at = before.sensor_on_at else return is_unchanged
 
   width = sensor.last - sensor.first + 1
-  passed_up = @is_same_place(count_before, on_at + width)
-  passed_down = @is_same_place(count_before, on_at - width)
+  passed_up = count_before == on_at + width
+  passed_down = count_before == on_at - width
   actual = if passed_up { sensor.last + 1 } else { sensor.first - 1 }
   if not (passed_up or passed_down) or @is_same_place(count_before, actual) { return is_unchanged }
   @is_same_place(count, actual)

@@ -153,3 +153,19 @@ test "a sensor that sticks on for most of a turn moves nothing" {
   cockpit.settle()
   expect cockpit.position() == 146 and cockpit.panel.slips_corrected(0) == 0
 }
+
+test "only a pulse of just its sensor's width moves a needle, even one that's crossing north" {
+  (instrument, width) = each((compass(), 5), (altimeter(), 4))
+  direction = each(1, -1)
+  var cockpit = Cockpit.showing(instrument, 360.0)
+  cockpit.rig.needle(0).forced_sensor = false
+  cockpit.go_to(F64(360 - direction))
+  cockpit.rig.needle(0).forced_sensor = true
+  for steps in 1..=260 {
+    cockpit.go_to(F64(360 + direction * (steps - 1)))
+    var panel = copy cockpit.panel
+    panel.tick([0])
+    expect panel.slips_corrected(0) == Int(steps == width)
+    expect (panel.position(0) != cockpit.panel.position(0)) == (steps == width)
+  }
+}
