@@ -133,7 +133,11 @@ pub fn Panel.show(edit self, needle: Int, reading: F64) fails NotFinite {
   }
 
   claim @continues(old self) and @last_sensors == old @last_sensors
-  claim @needles[needle].has_sensed_as((old @needles)[needle])
+  claim @needles[needle].has_sensed_as(
+    @motion(needle),
+    (old @needles)[needle],
+    (old self).motion(needle),
+  )
   claim @status(needle) == (old self).status(needle) and @keeps_searches_of(old self)
   claim every other in 0..@size() { other == needle or @matches(old self, other) }
 

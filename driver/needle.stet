@@ -83,7 +83,8 @@ pub fn Needle.show(edit self, edit motion: Motion, reading: F64) -> Bool {
   proved require @is_safe(motion)
 
   claim @is_safe(motion) and motion.continues(old motion)
-  claim result == reading.is_finite() and @status == old @status and @has_sensed_as(old self)
+  claim result == reading.is_finite() and @status == old @status
+  claim @has_sensed_as(motion, old self, old motion)
   claim if result { @dial.step_for(reading) == @wanted } else { @wanted == old @wanted }
 
   // A reading never makes a needle lose count, except that a compass forgets whole turns.
@@ -177,7 +178,7 @@ pub fn Needle.sensor_changed(edit self, edit motion: Motion, is_on: Bool) {
   }
 
   on_at = @sensor_on_at.take() else return
-  actual = step_after_pass(sensor, @steps_between(on_at, position)) else return
+  actual = step_after_pass(sensor, position - on_at) else return
   error = @steps_between(position, actual)
   match @status {
     :homed if error != 0 => @slips_corrected += 1
@@ -216,6 +217,10 @@ fn Needle.aim(edit self, edit motion: Motion) {
 
   motion.move_target(steps)
   motion.glide(@smoothing_ticks)
+
+  // A compass's count may jump by whole turns here, which mustn't change the length of a pulse.
+  jump = @wanted - (@target + steps)
+  if edit @sensor_on_at is some(on_at) { on_at += jump }
   @target = @wanted
 }
 
@@ -223,11 +228,6 @@ fn Needle.aim(edit self, edit motion: Motion) {
 fn Needle.steps_between(self, from: Int, to: Int) -> Int {
   claim @is_same_place(to, from + result)
   claim @is_same_place(to, from) == (result == 0)
-  claim if @dial.sensor is some(sensor) {
-    width = sensor.last - sensor.first + 1
-    @is_same_place(to, from + width) == (result == width)
-      and @is_same_place(to, from - width) == (result == -width)
-  }
 
   match @dial.travel {
     :end_stops(_) => to - from
@@ -307,8 +307,21 @@ spec fn Needle.is_same_place(self, count: Int, other: Int) -> Bool {
   }
 }
 
-pub spec fn Needle.has_sensed_as(self, other: Needle) -> Bool {
-  @sensor_on_at == other.sensor_on_at and @slips_corrected == other.slips_corrected
+// Whether two needles have had as many slips, and have made as many steps since their sensors came
+// on.
+pub spec fn Needle.has_sensed_as(
+  self,
+  motion: Motion,
+  other: Needle,
+  other_motion: Motion,
+) -> Bool {
+  @steps_on_sensor(motion) == other.steps_on_sensor(other_motion)
+    and @slips_corrected == other.slips_corrected
+}
+
+spec fn Needle.steps_on_sensor(self, motion: Motion) -> Int? {
+  on_at = @sensor_on_at else return none
+  @count(motion) - on_at
 }
 
 // A gauge's run against its stop will end with its coils at the start of their cycle.
