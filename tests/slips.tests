@@ -169,3 +169,13 @@ test "only a pulse of just its sensor's width moves a needle, even one that's cr
     expect (panel.position(0) != cockpit.panel.position(0)) == (steps == width)
   }
 }
+
+test "a needle that catches on its sensor's edge, and springs back, hasn't passed it" {
+  dial = Dial.with_stops(60, [(4.0, 4), (56.0, 56)], Sensor { first: 20, last: 21 })
+  var cockpit = Cockpit.showing(Instrument { motor, dial }, 20.0)
+  cockpit.rig.needle(0).is_jammed = true
+  cockpit.go_to(18.0)
+  cockpit.rig.needle(0).is_jammed = false
+  cockpit.settle()
+  expect cockpit.position() == 18 and cockpit.panel.slips_corrected(0) == 0
+}
