@@ -1,4 +1,4 @@
-import needles { Dial, Instrument, Mark, Motor, Sensor }
+import needles { Coils, Dial, Instrument, Mark, Motor, Sensor }
 import ./cockpit { Cockpit, altimeter, compass, gauge, motor }
 
 const fast_motor = Motor { ..motor, max_speed: 1000, max_acceleration: 4000 }
@@ -178,4 +178,27 @@ test "a needle that catches on its sensor's edge, and springs back, hasn't passe
   cockpit.rig.needle(0).is_jammed = false
   cockpit.settle()
   expect cockpit.position() == 18 and cockpit.panel.slips_corrected(0) == 0
+}
+
+// The second gauge is the first one's twin, with no sensor.
+test "after a jam on or near its sensor, a needle is put right or left alone, and never misled" {
+  fitted = Motor { ..fast_motor, coils: each(Coils.all) }
+  sensor = Sensor { first: 20, last: each(21, 22, 23, 28) }
+  marks: List<Mark> = [(4.0, 4), (56.0, 56)]
+  dials = [Dial.with_stops(60, marks, sensor), Dial.with_stops(60, marks)]
+  var homed = Cockpit.new(dials.map(dial => Instrument { motor: fitted, dial, smoothing: 0s }))
+  homed.send_all(each(15.0, 33.0))
+  for jammed_at in sensor.first - 1..=sensor.last + 1 {
+    for freed_at in jammed_at - 10..=jammed_at + 10 {
+      var cockpit = copy homed
+      cockpit.send_all(F64(jammed_at))
+      for at in 0..2 { cockpit.rig.needle(at).is_jammed = true }
+      cockpit.send_all(F64(freed_at))
+      for at in 0..2 { cockpit.rig.needle(at).is_jammed = false }
+      for reading in [freed_at, 15, 33] {
+        cockpit.send_all(F64(reading))
+        expect cockpit.position(0) == reading or cockpit.position(0) == cockpit.position(1)
+      }
+    }
+  }
 }
