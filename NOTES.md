@@ -21,6 +21,7 @@
 - A step falls on a tick, so the top speed is rounded down to one step in a whole number of ticks. A needle takes at least 256 ticks to reach that speed.
 - Marks must be at least 4 steps from the end stops, and a sensor at least 8. A sensor near a stop lowers the needle's top speed, so that it can brake in time after finding a slip.
 - A sensor must be on for at least 2 steps, and for less than half a turn.
+- A pass counts if the needle made just the sensor's width in steps while it was on, and not against the way that it came in. A needle that loses steps on the sensor itself is corrected at its next pass.
 - Homing runs at a quarter of the top speed, and a needle that's going faster brakes to that first. A needle that doesn't find its sensor in two turns stops, and waits to be homed again. An altimeter first searches its way back to where it began, so that it keeps its turn whether it was stuck or its sensor was dead.
 - A sensor can't count turns, so an altimeter is taken to start within half a turn of step 0, and to slip by less than half a turn. If one motor drives several geared hands, put the sensor on the slowest, and give its turn as `steps_per_turn`.
 - Coils stay powered at rest.

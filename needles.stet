@@ -402,7 +402,7 @@ spec fn Panel.heeds_sensor(self, earlier: Panel, needle: Int, count: Int) -> Boo
     or @needles[needle].heeds_sensor(
       count,
       before,
-      earlier.count(needle),
+      earlier.motion(needle),
       earlier.is_sensor_on(needle),
       @is_sensor_on(needle),
     )

@@ -36,6 +36,9 @@ pub type Needle {
 
   // Where the needle was when its sensor came on, while that's still on.
   sensor_on_at: Int? = none,
+
+  // Which way it was going then: 1 for up, -1 for down, or 0 if it was at rest.
+  entry_direction: Int = 0,
 }
   claim every method { @has_settings_of(old self) }
 
@@ -167,18 +170,19 @@ pub fn Needle.sensor_changed(edit self, edit motion: Motion, is_on: Bool) {
   }
 
   claim if old @status == :homed {
-    @heeds_sensor(@count(motion), old self, (old self).count(old motion), not is_on, is_on)
+    @heeds_sensor(@count(motion), old self, old motion, not is_on, is_on)
   }
 
   sensor = @dial.sensor else return
   position = @position(motion)
   if is_on {
     @sensor_on_at = position
+    @entry_direction = Int(motion.speed).sign()
     return
   }
 
   on_at = @sensor_on_at.take() else return
-  actual = step_after_pass(sensor, position - on_at) else return
+  actual = step_after_pass(sensor, position - on_at, @entry_direction) else return
   error = @steps_between(position, actual)
   match @status {
     :homed if error != 0 => @slips_corrected += 1
@@ -193,10 +197,11 @@ pub fn Needle.sensor_changed(edit self, edit motion: Motion, is_on: Bool) {
 }
 
 // Where a needle must be if its sensor stayed on while it moved by some steps. Only a pass over the
-// sensor's whole width says. Anything else is noise, a jam, or a needle that turned back.
-fn step_after_pass(sensor: Sensor, steps: Int) -> Int? {
-  if steps == sensor.width() { return sensor.last + 1 }
-  if steps == -sensor.width() { return sensor.first - 1 }
+// sensor's whole width says, and not one against the way that the needle came in. Anything else is
+// noise, a jam, or a needle that turned back.
+fn step_after_pass(sensor: Sensor, steps: Int, entry_direction: Int) -> Int? {
+  if steps == sensor.width() and entry_direction >= 0 { return sensor.last + 1 }
+  if steps == -sensor.width() and entry_direction <= 0 { return sensor.first - 1 }
   none
 }
 
@@ -272,22 +277,31 @@ pub spec fn Needle.heeds_sensor(
   self,
   count: Int,
   before: Needle,
-  count_before: Int,
+  motion_before: Motion,
   was_on: Bool,
   is_on: Bool,
 ) -> Bool {
+  count_before = before.count(motion_before)
   is_unchanged = count == count_before and @slips_corrected == before.slips_corrected
   sensor = @dial.sensor else return is_unchanged
-  if is_on == was_on { return is_unchanged and @sensor_on_at == before.sensor_on_at }
+  if is_on == was_on {
+    return is_unchanged
+      and @sensor_on_at == before.sensor_on_at
+      and @entry_direction == before.entry_direction
+  }
+
   if is_on {
-    return is_unchanged and @sensor_on_at is some(step) and step == count_before
+    return is_unchanged
+      and @sensor_on_at is some(step)
+      and step == count_before
+      and @entry_direction == Int(motion_before.speed).sign()
   }
 
   on_at = before.sensor_on_at else return is_unchanged
 
   width = sensor.last - sensor.first + 1
-  passed_up = count_before == on_at + width
-  passed_down = count_before == on_at - width
+  passed_up = count_before == on_at + width and before.entry_direction >= 0
+  passed_down = count_before == on_at - width and before.entry_direction <= 0
   actual = if passed_up { sensor.last + 1 } else { sensor.first - 1 }
   if not (passed_up or passed_down) or @is_same_place(count_before, actual) { return is_unchanged }
   @is_same_place(count, actual)
@@ -316,6 +330,7 @@ pub spec fn Needle.has_sensed_as(
   other_motion: Motion,
 ) -> Bool {
   @steps_on_sensor(motion) == other.steps_on_sensor(other_motion)
+    and @entry_direction == other.entry_direction
     and @slips_corrected == other.slips_corrected
 }
 
