@@ -57,11 +57,15 @@ pub type Dial { marks: List<Mark>, pub readonly travel: Travel, pub readonly sen
 
 // A dial whose needle has `span` steps between its end stops. Step 0 is at the low stop.
 pub fn Dial.with_stops(span: Step, marks: [Mark], sensor: Sensor? = none) -> Dial fails DialError {
+  claim if succeeds { result.is_made_of(marks, :end_stops(span), sensor) }
+
   checked_dial(marks, :end_stops(span), sensor)
 }
 
 // A dial whose needle goes the short way around. Its marks cover one turn, such as from 0 to 360.
 pub fn Dial.compass(steps_per_turn: Step, marks: [Mark], sensor: Sensor) -> Dial fails DialError {
+  claim if succeeds { result.is_made_of(marks, :compass(steps_per_turn), sensor) }
+
   dial = checked_dial(marks, :compass(steps_per_turn), sensor)
   if (marks[marks.size - 1].1 - marks[0].1).abs() != steps_per_turn {
     fail :marks_must_span_one_turn
@@ -73,6 +77,10 @@ pub fn Dial.compass(steps_per_turn: Step, marks: [Mark], sensor: Sensor) -> Dial
 // A dial whose needle makes every turn, as on an altimeter. Its marks cover all of its turns.
 pub fn Dial.multi_turn(steps_per_turn: Step, marks: [Mark], sensor: Sensor) -> Dial
     fails DialError {
+  claim if succeeds {
+    result.is_made_of(marks, :multi_turn(steps_per_turn), sensor)
+  }
+
   checked_dial(marks, :multi_turn(steps_per_turn), sensor)
 }
 
@@ -142,4 +150,8 @@ fn Dial.wrapped(self, reading: F64) -> F64 {
   // Each is reduced by itself, since the difference of two huge numbers could overflow.
   turn = high - low
   low + (reading.floor_mod(turn) - low.floor_mod(turn)).floor_mod(turn)
+}
+
+pub spec fn Dial.is_made_of(self, marks: [Mark], travel: Travel, sensor: Sensor?) -> Bool {
+  identical(@marks[..], marks) and @travel == travel and @sensor == sensor
 }
