@@ -49,6 +49,27 @@ test "it's as steady at any tick rate, going down, and on a compass that passes 
   expect pace - 1 <= slowest and fastest <= pace + 1
 }
 
+type SlowPace = Int where 3 <= it < 60  // Steps in a second.
+
+// At three steps to a degree, a standard turn and a climb of 500 feet a minute are both 9 steps a
+// second.
+test "a slow change is shown without dashing from reading to reading" (
+  gaps: [Gap; 12],
+  pace: SlowPace,
+) {
+  path = fly(altimeter(), pace, gaps.map(gap => Int(gap)), 10_000).paths[0]
+
+  // How far it trails the true reading at each of its steps, in 10,000ths of a step.
+  var lags = List<Int>()
+  for tick in 19_000..40_000 {
+    if path[tick] != path[tick - 1] { lags.push(tick * pace - 10_000 * path[tick]) }
+  }
+
+  // It wanders by no more than a faster needle may, which is a step either way.
+  lags.sort()
+  expect lags[lags.size - 1] - lags[0] <= 20_000
+}
+
 test "longer smoothing bridges longer gaps" {
   gaps = [380, 20, 150, 7, 300]
   rate = each(1000, 10_000)
