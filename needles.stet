@@ -226,6 +226,13 @@ pub fn Panel.tick(edit self, sensors: [u8]) {
         or @count(at) == (old self).count(at) + @step_since(old self, at))
   }
 
+  // Not even homing changes an altimeter's count by more than half a turn.
+  claim every at, needle in @needles {
+    if needle.dial.travel is :multi_turn(turn) {
+      2 * (@count(at) - @step_since(old self, at) - (old self).count(at)).abs() <= turn
+    }
+  }
+
   // Every homed needle heeds its own sensor, before it makes its step.
   claim @last_sensors == sensors
   claim every at in 0..@size() {
@@ -357,6 +364,7 @@ fn Panel.sensors_changed(edit self, at: Size, byte: u8) {
 fn Panel.check_homing(edit self) {
   claim @continues(old self) and @has_readings_of(old self) and @keeps_searches_of(old self)
   claim every at, needle in old @needles { needle.status == :homing or @matches(old self, at) }
+  claim every at in 0..@size() { not @is_altimeter(at) or @count(at) == (old self).count(at) }
 
   var is_any_homing = false
   for needle in 0..@size() {
@@ -429,10 +437,16 @@ spec fn Panel.keeps_plans_of(self, other: Panel) -> Bool {
 }
 
 // Whether each needle still knows where its search began, and has the same count unless it's homed.
+// Even then, an altimeter's is within half a turn.
 spec fn Panel.keeps_searches_of(self, other: Panel) -> Bool {
   every at, before in other.needles {
     @needles[at].search_start == before.search_start
       and (@needles[at].status == :homed or @count(at) == other.count(at))
+      and if before.dial.travel is :multi_turn(turn) {
+        2 * (@count(at) - other.count(at)).abs() <= turn
+      } else {
+        true
+      }
   }
 }
 

@@ -143,6 +143,10 @@ pub fn Needle.finish_homing(edit self, edit motion: Motion) {
   claim @is_safe(motion) and motion.continues(old motion)
   claim @wanted == old @wanted
 
+  // A gauge is now on its low stop. Any other needle can only be homed by its sensor.
+  claim (@status == :homed) == (@dial.travel is :end_stops(_))
+  claim if @status == :homed { @count(motion) == 0 }
+
   if @dial.travel is :end_stops(_) {
     @target = 0
     @sensor_on_at = none
