@@ -3,7 +3,12 @@
 ## Open questions
 - The spec doesn't say how a needle with end stops is homed. Here it's run slowly against its low stop, so homing is the one time that it's driven into a stop.
 - An index sensor only shows a slip when the needle passes it. Should a needle that stays away from its sensor go and check? Here it doesn't, since that would show a false reading in flight.
-- Nothing says how an altimeter knows which turn it's on at power-up. Here it's assumed to have been left near zero.
+- Nothing says how an altimeter knows which turn it's on at power-up. Here it's assumed to have been left near zero, so one that's restarted at 5,000 feet then shows 10,000. Should `Panel.new` take a saved position? The caller would have to store one.
+- Should an altimeter count its sensor's passes? Here a jam of more than half a turn leaves it whole turns out for good. Counting would mend that, but then each pulse that was missed would cost a turn.
+- Should a gauge wait for a second pass before it believes a large slip? Here one pulse of the sensor's width is enough, so noise of just that length can send it into a stop. Waiting would leave a real slip in place for longer, which can too.
+- Should a gauge with a sensor sweep over it before it says that it's homed? Here one that's stuck or unpowered while it homes says `:homed`, and can then be driven into its high stop.
+- Is it worth slowing a gauge whose sensor is near a stop? Here it's always slowed, in case it has slipped. With the sensor 8 steps from a stop, the README's gauge takes 6 s to sweep, and not 0.9.
+- Are slow needles smooth enough? Readings are rounded to steps, so at 9 steps a second, with readings 5 to 80 ms apart, the steps come 68 to 165 ms apart. A `smoothing` of 300 ms makes that 98 to 124. Planning from the unrounded reading might do as well with less lag.
 
 ## Rules that must always hold
 1. No needle goes faster, or changes speed more sharply, than its motor allows, even when its target reverses.

@@ -37,9 +37,13 @@ Between two marks the scale is a straight line, so give an uneven dial as many a
 |-|-|-|
 | `Dial.with_stops(span, marks, sensor)` | Stays between two end stops. The sensor is optional. | It runs slowly against the low stop, which is step 0. |
 | `Dial.compass(steps_per_turn, marks, sensor)` | Goes the short way around. Readings wrap. | It turns until it passes its sensor. |
-| `Dial.multi_turn(steps_per_turn, marks, sensor)` | Makes every turn, as on an altimeter. | The same. |
+| `Dial.multi_turn(steps_per_turn, marks, sensor)` | Makes every turn, as on an altimeter. | The same, taking it to have started within half a turn of step 0. |
 
-`Sensor { first, last }` is an index sensor that's on from step `first` to step `last`. Measure it exactly: a pulse of any other width is ignored as noise. Each time that a needle passes right over its sensor, any slip is corrected. Until then the driver can't know of the slip, so the needle reads wrong, and could touch a stop.
+Nothing tells an altimeter which turn it's on. So before you switch off or make a new Panel, show it the reading for step 0, and wait for `is_settled`. Otherwise it will be out by whole turns.
+
+`Sensor { first, last }` is an index sensor that's on from step `first` to step `last`. Measure it exactly: a pulse of any other width is ignored as noise. Each time that a needle passes right over its sensor, any slip is corrected. Until then the driver can't know of the slip, so the needle reads wrong, and could be driven into a stop. So could one whose sensor gives a false pulse of just the right width, which looks like a pass. A wider sensor makes that less likely.
+
+Put a gauge's sensor near the middle of its scale. One near a stop lowers the needle's top speed, to leave it room to brake, and one that isn't between the marks may never be passed.
 
 ## The panel
 | Call | What it does |
@@ -63,24 +67,24 @@ Time is counted in ticks, so the limits hold if the words are latched evenly. Af
 Eight needles advance at once in a vector, and make one word. On one core of a recent Xeon, a tick of 48 moving needles takes 45 ns (85 ns without AVX-512), and a reading 26 ns. bench/main.stet runs an hour of that at 20,000 ticks a second, in under 4 seconds.
 
 ## What's proved
-These hold for a panel of any size, and for any readings and sensor inputs. They're about the words, and the driver's own count of each needle's motion, which the motor's step is always less than one step from. They say nothing about a call that panics.
-- **Settings.** Each needle has its own instrument's motor, dial and smoothing time, and keeps them. `Panel.new` only refuses a motor that's too slow to speed up for the tick rate.
+These hold for a panel of any size, and for any readings and sensor inputs. They're about the words, and the driver's own count of each needle's motion, which the motor's step is always less than one step from. The real needle only matches that count if it homed properly, and has had no slip or false pulse since it last passed its sensor. The proofs say nothing about a call that panics.
+- **Settings.** Each needle has its own instrument's motor, dial and smoothing time, and keeps them. A dial has the marks, travel and sensor that you gave it. `Panel.new` only refuses a motor that's too slow to speed up for the tick rate.
 - **Limits.** A needle's speed, and its change in speed in a tick, stay within its motor's limits. After the first tick, its 4 bits in the words never change twice within 1 / `max_speed`.
 - **No lost steps.** Each tick's words hold every motor's coil pattern where Wiring says, and spare outputs are off. A pattern moves through its sequence by just the step that its needle made. A homed needle counts that step.
 - **End stops.** A homed needle stays homed until you home it again, and stays from step 0 to `span`. A real stop may be up to half a coil cycle inside those, and no step toward a stop takes the needle past there, even just after a slip is corrected.
 - **Arrival.** A homed needle whose reading holds still comes to rest on exactly the step that was chosen for it, and stays there. If its sensor shows a slip on the way, that starts again from the corrected count. Other needles' readings don't disturb it, and nor does the same reading again.
 - **Turns.** `show` aims a compass that has settled at most half a turn away, and a moving one at most half a turn and a step from where it could stop. It never changes an altimeter's count, so the needle has every turn still to make.
-- **Slips.** When a homed needle's sensor has been on for just its width, and goes off, the count is set to the step beyond the sensor, however wrong it was. On a dial with no stops that's give or take whole turns, and an altimeter's count changes by at most half a turn. No other sensor input changes a homed needle's count, or `slips_corrected`.
-- **Homing.** A needle that's homing goes at a quarter of its top speed at most, or is braking to that. A gauge's run ends at the start of a coil cycle.
+- **Slips.** When a homed needle's sensor comes on, stays on for just its width in steps, and goes off, the count is set to the step beyond the sensor, however wrong it was. Those steps mustn't be against the way that the needle came in. On a dial with no stops that's give or take whole turns, and an altimeter's count changes by at most half a turn. No other sensor input changes a homed needle's count, or `slips_corrected`.
+- **Homing.** A needle that's homing goes at a quarter of its top speed at most, or is braking to that. A gauge's run ends at the start of a coil cycle, and that's counted as step 0. Finding its sensor changes an altimeter's count by at most half a turn. One that's homed again and gives up is back at the count where it began, and one with no reading is sent to where it was taken to start.
 - `tick` always ends, and neither it nor `show` allocates.
 
 ## What's only tested
-The tests of real needles use the simulated rig. Nothing has run on real motors.
+The tests of real needles use the simulated rig, whose rotors have no inertia, and whose sensors switch at once, on exact steps. Nothing has run on real motors.
 - That the step that's chosen for a reading is the nearest one. It's compared with exact arithmetic.
 - That homing ends, with a count that matches the real needle, and that a gauge has slowed down before it meets its stop.
-- That a real pass over a sensor gives the pulse that the driver looks for, and so that the real needle is right after a slip.
-- That a steady change is shown without stutter, at 500 to 10,000 ticks a second, and how far the needle trails it.
-- That a needle goes as fast as its limits allow.
+- That a real pass over a sensor gives the pulse that the driver looks for, and so that the real needle is right after a slip. One jam on the sensor doesn't mislead it, though two can, until the next pass.
+- That a steady change is shown evenly to within a step either way, at 500 to 10,000 ticks a second, and how far the needle trails it.
+- That a needle goes as fast as its limits allow, where the tick rate is high enough to reach them. NOTES.md says how they're rounded.
 - That each needle of a panel does just what it would do alone, even while it's homing.
 - That no settings, readings or sensor inputs cause a panic.
 
