@@ -76,6 +76,23 @@ pub fn Cockpit.settle(edit self) {
   panic("the needles didn't settle in a minute")
 }
 
+// Runs until the very tick in which the first needle is homed, or gives up.
+pub fn Cockpit.finish_homing(edit self) {
+  for _ in 0..60 * @rate {
+    if @panel.status(0) != :homing { return }
+    @run(1)
+  }
+
+  panic("the needle was still homing after a minute")
+}
+
+// Runs with the first needle held still, and then frees it.
+pub fn Cockpit.jam(edit self, ticks: Int) {
+  @rig.needle(0).is_jammed = true
+  @run(ticks)
+  @rig.needle(0).is_jammed = false
+}
+
 pub fn Cockpit.go_to(edit self, reading: F64) {
   @panel.show(0, reading)
   @settle()

@@ -1,0 +1,16 @@
+// Instruments of a real size, with README.md's motor and tick rate.
+import needles { Dial, Instrument, Motor, Sensor }
+import ./cockpit { Cockpit }
+
+pub const second = 10_000  // In ticks.
+pub const motor = Motor { coils: :six_state, max_speed: 1500, max_acceleration: 6000 }
+
+pub fn gauge(sensor: Sensor? = Sensor { first: 468, last: 473 }) -> Instrument {
+  dial = Dial.with_stops(945, [(0.0, 10), (40.0, 50), (100.0, 470), (200.0, 930)], sensor)
+  Instrument { motor, dial }
+}
+
+// A cockpit that has yet to tick, with one needle that's really at a step.
+pub fn start(instrument: Instrument, step: Int) -> Cockpit {
+  Cockpit.new([instrument], step, rate: second)
+}
