@@ -78,6 +78,11 @@ pub type Panel {
     every at, needle in old @needles { needle.status != :homed or @needles[at].status == :homed }
   }
 
+  // Only a tick reads the sensors, so no other call can leave a needle newly homed.
+  claim every pub method except [tick] {
+    every at, needle in old @needles { needle.status == :homed or @needles[at].status != :homed }
+  }
+
 // Every needle starts homing at the first tick. Until it's given a reading, an altimeter then waits
 // at step 0, and any other needle at its dial's lowest reading.
 pub fn Panel.new(tick_rate: TickRate, instruments: [Instrument]) -> Panel fails TimerTooFast {
@@ -89,7 +94,7 @@ pub fn Panel.new(tick_rate: TickRate, instruments: [Instrument]) -> Panel fails 
     result.size() == instruments.size
       and result.tick_rate == tick_rate
       and every at, instrument in instruments {
-        result.needles[at].is_set_up_for(instrument, tick_rate)
+        result.needles[at].is_set_up_for(instrument, tick_rate) and result.status(at) == :homing
       }
   }
 
@@ -233,7 +238,8 @@ pub fn Panel.tick(edit self, sensors: [u8]) {
     }
   }
 
-  // Every homed needle heeds its own sensor, before it makes its step.
+  // Every needle heeds its own sensor, before it makes its step. Only a pass over that corrects a
+  // slip, or homes a needle that has one.
   claim @last_sensors == sensors
   claim every at in 0..@size() {
     @heeds_sensor(old self, at, @count(at) - @step_since(old self, at))
@@ -403,17 +409,16 @@ spec fn Panel.continues(self, other: Panel) -> Bool {
   }
 }
 
-// Whether a needle that was homed in an earlier panel has done right by what its sensor did since.
+// Whether a needle has done right by what its sensor did since an earlier panel.
 spec fn Panel.heeds_sensor(self, earlier: Panel, needle: Int, count: Int) -> Bool {
   before = earlier.needles[needle]
-  before.status != :homed
-    or @needles[needle].heeds_sensor(
-      count,
-      before,
-      earlier.motion(needle),
-      earlier.is_sensor_on(needle),
-      @is_sensor_on(needle),
-    )
+  was_on = earlier.is_sensor_on(needle)
+  is_on = @is_sensor_on(needle)
+  if before.status == :homed {
+    @needles[needle].heeds_sensor(count, before, earlier.motion(needle), was_on, is_on)
+  } else {
+    @needles[needle].is_homed_only_by_a_pass(count, before, earlier.motion(needle), was_on, is_on)
+  }
 }
 
 spec fn Panel.is_sensor_on(self, needle: Int) -> Bool {

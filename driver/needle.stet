@@ -143,8 +143,8 @@ pub fn Needle.finish_homing(edit self, edit motion: Motion) {
   claim @is_safe(motion) and motion.continues(old motion)
   claim @wanted == old @wanted
 
-  // A gauge is now on its low stop. Any other needle can only be homed by its sensor.
-  claim (@status == :homed) == (@dial.travel is :end_stops(_))
+  // A gauge with no sensor is taken to be on its low stop. Any other needle has to pass its sensor.
+  claim (@status == :homed) == (@dial.sensor is none)
   claim if @status == :homed { @count(motion) == 0 }
 
   if @dial.travel is :end_stops(_) {
@@ -175,6 +175,8 @@ pub fn Needle.sensor_changed(edit self, edit motion: Motion, is_on: Bool) {
 
   claim if old @status == :homed {
     @heeds_sensor(@count(motion), old self, old motion, not is_on, is_on)
+  } else {
+    @is_homed_only_by_a_pass(@count(motion), old self, old motion, not is_on, is_on)
   }
 
   sensor = @dial.sensor else return
@@ -301,13 +303,8 @@ pub spec fn Needle.heeds_sensor(
       and @entry_direction == Int(motion_before.speed).sign()
   }
 
-  on_at = before.sensor_on_at else return is_unchanged
-
-  width = sensor.last - sensor.first + 1
-  passed_up = count_before == on_at + width and before.entry_direction >= 0
-  passed_down = count_before == on_at - width and before.entry_direction <= 0
-  actual = if passed_up { sensor.last + 1 } else { sensor.first - 1 }
-  if not (passed_up or passed_down) or @is_same_place(count_before, actual) { return is_unchanged }
+  actual = before.step_beyond(sensor, count_before) else return is_unchanged
+  if @is_same_place(count_before, actual) { return is_unchanged }
   @is_same_place(count, actual)
     and @slips_corrected == before.slips_corrected + 1
     and if @dial.travel is :multi_turn(turn) {
@@ -315,6 +312,42 @@ pub spec fn Needle.heeds_sensor(
     } else {
       true
     }
+}
+
+// Whether a needle that wasn't homed, and has a sensor, is homed only if it has just passed that.
+// The pass sets its count, and isn't a slip. Until then, it only measures a pulse from its start.
+pub spec fn Needle.is_homed_only_by_a_pass(
+  self,
+  count: Int,
+  before: Needle,
+  motion_before: Motion,
+  was_on: Bool,
+  is_on: Bool,
+) -> Bool {
+  sensor = @dial.sensor else return true
+  if @slips_corrected != before.slips_corrected { return false }
+  count_before = before.count(motion_before)
+  if @status != :homed {
+    on_at = @sensor_on_at else return true
+    return count == count_before
+      and if is_on == was_on {
+        @sensor_on_at == before.sensor_on_at and @entry_direction == before.entry_direction
+      } else {
+        is_on and on_at == count and @entry_direction == Int(motion_before.speed).sign()
+      }
+  }
+
+  actual = before.step_beyond(sensor, count_before) else return false
+  was_on and not is_on and @is_same_place(count, actual)
+}
+
+// The step beyond a sensor, if a pulse that ended at this count would be a pass over it.
+spec fn Needle.step_beyond(self, sensor: Sensor, count: Int) -> Int? {
+  on_at = @sensor_on_at else return none
+  width = sensor.last - sensor.first + 1
+  passed_up = count == on_at + width and @entry_direction >= 0
+  passed_down = count == on_at - width and @entry_direction <= 0
+  if passed_up { sensor.last + 1 } else if passed_down { sensor.first - 1 } else { none }
 }
 
 // Whether two counts would have the needle pointing the same way.
