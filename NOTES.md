@@ -6,7 +6,6 @@
 - Nothing says how an altimeter knows which turn it's on at power-up. Here it's assumed to have been left near zero, so one that's restarted at 5,000 feet then shows 10,000. Should `Panel.new` take a saved position? The caller would have to store one.
 - Should an altimeter count its sensor's passes? Here a jam of more than half a turn, in flight or for part of a search, leaves it whole turns out for good. Counting would mend that, but then each pulse that was missed would cost a turn.
 - Should a gauge wait for a second pass before it believes a large slip? Here one pulse of the sensor's width is enough, so noise of just that length can send it into a stop. Waiting would leave a real slip in place for longer, which can too.
-- Should a gauge with a sensor sweep over it before it says that it's homed? Here one that's stuck or unpowered while it homes says `:homed`, and can then be driven into its high stop.
 - Is it worth slowing a gauge whose sensor is near a stop? Here it's always slowed, in case it has slipped. With the sensor 8 steps from a stop, the README's gauge takes 6 s to sweep, and not 0.9.
 - Are slow needles smooth enough? Readings are rounded to steps, so at 9 steps a second, with readings 5 to 80 ms apart, the steps come 68 to 165 ms apart. A `smoothing` of 300 ms makes that 98 to 124. Planning from the unrounded reading might do as well with less lag.
 
@@ -18,6 +17,7 @@
 5. No step is lost: each tick's words move each motor by just the step that the driver counted.
 6. A needle that has slipped is right again once it has passed its index sensor.
 7. A reading that changes steadily moves its needle steadily, however unevenly the readings arrive.
+8. A needle with a sensor is only ever homed by passing it.
 
 ## Other rules
 - A reading beyond a dial's marks stays at the end of its scale. One between two steps goes to the nearer.
@@ -27,7 +27,7 @@
 - Marks must be at least 4 steps from the end stops, and a sensor at least 8. A sensor near a stop lowers the needle's top speed, so that it can brake in time after finding a slip.
 - A sensor must be on for at least 2 steps, and for less than half a turn.
 - A pass counts if the needle made just the sensor's width in steps while it was on, and not against the way that it came in. A needle that loses steps on the sensor itself is corrected at its next pass.
-- Homing runs at a quarter of the top speed, and a needle that's going faster brakes to that first. A needle that doesn't find its sensor in two turns stops, and waits to be homed again. An altimeter first searches its way back to where it began, so that it keeps its turn whether it was stuck throughout or its sensor was dead.
+- Homing runs at a quarter of the top speed, and a needle that's going faster brakes to that first. A compass or an altimeter that doesn't find its sensor in two turns stops, and waits to be homed again. An altimeter first searches its way back to where it began, so that it keeps its turn whether it was stuck throughout or its sensor was dead.
 - A sensor can't count turns, so an altimeter is taken to start within half a turn of step 0, and to slip by less than half a turn. If one motor drives several geared hands, put the sensor on the slowest, and give its turn as `steps_per_turn`.
 - Coils stay powered at rest.
 - `Panel.new` refuses a motor whose `max_acceleration` is under the tick rate squared over 2^30. That's 932 at the highest tick rate, of a million a second, and no limit below 32,768.

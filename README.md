@@ -35,9 +35,13 @@ Between two marks the scale is a straight line, so give an uneven dial as many a
 
 | Dial | Its needle | How it homes |
 |-|-|-|
-| `Dial.with_stops(span, marks, sensor)` | Stays between two end stops. The sensor is optional. | It runs slowly against the low stop, which is step 0. |
+| `Dial.with_stops(span, marks, sensor)` | Stays between two end stops. The sensor is optional. | It runs slowly against the low stop, which is step 0. If it has a sensor, it then goes slowly up until it passes that. |
 | `Dial.compass(steps_per_turn, marks, sensor)` | Goes the short way around. Readings wrap. | It turns until it passes its sensor. |
 | `Dial.multi_turn(steps_per_turn, marks, sensor)` | Makes every turn, as on an altimeter. | The same, taking it to have started within half a turn of step 0. |
+
+A gauge with a sensor is only homed by that pass on the way up, which sets its count and isn't counted as a slip. If none has come when its count is 4 steps short of the high stop, it stops there with `:index_not_found`. One that was held while it ran down may have pushed against the high stop by then, at homing speed.
+
+Nothing can check a gauge that has no sensor. If it's held or unpowered while it homes, it still says `:homed`, reads wrong and can be driven into its high stop. So power the motors before the first tick.
 
 Nothing tells an altimeter which turn it's on. So before you switch off or make a new Panel, show it the reading for step 0, and wait for `is_settled`. Otherwise it will be out by whole turns.
 

@@ -175,6 +175,7 @@ pub fn Panel.home(edit self, needle: Int) {
   claim @continues(old self) and @has_readings_of(old self)
   claim @status(needle) == :homing and @last_sensors == old @last_sensors
   claim @count(needle) == (old self).count(needle)
+  claim @needles[needle].is_seeking_stop == (@needles[needle].dial.travel is :end_stops(_))
   claim @search_start(needle)
     == if (old self).status(needle) == :homing {
       (old self).search_start(needle)
@@ -224,11 +225,16 @@ pub fn Panel.tick(edit self, sensors: [u8]) {
     }
   }
 
-  // One that isn't homed counts its steps too, which is how an altimeter keeps its turns.
+  // One that isn't homed counts its steps too, which is how an altimeter keeps its turns. A gauge
+  // that has ended its run against its stop counts from 0.
   claim every at, needle in @needles {
-    needle.search_start == (old @needles)[at].search_start
-      and (needle.status == :homed
-        or @count(at) == (old self).count(at) + @step_since(old self, at))
+    before = (old @needles)[at]
+    needle.search_start == before.search_start
+      and if before.is_seeking_stop and not needle.is_seeking_stop {
+        (old self).motion(at).is_settled() and @count(at) == @step_since(old self, at)
+      } else {
+        needle.status == :homed or @count(at) == (old self).count(at) + @step_since(old self, at)
+      }
   }
 
   // Not even homing changes an altimeter's count by more than half a turn.
@@ -368,9 +374,10 @@ fn Panel.sensors_changed(edit self, at: Size, byte: u8) {
 }
 
 fn Panel.check_homing(edit self) {
-  claim @continues(old self) and @has_readings_of(old self) and @keeps_searches_of(old self)
-  claim every at, needle in old @needles { needle.status == :homing or @matches(old self, at) }
-  claim every at in 0..@size() { not @is_altimeter(at) or @count(at) == (old self).count(at) }
+  claim @continues(old self) and @has_readings_of(old self)
+  claim every at, before in old @needles {
+    @matches(old self, at) or @needles[at].has_ended_run(@motion(at), before, (old self).motion(at))
+  }
 
   var is_any_homing = false
   for needle in 0..@size() {
@@ -441,12 +448,14 @@ spec fn Panel.keeps_plans_of(self, other: Panel) -> Bool {
   }
 }
 
-// Whether each needle still knows where its search began, and has the same count unless it's homed.
-// Even then, an altimeter's is within half a turn.
+// Whether each needle still knows where its search began and what it seeks, and has the same count
+// and plan unless it's homed. Even then, an altimeter's count is within half a turn.
 spec fn Panel.keeps_searches_of(self, other: Panel) -> Bool {
   every at, before in other.needles {
     @needles[at].search_start == before.search_start
-      and (@needles[at].status == :homed or @count(at) == other.count(at))
+      and @needles[at].is_seeking_stop == before.is_seeking_stop
+      and (@needles[at].status == :homed
+        or (@count(at) == other.count(at) and @motion(at) == other.motion(at)))
       and if before.dial.travel is :multi_turn(turn) {
         2 * (@count(at) - other.count(at)).abs() <= turn
       } else {

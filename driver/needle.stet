@@ -15,7 +15,8 @@ pub data Instrument {
   smoothing: Smoothing = 100ms,
 }
 
-// A needle is `index_not_found` if it searched for two turns without passing its sensor.
+// A needle is `index_not_found` if it searched for two turns, or a gauge from stop to stop, without
+// passing its sensor.
 pub type Status = homing | homed | index_not_found
 
 pub type Needle {
@@ -34,12 +35,16 @@ pub type Needle {
   // Where the needle was when it began homing.
   pub readonly search_start: Int = 0,
 
+  // Whether a gauge is on its run against its low stop, which is how its homing begins.
+  pub readonly is_seeking_stop: Bool = false,
+
   // Where the needle was when its sensor came on, while that's still on.
   sensor_on_at: Int? = none,
 
   // Which way it was going then: 1 for up, -1 for down, or 0 if it was at rest.
   entry_direction: Int = 0,
 }
+  claim if @is_seeking_stop { @status == :homing and @dial.travel is :end_stops(_) }
   claim every method { @has_settings_of(old self) }
 
 // Returns a needle that has begun homing, and its motion, or none if its motor has no Limits.
@@ -134,6 +139,7 @@ pub fn Needle.home(edit self, edit motion: Motion, phase: Int) {
   motion.crawl()
   @target += steps
   @status = :homing
+  @is_seeking_stop = @dial.travel is :end_stops(_)
 }
 
 // Call this when a needle that's homing has come to the end of its run.
@@ -141,17 +147,20 @@ pub fn Needle.finish_homing(edit self, edit motion: Motion) {
   proved require @is_safe(motion) and @status == :homing and motion.is_settled()
 
   claim @is_safe(motion) and motion.continues(old motion)
-  claim @wanted == old @wanted
+  claim @wanted == old @wanted and @has_ended_run(motion, old self, old motion)
 
-  // A gauge with no sensor is taken to be on its low stop. Any other needle has to pass its sensor.
-  claim (@status == :homed) == (@dial.sensor is none)
-  claim if @status == :homed { @count(motion) == 0 }
-
-  if @dial.travel is :end_stops(_) {
+  if @is_seeking_stop and @dial.travel is :end_stops(span) {
+    @is_seeking_stop = false
     @target = 0
     @sensor_on_at = none
-    @status = :homed
-    @aim(edit motion)
+    if @dial.sensor is none {
+      @status = :homed
+      @aim(edit motion)
+    } else {
+      // If it was held, it never got to its stop. Only its sensor can say where it really is.
+      @target = span - stop_clearance
+      motion.move_target(@target)
+    }
   } else if @dial.travel is :multi_turn(_) and @target != @search_start {
     // If its sensor is dead it has made those turns, and if it's stuck it hasn't. Going back makes
     // the count right either way.
@@ -163,7 +172,7 @@ pub fn Needle.finish_homing(edit self, edit motion: Motion) {
 }
 
 // Call this when the index sensor goes on or off. A pass over it corrects a slip, or homes a needle
-// that has no end stops.
+// that's searching for it.
 pub fn Needle.sensor_changed(edit self, edit motion: Motion, is_on: Bool) {
   proved require @is_safe(motion)
 
@@ -192,7 +201,7 @@ pub fn Needle.sensor_changed(edit self, edit motion: Motion, is_on: Bool) {
   error = @steps_between(position, actual)
   match @status {
     :homed if error != 0 => @slips_corrected += 1
-    :homing if @dial.travel is not :end_stops(_) => {}
+    :homing if not @is_seeking_stop => {}
     :homed | :homing | :index_not_found => return
   }
 
@@ -314,8 +323,9 @@ pub spec fn Needle.heeds_sensor(
     }
 }
 
-// Whether a needle that wasn't homed, and has a sensor, is homed only if it has just passed that.
-// The pass sets its count, and isn't a slip. Until then, it only measures a pulse from its start.
+// Whether a needle that wasn't homed, and has a sensor, is homed only if it has just passed that,
+// and not on its way to its stop. The pass sets its count, and isn't a slip. Until then, it only
+// measures a pulse from its start.
 pub spec fn Needle.is_homed_only_by_a_pass(
   self,
   count: Int,
@@ -338,7 +348,7 @@ pub spec fn Needle.is_homed_only_by_a_pass(
   }
 
   actual = before.step_beyond(sensor, count_before) else return false
-  was_on and not is_on and @is_same_place(count, actual)
+  was_on and not is_on and not before.is_seeking_stop and @is_same_place(count, actual)
 }
 
 // The step beyond a sensor, if a pulse that ended at this count would be a pass over it.
@@ -376,11 +386,31 @@ spec fn Needle.steps_on_sensor(self, motion: Motion) -> Int? {
   @count(motion) - on_at
 }
 
+// Whether a needle has come to the end of one of homing's runs. A gauge that sought its low stop is
+// taken to be on it, which only homes one that has no sensor. Any other needle keeps its count.
+pub spec fn Needle.has_ended_run(
+  self,
+  motion: Motion,
+  before: Needle,
+  motion_before: Motion,
+) -> Bool {
+  before.status == :homing
+    and motion_before.is_settled()
+    and (@status == :homed) == (@dial.sensor is none)
+    and not @is_seeking_stop
+    and @search_start == before.search_start
+    and @slips_corrected == before.slips_corrected
+    and if before.is_seeking_stop {
+      @count(motion) == 0 and @sensor_on_at is none and @status != :index_not_found
+    } else {
+      @count(motion) == before.count(motion_before)
+        and @has_sensed_as(motion, before, motion_before)
+    }
+}
+
 // A gauge's run against its stop will end with its coils at the start of their cycle.
 pub spec fn Needle.is_homing_in_step(self, motion: Motion, phase: Int) -> Bool {
-  @status != :homing
-    or @dial.travel is not :end_stops(_)
-    or (phase + motion.steps_left) % @motor.coils.sequence().size == 0
+  not @is_seeking_stop or (phase + motion.steps_left) % @motor.coils.sequence().size == 0
 }
 
 // What always holds of a needle and its motion.
@@ -392,6 +422,14 @@ pub spec fn Needle.is_safe(self, motion: Motion) -> Bool {
     and (@status != :index_not_found
       or @dial.travel is not :multi_turn(_)
       or @target == @search_start)
+    and @sweeps_up(motion)
+}
+
+// From its low stop until it's homed, a gauge only goes up, and only to 4 steps from its high stop.
+spec fn Needle.sweeps_up(self, motion: Motion) -> Bool {
+  :end_stops(span) = @dial.travel else return true
+  if @is_seeking_stop or @status == :homed { return true }
+  @dial.sensor is not none and @target == span - 4 and motion.speed >= 0 and motion.slack >= 0
 }
 
 // A compass's target is within half a turn, give or take a step, of where it could stop.

@@ -115,9 +115,11 @@ test "a sensor that came on before a gauge was homed says nothing when it goes o
   cockpit.rig.needle(0).forced_sensor = true
   cockpit.run(2)
   cockpit.panel.home(0)
-  cockpit.go_to(25.0)
+  cockpit.panel.show(0, 25.0)
+  while cockpit.position() > 0 { cockpit.run(1) }
+  while cockpit.position() < 25 { cockpit.run(1) }
   cockpit.rig.needle(0).forced_sensor = none
-  cockpit.run(500)
+  cockpit.settle()
   expect cockpit.position() == 25 and cockpit.panel.slips_corrected(0) == 0
 }
 
