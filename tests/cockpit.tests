@@ -111,3 +111,16 @@ pub fn Cockpit.steps_made(self) -> Int {
   for at in 1..@paths[0].size { steps += (@paths[0][at] - @paths[0][at - 1]).abs() }
   steps
 }
+
+pub type Reading = Int where -150 <= it <= 350
+pub type Mishap = show(Reading) | home | knock(i8) | jam(Bool) | force_sensor(Bool?)
+
+pub fn Cockpit.suffer(edit self, needle: Int, mishap: Mishap) {
+  match mishap {
+    :show(reading) => @panel.show(needle, F64(reading))
+    :home => @panel.home(needle)
+    :knock(steps) => @rig.needle(needle).knock(steps)
+    :jam(is_jammed) => @rig.needle(needle).is_jammed = is_jammed
+    :force_sensor(is_on) => @rig.needle(needle).forced_sensor = is_on
+  }
+}

@@ -1,11 +1,10 @@
 // Generated flights, judged only by what the simulated needles really do.
 import needles { Coils, Instrument, Motor }
-import ./cockpit { Cockpit, altimeter, compass, gauge, tick_rate }
+import ./cockpit { Cockpit, Mishap, Reading, altimeter, compass, gauge, tick_rate }
 
 type Kind = gauge | compass | altimeter
 type Speed = Int where 150 <= it <= 1200
 type Acceleration = Int where 400 <= it <= 20_000
-type Reading = Int where -150 <= it <= 350
 type Event = show(Reading) | wait(u8) | home
 type Events = List<Event> where it.size <= 30
 
@@ -83,19 +82,8 @@ data Fitting {
   smoothing_ms: u8,
 }
 
-type Mishap = show(Reading) | home | knock(i8) | jam(Bool) | force_sensor(Bool?)
 type Number = Int where 0 <= it < 18
 type Mishaps = List<(Number, Mishap, u8)> where it.size <= 30
-
-fn Cockpit.suffer(edit self, needle: Int, mishap: Mishap) {
-  match mishap {
-    :show(reading) => @panel.show(needle, F64(reading))
-    :home => @panel.home(needle)
-    :knock(steps) => @rig.needle(needle).knock(steps)
-    :jam(is_jammed) => @rig.needle(needle).is_jammed = is_jammed
-    :force_sensor(is_on) => @rig.needle(needle).forced_sensor = is_on
-  }
-}
 
 test "each needle of a mixed panel does just what it would do alone" (
   fittings: [Fitting; 18],
