@@ -3,7 +3,6 @@
 ## Open questions
 - The spec doesn't say how a needle with end stops is homed. Here it's run slowly against its low stop, so homing is the one time that it's driven into a stop.
 - An index sensor only shows a slip when the needle passes it. Should a needle that stays away from its sensor go and check? Here it doesn't, since that would show a false reading in flight.
-- Nothing says how an altimeter knows which turn it's on at power-up. Here it's assumed to have been left near zero, so one that's restarted at 5,000 feet then shows 10,000. Should `Panel.new` take a saved position? The caller would have to store one.
 - Should an altimeter count its sensor's passes? Here a jam of more than half a turn, in flight or for part of a search, leaves it whole turns out for good. Counting would mend that, but then each pulse that was missed would cost a turn.
 - Should a gauge wait for a second pass before it believes a large slip? Here one pulse of the sensor's width is enough, so noise of just that length can send it into a stop. Waiting would leave a real slip in place for longer, which can too.
 - Is it worth slowing a gauge whose sensor is near a stop? Here it's always slowed, in case it has slipped. With the sensor 8 steps from a stop, the README's gauge takes 6 s to sweep, and not 0.9.
@@ -18,6 +17,8 @@
 6. A needle that has slipped is right again once it has passed its index sensor.
 7. A reading that changes steadily moves its needle steadily, however unevenly the readings arrive.
 8. A needle with a sensor is only ever homed by passing it.
+9. An altimeter that's told its step to within less than half a turn, and doesn't slip, ends exactly on its reading.
+10. Nothing that's done to one needle disturbs another.
 
 ## Other rules
 - A reading beyond a dial's marks stays at the end of its scale. One between two steps goes to the nearer.
@@ -28,6 +29,7 @@
 - A sensor must be on for at least 2 steps, and for less than half a turn.
 - A pass counts if the needle made just the sensor's width in steps while it was on, and not against the way that it came in. A needle that loses steps on the sensor itself is corrected at its next pass.
 - Homing runs at a quarter of the top speed, and a needle that's going faster brakes to that first. A compass or an altimeter that doesn't find its sensor in two turns stops, and waits to be homed again. An altimeter first searches its way back to where it began, so that it keeps its turn whether it was stuck throughout or its sensor was dead.
-- A sensor can't count turns, so an altimeter is taken to start within half a turn of step 0, and to slip by less than half a turn. If one motor drives several geared hands, put the sensor on the slowest, and give its turn as `steps_per_turn`.
+- A sensor can't count turns, so an altimeter is taken to start within half a turn of step 0 or of the step that it's told, and to slip by less than half a turn. If one motor drives several geared hands, put the sensor on the slowest, and give its turn as `steps_per_turn`.
+- `home_from` forgets a pass that's under way, so an altimeter that's on its sensor may go round again before it's homed.
 - Coils stay powered at rest.
 - `Panel.new` refuses a motor whose `max_acceleration` is under the tick rate squared over 2^30. That's 932 at the highest tick rate, of a million a second, and no limit below 32,768.

@@ -37,13 +37,24 @@ Between two marks the scale is a straight line, so give an uneven dial as many a
 |-|-|-|
 | `Dial.with_stops(span, marks, sensor)` | Stays between two end stops. The sensor is optional. | It runs slowly against the low stop, which is step 0. If it has a sensor, it then goes slowly up until it passes that. |
 | `Dial.compass(steps_per_turn, marks, sensor)` | Goes the short way around. Readings wrap. | It turns until it passes its sensor. |
-| `Dial.multi_turn(steps_per_turn, marks, sensor)` | Makes every turn, as on an altimeter. | The same, taking it to have started within half a turn of step 0. |
+| `Dial.multi_turn(steps_per_turn, marks, sensor)` | Makes every turn, as on an altimeter. | The same, taking it to have started within half a turn of step 0, or of the step that you tell it. |
 
 A gauge with a sensor is only homed by that pass on the way up, which sets its count and isn't counted as a slip. If none has come when its count is 4 steps short of the high stop, it stops there with `:index_not_found`. One that was held while it ran down may have pushed against the high stop by then, at homing speed.
 
 Nothing can check a gauge that has no sensor. If it's held or unpowered while it homes, it still says `:homed`, reads wrong and can be driven into its high stop. So power the motors before the first tick.
 
-Nothing tells an altimeter which turn it's on. So before you switch off or make a new Panel, show it the reading for step 0, and wait for `is_settled`. Otherwise it will be out by whole turns.
+Only you can know which turn an altimeter is on. Tell it with `home_from`, giving about the step that it's really at, counting all its turns. That may be what someone reads from the hands, or a saved `position`:
+
+```stet
+// Before you switch off, with the needle settled. Keep this in a file, say.
+saved = panel.position(altimeter)
+
+// At the next start.
+panel = Panel.new(10_000, instruments)
+if saved is some(step) { panel.home_from(altimeter, step) }
+```
+
+It homes on its sensor, and goes to its latest reading. If the step was less than half a turn from the truth, it ends exactly right, with no slip counted. If the search fails, it goes back to that step, and keeps that turn for the next search. One that's never told is out by whole turns, unless it was left near step 0.
 
 `Sensor { first, last }` is an index sensor that's on from step `first` to step `last`. Measure it exactly: a pulse of any other width is ignored as noise. Each time that a needle passes right over its sensor, any slip is corrected. Until then the driver can't know of the slip, so the needle reads wrong, and could be driven into a stop. So could one whose sensor gives a false pulse of just the right width, which looks like a pass. A wider sensor makes that less likely.
 
@@ -56,6 +67,7 @@ Put a gauge's sensor near the middle of its scale. One near a stop lowers the ne
 | `show(needle, reading)` | Sets a new target. It fails for NaN or an infinity. |
 | `tick(sensors)` | Advances every needle, and builds `words`. |
 | `home(needle)` | Homes a needle again. |
+| `home_from(needle, step)` | Homes an altimeter, taking it to be near that step now, whatever its status or speed. It fails for a gauge or a compass, and changes nothing. |
 | `status(needle)` | Is `:homing`, `:homed` or `:index_not_found`. |
 | `position(needle)`, `is_settled(needle)`, `slips_corrected(needle)` | Say how a needle is doing. |
 

@@ -41,6 +41,15 @@ NotFinite is Shown {
   fn text(self) -> Text { "the reading for needle {@needle} isn't a finite number" }
 }
 
+// A gauge or a compass was told its step. Only a dial from `Dial.multi_turn` has turns to tell.
+pub data NotMultiTurn { needle: Int }
+
+NotMultiTurn is Shown {
+  fn text(self) -> Text {
+    "needle {@needle} can't be told its step, as its dial isn't multi-turn"
+  }
+}
+
 // All the needles on one chain of shift registers. They're numbered from 0, nearest first.
 pub type Panel {
   tick_rate: ProofOnly<TickRate>,
@@ -74,7 +83,7 @@ pub type Panel {
   claim every method { @has_settings_of(old self) }
 
   // A needle that's homed stays homed, until it's told to home again.
-  claim every method except [home] {
+  claim every method except [home, home_from] {
     every at, needle in old @needles { needle.status != :homed or @needles[at].status == :homed }
   }
 
@@ -188,6 +197,29 @@ pub fn Panel.home(edit self, needle: Int) {
   @is_any_homing = true
   var motion = @motion(needle)
   @needles[needle].home(edit motion, @banks[needle / lanes].phase_of(needle % lanes))
+  @banks[needle / lanes].set_motion(needle % lanes, motion)
+}
+
+// Tells an altimeter about which step it's really at now, counting all its turns. It homes from
+// there, and returns to its latest reading, which is exact if `step` was out by under half a turn.
+// Call it before the first tick, or between any two. A refused call changes nothing.
+pub fn Panel.home_from(edit self, needle: Int, step: Step) fails NotMultiTurn {
+  require 0 <= needle < @size()
+
+  claim fails == not @is_altimeter(needle)
+  claim if fails { identical(self, old self) }
+  claim @continues(old self) and @has_readings_of(old self) and @last_sensors == old @last_sensors
+  claim @slips_corrected(needle) == (old self).slips_corrected(needle)
+  claim if succeeds {
+    @status(needle) == :homing and @count(needle) == step and @search_start(needle) == step
+  }
+
+  claim every other in 0..@size() { other == needle or @matches(old self, other) }
+
+  if @needles[needle].dial.travel is not :multi_turn(_) { fail NotMultiTurn { needle } }
+  @is_any_homing = true
+  var motion = @motion(needle)
+  @needles[needle].home_from(edit motion, @banks[needle / lanes].phase_of(needle % lanes), step)
   @banks[needle / lanes].set_motion(needle % lanes, motion)
 }
 

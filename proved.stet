@@ -1,5 +1,5 @@
 // Rules that span several ticks. Nothing calls these functions: they're here to be proved.
-import ./needles { Instrument, Panel, TickRate }
+import ./needles { Instrument, Panel, Step, TickRate }
 
 // A homed needle that's given a reading comes to rest in the end, on exactly its step, unless its
 // sensor shows a slip first. The sensors take each of `inputs` in turn, so they may do anything.
@@ -28,7 +28,7 @@ pub fn settle(edit panel: Panel, needle: Int, reading: F64, inputs: [List<u8>]) 
   }
 }
 
-pub type Call = show(Int, F64) | home(Int) | tick(List<u8>)
+pub type Call = show(Int, F64) | home(Int) | home_from(Int, Step) | tick(List<u8>)
 
 // Makes a panel, and any calls on it. Returns whether one motor's inputs, as the words give them,
 // never changed twice within the time of one step at its `max_speed`.
@@ -55,6 +55,7 @@ pub fn keeps_steps_apart(
     match call {
       :show(at, reading) => panel.show(at, reading) catch _ {}
       :home(at) => panel.home(at)
+      :home_from(at, step) => panel.home_from(at, step) catch _ {}
       :tick(sensors) => {
         panel.tick(sensors)
         inputs = (panel.words[panel.words.size - 1 - needle / 8] >> (4 * (needle % 8))) & 0xf
@@ -75,30 +76,40 @@ pub fn keeps_steps_apart(
   true
 }
 
-// Homes an altimeter, and makes any calls until it's homed. If it gives up, nothing can tell
-// whether its sensor was dead or it was stuck. So it's counted as back where it began, which is
-// right either way.
-pub fn search(edit panel: Panel, needle: Int, calls: [Call]) {
-  require 0 <= needle < panel.size() and panel.status(needle) != :homing
+// Homes an altimeter, perhaps from a step that it's told, and makes any calls until it's homed.
+// Returns the last step that it was told. If it gives up, nothing can tell whether its sensor was
+// dead or it was stuck. So it's counted as back where it began, which is right either way.
+pub fn search(edit panel: Panel, needle: Int, told: Step?, calls: [Call]) -> Step? {
+  require 0 <= needle < panel.size() and (told is not none or panel.status(needle) != :homing)
   proved require panel.is_altimeter(needle)
 
-  claim if panel.status(needle) == :index_not_found {
-    panel.count(needle) == (old panel).count(needle) and panel.motion(needle).is_settled()
+  claim succeeds
+  claim if succeeds and panel.status(needle) == :index_not_found {
+    panel.count(needle) == (if result is some(step) { step } else { (old panel).count(needle) })
+      and panel.motion(needle).is_settled()
   }
 
-  panel.home(needle)
+  var last_told = told
+  if told is some(step) { panel.home_from(needle, step) } else { panel.home(needle) }
   for call in calls {
     invariant needle < panel.size()
       and panel.is_altimeter(needle)
       and panel.status(needle) != :homed
-    invariant panel.search_start(needle) == (old panel).count(needle)
+    invariant panel.search_start(needle)
+      == if last_told is some(step) { step } else { (old panel).count(needle) }
 
     match call {
       :show(at, reading) => panel.show(at, reading) catch _ {}
       :home(at) => panel.home(at)
+      :home_from(at, step) => {
+        panel.home_from(at, step) catch _ {}
+        if at == needle { last_told = step }
+      }
       :tick(sensors) => panel.tick(sensors)
     }
 
-    if panel.status(needle) == :homed { return }
+    if panel.status(needle) == :homed { break }
   }
+
+  last_told
 }

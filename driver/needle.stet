@@ -142,6 +142,20 @@ pub fn Needle.home(edit self, edit motion: Motion, phase: Int) {
   @is_seeking_stop = @dial.travel is :end_stops(_)
 }
 
+// Starts homing an altimeter, taking it to be at a step now.
+pub fn Needle.home_from(edit self, edit motion: Motion, phase: Int, step: Step) {
+  proved require @is_safe(motion) and @dial.travel is :multi_turn(_)
+
+  claim @is_safe(motion) and motion.continues(old motion)
+
+  @target = step + motion.steps_left
+  @search_start = step
+
+  // A pulse that has begun was measured by the old count, and the needle may have slipped since.
+  @sensor_on_at = none
+  @home(edit motion, phase)
+}
+
 // Call this when a needle that's homing has come to the end of its run.
 pub fn Needle.finish_homing(edit self, edit motion: Motion) {
   proved require @is_safe(motion) and @status == :homing and motion.is_settled()

@@ -112,13 +112,36 @@ pub fn Cockpit.steps_made(self) -> Int {
   steps
 }
 
+// Over any two windows in a row, the distances differ by at most the acceleration times a window
+// squared. Each of the positions may be up to a step from the ideal one, which allows 4 steps more.
+pub fn Cockpit.keeps_to_acceleration(self, fitted: Motor) -> Bool {
+  path = @paths[0]
+  for ms in [10, 40, 120] {
+    window = ms * @rate / 1000
+    for at in window..path.size - window {
+      change = (path[at + window] - 2 * path[at] + path[at - window]).abs()
+      if (change - 4) * @rate * @rate >= fitted.max_acceleration * window * window { return false }
+    }
+  }
+
+  true
+}
+
 pub type Reading = Int where -150 <= it <= 350
-pub type Mishap = show(Reading) | home | knock(i8) | jam(Bool) | force_sensor(Bool?)
+
+pub type Mishap =
+  | show(Reading)
+  | home
+  | home_from(Reading)
+  | knock(i8)
+  | jam(Bool)
+  | force_sensor(Bool?)
 
 pub fn Cockpit.suffer(edit self, needle: Int, mishap: Mishap) {
   match mishap {
     :show(reading) => @panel.show(needle, F64(reading))
     :home => @panel.home(needle)
+    :home_from(step) => @panel.home_from(needle, step) catch _ {}
     :knock(steps) => @rig.needle(needle).knock(steps)
     :jam(is_jammed) => @rig.needle(needle).is_jammed = is_jammed
     :force_sensor(is_on) => @rig.needle(needle).forced_sensor = is_on

@@ -1,4 +1,5 @@
-import needles { Dial, Instrument, Motor, Panel, Positive, Sensor, Smoothing, TickRate }
+import needles { Dial, Instrument, Motor, Panel, Positive, Sensor, Smoothing, Step, TickRate }
+import ./cockpit { Cockpit }
 
 const most = 1 << 24
 
@@ -12,7 +13,7 @@ fn largest_dials() -> List<Dial> {
   ]
 }
 
-type Event = show(F64) | home | ticks(u8, u8)
+type Event = show(F64) | home | home_from(Step) | ticks(u8, u8)
 
 test "no settings, readings or sensor inputs make a panel panic" (
   tick_rate: TickRate,
@@ -31,6 +32,7 @@ test "no settings, readings or sensor inputs make a panel panic" (
       match event {
         :show(reading) => panel.show(needle, reading) catch _ { expect not reading.is_finite() }
         :home => panel.home(needle)
+        :home_from(step) => panel.home_from(needle, step) catch _ { expect needle < 2 }
         :ticks(count, sensors) => for _ in 0..count { panel.tick([sensors]) }
       }
     }
@@ -55,4 +57,13 @@ test "the finest steps, the longest moves and the longest smoothing fit together
   }
 
   expect panel.position(0) == 1
+}
+
+test "an altimeter can be told the farthest step that a mark may have" {
+  (step, reading) = each((most, -1.0), (-most, 1.0))
+  motor = Motor { coils: :full_step, max_speed: 500, max_acceleration: 1500 }
+  var cockpit = Cockpit.new([Instrument { motor, dial: largest_dials()[3] }], step + each(-2..=2))
+  cockpit.panel.home_from(0, step)
+  cockpit.go_to(reading)
+  expect cockpit.position() == step and cockpit.panel.position(0) == step
 }

@@ -10,6 +10,11 @@ pub fn gauge(sensor: Sensor? = Sensor { first: 468, last: 473 }) -> Instrument {
   Instrument { motor, dial }
 }
 
+pub fn compass() -> Instrument {
+  dial = Dial.compass(1080, [(0.0, 0), (360.0, 1080)], Sensor { first: 0, last: 8 })
+  Instrument { motor, dial }
+}
+
 pub fn altimeter() -> Instrument {
   dial = Dial.multi_turn(1080, [(-1000.0, -1080), (20_000.0, 21_600)], Sensor { first: 0, last: 8 })
   Instrument { motor, dial }

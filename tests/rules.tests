@@ -1,6 +1,6 @@
 // Generated flights, judged only by what the simulated needles really do.
 import needles { Coils, Instrument, Motor }
-import ./cockpit { Cockpit, Mishap, Reading, altimeter, compass, gauge, tick_rate }
+import ./cockpit { Cockpit, Mishap, Reading, altimeter, compass, gauge }
 
 type Kind = gauge | compass | altimeter
 type Speed = Int where 150 <= it <= 1200
@@ -14,21 +14,6 @@ fn Kind.instrument(self, motor: Motor) -> Instrument {
     :compass => compass(motor)
     :altimeter => altimeter(motor)
   }
-}
-
-// Over any two windows in a row, the distances differ by at most the acceleration times a window
-// squared. Each of the positions may be up to a step from the ideal one, which allows 4 steps more.
-fn keeps_to_acceleration(path: [Int], motor: Motor) -> Bool {
-  for window in [10, 40, 120] {
-    for at in window..path.size - window {
-      change = (path[at + window] - 2 * path[at] + path[at - window]).abs()
-      if (change - 4) * tick_rate * tick_rate >= motor.max_acceleration * window * window {
-        return false
-      }
-    }
-  }
-
-  true
 }
 
 test "whatever a needle is told, it keeps its limits, clears its stops and lands exactly" (
@@ -69,9 +54,7 @@ test "whatever a needle is told, it keeps its limits, clears its stops and lands
   expect cockpit.rig.needle(0).rushed_steps == 0
 
   // A needle that stalls on its stop while homing is jolted by the stop, and not by the driver.
-  if kind != :gauge or not events.has(:home) {
-    expect keeps_to_acceleration(cockpit.paths[0], motor)
-  }
+  if kind != :gauge or not events.has(:home) { expect cockpit.keeps_to_acceleration(motor) }
 }
 
 data Fitting {
