@@ -87,6 +87,17 @@ pub type Panel {
     every at, needle in old @needles { needle.status != :homed or @needles[at].status == :homed }
   }
 
+  // One that has given up stays still, and isn't homed, until then too.
+  claim every method except [home, home_from] {
+    every at, needle in old @needles {
+      if needle.status == :index_not_found {
+        @needles[at].status == :index_not_found
+          and @motion(at) == (old self).motion(at)
+          and @phase(at) == (old self).phase(at)
+      }
+    }
+  }
+
   // Only a tick reads the sensors, so no other call can leave a needle newly homed.
   claim every pub method except [tick] {
     every at, needle in old @needles { needle.status == :homed or @needles[at].status != :homed }

@@ -192,6 +192,7 @@ pub fn Needle.sensor_changed(edit self, edit motion: Motion, is_on: Bool) {
 
   claim @is_safe(motion) and motion.continues(old motion)
   claim @wanted == old @wanted and @slips_corrected >= old @slips_corrected
+  claim if old @status == :index_not_found { @status == :index_not_found and motion == old motion }
   claim if old @status == :homed {
     @status == :homed and (@slips_corrected > old @slips_corrected or motion == old motion)
   }

@@ -1,0 +1,53 @@
+// A needle that has given up waits for its caller, whatever its sensor does.
+import ./cockpit { Cockpit, Reading, altimeter, compass, gauge }
+import ./full_size { second }
+
+// A gauge makes 960 steps down and 941 up, and an altimeter two turns out and two back.
+test "a pulse that ends after a needle has given up doesn't start it again" {
+  (instrument, search_steps, width, rests_on) = each(
+    (full_size.compass(), 2160, 9, 2460),
+    (full_size.gauge(), 1901, 6, 941),
+    (full_size.altimeter(), 4320, 9, 300),
+  )
+
+  var cockpit = full_size.start(instrument, 300), steps = 0
+  cockpit.panel.show(0, 90.0)
+  cockpit.rig.needle(0).forced_sensor = false
+  cockpit.run(1)
+  while steps < search_steps - width {
+    expect cockpit.panel.status(0) == :homing
+    word = cockpit.panel.words[0]
+    cockpit.run(1)
+    if cockpit.panel.words[0] != word { steps += 1 }
+  }
+
+  cockpit.rig.needle(0).forced_sensor = true
+  cockpit.finish_homing()
+  expect cockpit.position() == rests_on and cockpit.panel.status(0) == :index_not_found
+
+  cockpit.rig.needle(0).forced_sensor = false
+  cockpit.run(5 * second)
+  expect cockpit.position() == rests_on and cockpit.panel.status(0) == :index_not_found
+}
+
+type Pulses = List<(Reading, u8)> where it.size <= 20
+
+test "no reading or sensor input moves a needle that has given up" (pulses: Pulses) {
+  var cockpit = Cockpit.new([gauge(), compass(), altimeter()])
+  for at in 0..3 { cockpit.rig.needle(at).forced_sensor = false }
+  cockpit.run(5000)
+  words = copy cockpit.panel.words
+  for pulse, (reading, ticks) in pulses {
+    for at in 0..3 {
+      cockpit.panel.show(at, F64(reading))
+      cockpit.rig.needle(at).forced_sensor = pulse % 2 == 0
+    }
+
+    for _ in 0..ticks {
+      cockpit.run(1)
+      expect cockpit.panel.words == words
+    }
+  }
+
+  for at in 0..3 { expect cockpit.panel.status(at) == :index_not_found }
+}
