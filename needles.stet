@@ -222,7 +222,10 @@ pub fn Panel.home_from(edit self, needle: Int, step: Step) fails NotMultiTurn {
   claim @continues(old self) and @has_readings_of(old self) and @last_sensors == old @last_sensors
   claim @slips_corrected(needle) == (old self).slips_corrected(needle)
   claim if succeeds {
-    @status(needle) == :homing and @count(needle) == step and @search_start(needle) == step
+    @status(needle) == :homing
+      and @count(needle) == step
+      and @search_start(needle) == step
+      and @steps_on_sensor(needle) is none
   }
 
   claim every other in 0..@size() { other == needle or @matches(old self, other) }
@@ -471,7 +474,7 @@ spec fn Panel.heeds_sensor(self, earlier: Panel, needle: Int, count: Int) -> Boo
   }
 }
 
-spec fn Panel.is_sensor_on(self, needle: Int) -> Bool {
+internal spec fn Panel.is_sensor_on(self, needle: Int) -> Bool {
   ((@last_sensors[needle / 8] >> (needle % 8)) & 1) == 1
 }
 
@@ -526,6 +529,14 @@ internal spec fn Panel.drives(self, needle: Int, fitted: Motor, tick_rate: TickR
 
 internal spec fn Panel.is_altimeter(self, needle: Int) -> Bool {
   @needles[needle].dial.travel is :multi_turn(_)
+}
+
+internal spec fn Panel.has_turn_and_sensor(self, needle: Int, turn: Step, sensor: Sensor) -> Bool {
+  @needles[needle].dial.travel == :multi_turn(turn) and @needles[needle].dial.sensor == sensor
+}
+
+internal spec fn Panel.steps_on_sensor(self, needle: Int) -> Int? {
+  @needles[needle].steps_on_sensor(@motion(needle))
 }
 
 spec fn Panel.has_settings_of(self, other: Panel) -> Bool {

@@ -1,5 +1,5 @@
-// Rules that span several ticks. Nothing calls these functions: they're here to be proved.
-import ./needles { Instrument, Panel, Step, TickRate }
+// Rules that span several ticks. No program calls these functions: they're here to be proved.
+import ./needles { Instrument, Panel, Sensor, Step, TickRate }
 
 // A homed needle that's given a reading comes to rest in the end, on exactly its step, unless its
 // sensor shows a slip first. The sensors take each of `inputs` in turn, so they may do anything.
@@ -112,4 +112,87 @@ pub fn search(edit panel: Panel, needle: Int, told: Step?, calls: [Call]) -> Ste
   }
 
   last_told
+}
+
+// Tells an altimeter a step that's under half a turn from where it really is, and makes any calls
+// until it's homed. Its count is then the real step, which this returns. The real needle makes each
+// of its motor's steps. Returns none if it's never homed, is told again, or has a sensor that lies.
+pub fn find_turn(
+  edit panel: Panel,
+  needle: Int,
+  index: Index,
+  start: Int,
+  told: Step,
+  calls: [Call],
+) -> Int? {
+  require 0 <= needle < panel.size() and 2 * (told - start).abs() < index.turn
+  proved require panel.has_turn_and_sensor(needle, index.turn, index.sensor)
+
+  claim if succeeds and result is some(real) { panel.position(needle) == real }
+
+  panel.home_from(needle, told)
+  var real = start
+  spec var last_sensed = start
+  for call in calls {
+    invariant needle < panel.size()
+      and panel.has_turn_and_sensor(needle, index.turn, index.sensor)
+      and panel.status(needle) != :homed
+    invariant panel.count(needle) - real == told - start and (real - last_sensed).abs() <= 1
+    invariant if panel.steps_on_sensor(needle) is some(steps) {
+      index.is_on(real - steps) and index.is_on(last_sensed) and panel.is_sensor_on(needle)
+    }
+
+    match call {
+      :show(at, reading) => panel.show(at, reading) catch _ {}
+      :home(at) => panel.home(at)
+      :home_from(at, _) if at == needle => return none
+      :home_from(at, step) => panel.home_from(at, step) catch _ {}
+      :tick(sensors) => {
+        is_on = (real - index.sensor.first).floor_mod(index.turn) < index.sensor.width()
+        if is_on != (((sensors[needle / 8] >> (needle % 8)) & 1) == 1) { return none }
+        proof pass_ends_beside_sensor(index, last_sensed, real)
+        spec last_sensed = real
+        offset = Int(panel.motion(needle).offset)
+        panel.tick(sensors)
+        real += (offset + panel.motion(needle).speed - panel.motion(needle).offset).sign()
+        if panel.status(needle) == :homed {
+          spec counted = last_sensed + panel.count(needle) - real
+          proof is_same_step(counted, last_sensed, index.sensor.last + 1, index.turn)
+          proof is_same_step(counted, last_sensed, index.sensor.first - 1, index.turn)
+          prove counted == last_sensed
+          return real
+        }
+      }
+    }
+  }
+
+  none
+}
+
+// A real index sensor, which comes round once in each turn.
+pub data Index { sensor: Sensor, turn: Step }
+  where sensor.first < sensor.last and 2 * (sensor.last - sensor.first + 1) < turn
+
+spec fn Index.is_on(self, step: Int) -> Bool {
+  (step - @sensor.first).floor_mod(@turn) <= @sensor.last - @sensor.first
+}
+
+// If a sensor has just gone off, and was on a whole width ago, the needle has left by the far side.
+proof fn pass_ends_beside_sensor(index: Index, before: Int, now: Int) {
+  spec has_left = (now - before).abs() <= 1 and index.is_on(before) and not index.is_on(now)
+  spec sensor = index.sensor
+  claim if has_left and index.is_on(now - sensor.width()) {
+    (now - sensor.last - 1) % index.turn == 0
+  }
+
+  claim if has_left and index.is_on(now + sensor.width()) {
+    (now - sensor.first + 1) % index.turn == 0
+  }
+}
+
+// Two steps that point the same way, and are less than a turn apart, are the same.
+proof fn is_same_step(step: Int, other: Int, place: Int, turn: Int) {
+  require (step - other).abs() < turn
+
+  claim if (step - place) % turn == 0 and (other - place) % turn == 0 { step == other }
 }

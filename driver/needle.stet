@@ -396,7 +396,7 @@ pub spec fn Needle.has_sensed_as(
     and @slips_corrected == other.slips_corrected
 }
 
-spec fn Needle.steps_on_sensor(self, motion: Motion) -> Int? {
+pub spec fn Needle.steps_on_sensor(self, motion: Motion) -> Int? {
   on_at = @sensor_on_at else return none
   @count(motion) - on_at
 }

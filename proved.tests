@@ -1,0 +1,22 @@
+import ./needles { Dial, Motor }
+import ./rig { Rig }
+
+// Its claim would say nothing if it took every sensor for a liar.
+test "find_turn follows the rig's needle and sensor" {
+  motor = Motor { coils: :full_step, max_speed: 500, max_acceleration: 1500 }
+  index = Index { sensor: Sensor { first: 30, last: 33 }, turn: 100 }
+  dial = Dial.multi_turn(index.turn, [(0.0, 0), (1.0, 1000)], index.sensor)
+  start = each(-550, 550)
+  var panel = Panel.new(1000, [Instrument { motor, dial }]), rig = Rig.new(1000)
+  rig.mount(motor, dial, start)
+
+  var recorded = copy panel, calls = List<Call>()
+  recorded.home_from(0, start + 49)
+  while recorded.status(0) == :homing {
+    calls.push(:tick(rig.sensors))
+    recorded.tick(rig.sensors)
+    rig.latch(recorded.words)
+  }
+
+  expect find_turn(edit panel, 0, index, start, start + 49, calls) == rig.needle(0).position
+}
