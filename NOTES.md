@@ -1,12 +1,9 @@
 # Notes
 
 ## Open questions
-- The spec doesn't say how a needle with end stops is homed. Here it's run slowly against its low stop, so homing is the one time that it's driven into a stop.
-- An index sensor only shows a slip when the needle passes it. Should a needle that stays away from its sensor go and check? Here it doesn't, since that would show a false reading in flight.
-- Should an altimeter count its sensor's passes? Here a jam of more than half a turn, in flight or for part of a search, leaves it whole turns out for good. Counting would mend that, but then each pulse that was missed would cost a turn.
-- Should a gauge wait for a second pass before it believes a large slip? Here one pulse of the sensor's width is enough, so noise of just that length can send it into a stop. Waiting would leave a real slip in place for longer, which can too.
-- Is it worth slowing a gauge whose sensor is near a stop? Here it's always slowed, in case it has slipped. With the sensor 8 steps from a stop, the README's gauge takes 6 s to sweep, and not 0.9.
-- Are slow needles smooth enough? Readings are rounded to steps, so at 9 steps a second, with readings 5 to 80 ms apart, the steps come 68 to 165 ms apart. A `smoothing` of 300 ms makes that 98 to 124. Planning from the unrounded reading might do as well with less lag.
+- The driver only knows a pass by its pulse, and believes one. So two faults can home a needle that hasn't really passed its sensor, despite rule 8. Should either be ruled out?
+  - A needle catches on its sensor for just the sensor's width, and springs back off it. README.md says which widths prevent that. `Panel.new` could refuse the others, but it accepts them today.
+  - A sensor sticks on for just its width at the end of a failed search, and goes off between `home` and the next step. `home` could forget a pulse, as `home_from` does, but an altimeter that's never told would then sometimes search for a turn longer.
 
 ## Rules that must always hold
 1. No needle goes faster, or changes speed more sharply, than its motor allows, even when its target reverses.
