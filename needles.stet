@@ -114,8 +114,14 @@ pub fn Panel.new(tick_rate: TickRate, instruments: [Instrument]) -> Panel fails 
     result.size() == instruments.size
       and result.tick_rate == tick_rate
       and every at, instrument in instruments {
-        result.needles[at].is_set_up_for(instrument, tick_rate) and result.status(at) == :homing
+        result.needles[at].is_set_up_for(instrument, tick_rate)
       }
+  }
+
+  claim if succeeds {
+    every needle in result.needles {
+      needle.status == :homing and needle.is_seeking_stop == (needle.dial.travel is :end_stops(_))
+    }
   }
 
   // No sensor can tell which turn an altimeter starts on. So until it has a reading, it's wanted
