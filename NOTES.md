@@ -1,9 +1,7 @@
 # Notes
 
 ## Open questions
-- The driver only knows a pass by its pulse, and believes one. So two faults can home a needle that hasn't really passed its sensor, despite rule 8. Should either be ruled out?
-  - A needle catches on its sensor for just the sensor's width, and springs back off it. README.md says which widths prevent that. `Panel.new` could refuse the others, but it accepts them today.
-  - A sensor sticks on for just its width at the end of a failed search, and goes off between `home` and the next step. `home` could forget a pulse, as `home_from` does, but an altimeter that's never told would then sometimes search for a turn longer.
+None.
 
 ## Rules that must always hold
 1. No needle goes faster, or changes speed more sharply, than its motor allows, even when its target reverses.
@@ -13,20 +11,29 @@
 5. No step is lost: each tick's words move each motor by just the step that the driver counted.
 6. A needle that has slipped is right again once it has passed its index sensor.
 7. A reading that changes steadily moves its needle steadily, however unevenly the readings arrive.
-8. A needle with a sensor is only ever homed by passing it.
+8. A needle with a sensor is only ever homed by passing it, which the driver knows by the pulse alone.
 9. An altimeter that's told its step to within less than half a turn, and doesn't slip, ends exactly on its reading.
 10. Nothing that's done to one needle disturbs another.
+11. While its sensor keeps within its dial's numbers, a needle that doesn't slip homes, rests exactly on its readings, and counts no slip.
+12. With such a sensor, one that has slipped is exactly right after going straight across it.
+13. Measuring breaks no motor's limits, disturbs no other needle, counts no slip, costs an altimeter no turn, and always ends.
 
 ## Other rules
 - A reading beyond a dial's marks stays at the end of its scale. One between two steps goes to the nearer.
 - A reading that's given during homing is shown once the needle is homed. With none, an altimeter goes to step 0, and any other needle to its lowest mark.
 - A compass's short way is measured from where it could stop, so a fast one may carry on around. Exactly half a turn is made toward higher steps.
 - A step falls on a tick, so the top speed is rounded down to one step in a whole number of ticks. A needle takes at least 256 ticks to reach that speed.
-- Marks must be at least 4 steps from the end stops, and a sensor at least 8. A sensor near a stop lowers the needle's top speed, so that it can brake in time after finding a slip.
-- A sensor must be on for at least 2 steps, and for less than half a turn.
-- A pass counts if the needle made just the sensor's width in steps while it was on, and not against the way that it came in. A needle that loses steps on the sensor itself is corrected at its next pass.
+- Marks must be at least 4 steps from the end stops, and a sensor at least 8, counting its hysteresis and tolerance at both ends. A sensor near a stop lowers the needle's top speed, so that it can brake in time after finding a slip.
+- A sensor's width must be at least four times its tolerance, plus 2. With its hysteresis and tolerance at both ends, it must cover less than half a turn. A width that allows a spring back is accepted.
+- A tolerance must be under half a coil cycle, and needs a turn of whole coil cycles.
+- A pulse is a pass if its length is within twice the tolerance of the width plus the hysteresis, and isn't against the way that the needle came in. It puts the needle on the step just beyond the hysteresis. A needle that loses steps on the sensor itself is corrected at its next pass.
+- With any tolerance, step 0 starts a coil cycle, and a pass means the one step, within the tolerance of that place, that agrees with the coils. If there's none, the pulse is ignored.
 - Homing runs at a quarter of the top speed, and a needle that's going faster brakes to that first. A compass or an altimeter that doesn't find its sensor in two turns stops, and waits to be homed again. An altimeter first searches its way back to where it began, so that it keeps its turn whether it was stuck throughout or its sensor was dead.
 - A sensor can't count turns, so an altimeter is taken to start within half a turn of step 0 or of the step that it's told, and to slip by less than half a turn. If one motor drives several geared hands, put the sensor on the slowest, and give its turn as `steps_per_turn`.
-- `home_from` forgets a pass that's under way, so an altimeter that's on its sensor may go round again before it's homed.
+- `home` and `home_from` forget a pulse that's under way, so a needle that's on its sensor may go round again before it's homed.
+- Measuring crosses the sensor three times each way, and stops at the first crossing with no pulse. A pulse has to both begin and end in its crossing, so a sensor that's stuck on gives none.
+- A measured sensor fits a pulse if both of the pulse's ends are within the tolerance of where that sensor switches. Its tolerance is the least of any that fits and that the instrument would accept.
+- Measuring ignores pulses until the needle has made its run-up. That's a gauge's run against its low stop. Any other needle brakes, goes a coil cycle toward step 0, and moves off its sensor if it's on it.
+- An altimeter goes back to where it began before measuring gives its outcome, so that it keeps its turn even if it was stuck throughout. Homing after that leaves the outcome alone.
 - Coils stay powered at rest.
 - `Panel.new` refuses a motor whose `max_acceleration` is under the tick rate squared over 2^30. That's 932 at the highest tick rate, of a million a second, and no limit below 32,768.
