@@ -200,7 +200,7 @@ pub fn Panel.home(edit self, needle: Int) {
 
   claim @continues(old self) and @has_readings_of(old self)
   claim @status(needle) == :homing and @last_sensors == old @last_sensors
-  claim @count(needle) == (old self).count(needle)
+  claim @count(needle) == (old self).count(needle) and @steps_on_sensor(needle) is none
   claim @needles[needle].is_seeking_stop == (@needles[needle].dial.travel is :end_stops(_))
   claim @search_start(needle)
     == if (old self).status(needle) == :homing {

@@ -140,6 +140,9 @@ pub fn Needle.home(edit self, edit motion: Motion, phase: Int) {
   @target += steps
   @status = :homing
   @is_seeking_stop = @dial.travel is :end_stops(_)
+
+  // A pulse that has begun may come from the very fault that the needle is being homed for.
+  @sensor_on_at = none
 }
 
 // Starts homing an altimeter, taking it to be at a step now.
@@ -150,9 +153,6 @@ pub fn Needle.home_from(edit self, edit motion: Motion, phase: Int, step: Step) 
 
   @target = step + motion.steps_left
   @search_start = step
-
-  // A pulse that has begun was measured by the old count, and the needle may have slipped since.
-  @sensor_on_at = none
   @home(edit motion, phase)
 }
 

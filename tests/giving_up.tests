@@ -1,6 +1,25 @@
 // A needle that has given up waits for its caller, whatever its sensor does.
+import needles { Instrument }
 import ./cockpit { Cockpit, Reading, altimeter, compass, gauge }
 import ./full_size { second }
+
+// A needle whose sensor was off for some steps of its search, and then stuck on.
+fn failed_search(instrument: Instrument, steps_off: Int) -> Cockpit {
+  var cockpit = full_size.start(instrument, 300), steps = 0
+  cockpit.panel.show(0, 90.0)
+  cockpit.rig.needle(0).forced_sensor = false
+  cockpit.run(1)
+  while steps < steps_off {
+    expect cockpit.panel.status(0) == :homing
+    word = cockpit.panel.words[0]
+    cockpit.run(1)
+    if cockpit.panel.words[0] != word { steps += 1 }
+  }
+
+  cockpit.rig.needle(0).forced_sensor = true
+  cockpit.finish_homing()
+  cockpit
+}
 
 // A gauge makes 960 steps down and 941 up, and an altimeter two turns out and two back.
 test "a pulse that ends after a needle has given up doesn't start it again" {
@@ -10,24 +29,22 @@ test "a pulse that ends after a needle has given up doesn't start it again" {
     (full_size.altimeter(), 4320, 9, 300),
   )
 
-  var cockpit = full_size.start(instrument, 300), steps = 0
-  cockpit.panel.show(0, 90.0)
-  cockpit.rig.needle(0).forced_sensor = false
-  cockpit.run(1)
-  while steps < search_steps - width {
-    expect cockpit.panel.status(0) == :homing
-    word = cockpit.panel.words[0]
-    cockpit.run(1)
-    if cockpit.panel.words[0] != word { steps += 1 }
-  }
-
-  cockpit.rig.needle(0).forced_sensor = true
-  cockpit.finish_homing()
+  var cockpit = failed_search(instrument, search_steps - width)
   expect cockpit.position() == rests_on and cockpit.panel.status(0) == :index_not_found
 
   cockpit.rig.needle(0).forced_sensor = false
   cockpit.run(5 * second)
   expect cockpit.position() == rests_on and cockpit.panel.status(0) == :index_not_found
+}
+
+test "homing again forgets a pulse that's under way" {
+  var cockpit = failed_search(full_size.compass(), 2151)
+  expect cockpit.position() == 2460 and cockpit.panel.status(0) == :index_not_found
+
+  cockpit.rig.needle(0).forced_sensor = none
+  cockpit.panel.home(0)
+  cockpit.settle()
+  expect cockpit.position().floor_mod(1080) == 270
 }
 
 type Pulses = List<(Reading, u8)> where it.size <= 20
