@@ -9,11 +9,11 @@ import ./needles { Coils, Dial, Motor, Sensor, TickRate, Travel }
 pub type Mechanism {
   motor: Motor,
   travel: Travel,
-  sensor: Sensor?,
   alignment: Int,  // A step at which the first coil pattern holds the rotor.
   low_stop: Int,
   phase: Int? = none,  // Which pattern the coils have, once they have one.
   ticks_since_step: Int = 0,
+  is_sensor_on: Bool = false,
 
   // The step that the needle points at. It counts every turn, even on a compass.
   pub readonly position: Int,
@@ -26,6 +26,9 @@ pub type Mechanism {
 
   // Set this to hold the needle still, so that its motor loses steps.
   pub is_jammed: Bool = false,
+
+  // The real index sensor, which starts as the dial's. Set it between any two ticks.
+  pub sensor: Sensor?,
 
   // Set this to make the index sensor read on or off wherever the needle is.
   pub forced_sensor: Bool? = none,
@@ -83,7 +86,7 @@ pub fn Rig.latch(edit self, words: [u32]) {
   @sensors.fill(0)
   for at in 0..@mechanisms.size {
     @mechanisms[at].drive((@registers[at / 2] >> (4 * (at % 2))) & 0xf, @tick_rate)
-    if @mechanisms[at].is_sensor_on() { @sensors[at / 8] |= u8(1) << (at % 8) }
+    if @mechanisms[at].sense() { @sensors[at / 8] |= u8(1) << (at % 8) }
   }
 }
 
@@ -121,13 +124,20 @@ fn Mechanism.stopped(self, position: Int) -> Int {
   if @travel is :end_stops(span) { position.clamp(@low_stop, @low_stop + span) } else { position }
 }
 
-fn Mechanism.is_sensor_on(self) -> Bool {
-  if @forced_sensor is some(is_on) { return is_on }
+// Lets the sensor switch, and returns what its line reads.
+fn Mechanism.sense(edit self) -> Bool {
+  @is_sensor_on = @is_in_sensor_range()
+  @forced_sensor else @is_sensor_on
+}
+
+fn Mechanism.is_in_sensor_range(self) -> Bool {
   sensor = @sensor else return false
+  margin = if @is_sensor_on { sensor.hysteresis } else { 0 }
+  low = sensor.first - margin
+  high = sensor.last + margin
   match @travel {
-    :end_stops(_) => sensor.first <= @position <= sensor.last
-    :compass(turn) | :multi_turn(turn) =>
-      (@position - sensor.first).floor_mod(turn) <= sensor.last - sensor.first
+    :end_stops(_) => low <= @position <= high
+    :compass(turn) | :multi_turn(turn) => (@position - low).floor_mod(turn) <= high - low
   }
 }
 

@@ -27,6 +27,19 @@ test "a needle follows its coils, and turns its sensor on as it passes" {
   expect rig.needle(0).rushed_steps == 0 and rig.needle(0).bumps == 0
 }
 
+test "a sensor can be changed, and its hysteresis only delays its going off" {
+  var rig = rig_at(16), on_at = List<Int>()
+  rig.needle(0).sensor = Sensor { first: 20, last: 21, hysteresis: 2 }
+  for (from, direction) in [(16, 1), (26, -1)] {
+    for done in 0..10 {
+      rig.sweep(from + done * direction, from + (done + 1) * direction)
+      if rig.sensors[0] == 1 { on_at.push(rig.needle(0).position) }
+    }
+  }
+
+  expect on_at == [20, 21, 22, 23, 21, 20, 19, 18]
+}
+
 test "steps that come too soon are counted" {
   var rig = rig_at(8)
   rig.sweep(8, 12, ticks: 1)

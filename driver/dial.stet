@@ -7,10 +7,20 @@ pub type Step = Int where -(1 << 24) <= it <= 1 << 24
 // A reading, and the step at which the needle shows it.
 pub type Mark = (F64, Step)
 
-// An index sensor, which is on while the needle is at any step from first to last.
-pub data Sensor { first: Step, last: Step }
+// An index sensor, which comes on when the needle is at any step from first to last.
+pub data Sensor {
+  first: Step,
+  last: Step,
+
+  // Once on, it stays on until the needle is more than this many steps outside those.
+  hysteresis: Size = 0,
+}
 
 pub fn Sensor.width(self) -> Int { @last - @first + 1 }
+
+// The ends of the range of steps at which a sensor can be on.
+internal fn Sensor.lowest_on(self) -> Int { @first - @hysteresis }
+internal fn Sensor.highest_on(self) -> Int { @last + @hysteresis }
 
 // The number is the steps between the end stops, or in one turn.
 pub type Travel = end_stops(Step) | compass(Step) | multi_turn(Step)
@@ -41,7 +51,7 @@ DialError is Shown {
       :sensor_too_narrow => "an index sensor must be on for at least two steps"
       :sensor_too_wide => "an index sensor must be on for less than half a turn"
       :sensor_too_near_stop =>
-        "an index sensor must be {sensor_clearance} steps clear of the end stops"
+        "an index sensor must only be on {sensor_clearance} or more steps clear of the end stops"
     }
   }
 }
@@ -107,10 +117,12 @@ pub fn is_clear_of_stops(step: Step, travel: Travel) -> Bool {
 // half a turn the two directions would look alike.
 fn sensor_error(sensor: Sensor, travel: Travel) -> DialError? {
   if sensor.width() < 2 { return :sensor_too_narrow }
+  low = sensor.lowest_on()
+  high = sensor.highest_on()
   match travel {
-    :end_stops(span) if sensor.first < sensor_clearance or sensor.last > span - sensor_clearance =>
+    :end_stops(span) if low < sensor_clearance or high > span - sensor_clearance =>
       :sensor_too_near_stop
-    :compass(turn) | :multi_turn(turn) if 2 * sensor.width() >= turn => :sensor_too_wide
+    :compass(turn) | :multi_turn(turn) if 2 * (high - low + 1) >= turn => :sensor_too_wide
     else => none
   }
 }

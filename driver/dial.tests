@@ -56,6 +56,16 @@ test "a dial that couldn't work is refused" {
   expect Dial.compass(200, scale, sensor) fails :marks_must_span_one_turn
 }
 
+test "hysteresis counts at both ends of a sensor" {
+  scale: List<Mark> = [(0.0, 4), (1.0, 196)]
+  widest = Sensor { first: 13, last: 187, hysteresis: 5 }
+  expect Dial.with_stops(200, scale, widest) succeeds
+  expect Dial.with_stops(200, scale, Sensor { ..widest, first: 12 }) fails :sensor_too_near_stop
+  expect Dial.with_stops(200, scale, Sensor { ..widest, last: 188 }) fails :sensor_too_near_stop
+  expect Dial.multi_turn(371, scale, widest) succeeds
+  expect Dial.multi_turn(370, scale, widest) fails :sensor_too_wide
+}
+
 test "any scale is exact at its marks, and stays among them" (unsorted: List<Mark>, reading: F64) {
   var marks = unsorted.filter(mark => mark.0.abs() < 1e307).sorted_by(mark => mark.0)
   marks.dedup_by(mark => mark.0 + 0.0)

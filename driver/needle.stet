@@ -77,7 +77,7 @@ fn limits_on_dial(limits: Limits, dial: Dial) -> Limits {
   sensor = dial.sensor else return limits
 
   // By then the motor is a step past the sensor, and the ideal position up to one more.
-  room = min(sensor.first, span - sensor.last) - 2 - stop_clearance
+  room = min(sensor.lowest_on(), span - sensor.highest_on()) - 2 - stop_clearance
   safe_speed = (2 * room * limits.step_size).isqrt()
   Limits { ..limits, top_speed: i32(min(Int(limits.top_speed), safe_speed)) }
 }
@@ -227,11 +227,12 @@ pub fn Needle.sensor_changed(edit self, edit motion: Motion, is_on: Bool) {
 }
 
 // Where a needle must be if its sensor stayed on while it moved by some steps. Only a pass over the
-// sensor's whole width says, and not one against the way that the needle came in. Anything else is
-// noise, a jam, or a needle that turned back.
+// sensor's whole width and its hysteresis says, and not one against the way that the needle came
+// in. Anything else is noise, a jam, or a needle that turned back.
 fn step_after_pass(sensor: Sensor, steps: Int, entry_direction: Int) -> Int? {
-  if steps == sensor.width() and entry_direction >= 0 { return sensor.last + 1 }
-  if steps == -sensor.width() and entry_direction <= 0 { return sensor.first - 1 }
+  length = sensor.width() + sensor.hysteresis
+  if steps == length and entry_direction >= 0 { return sensor.last + sensor.hysteresis + 1 }
+  if steps == -length and entry_direction <= 0 { return sensor.first - sensor.hysteresis - 1 }
   none
 }
 
@@ -369,10 +370,17 @@ pub spec fn Needle.is_homed_only_by_a_pass(
 // The step beyond a sensor, if a pulse that ended at this count would be a pass over it.
 spec fn Needle.step_beyond(self, sensor: Sensor, count: Int) -> Int? {
   on_at = @sensor_on_at else return none
-  width = sensor.last - sensor.first + 1
-  passed_up = count == on_at + width and @entry_direction >= 0
-  passed_down = count == on_at - width and @entry_direction <= 0
-  if passed_up { sensor.last + 1 } else if passed_down { sensor.first - 1 } else { none }
+  Sensor { first, last, hysteresis } = sensor
+  length = last - first + 1 + hysteresis
+  passed_up = count == on_at + length and @entry_direction >= 0
+  passed_down = count == on_at - length and @entry_direction <= 0
+  if passed_up {
+    last + hysteresis + 1
+  } else if passed_down {
+    first - hysteresis - 1
+  } else {
+    none
+  }
 }
 
 // Whether two counts would have the needle pointing the same way.
@@ -471,6 +479,7 @@ spec fn Needle.is_clear(self, motion: Motion) -> Bool {
 spec fn can_brake_after_sensor(dial: Dial, step_size: Int, top_speed: Int) -> Bool {
   :end_stops(span) = dial.travel else return true
   sensor = dial.sensor else return true
-  top_speed * top_speed <= 2 * (sensor.first - 2 - stop_clearance) * step_size
-    and top_speed * top_speed <= 2 * (span - sensor.last - 2 - stop_clearance) * step_size
+  margin = sensor.hysteresis + 2 + stop_clearance
+  top_speed * top_speed <= 2 * (sensor.first - margin) * step_size
+    and top_speed * top_speed <= 2 * (span - sensor.last - margin) * step_size
 }
