@@ -34,6 +34,25 @@ TimerTooFast is Shown {
   }
 }
 
+// A sensor's tolerance is half a coil cycle or more, so the coils couldn't say which step a pass
+// meant.
+pub data ToleranceTooLarge { needle: Int }
+
+ToleranceTooLarge is Shown {
+  fn text(self) -> Text {
+    "needle {@needle}'s sensor needs a tolerance of under half a coil cycle"
+  }
+}
+
+// A dial's turn isn't a whole number of coil cycles, so its sensor doesn't keep its place in them.
+pub data TurnNotWholeCycles { needle: Int }
+
+TurnNotWholeCycles is Shown {
+  fn text(self) -> Text {
+    "needle {@needle}'s sensor can't have a tolerance, as its turn isn't whole coil cycles"
+  }
+}
+
 // A reading was NaN or an infinity.
 pub data NotFinite { needle: Int }
 
@@ -105,9 +124,11 @@ pub type Panel {
 
 // Every needle starts homing at the first tick. Until it's given a reading, an altimeter then waits
 // at step 0, and any other needle at its dial's lowest reading.
-pub fn Panel.new(tick_rate: TickRate, instruments: [Instrument]) -> Panel fails TimerTooFast {
+pub fn Panel.new(tick_rate: TickRate, instruments: [Instrument]) -> Panel
+    fails TimerTooFast | ToleranceTooLarge | TurnNotWholeCycles {
   claim fails == any instrument in instruments {
     tick_rate * tick_rate > instrument.motor.max_acceleration * (1 << 30)
+      or has_unusable_tolerance(instrument)
   }
 
   claim if succeeds {
@@ -135,9 +156,17 @@ pub fn Panel.new(tick_rate: TickRate, instruments: [Instrument]) -> Panel fails 
   bank_count = (instruments.size + lanes - 1) / lanes
   var needles = List<Needle>(), banks = List.filled(bank_count, Bank.new())
   for at, instrument in instruments {
+    coils = instrument.motor.coils
+    if instrument.dial.sensor is some(sensor) and sensor.tolerance > 0 {
+      if not dial.can_resolve(coils, sensor) { fail ToleranceTooLarge { needle: at } }
+      if not dial.has_whole_cycles(instrument.dial.travel, coils) {
+        fail TurnNotWholeCycles { needle: at }
+      }
+    }
+
     (needle, motion) = Needle.start(instrument, tick_rate) else fail TimerTooFast { needle: at }
     needles.push(needle)
-    banks[at / lanes].connect(at % lanes, instrument.motor.coils)
+    banks[at / lanes].connect(at % lanes, coils)
     banks[at / lanes].set_motion(at % lanes, motion)
   }
 
@@ -420,7 +449,8 @@ fn Panel.sensors_changed(edit self, at: Size, byte: u8) {
     bit = u8(1) << (needle % lanes)
     if (changed & bit) == 0 { continue }
     var motion = @motion(needle)
-    @needles[needle].sensor_changed(edit motion, (byte & bit) != 0)
+    phase = @banks[needle / lanes].phase_of(needle % lanes)
+    @needles[needle].sensor_changed(edit motion, phase, (byte & bit) != 0)
     @banks[needle / lanes].set_motion(needle % lanes, motion)
   }
 }
@@ -445,6 +475,20 @@ fn Panel.check_homing(edit self) {
 }
 
 // The claims are written in terms of the definitions below.
+
+spec fn has_unusable_tolerance(instrument: Instrument) -> Bool {
+  sensor = instrument.dial.sensor else return false
+  coils = instrument.motor.coils
+  2 * sensor.tolerance >= coils.sequence().size
+    or (sensor.tolerance > 0 and splits_a_cycle(instrument.dial.travel, coils))
+}
+
+spec fn splits_a_cycle(travel: Travel, coils: Coils) -> Bool {
+  match travel {
+    :end_stops(_) => false
+    :compass(turn) | :multi_turn(turn) => turn % coils.sequence().size != 0
+  }
+}
 
 // The 4 bits that the chain of shift registers holds for a needle, once `words` is latched.
 spec fn Panel.output(self, needle: Int) -> Int {
@@ -471,12 +515,14 @@ spec fn Panel.continues(self, other: Panel) -> Bool {
 // Whether a needle has done right by what its sensor did since an earlier panel.
 spec fn Panel.heeds_sensor(self, earlier: Panel, needle: Int, count: Int) -> Bool {
   before = earlier.needles[needle]
+  motion = earlier.motion(needle)
+  phase = earlier.phase(needle)
   was_on = earlier.is_sensor_on(needle)
   is_on = @is_sensor_on(needle)
   if before.status == :homed {
-    @needles[needle].heeds_sensor(count, before, earlier.motion(needle), was_on, is_on)
+    @needles[needle].heeds_sensor(count, before, motion, phase, was_on, is_on)
   } else {
-    @needles[needle].is_homed_only_by_a_pass(count, before, earlier.motion(needle), was_on, is_on)
+    @needles[needle].is_homed_only_by_a_pass(count, before, motion, phase, was_on, is_on)
   }
 }
 

@@ -9,7 +9,6 @@ import ./needles { Coils, Dial, Motor, Sensor, TickRate, Travel }
 pub type Mechanism {
   motor: Motor,
   travel: Travel,
-  alignment: Int,  // A step at which the first coil pattern holds the rotor.
   low_stop: Int,
   phase: Int? = none,  // Which pattern the coils have, once they have one.
   ticks_since_step: Int = 0,
@@ -27,7 +26,12 @@ pub type Mechanism {
   // Set this to hold the needle still, so that its motor loses steps.
   pub is_jammed: Bool = false,
 
-  // The real index sensor, which starts as the dial's. Set it between any two ticks.
+  // A step at which the first coil pattern holds the rotor. It starts as 0 on a dial with end stops
+  // or a tolerance, and otherwise as the step where the needle was mounted.
+  pub alignment: Int,
+
+  // The real index sensor, which starts as the dial's. It switches on exact steps, whatever its
+  // tolerance, so to make it wander, change it between ticks.
   pub sensor: Sensor?,
 
   // Set this to make the index sensor read on or off wherever the needle is.
@@ -50,7 +54,8 @@ pub fn Rig.new(tick_rate: TickRate) -> Rig { Rig { tick_rate } }
 pub fn Rig.mount(edit self, motor: Motor, dial: Dial, position: Int = 0, low_stop: Int = 0) {
   require -motor.coils.cycle < 2 * low_stop <= motor.coils.cycle
 
-  alignment = if dial.travel is :end_stops(_) { 0 } else { position }
+  has_tolerance = dial.sensor is some(sensor) and sensor.tolerance > 0
+  alignment = if dial.travel is :end_stops(_) or has_tolerance { 0 } else { position }
   var mechanism = Mechanism {
     motor,
     travel: dial.travel,

@@ -1,5 +1,6 @@
 // A dial's face: which step shows which reading, how far its needle can travel, and where its index
 // sensor is.
+import ./motor { Coils }
 
 // The limit keeps a needle's fine position within 64 bits.
 pub type Step = Int where -(1 << 24) <= it <= 1 << 24
@@ -14,13 +15,20 @@ pub data Sensor {
 
   // Once on, it stays on until the needle is more than this many steps outside those.
   hysteresis: Size = 0,
+
+  // Each place where it switches may be this many steps out either way, differently at every tick.
+  // With any tolerance, step 0 is taken to start a coil cycle.
+  tolerance: Size = 0,
 }
 
 pub fn Sensor.width(self) -> Int { @last - @first + 1 }
 
 // The ends of the range of steps at which a sensor can be on.
-internal fn Sensor.lowest_on(self) -> Int { @first - @hysteresis }
-internal fn Sensor.highest_on(self) -> Int { @last + @hysteresis }
+internal fn Sensor.lowest_on(self) -> Int { @first - @hysteresis - @tolerance }
+internal fn Sensor.highest_on(self) -> Int { @last + @hysteresis + @tolerance }
+
+// Whether the coils can tell apart all the steps at which a sensor may switch.
+pub fn can_resolve(coils: Coils, sensor: Sensor) -> Bool { 2 * sensor.tolerance < coils.cycle }
 
 // The number is the steps between the end stops, or in one turn.
 pub type Travel = end_stops(Step) | compass(Step) | multi_turn(Step)
@@ -48,7 +56,8 @@ DialError is Shown {
       :readings_must_rise(at) => "mark {at} needs a finite reading, above the one before it"
       :mark_too_near_stop(at) => "mark {at} must be {stop_clearance} steps clear of the end stops"
       :marks_must_span_one_turn => "a compass's last mark must be one turn from its first"
-      :sensor_too_narrow => "an index sensor must be on for at least two steps"
+      :sensor_too_narrow =>
+        "an index sensor's width must be at least 2 steps, plus 4 times its tolerance"
       :sensor_too_wide => "an index sensor must be on for less than half a turn"
       :sensor_too_near_stop =>
         "an index sensor must only be on {sensor_clearance} or more steps clear of the end stops"
@@ -113,10 +122,11 @@ pub fn is_clear_of_stops(step: Step, travel: Travel) -> Bool {
   stop_clearance <= step <= span - stop_clearance
 }
 
-// A pass is recognized by the sensor's width. One step is too easy for noise to imitate, and at
+// A pass is recognized by the sensor's width. One step is too easy for noise to imitate. With a
+// tolerance, it takes 4 times that more for the shortest pass to outlast the longest flicker. At
 // half a turn the two directions would look alike.
 fn sensor_error(sensor: Sensor, travel: Travel) -> DialError? {
-  if sensor.width() < 2 { return :sensor_too_narrow }
+  if sensor.width() < 4 * sensor.tolerance + 2 { return :sensor_too_narrow }
   low = sensor.lowest_on()
   high = sensor.highest_on()
   match travel {
@@ -124,6 +134,14 @@ fn sensor_error(sensor: Sensor, travel: Travel) -> DialError? {
       :sensor_too_near_stop
     :compass(turn) | :multi_turn(turn) if 2 * (high - low + 1) >= turn => :sensor_too_wide
     else => none
+  }
+}
+
+// Whether each place on a dial always comes at the same point in the coil cycle, on every turn.
+pub fn has_whole_cycles(travel: Travel, coils: Coils) -> Bool {
+  match travel {
+    :end_stops(_) => true
+    :compass(turn) | :multi_turn(turn) => turn % coils.cycle == 0
   }
 }
 

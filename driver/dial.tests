@@ -56,9 +56,10 @@ test "a dial that couldn't work is refused" {
   expect Dial.compass(200, scale, sensor) fails :marks_must_span_one_turn
 }
 
-test "hysteresis counts at both ends of a sensor" {
+test "hysteresis and tolerance count at both ends of a sensor" {
   scale: List<Mark> = [(0.0, 4), (1.0, 196)]
-  widest = Sensor { first: 13, last: 187, hysteresis: 5 }
+  (hysteresis, tolerance) = each((5, 0), (3, 2), (0, 5))
+  widest = Sensor { first: 13, last: 187, hysteresis, tolerance }
   expect Dial.with_stops(200, scale, widest) succeeds
   expect Dial.with_stops(200, scale, Sensor { ..widest, first: 12 }) fails :sensor_too_near_stop
   expect Dial.with_stops(200, scale, Sensor { ..widest, last: 188 }) fails :sensor_too_near_stop

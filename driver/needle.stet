@@ -1,6 +1,6 @@
 // Decides where one needle should go. This runs when something happens to the needle, such as a
 // reading or a sensor's edge, and leaves the work of each tick to its Motion.
-import ./dial { Dial, Sensor, Step, is_clear_of_stops, stop_clearance }
+import ./dial { Dial, Sensor, Step, can_resolve, is_clear_of_stops, stop_clearance }
 import ./motion { Glide, Limits, Motion }
 import ./motor { Motor, TickRate }
 
@@ -18,6 +18,8 @@ pub data Instrument {
 // A needle is `index_not_found` if it searched for two turns, or a gauge from stop to stop, without
 // passing its sensor.
 pub type Status = homing | homed | index_not_found
+
+type Direction = Int where -1 <= it <= 1
 
 pub type Needle {
   pub readonly motor: Motor,
@@ -42,13 +44,18 @@ pub type Needle {
   sensor_on_at: Int? = none,
 
   // Which way it was going then: 1 for up, -1 for down, or 0 if it was at rest.
-  entry_direction: Int = 0,
+  entry_direction: Direction = 0,
 }
   claim if @is_seeking_stop { @status == :homing and @dial.travel is :end_stops(_) }
+  claim if @dial.sensor is some(sensor) { can_resolve(@motor.coils, sensor) }
   claim every method { @has_settings_of(old self) }
 
 // Returns a needle that has begun homing, and its motion, or none if its motor has no Limits.
 pub fn Needle.start(instrument: Instrument, tick_rate: TickRate) -> (Needle, Motion)? {
+  proved require if instrument.dial.sensor is some(sensor) {
+    can_resolve(instrument.motor.coils, sensor)
+  }
+
   claim if result is some((needle, motion)) {
     needle.is_safe(motion)
       and instrument.motor.limits(tick_rate) is some(limits)
@@ -187,7 +194,7 @@ pub fn Needle.finish_homing(edit self, edit motion: Motion) {
 
 // Call this when the index sensor goes on or off. A pass over it corrects a slip, or homes a needle
 // that's searching for it.
-pub fn Needle.sensor_changed(edit self, edit motion: Motion, is_on: Bool) {
+pub fn Needle.sensor_changed(edit self, edit motion: Motion, phase: Int, is_on: Bool) {
   proved require @is_safe(motion)
 
   claim @is_safe(motion) and motion.continues(old motion)
@@ -198,9 +205,9 @@ pub fn Needle.sensor_changed(edit self, edit motion: Motion, is_on: Bool) {
   }
 
   claim if old @status == :homed {
-    @heeds_sensor(@count(motion), old self, old motion, not is_on, is_on)
+    @heeds_sensor(@count(motion), old self, old motion, phase, not is_on, is_on)
   } else {
-    @is_homed_only_by_a_pass(@count(motion), old self, old motion, not is_on, is_on)
+    @is_homed_only_by_a_pass(@count(motion), old self, old motion, phase, not is_on, is_on)
   }
 
   sensor = @dial.sensor else return
@@ -212,7 +219,7 @@ pub fn Needle.sensor_changed(edit self, edit motion: Motion, is_on: Bool) {
   }
 
   on_at = @sensor_on_at.take() else return
-  actual = step_after_pass(sensor, position - on_at, @entry_direction) else return
+  actual = @step_after_pass(sensor, position - on_at, phase) else return
   error = @steps_between(position, actual)
   match @status {
     :homed if error != 0 => @slips_corrected += 1
@@ -229,11 +236,16 @@ pub fn Needle.sensor_changed(edit self, edit motion: Motion, is_on: Bool) {
 // Where a needle must be if its sensor stayed on while it moved by some steps. Only a pass over the
 // sensor's whole width and its hysteresis says, and not one against the way that the needle came
 // in. Anything else is noise, a jam, or a needle that turned back.
-fn step_after_pass(sensor: Sensor, steps: Int, entry_direction: Int) -> Int? {
-  length = sensor.width() + sensor.hysteresis
-  if steps == length and entry_direction >= 0 { return sensor.last + sensor.hysteresis + 1 }
-  if steps == -length and entry_direction <= 0 { return sensor.first - sensor.hysteresis - 1 }
-  none
+fn Needle.step_after_pass(self, sensor: Sensor, steps: Int, phase: Int) -> Int? {
+  Sensor { first, last, hysteresis, tolerance } = sensor
+  if (steps.abs() - (sensor.width() + hysteresis)).abs() > 2 * tolerance { return none }
+  if steps.sign() == -@entry_direction { return none }
+  beyond = if steps > 0 { last + hysteresis + 1 } else { first - hysteresis - 1 }
+  if tolerance == 0 { return beyond }
+
+  // A motor only slips by whole coil cycles, so its coils say which of the nearby steps it's on.
+  wander = short_way(beyond, phase, @motor.coils.cycle)
+  if wander.abs() <= tolerance { beyond + wander } else { none }
 }
 
 // Points the motion at the wanted step.
@@ -309,6 +321,7 @@ pub spec fn Needle.heeds_sensor(
   count: Int,
   before: Needle,
   motion_before: Motion,
+  phase: Int,
   was_on: Bool,
   is_on: Bool,
 ) -> Bool {
@@ -328,7 +341,7 @@ pub spec fn Needle.heeds_sensor(
       and @entry_direction == Int(motion_before.speed).sign()
   }
 
-  actual = before.step_beyond(sensor, count_before) else return is_unchanged
+  actual = before.step_beyond(sensor, count_before, phase) else return is_unchanged
   if @is_same_place(count_before, actual) { return is_unchanged }
   @is_same_place(count, actual)
     and @slips_corrected == before.slips_corrected + 1
@@ -347,6 +360,7 @@ pub spec fn Needle.is_homed_only_by_a_pass(
   count: Int,
   before: Needle,
   motion_before: Motion,
+  phase: Int,
   was_on: Bool,
   is_on: Bool,
 ) -> Bool {
@@ -363,24 +377,24 @@ pub spec fn Needle.is_homed_only_by_a_pass(
       }
   }
 
-  actual = before.step_beyond(sensor, count_before) else return false
+  actual = before.step_beyond(sensor, count_before, phase) else return false
   was_on and not is_on and not before.is_seeking_stop and @is_same_place(count, actual)
 }
 
-// The step beyond a sensor, if a pulse that ended at this count would be a pass over it.
-spec fn Needle.step_beyond(self, sensor: Sensor, count: Int) -> Int? {
+// The step beyond a sensor, if a pulse that ended at this count would be a pass over it. With a
+// tolerance, it's the step within that which is `phase` steps into a coil cycle.
+spec fn Needle.step_beyond(self, sensor: Sensor, count: Int, phase: Int) -> Int? {
   on_at = @sensor_on_at else return none
-  Sensor { first, last, hysteresis } = sensor
+  Sensor { first, last, hysteresis, tolerance } = sensor
   length = last - first + 1 + hysteresis
-  passed_up = count == on_at + length and @entry_direction >= 0
-  passed_down = count == on_at - length and @entry_direction <= 0
-  if passed_up {
-    last + hysteresis + 1
-  } else if passed_down {
-    first - hysteresis - 1
-  } else {
-    none
-  }
+  passed_up = (count - (on_at + length)).abs() <= 2 * tolerance and @entry_direction >= 0
+  passed_down = (count - (on_at - length)).abs() <= 2 * tolerance and @entry_direction <= 0
+  if not passed_up and not passed_down { return none }
+  place = if passed_up { last + hysteresis + 1 } else { first - hysteresis - 1 }
+  if tolerance == 0 { return place }
+  lowest = place - tolerance
+  step = lowest + (phase - lowest).floor_mod(@motor.coils.sequence().size)
+  if step <= place + tolerance { step } else { none }
 }
 
 // Whether two counts would have the needle pointing the same way.
@@ -479,7 +493,7 @@ spec fn Needle.is_clear(self, motion: Motion) -> Bool {
 spec fn can_brake_after_sensor(dial: Dial, step_size: Int, top_speed: Int) -> Bool {
   :end_stops(span) = dial.travel else return true
   sensor = dial.sensor else return true
-  margin = sensor.hysteresis + 2 + stop_clearance
+  margin = sensor.hysteresis + sensor.tolerance + 2 + stop_clearance
   top_speed * top_speed <= 2 * (sensor.first - margin) * step_size
     and top_speed * top_speed <= 2 * (span - sensor.last - margin) * step_size
 }

@@ -1,5 +1,6 @@
 // A panel wired to simulated hardware, with small dials so that tests are quick.
-import needles { Dial, Instrument, Motor, Panel, Sensor, TickRate }
+import needles { Coils, Dial, Instrument, Motor, Panel, Sensor, TickRate }
+import random
 import ../rig { Rig }
 
 pub const tick_rate = 1000
@@ -21,11 +22,33 @@ pub fn altimeter(fitted: Motor = motor) -> Instrument {
   Instrument { motor: fitted, dial }
 }
 
+pub type Kind = gauge | compass | altimeter
+
+pub fn Kind.instrument(self, fitted: Motor) -> Instrument {
+  match self {
+    :gauge => gauge(fitted)
+    :compass => compass(fitted)
+    :altimeter => altimeter(fitted)
+  }
+}
+
 pub data Cockpit {
   rate: TickRate,
   panel: Panel,
   rig: Rig,
   paths: List<List<Int>>,  // Each needle's real position after each tick.
+  wander: Wander? = none,
+}
+
+// Makes the first needle's real sensor switch anywhere within a sensor's tolerance. Its places are
+// drawn again every so many ticks. A slow needle only meets the late ones if they last a while.
+pub data Wander { sensor: Sensor, ticks: Int, rng: random.Rng }
+
+fn Wander.draw(edit self) -> Sensor {
+  Sensor { first, last, hysteresis, tolerance } = @sensor
+  low = first - tolerance + @rng.below(2 * tolerance + 1)
+  high = last - tolerance + @rng.below(2 * tolerance + 1)
+  Sensor { first: low, last: high, hysteresis }
 }
 
 pub fn Cockpit.new(
@@ -61,6 +84,10 @@ pub fn Cockpit.showing(
 
 pub fn Cockpit.run(edit self, ticks: Int) {
   for _ in 0..ticks {
+    if edit @wander is some(wander) and @paths[0].size % wander.ticks == 0 {
+      @rig.needle(0).sensor = wander.draw()
+    }
+
     @panel.tick(@rig.sensors)
     @rig.latch(@panel.words)
     for at in 0..@paths.size { @paths[at].push(@position(at)) }
@@ -125,6 +152,47 @@ pub fn Cockpit.keeps_to_acceleration(self, fitted: Motor) -> Bool {
   }
 
   true
+}
+
+pub type Few = Int where 0 <= it <= 9
+
+// Any kind of instrument, with any sensor that its coils allow. A reading is its own step.
+pub data Design {
+  kind: Kind,
+  coils: Coils,
+  place: Few,
+  spare_width: Few,
+  hysteresis: Few,
+  looseness: Few,
+}
+
+pub const design_size = 144  // A gauge's span, or a turn. It's whole cycles of any coils.
+
+// It can only be on between steps 48 and 103.
+pub fn Design.sensor(self) -> Sensor {
+  tolerance = @looseness % (@coils.cycle / 2)
+  first = 60 + @place
+  Sensor {
+    first,
+    last: first + 4 * tolerance + 1 + @spare_width,
+    hysteresis: @hysteresis,
+    tolerance,
+  }
+}
+
+pub fn Design.instrument(self, sensor: Sensor) -> Instrument {
+  dial = match @kind {
+    :gauge => Dial.with_stops(design_size, [(4.0, 4), (140.0, 140)], sensor)
+    :compass => Dial.compass(design_size, [(0.0, 0), (144.0, 144)], sensor)
+    :altimeter => Dial.multi_turn(design_size, [(-1000.0, -1000), (1000.0, 1000)], sensor)
+  }
+
+  Instrument { motor: Motor { ..motor, coils: @coils }, dial }
+}
+
+// Whether a real needle at this step shows a reading.
+pub fn Design.shows(self, step: Int, reading: Int) -> Bool {
+  if @kind == :compass { (step - reading) % design_size == 0 } else { step == reading }
 }
 
 pub type Reading = Int where -150 <= it <= 350

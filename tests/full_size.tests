@@ -1,22 +1,27 @@
 // Instruments of a real size, with README.md's motor and tick rate.
-import needles { Dial, Instrument, Motor, Sensor }
+import needles { Dial, Instrument, Motor, Sensor, Step }
 import ./cockpit { Cockpit }
 
 pub const second = 10_000  // In ticks.
 pub const motor = Motor { coils: :six_state, max_speed: 1500, max_acceleration: 6000 }
+
+// A sensor with a typical hysteresis and tolerance.
+pub fn loose_sensor(first: Step, last: Step) -> Sensor {
+  Sensor { first, last, hysteresis: 5, tolerance: 2 }
+}
 
 pub fn gauge(sensor: Sensor? = Sensor { first: 468, last: 473 }) -> Instrument {
   dial = Dial.with_stops(945, [(0.0, 10), (40.0, 50), (100.0, 470), (200.0, 930)], sensor)
   Instrument { motor, dial }
 }
 
-pub fn compass() -> Instrument {
-  dial = Dial.compass(1080, [(0.0, 0), (360.0, 1080)], Sensor { first: 0, last: 8 })
+pub fn compass(sensor: Sensor = Sensor { first: 0, last: 8 }) -> Instrument {
+  dial = Dial.compass(1080, [(0.0, 0), (360.0, 1080)], sensor)
   Instrument { motor, dial }
 }
 
-pub fn altimeter() -> Instrument {
-  dial = Dial.multi_turn(1080, [(-1000.0, -1080), (20_000.0, 21_600)], Sensor { first: 0, last: 8 })
+pub fn altimeter(sensor: Sensor = Sensor { first: 0, last: 8 }) -> Instrument {
+  dial = Dial.multi_turn(1080, [(-1000.0, -1080), (20_000.0, 21_600)], sensor)
   Instrument { motor, dial }
 }
 

@@ -1,6 +1,8 @@
 // Sensors that don't switch on exact steps.
-import needles { Sensor }
-import ./full_size
+import needles { Dial, Instrument, Motor, Panel, Sensor, ToleranceTooLarge, TurnNotWholeCycles }
+import random
+import ./cockpit { Cockpit, Design, Few, Wander, design_size }
+import ./full_size { loose_sensor, motor, second }
 
 test "a sensor's hysteresis isn't taken for a slip" {
   var cockpit =
@@ -9,4 +11,149 @@ test "a sensor's hysteresis isn't taken for a slip" {
     cockpit.go_to(knots)
     expect cockpit.position() == step and cockpit.panel.slips_corrected(0) == 0
   }
+}
+
+test "a gauge reads exactly, wherever in its tolerance its sensor switches" {
+  sensor = loose_sensor(462, 479)
+  var cockpit = full_size.start(full_size.gauge(sensor), 300)
+  cockpit.rig.needle(0).sensor = each(loose_sensor(464, 477), loose_sensor(460, 481))
+  cockpit.panel.show(0, 70.0)
+  cockpit.finish_homing()
+  bumps = cockpit.rig.needle(0).bumps
+  cockpit.settle()
+  expect cockpit.position() == 260
+
+  cockpit.wander = Wander { sensor, ticks: 1, rng: random.new(1) }
+  for _ in 0..10 {
+    for (knots, step) in [(200.0, 930), (0.0, 10)] {
+      cockpit.go_to(knots)
+      expect cockpit.position() == step
+    }
+  }
+
+  expect cockpit.panel.slips_corrected(0) == 0 and cockpit.rig.needle(0).bumps == bumps
+}
+
+test "a pulse that's too short, too long or at odds with the coils is ignored" {
+  var cockpit = full_size.start(full_size.gauge(loose_sensor(462, 479)), 300)
+  cockpit.rig.needle(0).sensor = loose_sensor(464, 481)
+  for (on_at, off_at) in [(101, 119), (97, 125), (99, 122)] {
+    cockpit.go_to(40.0)
+    cockpit.panel.show(0, 70.0)
+    while cockpit.position() < on_at { cockpit.run(1) }
+    cockpit.rig.needle(0).forced_sensor = true
+    while cockpit.position() < off_at { cockpit.run(1) }
+    cockpit.rig.needle(0).forced_sensor = none
+    cockpit.settle()
+    expect cockpit.position() == 260 and cockpit.panel.slips_corrected(0) == 0
+  }
+
+  cockpit.rig.needle(0).knock(60)
+  cockpit.go_to(120.0)
+  expect cockpit.position() == 562 and cockpit.panel.slips_corrected(0) == 1
+}
+
+test "a compass homes exactly on a sensor that's out by its tolerance" {
+  var cockpit = full_size.start(full_size.compass(loose_sensor(0, 17)), 301)
+  cockpit.rig.needle(0).sensor = loose_sensor(-2, 15)
+  cockpit.go_to(90.0)
+  expect cockpit.position().floor_mod(1080) == 270
+}
+
+test "a sensor that's out by its tolerance doesn't cost an altimeter the turn that it was told" {
+  var cockpit = full_size.start(full_size.altimeter(loose_sensor(0, 17)), 5832)
+  cockpit.rig.needle(0).sensor = each(loose_sensor(-2, 15), loose_sensor(2, 19))
+  cockpit.panel.home_from(0, each(5293, 6371))
+  cockpit.go_to(5400.0)
+  expect cockpit.position() == 5832
+}
+
+test "a tolerance of half a coil cycle is refused" {
+  gauge = full_size.gauge(Sensor { ..loose_sensor(462, 479), tolerance: 3 })
+  expect Panel.new(second, [full_size.gauge(), gauge]) fails ToleranceTooLarge { needle: 1 }
+  finer = Instrument { ..gauge, motor: Motor { ..motor, coils: :half_step } }
+  expect Panel.new(second, [finer]) succeeds
+}
+
+test "a sensor needs width and clearance for its tolerance" {
+  expect full_size.gauge(loose_sensor(462, 470)) fails :sensor_too_narrow
+  expect full_size.gauge(loose_sensor(14, 31)) fails :sensor_too_near_stop
+  sensor = each(loose_sensor(462, 471), loose_sensor(15, 32))
+  expect Panel.new(second, [full_size.gauge(sensor)]) succeeds
+}
+
+test "a tolerance needs a turn of whole coil cycles" {
+  tolerance = each(0, 1)
+  sensor = Sensor { ..loose_sensor(0, 17), tolerance }
+  dial = each(
+    Dial.compass(1000, [(0.0, 0), (360.0, 1000)], sensor),
+    Dial.multi_turn(1000, [(0.0, 0), (360.0, 1000)], sensor),
+  )
+
+  instruments = [Instrument { motor, dial }]
+  if tolerance == 0 {
+    expect Panel.new(second, instruments) succeeds
+  } else {
+    expect Panel.new(second, instruments) fails TurnNotWholeCycles { needle: 0 }
+  }
+}
+
+type Start = Int where 0 <= it <= design_size
+type NearSensor = Int where 45 <= it <= 105
+type Event = show(NearSensor) | wait(u8) | home
+type Events = List<Event> where it.size <= 30
+
+// A cockpit that has yet to tick, with a sensor that wanders as far as its dial allows.
+fn wandering(design: Design, start: Int, seed: u8) -> Cockpit {
+  sensor = design.sensor()
+  var cockpit = Cockpit.new([design.instrument(sensor)], start)
+  cockpit.wander = Wander { sensor, ticks: [1, 7, 50][seed % 3], rng: random.new(seed) }
+  if design.kind == :altimeter { cockpit.panel.home_from(0, start) }
+  cockpit
+}
+
+test "however its sensor wanders, a needle homes, reads exactly and counts no slip" (
+  design: Design,
+  start: Start,
+  seed: u8,
+  events: Events,
+  reading: NearSensor,
+) {
+  var cockpit = wandering(design, start, seed)
+  cockpit.finish_homing()
+  for event in events {
+    match event {
+      :show(step) => cockpit.panel.show(0, F64(step))
+      :wait(ticks) => cockpit.run(3 * Int(ticks))
+      :home => cockpit.panel.home(0)
+    }
+
+    if cockpit.panel.position(0) is some(counted) {
+      expect design.shows(cockpit.position(), counted)
+    }
+  }
+
+  cockpit.go_to(F64(reading))
+  cockpit.run(200)
+  expect design.shows(cockpit.position(), reading) and cockpit.panel.slips_corrected(0) == 0
+}
+
+test "however its sensor wanders, a needle that has slipped is right once it has gone across" (
+  design: Design,
+  seed: u8,
+  size: Few,
+  is_upward: Bool,
+) {
+  (from, to) = if is_upward { (24, 124) } else { (124, 24) }
+  slip = (size % 5 - 2) * design.coils.cycle
+  var cockpit = wandering(design, 0, seed)
+  cockpit.go_to(F64(from))
+  cockpit.rig.needle(0).knock(slip)
+
+  // A compass would go the other way round, if it were sent there at once.
+  cockpit.panel.show(0, 74.0)
+  cockpit.run(250)
+  cockpit.go_to(F64(to))
+  expect design.shows(cockpit.position(), to)
+  expect cockpit.panel.slips_corrected(0) == Int(slip != 0)
 }

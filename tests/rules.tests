@@ -1,20 +1,11 @@
 // Generated flights, judged only by what the simulated needles really do.
 import needles { Coils, Instrument, Motor }
-import ./cockpit { Cockpit, Mishap, Reading, altimeter, compass, gauge }
+import ./cockpit { Cockpit, Kind, Mishap, Reading }
 
-type Kind = gauge | compass | altimeter
 type Speed = Int where 150 <= it <= 1200
 type Acceleration = Int where 400 <= it <= 20_000
 type Event = show(Reading) | wait(u8) | home
 type Events = List<Event> where it.size <= 30
-
-fn Kind.instrument(self, motor: Motor) -> Instrument {
-  match self {
-    :gauge => gauge(motor)
-    :compass => compass(motor)
-    :altimeter => altimeter(motor)
-  }
-}
 
 test "whatever a needle is told, it keeps its limits, clears its stops and lands exactly" (
   kind: Kind,

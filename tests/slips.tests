@@ -55,11 +55,14 @@ test "a needle that finds a slip at full speed, near a stop, still brakes in tim
     (Sensor { first: 20, last: 23 }, 590, -240, 4),
     (Sensor { first: 8, last: 9 }, 590, -240, 4),
     (Sensor { first: 577, last: 580 }, 10, 240, 596),
+    (Sensor { first: 41, last: 60, hysteresis: 30, tolerance: 3 }, 590, -240, 4),
+    (Sensor { first: 540, last: 559, hysteresis: 30, tolerance: 3 }, 10, 240, 596),
   )
 
   dial = Dial.with_stops(600, [(4.0, 4), (596.0, 596)], sensor)
   instrument = Instrument { motor: Motor { ..motor, coils: :half_step }, dial }
   var cockpit = Cockpit.new([instrument], 0, low_stop: each(-3, 4))
+  cockpit.run(30_000)  // The last of these gauges is so slow that it takes over a minute to home.
   cockpit.go_to(F64(from))
   bumps = cockpit.rig.needle(0).bumps
   cockpit.rig.needle(0).knock(slip)
