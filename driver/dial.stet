@@ -125,7 +125,7 @@ pub fn is_clear_of_stops(step: Step, travel: Travel) -> Bool {
 // A pass is recognized by the sensor's width. One step is too easy for noise to imitate. With a
 // tolerance, it takes 4 times that more for the shortest pass to outlast the longest flicker. At
 // half a turn the two directions would look alike.
-fn sensor_error(sensor: Sensor, travel: Travel) -> DialError? {
+pub fn sensor_error(sensor: Sensor, travel: Travel) -> DialError? {
   if sensor.width() < 4 * sensor.tolerance + 2 { return :sensor_too_narrow }
   low = sensor.lowest_on()
   high = sensor.highest_on()

@@ -1,0 +1,67 @@
+// Finds the sensor that explains the pulses from a needle's crossings.
+import ./dial { Sensor, Step, Travel, can_resolve, sensor_error }
+import ./motor { Coils }
+
+// The lowest and highest steps at which one of a sensor's edges was met.
+pub data Spread { low: Int, high: Int }
+
+// Where pulses began and ended, over all the crossings that went one way.
+pub data Edges { on: Spread, off: Spread }
+
+pub fn Edges.of(on: Int, off: Int) -> Edges {
+  Edges { on: Spread { low: on, high: on }, off: Spread { low: off, high: off } }
+}
+
+pub fn Edges.add(edit self, on: Int, off: Int) {
+  @on = Spread { low: min(@on.low, on), high: max(@on.high, on) }
+  @off = Spread { low: min(@off.low, off), high: max(@off.high, off) }
+}
+
+// What measuring has seen, in steps from the start of a coil cycle, and on what instrument.
+pub data Evidence { up: Edges, down: Edges, coils: Coils, travel: Travel, dials_first: Step }
+
+// A sensor with the least tolerance of any that fits, and that the instrument would accept.
+pub fn Evidence.best_fit(self) -> Sensor? {
+  for tolerance in 0..Int(@coils.cycle) / 2 {
+    if @fit_within(tolerance) is some(sensor) { return sensor }
+  }
+
+  none
+}
+
+fn Evidence.fit_within(self, tolerance: Size) -> Sensor? {
+  for first in @up.on.high - tolerance..=@up.on.low + tolerance {
+    for last in @down.on.high - tolerance..=@down.on.low + tolerance {
+      if @fit_between(first, last, tolerance) is some(sensor) { return sensor }
+    }
+  }
+
+  none
+}
+
+// Only the least hysteresis is worth trying, since a dial that refuses that would refuse more.
+fn Evidence.fit_between(self, first: Int, last: Int, tolerance: Size) -> Sensor? {
+  longest_lag = max(@up.off.high - last, first - @down.off.low) - 1
+  shortest_lag = min(@up.off.low - last, first - @down.off.high) - 1
+  hysteresis = max(longest_lag - tolerance, 0)
+  if hysteresis > shortest_lag + tolerance { return none }
+
+  shift = @shift_for(first)
+  sensor = Sensor {
+    first: try Step.of(first + shift),
+    last: try Step.of(last + shift),
+    hysteresis,
+    tolerance,
+  }
+
+  if sensor_error(sensor, @travel) is none { sensor } else { none }
+}
+
+// With no stop to count from, any coil cycle could start at step 0. This picks the one that puts a
+// sensor's first step nearest the dial's, or the lower on a tie.
+fn Evidence.shift_for(self, first: Int) -> Int {
+  if @travel is :end_stops(_) { return 0 }
+  cycle = Int(@coils.cycle)
+  lowest = @dials_first - cycle / 2
+  lowest + (first - lowest).floor_mod(cycle) - first
+}
