@@ -31,7 +31,7 @@ None.
 - Homing runs at a quarter of the top speed, and a needle that's going faster brakes to that first. A compass or an altimeter that doesn't find its sensor in two turns stops, and waits to be homed again. An altimeter first searches its way back to where it began, so that it keeps its turn whether it was stuck throughout or its sensor was dead.
 - A sensor can't count turns, so an altimeter is taken to start within half a turn of step 0 or of the step that it's told, and to slip by less than half a turn. If one motor drives several geared hands, put the sensor on the slowest, and give its turn as `steps_per_turn`.
 - `home` and `home_from` forget a pulse that's under way, so a needle that's on its sensor may go round again before it's homed.
-- Measuring crosses the sensor three times each way, and stops at the first crossing with no pulse. A pulse has to both begin and end in its crossing, so a sensor that's stuck on gives none.
+- Measuring crosses the sensor three times each way, and stops at the first crossing with no pulse. A pulse belongs to the crossing in which it ends, so a sensor that's stuck on gives none.
 - A measured sensor fits a pulse if both of the pulse's ends are within the tolerance of where that sensor switches. Its tolerance is the least of any that fits and that the instrument would accept.
 - Measuring ignores pulses until the needle has made its run-up. That's a gauge's run against its low stop. Any other needle brakes, goes a coil cycle toward step 0, and moves off its sensor if it's on it.
 - An altimeter goes back to where it began before measuring gives its outcome, so that it keeps its turn even if it was stuck throughout. Homing after that leaves the outcome alone.

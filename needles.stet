@@ -7,6 +7,7 @@ import ./driver/dial
 import ./driver/motion { Motion }
 import ./driver/motor
 import ./driver/needle as needle_module { Needle }
+import ./driver/survey
 
 pub type Coils = motor.Coils
 pub type Motor = motor.Motor
@@ -23,6 +24,8 @@ pub type Travel = dial.Travel
 pub type Instrument = needle_module.Instrument
 pub type Smoothing = needle_module.Smoothing
 pub type Status = needle_module.Status
+
+pub type Measurement = survey.Measurement
 
 // The timer is so fast, and this needle's motor so slow to speed up, that its gain in one tick is
 // too small to count. max_acceleration has to be at least tick_rate * tick_rate / 2^30.
@@ -49,8 +52,15 @@ pub data TurnNotWholeCycles { needle: Int }
 
 TurnNotWholeCycles is Shown {
   fn text(self) -> Text {
-    "needle {@needle}'s sensor can't have a tolerance, as its turn isn't whole coil cycles"
+    "needle {@needle}'s turn must be whole coil cycles, to have a tolerance or be measured"
   }
+}
+
+// A gauge that has no index sensor was told to measure it.
+pub data NoSensor { needle: Int }
+
+NoSensor is Shown {
+  fn text(self) -> Text { "needle {@needle} has no index sensor to measure" }
 }
 
 // A reading was NaN or an infinity.
@@ -101,13 +111,13 @@ pub type Panel {
 
   claim every method { @has_settings_of(old self) }
 
-  // A needle that's homed stays homed, until it's told to home again.
-  claim every method except [home, home_from] {
+  // A needle that's homed stays homed, until it's told to home again or to measure.
+  claim every method except [home, home_from, measure] {
     every at, needle in old @needles { needle.status != :homed or @needles[at].status == :homed }
   }
 
   // One that has given up stays still, and isn't homed, until then too.
-  claim every method except [home, home_from] {
+  claim every method except [home, home_from, measure] {
     every at, needle in old @needles {
       if needle.status == :index_not_found {
         @needles[at].status == :index_not_found
@@ -229,6 +239,7 @@ pub fn Panel.home(edit self, needle: Int) {
 
   claim @continues(old self) and @has_readings_of(old self)
   claim @status(needle) == :homing and @last_sensors == old @last_sensors
+  claim not @is_measuring(needle)
   claim @count(needle) == (old self).count(needle) and @steps_on_sensor(needle) is none
   claim @needles[needle].is_seeking_stop == (@needles[needle].dial.travel is :end_stops(_))
   claim @search_start(needle)
@@ -261,6 +272,7 @@ pub fn Panel.home_from(edit self, needle: Int, step: Step) fails NotMultiTurn {
       and @count(needle) == step
       and @search_start(needle) == step
       and @steps_on_sensor(needle) is none
+      and not @is_measuring(needle)
   }
 
   claim every other in 0..@size() { other == needle or @matches(old self, other) }
@@ -269,6 +281,39 @@ pub fn Panel.home_from(edit self, needle: Int, step: Step) fails NotMultiTurn {
   @is_any_homing = true
   var motion = @motion(needle)
   @needles[needle].home_from(edit motion, @banks[needle / lanes].phase_of(needle % lanes), step)
+  @banks[needle / lanes].set_motion(needle % lanes, motion)
+}
+
+// Starts measuring a needle's index sensor, however wrongly its dial describes that. The needle is
+// homing meanwhile. Once `measurement` has the outcome, it homes as usual, with its dial unchanged.
+// `home` or `home_from` cancels it. A refused call changes nothing.
+pub fn Panel.measure(edit self, needle: Int) fails NoSensor | TurnNotWholeCycles {
+  require 0 <= needle < @size()
+
+  claim fails
+    == (@needles[needle].dial.sensor is none
+      or splits_a_cycle(@needles[needle].dial.travel, @needles[needle].motor.coils))
+  claim if fails { identical(self, old self) }
+  claim @continues(old self) and @has_readings_of(old self) and @last_sensors == old @last_sensors
+  claim @count(needle) == (old self).count(needle)
+  claim @slips_corrected(needle) == (old self).slips_corrected(needle)
+  claim if succeeds {
+    @is_measuring(needle)
+      and @status(needle) == :homing
+      and @measurement(needle) is none
+      and @needles[needle].is_seeking_stop == (@needles[needle].dial.travel is :end_stops(_))
+  }
+
+  claim every other in 0..@size() { other == needle or @matches(old self, other) }
+
+  if @needles[needle].dial.sensor is none { fail NoSensor { needle } }
+  if not dial.has_whole_cycles(@needles[needle].dial.travel, @needles[needle].motor.coils) {
+    fail TurnNotWholeCycles { needle }
+  }
+
+  @is_any_homing = true
+  var motion = @motion(needle)
+  @needles[needle].measure(edit motion, @banks[needle / lanes].phase_of(needle % lanes))
   @banks[needle / lanes].set_motion(needle % lanes, motion)
 }
 
@@ -341,9 +386,9 @@ pub fn Panel.tick(edit self, sensors: [u8]) {
   }
 
   // A real stop may be half a coil cycle inside step 0 or `span`. No step pushes a homed needle
-  // past there, even in the tick that finds a slip.
+  // past there, even in the tick that finds a slip, nor one that's measuring, after its run down.
   claim every at, needle in @needles {
-    if needle.status == :homed and needle.dial.travel is :end_stops(span) {
+    if needle.is_kept_off_stops() and needle.dial.travel is :end_stops(span) {
       margin = needle.motor.coils.sequence().size / 2
       (@step_since(old self, at) >= 0 or @count(at) >= margin)
         and (@step_since(old self, at) <= 0 or @count(at) <= span - margin)
@@ -420,6 +465,13 @@ pub fn Panel.slips_corrected(self, needle: Int) -> Int {
   @needles[needle].slips_corrected
 }
 
+// How a needle's latest measuring ended. It's none until then, and stays none if that's canceled.
+pub fn Panel.measurement(self, needle: Int) -> Measurement? {
+  require 0 <= needle < @size()
+
+  @needles[needle].measurement
+}
+
 internal fn Panel.motion(self, needle: Size) -> Motion {
   @banks[needle / lanes].motion(needle % lanes)
 }
@@ -467,7 +519,9 @@ fn Panel.check_homing(edit self) {
     is_any_homing = true
     var motion = @motion(needle)
     if not motion.is_settled() { continue }
-    @needles[needle].finish_homing(edit motion)
+    phase = @banks[needle / lanes].phase_of(needle % lanes)
+    is_on = (@last_sensors[needle / lanes] & (u8(1) << (needle % lanes))) != 0
+    @needles[needle].finish_homing(edit motion, phase, is_on)
     @banks[needle / lanes].set_motion(needle % lanes, motion)
   }
 
@@ -578,6 +632,8 @@ internal spec fn Panel.is_step_for(self, needle: Int, reading: F64, step: Int) -
 internal spec fn Panel.drives(self, needle: Int, fitted: Motor, tick_rate: TickRate) -> Bool {
   @needles[needle].motor == fitted and @tick_rate == tick_rate
 }
+
+internal spec fn Panel.is_measuring(self, needle: Int) -> Bool { @needles[needle].is_measuring() }
 
 internal spec fn Panel.is_altimeter(self, needle: Int) -> Bool {
   @needles[needle].dial.travel is :multi_turn(_)

@@ -3,6 +3,7 @@
 import ./dial { Dial, Sensor, Step, can_resolve, is_clear_of_stops, stop_clearance }
 import ./motion { Glide, Limits, Motion }
 import ./motor { Motor, TickRate }
+import ./survey { Measurement, Pulse, Survey }
 
 pub type Smoothing = Duration where 0s <= it <= 60s
 
@@ -45,7 +46,14 @@ pub type Needle {
 
   // Which way it was going then: 1 for up, -1 for down, or 0 if it was at rest.
   entry_direction: Direction = 0,
+
+  // The measuring of its sensor, while that's under way, and then how it ended.
+  survey: Survey? = none,
+  pub readonly measurement: Measurement? = none,
 }
+  claim if @survey is not none {
+    @status == :homing and @dial.sensor is not none and @measurement is none
+  }
   claim if @is_seeking_stop { @status == :homing and @dial.travel is :end_stops(_) }
   claim if @dial.sensor is some(sensor) { can_resolve(@motor.coils, sensor) }
   claim every method { @has_settings_of(old self) }
@@ -118,7 +126,7 @@ pub fn Needle.show(edit self, edit motion: Motion, reading: F64) -> Bool {
   true
 }
 
-// Starts homing. `phase` is how far the coils are into their cycle.
+// Starts homing, and cancels any measuring. `phase` is how far the coils are into their cycle.
 pub fn Needle.home(edit self, edit motion: Motion, phase: Int) {
   proved require @is_clear(motion)
 
@@ -150,6 +158,7 @@ pub fn Needle.home(edit self, edit motion: Motion, phase: Int) {
 
   // A pulse that has begun may come from the very fault that the needle is being homed for.
   @sensor_on_at = none
+  @survey = none
 }
 
 // Starts homing an altimeter, taking it to be at a step now.
@@ -163,8 +172,28 @@ pub fn Needle.home_from(edit self, edit motion: Motion, phase: Int, step: Step) 
   @home(edit motion, phase)
 }
 
+// Starts measuring the sensor, after which the needle homes.
+pub fn Needle.measure(edit self, edit motion: Motion, phase: Int) {
+  proved require @is_safe(motion) and @dial.sensor is not none
+
+  claim @is_safe(motion) and motion.continues(old motion)
+
+  @home(edit motion, phase)
+  @measurement = none
+  if @is_seeking_stop {
+    @survey = Survey.from_low_stop()
+  } else {
+    // A rotor may start anywhere in its coil cycle, so it gets one cycle to fall into step. Like a
+    // search, this goes toward step 0.
+    is_upward = @position(motion) <= 0
+    run_up = if is_upward { @motor.coils.cycle } else { -@motor.coils.cycle }
+    @survey = Survey.with_run_up(is_upward)
+    @run_to(edit motion, @target + motion.stopping_point() + run_up)
+  }
+}
+
 // Call this when a needle that's homing has come to the end of its run.
-pub fn Needle.finish_homing(edit self, edit motion: Motion) {
+pub fn Needle.finish_homing(edit self, edit motion: Motion, phase: Int, is_sensor_on: Bool) {
   proved require @is_safe(motion) and @status == :homing and motion.is_settled()
 
   claim @is_safe(motion) and motion.continues(old motion)
@@ -182,18 +211,31 @@ pub fn Needle.finish_homing(edit self, edit motion: Motion) {
       @target = span - stop_clearance
       motion.move_target(@target)
     }
+  } else if edit @survey is some(survey)
+      and survey.next_run(@dial.travel, @motor.coils, @target, phase, is_sensor_on) is some(step) {
+    @run_to(edit motion, step)
   } else if @dial.travel is :multi_turn(_) and @target != @search_start {
     // If its sensor is dead it has made those turns, and if it's stuck it hasn't. Going back makes
     // the count right either way.
-    motion.move_target(@search_start - @target)
-    @target = @search_start
+    @run_to(edit motion, @search_start)
+  } else if @survey is some(survey) and @dial.sensor is some(sensor) {
+    outcome = survey.outcome(@dial.travel, @motor.coils, sensor.first)
+    @home(edit motion, phase)
+    @measurement = outcome
   } else {
     @status = :index_not_found
   }
 }
 
+fn Needle.run_to(edit self, edit motion: Motion, step: Int) {
+  proved require motion.is_sound()
+
+  motion.move_target(step - @target)
+  @target = step
+}
+
 // Call this when the index sensor goes on or off. A pass over it corrects a slip, or homes a needle
-// that's searching for it.
+// that's searching for it. One that's measuring only records the pulse.
 pub fn Needle.sensor_changed(edit self, edit motion: Motion, phase: Int, is_on: Bool) {
   proved require @is_safe(motion)
 
@@ -219,6 +261,11 @@ pub fn Needle.sensor_changed(edit self, edit motion: Motion, phase: Int, is_on: 
   }
 
   on_at = @sensor_on_at.take() else return
+  if edit @survey is some(survey) {
+    if not @is_seeking_stop { survey.add_pulse(Pulse { on: on_at, off: position }) }
+    return
+  }
+
   actual = @step_after_pass(sensor, position - on_at, phase) else return
   error = @steps_between(position, actual)
   match @status {
@@ -424,24 +471,30 @@ pub spec fn Needle.steps_on_sensor(self, motion: Motion) -> Int? {
 }
 
 // Whether a needle has come to the end of one of homing's runs. A gauge that sought its low stop is
-// taken to be on it, which only homes one that has no sensor. Any other needle keeps its count.
+// taken to be on it, which only homes one that has no sensor. Any other needle keeps its count,
+// and one that has finished measuring starts homing afresh.
 pub spec fn Needle.has_ended_run(
   self,
   motion: Motion,
   before: Needle,
   motion_before: Motion,
 ) -> Bool {
+  has_measured = before.is_measuring() and not @is_measuring()
   before.status == :homing
     and motion_before.is_settled()
     and (@status == :homed) == (@dial.sensor is none)
-    and not @is_seeking_stop
+    and @is_seeking_stop == (has_measured and @dial.travel is :end_stops(_))
     and @search_start == before.search_start
     and @slips_corrected == before.slips_corrected
     and if before.is_seeking_stop {
       @count(motion) == 0 and @sensor_on_at is none and @status != :index_not_found
     } else {
       @count(motion) == before.count(motion_before)
-        and @has_sensed_as(motion, before, motion_before)
+        and if has_measured {
+          @sensor_on_at is none
+        } else {
+          @has_sensed_as(motion, before, motion_before)
+        }
     }
 }
 
@@ -465,7 +518,7 @@ pub spec fn Needle.is_safe(self, motion: Motion) -> Bool {
 // From its low stop until it's homed, a gauge only goes up, and only to 4 steps from its high stop.
 spec fn Needle.sweeps_up(self, motion: Motion) -> Bool {
   :end_stops(span) = @dial.travel else return true
-  if @is_seeking_stop or @status == :homed { return true }
+  if @is_seeking_stop or @is_kept_off_stops() { return true }
   @dial.sensor is not none and @target == span - 4 and motion.speed >= 0 and motion.slack >= 0
 }
 
@@ -475,14 +528,21 @@ pub spec fn Needle.is_aimed_the_short_way(self, motion: Motion) -> Bool {
   2 * motion.slack.abs() < (turn + 2) * motion.step_size
 }
 
-// Once a needle with end stops is homed, both where it is and where it could stop are between them.
+pub spec fn Needle.is_measuring(self) -> Bool { @survey is not none }
+
+// Whether a needle is homed, or is measuring and has ended any run against its low stop.
+pub spec fn Needle.is_kept_off_stops(self) -> Bool {
+  @status == :homed or (@is_measuring() and not @is_seeking_stop)
+}
+
+// If such a needle has end stops, both where it is and where it could stop are between them.
 // Homing leaves it at step 0, but from there it only moves toward a stop if it can stay clear.
 spec fn Needle.is_clear(self, motion: Motion) -> Bool {
   motion.is_sound()
     and motion.top_speed >= 4
     and is_clear_of_stops(@wanted, @dial.travel)
     and can_brake_after_sensor(@dial, motion.step_size, motion.top_speed)
-    and if @status == :homed and @dial.travel is :end_stops(span) {
+    and if @is_kept_off_stops() and @dial.travel is :end_stops(span) {
       motion.stays_within(-@target, span - @target)
         and motion.stops_short_of(stop_clearance - @target, span - stop_clearance - @target)
     } else {

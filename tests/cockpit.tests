@@ -1,5 +1,5 @@
 // A panel wired to simulated hardware, with small dials so that tests are quick.
-import needles { Coils, Dial, Instrument, Motor, Panel, Sensor, TickRate }
+import needles { Coils, Dial, Instrument, Measurement, Motor, Panel, Sensor, TickRate }
 import random
 import ../rig { Rig }
 
@@ -111,6 +111,22 @@ pub fn Cockpit.finish_homing(edit self) {
   }
 
   panic("the needle was still homing after a minute")
+}
+
+// Runs until the very tick in which the first needle's measuring has an outcome.
+pub fn Cockpit.finish_measuring(edit self) -> Measurement {
+  for _ in 0..60 * @rate {
+    if @panel.measurement(0) is some(outcome) { return outcome }
+    expect @panel.status(0) == :homing
+    @run(1)
+  }
+
+  panic("the needle was still measuring after a minute")
+}
+
+pub fn Cockpit.measure(edit self) -> Measurement {
+  @panel.measure(0)
+  @finish_measuring()
 }
 
 // Runs with the first needle held still, and then frees it.

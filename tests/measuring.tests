@@ -1,0 +1,95 @@
+// Measuring the sensors of full-size instruments.
+import needles { Dial, Instrument, Measurement, NoSensor, Panel, Sensor, Step, TurnNotWholeCycles }
+import ./cockpit { Cockpit }
+import ./full_size { loose_sensor, motor, second }
+
+test "a needle that can't be measured carries on as if it hadn't been asked" {
+  dial = Dial.compass(1000, [(0.0, 0), (360.0, 1000)], Sensor { first: 0, last: 17, hysteresis: 5 })
+  instrument = each(Instrument { motor, dial }, full_size.gauge(none))
+  var unasked = full_size.start(instrument, 300)
+  unasked.panel.show(0, 150.0)
+  unasked.run(each(0, 3 * second))
+  var asked = copy unasked
+  if instrument.dial.sensor is none {
+    expect asked.panel.measure(0) fails NoSensor { needle: 0 }
+  } else {
+    expect asked.panel.measure(0) fails TurnNotWholeCycles { needle: 0 }
+  }
+
+  for _ in 0..4 * second {
+    unasked.run(1)
+    asked.run(1)
+    expect asked.panel.words == unasked.panel.words
+  }
+}
+
+const real_sensor = Sensor { first: 440, last: 459, hysteresis: 7 }
+
+fn misdescribed_gauge() -> Cockpit {
+  var cockpit = full_size.start(full_size.gauge(Sensor { first: 468, last: 473 }), 300)
+  cockpit.rig.needle(0).sensor = real_sensor
+  cockpit
+}
+
+test "a gauge that can't home is measured, and then works with those numbers" {
+  var cockpit = misdescribed_gauge()
+  expect cockpit.measure() == :measured(real_sensor)
+  cockpit.finish_homing()
+  expect cockpit.panel.status(0) == :index_not_found
+  expect cockpit.position() == 941 and cockpit.paths[0].max() == 941
+  expect cockpit.panel.measurement(0) == :measured(real_sensor)
+
+  cockpit.panel = Panel.new(second, [full_size.gauge(real_sensor)])
+  cockpit.go_to(70.0)
+  expect cockpit.position() == 260
+}
+
+// The sensor moves up by some steps, or back again, after every second crossing.
+fn measure_moving_sensor(steps: Step) -> Measurement? {
+  var cockpit = misdescribed_gauge(), crossings = 0
+  cockpit.panel.measure(0)
+  while cockpit.panel.measurement(0) is none {
+    was_on = cockpit.rig.sensors[0] == 1
+    cockpit.run(1)
+    if was_on and cockpit.rig.sensors[0] == 0 { crossings += 1 }
+    shift = crossings / 2 % 2 * steps
+    cockpit.rig.needle(0).sensor = Sensor { ..real_sensor, first: 440 + shift, last: 459 + shift }
+  }
+
+  expect crossings == 6
+  cockpit.panel.measurement(0)
+}
+
+test measure_moving_sensor {
+  2 => :measured(Sensor { first: 441, last: 460, hysteresis: 7, tolerance: 1 })
+  6 => :nothing_fits
+}
+
+test "a compass's sensor is shifted by whole coil cycles, to be nearest its dial's" {
+  var cockpit = full_size.start(full_size.compass(), 300)
+  cockpit.rig.needle(0).sensor = Sensor { first: 100, last: 119, hysteresis: 3 }
+  expect cockpit.measure() == :measured(Sensor { first: -2, last: 17, hysteresis: 3 })
+}
+
+test "an altimeter keeps its turn and its latest reading, whether or not its sensor gives a pulse" {
+  sensor = Sensor { first: 1, last: 18, hysteresis: 5 }
+  var cockpit = full_size.start(full_size.altimeter(loose_sensor(0, 17)), 300)
+  cockpit.rig.needle(0).sensor = sensor
+  cockpit.go_to(5400.0)
+  cockpit.panel.measure(0)
+  cockpit.run(second)
+  cockpit.panel.show(0, 1000.0)
+  expect cockpit.finish_measuring() == :measured(sensor)
+  cockpit.settle()
+  expect cockpit.position() == 1080 and cockpit.panel.slips_corrected(0) == 0
+
+  cockpit.rig.needle(0).forced_sensor = false
+  expect cockpit.measure() == :no_pulse
+  cockpit.finish_homing()
+  expect cockpit.panel.status(0) == :index_not_found
+
+  cockpit.rig.needle(0).forced_sensor = none
+  cockpit.panel.home(0)
+  cockpit.settle()
+  expect cockpit.position() == 1080 and cockpit.panel.measurement(0) == :no_pulse
+}
