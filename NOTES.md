@@ -33,7 +33,7 @@ None.
 - `home` and `home_from` forget a pulse that's under way, so a needle that's on its sensor may go round again before it's homed.
 - Measuring crosses the sensor three times each way, and stops at the first crossing with no pulse. A pulse belongs to the crossing in which it ends, so a sensor that's stuck on gives none.
 - A measured sensor fits a pulse if both of the pulse's ends are within the tolerance of where that sensor switches. Its tolerance is the least of any that fits and that the instrument would accept.
-- Measuring ignores pulses until the needle has made its run-up. That's a gauge's run against its low stop. Any other needle brakes, goes a coil cycle toward step 0, and moves off its sensor if it's on it.
+- Measuring ignores pulses until the needle has made its run-up. That's a gauge's run against its low stop. Any other needle brakes, goes a coil cycle toward step 0, and goes on by half a turn if its sensor is on. Its first crossing is a whole turn, with the same rule at its end. If that takes it over the sensor again, the longer pulse counts.
 - An altimeter goes back to where it began before measuring gives its outcome, so that it keeps its turn even if it was stuck throughout. Homing after that leaves the outcome alone.
 - Coils stay powered at rest.
 - `Panel.new` refuses a motor whose `max_acceleration` is under the tick rate squared over 2^30. That's 932 at the highest tick rate, of a million a second, and no limit below 32,768.

@@ -13,25 +13,22 @@ pub type Measurement = measured(Sensor) | no_pulse | nothing_fits
 
 const crossings_needed = 6
 
-// One half turn clears any sensor that a dial accepts. The second lets a wider one end a pulse, so
-// that it isn't reported as dead.
-const max_overruns = 2
-
 type Stage = run_up | crossing | ended
 type Crossings = Int where 0 <= it <= crossings_needed
-type Overruns = Int where 0 <= it <= max_overruns
 
 // The needle's count when its sensor came on, and when it went off.
 pub data Pulse { on: Int, off: Int }
 
 fn Pulse.length(self) -> Int { (@off - @on).abs() }
+fn Pulse.middle(self) -> Int { (@on + @off) / 2 }
 
 pub type Survey {
   stage: Stage,
   is_upward: Bool,
-  crossings: Crossings = 0,  // How many have ended with a pulse.
-  overruns: Overruns = 0,    // How many half turns have been added to this run.
-  longest: Pulse? = none,    // Of this crossing's pulses.
+  crossings: Crossings = 0,   // How many have ended with a pulse.
+  has_overrun: Bool = false,  // Whether this run has been lengthened, to get off the sensor.
+  longest: Pulse? = none,     // Of this crossing's pulses.
+  middle: Int = 0,            // Of the first crossing's pulse.
   up: Edges? = none,
   down: Edges? = none,
 }
@@ -60,19 +57,15 @@ pub fn Survey.next_run(
   if @stage == :ended { return none }
   direction = if @is_upward { 1 } else { -1 }
   if travel is :compass(turn) | :multi_turn(turn) and @crossings == 0 {
-    if is_on and @overruns < max_overruns {
-      // If the run began on a wandering edge, it's about to cross the sensor again, from clear of
-      // it.
-      if @overruns == 0 and @longest is some(pulse) and 2 * (position - pulse.on).abs() > turn {
-        @longest = none
-      }
-
-      @overruns += 1
+    // Half a turn clears any sensor that a dial accepts, however its edges wander.
+    if is_on and not @has_overrun {
+      @has_overrun = true
       return position + direction * turn / 2
     }
 
     if @stage == :run_up {
       @stage = :crossing
+      @has_overrun = false
       return position + direction * turn
     }
   }
@@ -82,18 +75,24 @@ pub fn Survey.next_run(
     return none
   }
 
-  @count_crossing(pulse, (phase - position).floor_mod(coils.cycle))
+  if @crossings == 0 { @middle = pulse.middle() }
+
+  // Step 0 is to start a coil cycle. An overrun can also have reached the sensor's next turn.
+  var shift = (phase - position).floor_mod(coils.cycle)
+  if travel is :compass(turn) | :multi_turn(turn) {
+    shift -= (pulse.middle() - @middle + turn / 2).floor_div(turn) * turn
+  }
+
+  @count_crossing(pulse.on + shift, pulse.off + shift)
   if @stage == :ended { return none }
   @is_upward = not @is_upward
   match travel {
     :end_stops(span) => if @is_upward { span - stop_clearance } else { stop_clearance }
-    :compass(turn) | :multi_turn(turn) => (pulse.on + pulse.off - direction * turn) / 2
+    :compass(turn) | :multi_turn(turn) => @middle - direction * turn / 2
   }
 }
 
-// Adding `skew` to the needle's count makes step 0 start a coil cycle.
-fn Survey.count_crossing(edit self, pulse: Pulse, skew: Int) {
-  (on, off) = (pulse.on + skew, pulse.off + skew)
+fn Survey.count_crossing(edit self, on: Int, off: Int) {
   edit seen = if @is_upward { @up } else { @down }
   if edit seen is some(edges) { edges.add(on, off) } else { seen = Edges.of(on, off) }
   @crossings += 1

@@ -217,6 +217,7 @@ pub type Mishap =
   | show(Reading)
   | home
   | home_from(Reading)
+  | measure
   | knock(i8)
   | jam(Bool)
   | force_sensor(Bool?)
@@ -226,8 +227,20 @@ pub fn Cockpit.suffer(edit self, needle: Int, mishap: Mishap) {
     :show(reading) => @panel.show(needle, F64(reading))
     :home => @panel.home(needle)
     :home_from(step) => @panel.home_from(needle, step) catch _ {}
+    :measure => @panel.measure(needle) catch _ {}
     :knock(steps) => @rig.needle(needle).knock(steps)
     :jam(is_jammed) => @rig.needle(needle).is_jammed = is_jammed
     :force_sensor(is_on) => @rig.needle(needle).forced_sensor = is_on
+  }
+}
+
+// A rotor may be left balanced opposite its field, with half its slip to come. So this taps it, and
+// twice, since a step in the same tick could cancel one tap.
+pub fn Cockpit.clear_faults(edit self) {
+  @rig.needle(0).is_jammed = false
+  @rig.needle(0).forced_sensor = none
+  for tap in [0, 1, 1] {
+    @rig.needle(0).knock(tap)
+    @run(1)
   }
 }

@@ -13,7 +13,7 @@ fn largest_dials() -> List<Dial> {
   ]
 }
 
-type Event = show(F64) | home | home_from(Step) | ticks(u8, u8)
+type Event = show(F64) | home | home_from(Step) | measure | ticks(u8, u8)
 
 test "no settings, readings or sensor inputs make a panel panic" (
   tick_rate: TickRate,
@@ -33,6 +33,9 @@ test "no settings, readings or sensor inputs make a panel panic" (
         :show(reading) => panel.show(needle, reading) catch _ { expect not reading.is_finite() }
         :home => panel.home(needle)
         :home_from(step) => panel.home_from(needle, step) catch _ { expect needle < 2 }
+        :measure => panel.measure(needle) catch _ {
+          expect needle == 3 or motor.coils == :six_state
+        }
         :ticks(count, sensors) => for _ in 0..count { panel.tick([sensors]) }
       }
     }

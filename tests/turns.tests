@@ -107,14 +107,3 @@ test "whatever it has been through, an altimeter that's told about where it is e
   expect cockpit.position() == reading and cockpit.panel.slips_corrected(0) == slips
   expect cockpit.rig.needle(0).rushed_steps == 0
 }
-
-// A rotor may be left balanced opposite its field, with half its slip to come. So this taps it, and
-// twice, since a step in the same tick could cancel one tap.
-fn Cockpit.clear_faults(edit self) {
-  @rig.needle(0).is_jammed = false
-  @rig.needle(0).forced_sensor = none
-  for tap in [0, 1, 1] {
-    @rig.needle(0).knock(tap)
-    @run(1)
-  }
-}
