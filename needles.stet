@@ -304,6 +304,13 @@ pub fn Panel.measure(edit self, needle: Int) fails NoSensor | TurnNotWholeCycles
       and @needles[needle].is_seeking_stop == (@needles[needle].dial.travel is :end_stops(_))
   }
 
+  claim @search_start(needle)
+    == if fails or (old self).status(needle) == :homing {
+      (old self).search_start(needle)
+    } else {
+      @count(needle)
+    }
+
   claim every other in 0..@size() { other == needle or @matches(old self, other) }
 
   if @needles[needle].dial.sensor is none { fail NoSensor { needle } }
@@ -411,8 +418,28 @@ pub fn Panel.tick(edit self, sensors: [u8]) {
     if byte != @last_sensors[at] { @sensors_changed(at, byte) }
   }
 
+  spec sensed = self
   if @is_any_homing { @check_homing() }
+  spec planned = self
+  prove every at in 0..@size() { @heeds_sensor(old self, at, @count(at)) } by {
+    cases @matches(sensed, at)
+  }
+
+  prove every at, needle in @needles {
+    if (old @needles)[at].is_seeking_stop and not needle.is_seeking_stop {
+      (old self).motion(at).is_settled() and @count(at) == 0
+    } else {
+      @count(at) == sensed.count(at)
+    }
+  }
+
+  prove every at, needle in @needles { needle.moves_safely(@motion(at), @motion(at).next()) } by {
+    needle_module.stays_safe(needle, @motion(at))
+  }
+
   bank.advance_all(edit @banks, edit @words)
+  prove every at in 0..@size() { @motion(at) == planned.motion(at).next() }
+  prove every at in 0..@size() { @count(at) == planned.count(at) + @step_since(old self, at) }
 }
 
 pub fn Panel.status(self, needle: Int) -> Status {
@@ -510,6 +537,14 @@ fn Panel.sensors_changed(edit self, at: Size, byte: u8) {
 fn Panel.check_homing(edit self) {
   claim @continues(old self) and @has_readings_of(old self)
   claim every at, before in old @needles {
+    if before.is_seeking_stop and not @needles[at].is_seeking_stop {
+      (old self).motion(at).is_settled() and @count(at) == 0
+    } else {
+      @count(at) == (old self).count(at)
+    }
+  }
+
+  claim every at, before in old @needles {
     @matches(old self, at) or @needles[at].has_ended_run(@motion(at), before, (old self).motion(at))
   }
 
@@ -555,7 +590,7 @@ internal spec fn Panel.phase(self, needle: Int) -> Int {
   @banks[needle / lanes].phase_of(needle % lanes)
 }
 
-spec fn Panel.step_since(self, earlier: Panel, needle: Int) -> Int {
+internal spec fn Panel.step_since(self, earlier: Panel, needle: Int) -> Int {
   @motion(needle).step_since(earlier.motion(needle))
 }
 
@@ -567,7 +602,7 @@ spec fn Panel.continues(self, other: Panel) -> Bool {
 }
 
 // Whether a needle has done right by what its sensor did since an earlier panel.
-spec fn Panel.heeds_sensor(self, earlier: Panel, needle: Int, count: Int) -> Bool {
+internal spec fn Panel.heeds_sensor(self, earlier: Panel, needle: Int, count: Int) -> Bool {
   before = earlier.needles[needle]
   motion = earlier.motion(needle)
   phase = earlier.phase(needle)
@@ -632,6 +667,12 @@ internal spec fn Panel.is_step_for(self, needle: Int, reading: F64, step: Int) -
 internal spec fn Panel.drives(self, needle: Int, fitted: Motor, tick_rate: TickRate) -> Bool {
   @needles[needle].motor == fitted and @tick_rate == tick_rate
 }
+
+internal spec fn Panel.entry_direction(self, needle: Int) -> Int {
+  @needles[needle].entry_direction
+}
+
+internal spec fn Panel.coils(self, needle: Int) -> Coils { @needles[needle].motor.coils }
 
 internal spec fn Panel.is_measuring(self, needle: Int) -> Bool { @needles[needle].is_measuring() }
 

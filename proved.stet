@@ -1,5 +1,6 @@
 // Rules that span several ticks. No program calls these functions: they're here to be proved.
-import ./needles { Instrument, Panel, Sensor, Step, TickRate }
+import ./driver/needle as needle_module { step_meant }
+import ./needles { Coils, Instrument, Panel, Sensor, Step, TickRate }
 
 // A homed needle that's given a reading comes to rest in the end, on exactly its step, unless its
 // sensor shows a slip first. The sensors take each of `inputs` in turn, so they may do anything.
@@ -28,7 +29,7 @@ pub fn settle(edit panel: Panel, needle: Int, reading: F64, inputs: [List<u8>]) 
   }
 }
 
-pub type Call = show(Int, F64) | home(Int) | home_from(Int, Step) | tick(List<u8>)
+pub type Call = show(Int, F64) | home(Int) | home_from(Int, Step) | measure(Int) | tick(List<u8>)
 
 // Makes a panel, and any calls on it. Returns whether one motor's inputs, as the words give them,
 // never changed twice within the time of one step at its `max_speed`.
@@ -55,6 +56,7 @@ pub fn keeps_steps_apart(
     match call {
       :show(at, reading) => panel.show(at, reading) catch _ {}
       :home(at) => panel.home(at)
+      :measure(at) => panel.measure(at) catch _ {}
       :home_from(at, step) => panel.home_from(at, step) catch _ {}
       :tick(sensors) => {
         panel.tick(sensors)
@@ -97,10 +99,12 @@ pub fn search(edit panel: Panel, needle: Int, told: Step?, calls: [Call]) -> Ste
       and panel.status(needle) != :homed
     invariant panel.search_start(needle)
       == if last_told is some(step) { step } else { (old panel).count(needle) }
+    invariant panel.status(needle) == :homing or panel.count(needle) == panel.search_start(needle)
 
     match call {
       :show(at, reading) => panel.show(at, reading) catch _ {}
       :home(at) => panel.home(at)
+      :measure(at) => panel.measure(at) catch _ {}
       :home_from(at, step) => {
         panel.home_from(at, step) catch _ {}
         if at == needle { last_told = step }
@@ -116,7 +120,8 @@ pub fn search(edit panel: Panel, needle: Int, told: Step?, calls: [Call]) -> Ste
 
 // Tells an altimeter a step that's under half a turn from where it really is, and makes any calls
 // until it's homed. Its count is then the real step, which this returns. The real needle makes each
-// of its motor's steps. Returns none if it's never homed, is told again, or has a sensor that lies.
+// of its motor's steps. Returns none if it's never homed, is told again, or has a sensor that's
+// outside its dial's numbers.
 pub fn find_turn(
   edit panel: Panel,
   needle: Int,
@@ -127,38 +132,64 @@ pub fn find_turn(
 ) -> Int? {
   require 0 <= needle < panel.size() and 2 * (told - start).abs() < index.turn
   proved require panel.has_turn_and_sensor(needle, index.turn, index.sensor)
+  proved require is_aligned(index.sensor, panel.coils(needle), start, panel.phase(needle))
 
   claim if succeeds and result is some(real) { panel.position(needle) == real }
 
   panel.home_from(needle, told)
-  var real = start
+  var real = start, was_on = false
+  spec coils = panel.coils(needle)
   spec var last_sensed = start
   for call in calls {
     invariant needle < panel.size()
       and panel.has_turn_and_sensor(needle, index.turn, index.sensor)
       and panel.status(needle) != :homed
     invariant panel.count(needle) - real == told - start and (real - last_sensed).abs() <= 1
+    invariant panel.coils(needle) == coils
+      and is_aligned(index.sensor, coils, real, panel.phase(needle))
     invariant if panel.steps_on_sensor(needle) is some(steps) {
-      index.is_on(real - steps) and index.is_on(last_sensed) and panel.is_sensor_on(needle)
+      index.may_be_on(real - steps)
+        and index.may_be_on(last_sensed)
+        and panel.is_sensor_on(needle)
+        and was_on
     }
 
     match call {
       :show(at, reading) => panel.show(at, reading) catch _ {}
       :home(at) => panel.home(at)
+      :measure(at) => panel.measure(at) catch _ {}
       :home_from(at, _) if at == needle => return none
       :home_from(at, step) => panel.home_from(at, step) catch _ {}
       :tick(sensors) => {
-        is_on = (real - index.sensor.first).floor_mod(index.turn) < index.sensor.width()
-        if is_on != (((sensors[needle / 8] >> (needle % 8)) & 1) == 1) { return none }
-        proof pass_ends_beside_sensor(index, last_sensed, real)
+        is_on = ((sensors[needle / 8] >> (needle % 8)) & 1) == 1
+        if not index.could_read(real, was_on, is_on) { return none }
+        spec before = panel
+        spec steps = panel.steps_on_sensor(needle) else 0
+        spec phase = panel.phase(needle)
+        spec meant = step_meant(index.sensor, coils, steps, panel.entry_direction(needle), phase)
+        proof pass_means_real_place(index, coils, last_sensed, real, steps, phase)
+        prove if not is_on and panel.steps_on_sensor(needle) is not none and meant is some(step) {
+          step == index.place(real)
+        }
+
+        was_on = is_on
         spec last_sensed = real
         offset = Int(panel.motion(needle).offset)
         panel.tick(sensors)
         real += (offset + panel.motion(needle).speed - panel.motion(needle).offset).sign()
+        spec counted = last_sensed + panel.count(needle) - real
+        prove real - last_sensed == panel.step_since(before, needle)
+        prove panel.heeds_sensor(before, needle, counted)
+        prove panel.is_sensor_on(needle) == is_on
+        prove panel.has_turn_and_sensor(needle, index.turn, index.sensor)
+        proof stays_aligned(index.sensor, coils, last_sensed, phase, real - last_sensed)
+        prove panel.phase(needle) == (phase + real - last_sensed).floor_mod(coils.sequence().size)
         if panel.status(needle) == :homed {
-          spec counted = last_sensed + panel.count(needle) - real
-          proof is_same_step(counted, last_sensed, index.sensor.last + 1, index.turn)
-          proof is_same_step(counted, last_sensed, index.sensor.first - 1, index.turn)
+          prove not is_on and before.steps_on_sensor(needle) is not none
+          prove meant is some(step) and (counted - step) % index.turn == 0
+          prove (counted - index.place(last_sensed)) % index.turn == 0
+          prove 2 * (counted - before.count(needle)).abs() <= index.turn
+          proof is_same_step(counted, last_sensed, index.place(last_sensed), index.turn)
           prove counted == last_sensed
           return real
         }
@@ -171,23 +202,147 @@ pub fn find_turn(
 
 // A real index sensor, which comes round once in each turn.
 pub data Index { sensor: Sensor, turn: Step }
-  where sensor.first < sensor.last and 2 * (sensor.last - sensor.first + 1) < turn
+  where sensor.last - sensor.first > 4 * sensor.tolerance
+    and 2 * (sensor.last - sensor.first + 1 + 2 * (sensor.hysteresis + sensor.tolerance)) < turn
 
-spec fn Index.is_on(self, step: Int) -> Bool {
-  (step - @sensor.first).floor_mod(@turn) <= @sensor.last - @sensor.first
+// Whether it could be on, or off, at a step. This even lets it fail to come on.
+fn Index.could_read(self, step: Int, was_on: Bool, is_on: Bool) -> Bool {
+  claim result
+    == if is_on { @may_be_on(step) } else { not was_on or may_go_off(@sensor, @place(step)) }
+
+  Sensor { first, last, hysteresis, tolerance } = @sensor
+  lowest = first - hysteresis - tolerance - 1
+  place = lowest + (step - lowest).floor_mod(@turn)
+  outside = max(first - place, place - last)
+  if is_on {
+    outside <= hysteresis + tolerance
+  } else {
+    not was_on or outside > hysteresis - tolerance
+  }
 }
 
-// If a sensor has just gone off, and was on a whole width ago, the needle has left by the far side.
-proof fn pass_ends_beside_sensor(index: Index, before: Int, now: Int) {
-  spec has_left = (now - before).abs() <= 1 and index.is_on(before) and not index.is_on(now)
+// A step, moved by whole turns to the turn that begins just below the sensor.
+spec fn Index.place(self, step: Int) -> Int {
+  opaque
+  lowest = @sensor.first - @sensor.hysteresis - @sensor.tolerance - 1
+  lowest + (step - lowest).floor_mod(@turn)
+}
+
+spec fn Index.may_be_on(self, step: Int) -> Bool { may_be_on(@sensor, @place(step)) }
+
+spec fn may_be_on(sensor: Sensor, step: Int) -> Bool {
+  max(sensor.first - step, step - sensor.last) <= sensor.hysteresis + sensor.tolerance
+}
+
+spec fn may_go_off(sensor: Sensor, step: Int) -> Bool {
+  max(sensor.first - step, step - sensor.last) > sensor.hysteresis - sensor.tolerance
+}
+
+// Whether a real step agrees with the coils, if the sensor needs it to.
+spec fn is_aligned(sensor: Sensor, coils: Coils, step: Int, phase: Int) -> Bool {
+  opaque
+  sensor.tolerance == 0 or (step - phase) % coils.sequence().size == 0
+}
+
+proof fn stays_aligned(sensor: Sensor, coils: Coils, step: Int, phase: Int, moved: Int) {
+  require is_aligned(sensor, coils, step, phase)
+
+  claim is_aligned(
+    sensor,
+    coils,
+    step + moved,
+    (phase + moved).floor_mod(coils.sequence().size),
+  ) by {
+    cases coils
+  }
+}
+
+// A sensor that keeps within its numbers came on at one real step, and went off at another. However
+// it flickered, and wherever the needle turned, the pulse is ignored or means just the real step.
+// If the needle went straight across, it isn't ignored.
+pub proof fn pass_means_real_step(
+  sensor: Sensor,
+  coils: Coils,
+  on_at: Int,
+  off_at: Int,
+  entry_direction: Int,
+  phase: Int,
+) {
+  require sensor.last - sensor.first > 4 * sensor.tolerance
+  require 2 * sensor.tolerance < coils.sequence().size and is_aligned(sensor, coils, off_at, phase)
+
+  spec meant = step_meant(sensor, coils, off_at - on_at, entry_direction, phase)
+  spec is_true = may_be_on(sensor, on_at)
+    and may_go_off(sensor, off_at)
+    and (may_be_on(sensor, off_at - 1) or may_be_on(sensor, off_at + 1))
+  spec went_up = (on_at - sensor.first).abs() <= sensor.tolerance
+    and entry_direction >= 0
+    and 2 * off_at > sensor.first + sensor.last
+  spec went_down = (on_at - sensor.last).abs() <= sensor.tolerance
+    and entry_direction <= 0
+    and 2 * off_at < sensor.first + sensor.last
+  claim if is_true and meant is some(step) { step == off_at } by { cases coils }
+  claim if is_true and (went_up or went_down) { meant is not none } by { cases coils }
+}
+
+// The same holds of a sensor that comes round in each turn, give or take whole turns.
+proof fn pass_means_real_place(
+  index: Index,
+  coils: Coils,
+  before: Int,
+  now: Int,
+  steps: Int,
+  phase: Int,
+) {
+  require 2 * index.sensor.tolerance < coils.sequence().size
+  require is_aligned(index.sensor, coils, now, phase)
+    and is_aligned(index.sensor, coils, index.turn, 0)
+
   spec sensor = index.sensor
-  claim if has_left and index.is_on(now - sensor.width()) {
-    (now - sensor.last - 1) % index.turn == 0
+  spec place = index.place(now)
+  spec is_true = (now - before).abs() <= 1
+    and index.may_be_on(before)
+    and index.may_be_on(now - steps)
+    and may_go_off(sensor, place)
+  claim (now - place) % index.turn == 0
+  claim every direction: Int {
+    if is_true and step_meant(sensor, coils, steps, direction, phase) is some(step) {
+      step == place
+    }
   }
 
-  claim if has_left and index.is_on(now + sensor.width()) {
-    (now - sensor.first + 1) % index.turn == 0
+  prove (now - place) % index.turn == 0
+  if sensor.tolerance > 0 {
+    divides_multiple(coils.sequence().size, index.turn, now - place)
   }
+
+  prove is_aligned(sensor, coils, place, phase) by { cases coils }
+  if is_true
+      and steps.abs() <= sensor.last - sensor.first + 1 + sensor.hysteresis + 2 * sensor.tolerance {
+    keeps_distance(index, before, now)
+    keeps_distance(index, now - steps, now)
+    prove place == index.place(before) + now - before
+    prove place - steps == index.place(now - steps)
+    prove every direction: Int {
+      if step_meant(sensor, coils, steps, direction, phase) is some(step) { step == place }
+    } by {
+      pass_means_real_step(sensor, coils, place - steps, place, direction, phase)
+    }
+  }
+}
+
+// Two steps' places are as far apart as they are, unless that's out by a turn or more.
+proof fn keeps_distance(index: Index, from: Int, to: Int) {
+  spec error = index.place(to) - index.place(from) - (to - from)
+  claim error == 0 or error.abs() >= index.turn
+}
+
+proof fn divides_multiple(cycle: Int, turn: Int, steps: Int) {
+  require cycle > 0 and turn > 0 and turn % cycle == 0 and steps % turn == 0
+
+  claim steps % cycle == 0
+
+  prove steps == cycle * (turn / cycle * (steps / turn))
 }
 
 // Two steps that point the same way, and are less than a turn apart, are the same.

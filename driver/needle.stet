@@ -1,8 +1,10 @@
 // Decides where one needle should go. This runs when something happens to the needle, such as a
 // reading or a sensor's edge, and leaves the work of each tick to its Motion.
-import ./dial { Dial, Sensor, Step, can_resolve, is_clear_of_stops, stop_clearance }
+import ./dial {
+  Dial, Sensor, Step, can_resolve, has_whole_cycles, is_clear_of_stops, stop_clearance,
+}
 import ./motion { Glide, Limits, Motion }
-import ./motor { Motor, TickRate }
+import ./motor { Coils, Motor, TickRate }
 import ./survey { Measurement, Pulse, Survey }
 
 pub type Smoothing = Duration where 0s <= it <= 60s
@@ -20,7 +22,7 @@ pub data Instrument {
 // passing its sensor.
 pub type Status = homing | homed | index_not_found
 
-type Direction = Int where -1 <= it <= 1
+pub type Direction = Int where -1 <= it <= 1
 
 pub type Needle {
   pub readonly motor: Motor,
@@ -45,7 +47,7 @@ pub type Needle {
   sensor_on_at: Int? = none,
 
   // Which way it was going then: 1 for up, -1 for down, or 0 if it was at rest.
-  entry_direction: Direction = 0,
+  pub readonly entry_direction: Direction = 0,
 
   // The measuring of its sensor, while that's under way, and then how it ended.
   survey: Survey? = none,
@@ -55,14 +57,12 @@ pub type Needle {
     @status == :homing and @dial.sensor is not none and @measurement is none
   }
   claim if @is_seeking_stop { @status == :homing and @dial.travel is :end_stops(_) }
-  claim if @dial.sensor is some(sensor) { can_resolve(@motor.coils, sensor) }
+  claim can_use_tolerance(@motor.coils, @dial)
   claim every method { @has_settings_of(old self) }
 
 // Returns a needle that has begun homing, and its motion, or none if its motor has no Limits.
 pub fn Needle.start(instrument: Instrument, tick_rate: TickRate) -> (Needle, Motion)? {
-  proved require if instrument.dial.sensor is some(sensor) {
-    can_resolve(instrument.motor.coils, sensor)
-  }
+  proved require can_use_tolerance(instrument.motor.coils, instrument.dial)
 
   claim if result is some((needle, motion)) {
     needle.is_safe(motion)
@@ -284,6 +284,14 @@ pub fn Needle.sensor_changed(edit self, edit motion: Motion, phase: Int, is_on: 
 // sensor's whole width and its hysteresis says, and not one against the way that the needle came
 // in. Anything else is noise, a jam, or a needle that turned back.
 fn Needle.step_after_pass(self, sensor: Sensor, steps: Int, phase: Int) -> Int? {
+  proved require @dial.sensor == sensor
+
+  claim result == step_meant(sensor, @motor.coils, steps, @entry_direction, phase) by {
+    cases @motor.coils
+  }
+
+  claim if result is some(step) { sensor.lowest_on() - 1 <= step <= sensor.highest_on() + 1 }
+
   Sensor { first, last, hysteresis, tolerance } = sensor
   if (steps.abs() - (sensor.width() + hysteresis)).abs() > 2 * tolerance { return none }
   if steps.sign() == -@entry_direction { return none }
@@ -428,19 +436,31 @@ pub spec fn Needle.is_homed_only_by_a_pass(
   was_on and not is_on and not before.is_seeking_stop and @is_same_place(count, actual)
 }
 
-// The step beyond a sensor, if a pulse that ended at this count would be a pass over it. With a
-// tolerance, it's the step within that which is `phase` steps into a coil cycle.
+// The step beyond a sensor, if a pulse that ended at this count would be a pass over it.
 spec fn Needle.step_beyond(self, sensor: Sensor, count: Int, phase: Int) -> Int? {
   on_at = @sensor_on_at else return none
+  step_meant(sensor, @motor.coils, count - on_at, @entry_direction, phase)
+}
+
+// The step that a pulse of some steps means, if it's a pass. With a tolerance, that's the one which
+// is `phase` steps into a coil cycle.
+pub spec fn step_meant(
+  sensor: Sensor,
+  coils: Coils,
+  steps: Int,
+  entry_direction: Int,
+  phase: Int,
+) -> Int? {
+  opaque
   Sensor { first, last, hysteresis, tolerance } = sensor
   length = last - first + 1 + hysteresis
-  passed_up = (count - (on_at + length)).abs() <= 2 * tolerance and @entry_direction >= 0
-  passed_down = (count - (on_at - length)).abs() <= 2 * tolerance and @entry_direction <= 0
+  passed_up = (steps - length).abs() <= 2 * tolerance and entry_direction >= 0
+  passed_down = (steps + length).abs() <= 2 * tolerance and entry_direction <= 0
   if not passed_up and not passed_down { return none }
   place = if passed_up { last + hysteresis + 1 } else { first - hysteresis - 1 }
   if tolerance == 0 { return place }
   lowest = place - tolerance
-  step = lowest + (phase - lowest).floor_mod(@motor.coils.sequence().size)
+  step = lowest + (phase - lowest).floor_mod(coils.sequence().size)
   if step <= place + tolerance { step } else { none }
 }
 
@@ -508,17 +528,19 @@ pub spec fn Needle.is_safe(self, motion: Motion) -> Bool {
   @is_clear(motion)
     and (@status != :homed or (@target == @wanted and @is_aimed_the_short_way(motion)))
     and (@status != :homing or 4 * motion.cruise <= motion.top_speed)
-    and (@status != :index_not_found or motion.is_settled())
+    and (@status != :index_not_found or (motion.is_settled() and motion.steps_left == 0))
     and (@status != :index_not_found
       or @dial.travel is not :multi_turn(_)
       or @target == @search_start)
-    and @sweeps_up(motion)
+    and @sweeps_clear(motion)
 }
 
 // From its low stop until it's homed, a gauge only goes up, and only to 4 steps from its high stop.
-spec fn Needle.sweeps_up(self, motion: Motion) -> Bool {
+// One that's measuring goes between there and 4 steps from its low stop.
+spec fn Needle.sweeps_clear(self, motion: Motion) -> Bool {
   :end_stops(span) = @dial.travel else return true
-  if @is_seeking_stop or @is_kept_off_stops() { return true }
+  if @is_seeking_stop or @status == :homed { return true }
+  if @is_measuring() { return @target == 4 or @target == span - 4 }
   @dial.sensor is not none and @target == span - 4 and motion.speed >= 0 and motion.slack >= 0
 }
 
@@ -538,6 +560,7 @@ pub spec fn Needle.is_kept_off_stops(self) -> Bool {
 // If such a needle has end stops, both where it is and where it could stop are between them.
 // Homing leaves it at step 0, but from there it only moves toward a stop if it can stay clear.
 spec fn Needle.is_clear(self, motion: Motion) -> Bool {
+  opaque
   motion.is_sound()
     and motion.top_speed >= 4
     and is_clear_of_stops(@wanted, @dial.travel)
@@ -550,10 +573,34 @@ spec fn Needle.is_clear(self, motion: Motion) -> Bool {
     }
 }
 
+pub spec fn can_use_tolerance(coils: Coils, dial: Dial) -> Bool {
+  sensor = dial.sensor else return true
+  sensor.tolerance == 0 or (can_resolve(coils, sensor) and has_whole_cycles(dial.travel, coils))
+}
+
 spec fn can_brake_after_sensor(dial: Dial, step_size: Int, top_speed: Int) -> Bool {
   :end_stops(span) = dial.travel else return true
   sensor = dial.sensor else return true
   margin = sensor.hysteresis + sensor.tolerance + 2 + stop_clearance
   top_speed * top_speed <= 2 * (sensor.first - margin) * step_size
     and top_speed * top_speed <= 2 * (span - sensor.last - margin) * step_size
+}
+
+// Whether a needle's next tick leaves it safe, at homing speed if it's homing, and off its stops.
+pub spec fn Needle.moves_safely(self, motion: Motion, next: Motion) -> Bool {
+  pace = Int(next.speed).abs()
+  @is_safe(next)
+    and (@status != :homing or 4 * pace <= next.top_speed or pace < Int(motion.speed).abs())
+    and if @is_kept_off_stops() and @dial.travel is :end_stops(span) {
+      (next.step_since(motion) >= 0 or @count(next) >= 4)
+        and (next.step_since(motion) <= 0 or @count(next) <= span - 4)
+    } else {
+      true
+    }
+}
+
+pub proof fn stays_safe(needle: Needle, motion: Motion) {
+  require needle.is_safe(motion)
+
+  claim needle.moves_safely(motion, motion.next())
 }
