@@ -126,6 +126,14 @@ pub fn is_clear_of_stops(step: Step, travel: Travel) -> Bool {
 // tolerance, it takes 4 times that more for the shortest pass to outlast the longest flicker. At
 // half a turn the two directions would look alike.
 pub fn sensor_error(sensor: Sensor, travel: Travel) -> DialError? {
+  spec margin = sensor.hysteresis + sensor.tolerance
+  spec width = sensor.last - sensor.first + 1
+  claim (result is none)
+    == (width >= 4 * sensor.tolerance + 2 and match travel {
+      :end_stops(span) => sensor.first - margin >= 8 and sensor.last + margin <= span - 8
+      :compass(turn) | :multi_turn(turn) => 2 * (width + 2 * margin) < turn
+    })
+
   if sensor.width() < 4 * sensor.tolerance + 2 { return :sensor_too_narrow }
   low = sensor.lowest_on()
   high = sensor.highest_on()

@@ -22,7 +22,25 @@ pub data Evidence { up: Edges, down: Edges, coils: Coils, travel: Travel, dials_
 
 // A sensor with the least tolerance of any that fits, and that the instrument would accept.
 pub fn Evidence.best_fit(self) -> Sensor? {
+  claim if result is some(sensor) {
+    any shift: Int { @is_fitted_by(sensor, shift) }
+  }
+
+  claim every other: Sensor {
+    every shift: Int {
+      if @is_fitted_by(other, shift) {
+        result is some(sensor) and sensor.tolerance <= other.tolerance
+      }
+    }
+  }
+
   for tolerance in 0..Int(@coils.cycle) / 2 {
+    invariant every other: Sensor {
+      every shift: Int {
+        not @is_fitted_by(other, shift) or other.tolerance >= tolerance
+      }
+    }
+
     if @fit_within(tolerance) is some(sensor) { return sensor }
   }
 
@@ -30,8 +48,34 @@ pub fn Evidence.best_fit(self) -> Sensor? {
 }
 
 fn Evidence.fit_within(self, tolerance: Size) -> Sensor? {
-  for first in @up.on.high - tolerance..=@up.on.low + tolerance {
-    for last in @down.on.high - tolerance..=@down.on.low + tolerance {
+  proved require 2 * tolerance < @coils.cycle
+
+  claim if result is some(sensor) {
+    sensor.tolerance == tolerance and any shift: Int { @is_fitted_by(sensor, shift) }
+  } else {
+    every other: Sensor {
+      every shift: Int {
+        other.tolerance != tolerance or not @is_fitted_by(other, shift)
+      }
+    }
+  }
+
+  for first in @up.on.high - tolerance..@up.on.low + tolerance + 1 {
+    invariant every other: Sensor {
+      every shift: Int {
+        if other.tolerance == tolerance and @is_fitted_by(other, shift) {
+          other.first - shift >= first
+        }
+      }
+    }
+
+    for last in @down.on.high - tolerance..@down.on.low + tolerance + 1 {
+      invariant every other: Sensor {
+        if other.tolerance == tolerance and @is_fitted_by(other, other.first - first) {
+          other.last - other.first >= last - first
+        }
+      }
+
       if @fit_between(first, last, tolerance) is some(sensor) { return sensor }
     }
   }
@@ -41,6 +85,19 @@ fn Evidence.fit_within(self, tolerance: Size) -> Sensor? {
 
 // Only the least hysteresis is worth trying, since a dial that refuses that would refuse more.
 fn Evidence.fit_between(self, first: Int, last: Int, tolerance: Size) -> Sensor? {
+  proved require 2 * tolerance < @coils.cycle
+  proved require @up.on.is_near(first, tolerance) and @down.on.is_near(last, tolerance)
+
+  claim if result is some(sensor) {
+    sensor.tolerance == tolerance and @is_fitted_by(sensor, sensor.first - first)
+  } else {
+    every other: Sensor {
+      if other.tolerance == tolerance and other.last - other.first == last - first {
+        not @is_fitted_by(other, other.first - first)
+      }
+    }
+  }
+
   longest_lag = max(@up.off.high - last, first - @down.off.low) - 1
   shortest_lag = min(@up.off.low - last, first - @down.off.high) - 1
   hysteresis = max(longest_lag - tolerance, 0)
@@ -64,4 +121,29 @@ fn Evidence.shift_for(self, first: Int) -> Int {
   cycle = Int(@coils.cycle)
   lowest = @dials_first - cycle / 2
   lowest + (first - lowest).floor_mod(cycle) - first
+}
+
+// The claims are written in terms of the definitions below.
+
+// Whether the instrument would accept a sensor, and it could have given every pulse, once those are
+// shifted by some steps.
+spec fn Evidence.is_fitted_by(self, sensor: Sensor, shift: Int) -> Bool {
+  opaque
+  Sensor { first, last, hysteresis, tolerance } = sensor
+  cycle = @coils.sequence().size
+  sensor_error(sensor, @travel) is none
+    and 2 * tolerance < cycle
+    and @up.on.is_near(first - shift, tolerance)
+    and @up.off.is_near(last + hysteresis + 1 - shift, tolerance)
+    and @down.on.is_near(last - shift, tolerance)
+    and @down.off.is_near(first - hysteresis - 1 - shift, tolerance)
+    and if @travel is :end_stops(_) {
+      shift == 0
+    } else {
+      shift % cycle == 0 and -cycle <= 2 * (first - @dials_first) < cycle
+    }
+}
+
+spec fn Spread.is_near(self, step: Int, tolerance: Int) -> Bool {
+  step - tolerance <= @low and @high <= step + tolerance
 }
