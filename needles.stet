@@ -132,6 +132,11 @@ pub type Panel {
     every at, needle in old @needles { needle.status == :homed or @needles[at].status != :homed }
   }
 
+  // A measurement stays until the next is begun, and measuring that's canceled leaves none.
+  claim every pub method except [measure, tick] {
+    every at, needle in old @needles { @needles[at].measurement == needle.measurement }
+  }
+
 // Every needle starts homing at the first tick. Until it's given a reading, an altimeter then waits
 // at step 0, and any other needle at its dial's lowest reading.
 pub fn Panel.new(tick_rate: TickRate, instruments: [Instrument]) -> Panel
@@ -402,6 +407,17 @@ pub fn Panel.tick(edit self, sensors: [u8]) {
     }
   }
 
+  // Whatever its sensor says, a needle that's measuring gets on with its runs.
+  claim every at, needle in @needles {
+    needle.has_measured_on((old @needles)[at], (old self).motion(at))
+  }
+
+  claim every at in 0..@size() {
+    if (old self).is_measuring(at) and not (old self).motion(at).is_settled() {
+      @motion(at) == (old self).motion(at).next()
+    }
+  }
+
   for at, byte in sensors {
     invariant @continues(old self) and @has_readings_of(old self) and @keeps_plans_of(old self)
     invariant @keeps_searches_of(old self)
@@ -548,6 +564,10 @@ fn Panel.check_homing(edit self) {
     @matches(old self, at) or @needles[at].has_ended_run(@motion(at), before, (old self).motion(at))
   }
 
+  claim every at, before in old @needles {
+    @needles[at].has_measured_on(before, (old self).motion(at))
+  }
+
   var is_any_homing = false
   for needle in 0..@size() {
     if @needles[needle].status != :homing { continue }
@@ -641,6 +661,7 @@ spec fn Panel.keeps_searches_of(self, other: Panel) -> Bool {
   every at, before in other.needles {
     @needles[at].search_start == before.search_start
       and @needles[at].is_seeking_stop == before.is_seeking_stop
+      and @needles[at].measures_as(before)
       and (@needles[at].status == :homed
         or (@count(at) == other.count(at) and @motion(at) == other.motion(at)))
       and if before.dial.travel is :multi_turn(turn) {
@@ -675,6 +696,10 @@ internal spec fn Panel.entry_direction(self, needle: Int) -> Int {
 internal spec fn Panel.coils(self, needle: Int) -> Coils { @needles[needle].motor.coils }
 
 internal spec fn Panel.is_measuring(self, needle: Int) -> Bool { @needles[needle].is_measuring() }
+
+internal spec fn Panel.measuring_left(self, needle: Int) -> Int {
+  @needles[needle].measuring_left()
+}
 
 internal spec fn Panel.is_altimeter(self, needle: Int) -> Bool {
   @needles[needle].dial.travel is :multi_turn(_)

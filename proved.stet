@@ -29,6 +29,36 @@ pub fn settle(edit panel: Panel, needle: Int, reading: F64, inputs: [List<u8>]) 
   }
 }
 
+// Measuring ends with an outcome, whatever the sensors do. The needle is homing throughout, and
+// counts no slip.
+pub fn measure(edit panel: Panel, needle: Int, inputs: [List<u8>]) {
+  require 0 <= needle < panel.size() and inputs.size > 0
+
+  claim terminates
+  claim if succeeds {
+    panel.measurement(needle) is not none and panel.status(needle) == :homing
+  }
+
+  claim panel.slips_corrected(needle) == (old panel).slips_corrected(needle)
+
+  panel.measure(needle)
+  var at = 0
+  while panel.measurement(needle) is none {
+    invariant needle < panel.size()
+      and panel.status(needle) == :homing
+      and panel.slips_corrected(needle) == (old panel).slips_corrected(needle)
+    invariant panel.is_measuring(needle) or panel.measurement(needle) is not none
+    decreases (
+      panel.measuring_left(needle),
+      panel.motion(needle).slack.abs(),
+      Int(panel.motion(needle).speed).abs(),
+    )
+
+    panel.tick(inputs[at])
+    at = (at + 1) % inputs.size
+  }
+}
+
 pub type Call = show(Int, F64) | home(Int) | home_from(Int, Step) | measure(Int) | tick(List<u8>)
 
 // Makes a panel, and any calls on it. Returns whether one motor's inputs, as the words give them,

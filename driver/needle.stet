@@ -198,6 +198,7 @@ pub fn Needle.finish_homing(edit self, edit motion: Motion, phase: Int, is_senso
 
   claim @is_safe(motion) and motion.continues(old motion)
   claim @wanted == old @wanted and @has_ended_run(motion, old self, old motion)
+  claim @has_measured_on(old self, old motion)
 
   if @is_seeking_stop and @dial.travel is :end_stops(span) {
     @is_seeking_stop = false
@@ -241,6 +242,7 @@ pub fn Needle.sensor_changed(edit self, edit motion: Motion, phase: Int, is_on: 
 
   claim @is_safe(motion) and motion.continues(old motion)
   claim @wanted == old @wanted and @slips_corrected >= old @slips_corrected
+  claim @measures_as(old self)
   claim if old @status == :index_not_found { @status == :index_not_found and motion == old motion }
   claim if old @status == :homed {
     @status == :homed and (@slips_corrected > old @slips_corrected or motion == old motion)
@@ -551,6 +553,32 @@ pub spec fn Needle.is_aimed_the_short_way(self, motion: Motion) -> Bool {
 }
 
 pub spec fn Needle.is_measuring(self) -> Bool { @survey is not none }
+
+// A number that falls with each of measuring's runs, including an altimeter's way back.
+pub spec fn Needle.measuring_left(self) -> Int {
+  claim result >= 0
+
+  survey = @survey else return 0
+  2 * (survey.runs_left() + Int(@is_seeking_stop)) + Int(@target != @search_start) + 1
+}
+
+// Whether two needles are as far on with measuring.
+pub spec fn Needle.measures_as(self, other: Needle) -> Bool {
+  @is_measuring() == other.is_measuring()
+    and @measuring_left() == other.measuring_left()
+    and @measurement == other.measurement
+}
+
+// Whether any measuring has gone on to its next run, if the needle had come to rest. After the
+// last, there's an outcome, and an altimeter is back where it began.
+pub spec fn Needle.has_measured_on(self, before: Needle, motion_before: Motion) -> Bool {
+  if not before.is_measuring() or not motion_before.is_settled() { return @measures_as(before) }
+  if @measuring_left() >= before.measuring_left() { return false }
+  if @is_measuring() { return true }
+  @measurement is not none
+    and @status == :homing
+    and (@dial.travel is not :multi_turn(_) or before.count(motion_before) == before.search_start)
+}
 
 // Whether a needle is homed, or is measuring and has ended any run against its low stop.
 pub spec fn Needle.is_kept_off_stops(self) -> Bool {

@@ -32,6 +32,7 @@ pub type Survey {
   up: Edges? = none,
   down: Edges? = none,
 }
+  claim @stage == :ended or @crossings < crossings_needed
 
 // A gauge's run-up is its run against its low stop, which is left to its Needle.
 pub fn Survey.from_low_stop() -> Survey { Survey { stage: :crossing, is_upward: true } }
@@ -54,6 +55,9 @@ pub fn Survey.next_run(
   phase: Int,
   is_on: Bool,
 ) -> Int? {
+  claim @runs_left() < (old self).runs_left() or (result is none and @runs_left() == 0)
+  claim if result is some(step) and travel is :end_stops(span) { step == 4 or step == span - 4 }
+
   if @stage == :ended { return none }
   direction = if @is_upward { 1 } else { -1 }
   if travel is :compass(turn) | :multi_turn(turn) and @crossings == 0 {
@@ -107,4 +111,12 @@ pub fn Survey.outcome(self, travel: Travel, coils: Coils, dials_first: Step) -> 
   }
 
   :no_pulse
+}
+
+// At least as many runs as there can still be.
+pub spec fn Survey.runs_left(self) -> Int {
+  claim result >= 0
+
+  if @stage == :ended { return 0 }
+  crossings_needed - @crossings + 2 * Int(@stage == :run_up) + Int(not @has_overrun)
 }
