@@ -689,10 +689,6 @@ internal spec fn Panel.drives(self, needle: Int, fitted: Motor, tick_rate: TickR
   @needles[needle].motor == fitted and @tick_rate == tick_rate
 }
 
-internal spec fn Panel.entry_direction(self, needle: Int) -> Int {
-  @needles[needle].entry_direction
-}
-
 internal spec fn Panel.coils(self, needle: Int) -> Coils { @needles[needle].motor.coils }
 
 internal spec fn Panel.is_measuring(self, needle: Int) -> Bool { @needles[needle].is_measuring() }

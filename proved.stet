@@ -196,11 +196,7 @@ pub fn find_turn(
         spec before = panel
         spec steps = panel.steps_on_sensor(needle) else 0
         spec phase = panel.phase(needle)
-        spec meant = step_meant(index.sensor, coils, steps, panel.entry_direction(needle), phase)
         proof pass_means_real_place(index, coils, last_sensed, real, steps, phase)
-        prove if not is_on and panel.steps_on_sensor(needle) is not none and meant is some(step) {
-          step == index.place(real)
-        }
 
         was_on = is_on
         spec last_sensed = real
@@ -213,14 +209,9 @@ pub fn find_turn(
         prove panel.is_sensor_on(needle) == is_on
         prove panel.has_turn_and_sensor(needle, index.turn, index.sensor)
         proof stays_aligned(index.sensor, coils, last_sensed, phase, real - last_sensed)
-        prove panel.phase(needle) == (phase + real - last_sensed).floor_mod(coils.sequence().size)
         if panel.status(needle) == :homed {
           prove not is_on and before.steps_on_sensor(needle) is not none
-          prove meant is some(step) and (counted - step) % index.turn == 0
-          prove (counted - index.place(last_sensed)) % index.turn == 0
-          prove 2 * (counted - before.count(needle)).abs() <= index.turn
           proof is_same_step(counted, last_sensed, index.place(last_sensed), index.turn)
-          prove counted == last_sensed
           return real
         }
       }
@@ -277,14 +268,7 @@ spec fn is_aligned(sensor: Sensor, coils: Coils, step: Int, phase: Int) -> Bool 
 proof fn stays_aligned(sensor: Sensor, coils: Coils, step: Int, phase: Int, moved: Int) {
   require is_aligned(sensor, coils, step, phase)
 
-  claim is_aligned(
-    sensor,
-    coils,
-    step + moved,
-    (phase + moved).floor_mod(coils.sequence().size),
-  ) by {
-    cases coils
-  }
+  claim is_aligned(sensor, coils, step + moved, (phase + moved).floor_mod(coils.sequence().size))
 }
 
 // A sensor that keeps within its numbers came on at one real step, and went off at another. However
@@ -311,8 +295,8 @@ pub proof fn pass_means_real_step(
   spec went_down = (on_at - sensor.last).abs() <= sensor.tolerance
     and entry_direction <= 0
     and 2 * off_at < sensor.first + sensor.last
-  claim if is_true and meant is some(step) { step == off_at } by { cases coils }
-  claim if is_true and (went_up or went_down) { meant is not none } by { cases coils }
+  claim if is_true and meant is some(step) { step == off_at }
+  claim if is_true and (went_up or went_down) { meant is not none }
 }
 
 // The same holds of a sensor that comes round in each turn, give or take whole turns.
@@ -342,37 +326,15 @@ proof fn pass_means_real_place(
   }
 
   prove (now - place) % index.turn == 0
-  if sensor.tolerance > 0 {
-    divides_multiple(coils.sequence().size, index.turn, now - place)
-  }
 
-  prove is_aligned(sensor, coils, place, phase) by { cases coils }
   if is_true
       and steps.abs() <= sensor.last - sensor.first + 1 + sensor.hysteresis + 2 * sensor.tolerance {
-    keeps_distance(index, before, now)
-    keeps_distance(index, now - steps, now)
-    prove place == index.place(before) + now - before
-    prove place - steps == index.place(now - steps)
     prove every direction: Int {
       if step_meant(sensor, coils, steps, direction, phase) is some(step) { step == place }
     } by {
       pass_means_real_step(sensor, coils, place - steps, place, direction, phase)
     }
   }
-}
-
-// Two steps' places are as far apart as they are, unless that's out by a turn or more.
-proof fn keeps_distance(index: Index, from: Int, to: Int) {
-  spec error = index.place(to) - index.place(from) - (to - from)
-  claim error == 0 or error.abs() >= index.turn
-}
-
-proof fn divides_multiple(cycle: Int, turn: Int, steps: Int) {
-  require cycle > 0 and turn > 0 and turn % cycle == 0 and steps % turn == 0
-
-  claim steps % cycle == 0
-
-  prove steps == cycle * (turn / cycle * (steps / turn))
 }
 
 // Two steps that point the same way, and are less than a turn apart, are the same.

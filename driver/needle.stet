@@ -22,7 +22,7 @@ pub data Instrument {
 // passing its sensor.
 pub type Status = homing | homed | index_not_found
 
-pub type Direction = Int where -1 <= it <= 1
+type Direction = Int where -1 <= it <= 1
 
 pub type Needle {
   pub readonly motor: Motor,
@@ -47,7 +47,7 @@ pub type Needle {
   sensor_on_at: Int? = none,
 
   // Which way it was going then: 1 for up, -1 for down, or 0 if it was at rest.
-  pub readonly entry_direction: Direction = 0,
+  entry_direction: Direction = 0,
 
   // The measuring of its sensor, while that's under way, and then how it ended.
   survey: Survey? = none,
