@@ -398,10 +398,10 @@ pub fn Panel.tick(edit self, sensors: [u8]) {
   }
 
   // A real stop may be half a coil cycle inside step 0 or `span`. No step pushes a homed needle
-  // past there, even in the tick that finds a slip, nor one that's measuring, after its run down.
+  // past there, even in the tick that finds a slip. One that's measuring keeps 4 steps away.
   claim every at, needle in @needles {
     if needle.is_kept_off_stops() and needle.dial.travel is :end_stops(span) {
-      margin = needle.motor.coils.sequence().size / 2
+      margin = if needle.is_measuring() { 4 } else { needle.motor.coils.sequence().size / 2 }
       (@step_since(old self, at) >= 0 or @count(at) >= margin)
         and (@step_since(old self, at) <= 0 or @count(at) <= span - margin)
     }
