@@ -58,9 +58,11 @@ DialError is Shown {
       :marks_must_span_one_turn => "a compass's last mark must be one turn from its first"
       :sensor_too_narrow =>
         "an index sensor's width must be at least 2 steps, plus 4 times its tolerance"
-      :sensor_too_wide => "an index sensor must be on for less than half a turn"
+      :sensor_too_wide =>
+        "an index sensor, with its hysteresis and tolerance, must cover less than half a turn"
       :sensor_too_near_stop =>
-        "an index sensor must only be on {sensor_clearance} or more steps clear of the end stops"
+        "an index sensor, with its hysteresis and tolerance, must be {sensor_clearance} steps "
+          + "clear of the end stops"
     }
   }
 }
