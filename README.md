@@ -54,9 +54,61 @@ panel = Panel.new(10_000, instruments)
 if saved is some(step) { panel.home_from(altimeter, step) }
 ```
 
-It homes on its sensor, and goes to its latest reading. If the step was less than half a turn from the truth, it ends exactly right, with no slip counted. If the search fails, it goes back to that step, and keeps that turn for the next search. One that's never told is out by whole turns, unless it was left near step 0.
+It homes on its sensor, and goes to its latest reading. If the step was less than half a turn from the truth, it ends exactly right, with no slip counted. If the search fails, it goes back to that step, and keeps that turn for the next search. One that's never told is out by whole turns, unless it was left near step 0. The first tick's coils may pull a needle by up to half a cycle, so leave that much to spare.
 
-`Sensor { first, last }` is an index sensor that's on from step `first` to step `last`. Measure it exactly: a pulse of any other width is ignored as noise. Each time that a needle passes right over its sensor, any slip is corrected. Put a gauge's sensor near the middle of its scale.
+## Index sensors
+Each time that a needle passes right over its sensor, any slip is corrected. Put a gauge's sensor near the middle of its scale. A `Sensor` has four numbers, all in steps:
+
+| Field | What it means |
+|-|-|
+| `first`, `last` | It comes on when the needle is at any step from `first` to `last`. |
+| `hysteresis` | Once on, it stays on until the needle is more than this far outside those. It's 0 unless you give it. |
+| `tolerance` | Each place where it switches may be this far out either way, differently at every tick, so it may flicker. It's 0 unless you give it. |
+
+A pulse is a pass if its length is within twice the tolerance of the width plus the hysteresis. Any other is ignored as noise. A motor only slips by whole coil cycles, of 4, 6 or 8 steps. So with any tolerance, step 0 is taken to start a cycle, and the coils say just which step a pass means. The needle is still exact.
+
+| What's refused | By | With |
+|-|-|-|
+| A width under four times the tolerance, plus 2 | The dial | `:sensor_too_narrow` |
+| A sensor that's under 8 steps from a stop, counting hysteresis and tolerance | The dial | `:sensor_too_near_stop` |
+| One that covers half a turn or more, counting those at both ends | The dial | `:sensor_too_wide` |
+| A tolerance of half a coil cycle or more. The most is 1 for `:full_step`, 2 for `:six_state` and 3 for `:half_step`. | `Panel.new` | `ToleranceTooLarge` |
+| Any tolerance, if a turn isn't whole coil cycles | `Panel.new` | `TurnNotWholeCycles` |
+
+### From an unmeasured sensor to a working dial
+1. Give the dial a guess at its sensor. Any that it accepts will do.
+2. With the motor powered and the needle free, measure it. This gauge takes 19 s.
+
+   ```stet
+   guess = Dial.with_stops(945, marks, Sensor { first: 468, last: 473 })
+   var panel = Panel.new(10_000, [Instrument { motor, dial: guess }])
+   panel.measure(0)
+   while panel.measurement(0) is none {
+     panel.tick(rig.sensors)
+     rig.latch(panel.words)
+   }
+   ```
+
+   The needle crosses its sensor three times each way, at homing speed, and each crossing's longest pulse counts. A gauge first runs against its low stop, and then turns round 4 steps from each. Afterwards the needle homes as usual. Its dial still has your guess, so that may well fail.
+3. Look at `panel.measurement(0)`.
+
+   | Outcome | What to do |
+   |-|-|
+   | `:measured(sensor)` | Keep its four numbers. They fit all the pulses, with the least tolerance possible. |
+   | `:no_pulse` | In some crossing, the sensor didn't come on and go off. Check its wiring, that the needle moves, and that the sensor isn't right by a stop. |
+   | `:nothing_fits` | It wanders too far for these coils, the needle slipped, or the table above would refuse the sensor. Steady it, move it, or change its width. |
+4. Six slow crossings may not show a sensor at its worst. Measure it a few times, warm and cold, and raise the tolerance to cover what you see, and any lag at top speed.
+5. Make the dial again with those numbers, and a new panel.
+
+   ```stet
+   dial = Dial.with_stops(945, marks, Sensor { first: 441, last: 460, hysteresis: 7, tolerance: 1 })
+   panel = Panel.new(10_000, [Instrument { motor, dial }])
+   ```
+6. A gauge is now done. A compass or an altimeter has no stop to count from, so its result is shifted by whole coil cycles, to put `first` nearest your guess, or lower on a tie. That decides where step 0 points. So let it home and settle, and then fit its pointer, or set its marks, to match the face.
+
+**Tolerance has a cost,** so give no more than you need. More false pulses fit: with a tolerance of 2, nine lengths do, and not one. And one jam on the sensor may mislead the needle, by whole coil cycles, until its next pass.
+
+To try all this on the rig, set `rig.needle(0).sensor` between any two ticks. That real sensor has hysteresis, but switches on exact steps, so change it to make it wander. `rig.needle(0).alignment` is the real step at which a coil cycle starts. That's 0 for a dial with stops or a tolerance, and otherwise where the needle was mounted.
 
 ## The panel
 | Call | What it does |
@@ -64,8 +116,10 @@ It homes on its sensor, and goes to its latest reading. If the step was less tha
 | `Panel.new(tick_rate, instruments)` | Numbers the needles from 0, and starts homing them. |
 | `show(needle, reading)` | Sets a new target. It fails for NaN or an infinity. |
 | `tick(sensors)` | Advances every needle, and builds `words`. |
-| `home(needle)` | Homes a needle again. |
+| `home(needle)` | Homes a needle again, forgetting any pulse that's under way. |
 | `home_from(needle, step)` | Homes an altimeter, taking it to be near that step now, whatever its status or speed. It fails for a gauge or a compass, and changes nothing. |
+| `measure(needle)` | Measures a needle's sensor, whatever its status or speed, and then homes it. It's `:homing` throughout. The call fails, and changes nothing, if there's no sensor or a turn isn't whole coil cycles. |
+| `measurement(needle)` | Is none until measuring ends, and then its outcome. Measuring again clears it. `home` or `home_from` meanwhile cancels measuring, with no outcome. |
 | `status(needle)` | Is `:homing`, `:homed` or `:index_not_found`. |
 | `position(needle)`, `is_settled(needle)`, `slips_corrected(needle)` | Say how a needle is doing. |
 
@@ -76,8 +130,8 @@ Time is counted in ticks, so the limits hold if the words are latched evenly. Af
 ## Limitations
 - **A gauge homes against its low stop,** even if it has a sensor. Its motor has to bear stalling there, at a quarter of its top speed.
 - **No needle leaves its reading to check its sensor.** Until a reading takes it past, one that has slipped reads wrong, and could be driven into a stop. A sensor that isn't between the marks may only ever be passed in homing.
-- **An altimeter doesn't count passes.** A jam of over half a turn, in flight or in a search, still costs it whole turns until it's told its step. `home` alone doesn't help.
-- **One pass is believed, however large the slip.** A false pulse of just the sensor's width looks like a pass, so it can home a needle wrongly, or send one into a stop. A wider sensor makes that less likely. A needle that catches on its sensor and springs back can give that pulse as it homes, unless the width is a whole number of coil cycles (4, 6 or 8 steps), or up to half a cycle more.
+- **An altimeter doesn't count passes.** A jam of over half a turn, in flight, in a search or in measuring, still costs it whole turns until it's told its step. `home` alone doesn't help.
+- **One pass is believed, however large the slip.** A false pulse of the right length looks like a pass, so it can home a needle wrongly, or send one into a stop. A wider sensor makes that less likely. A needle that catches on its sensor and springs back can give that pulse as it homes, unless there's no tolerance, and the width plus the hysteresis is a whole number of coil cycles, or up to half a cycle more. Other widths are accepted too.
 - **A sensor near a stop slows its gauge,** to leave it room to brake after a slip. With a sensor 8 steps from a stop, the gauge above takes 6 s to sweep, and not 0.9.
 - **Readings are rounded to steps,** so a slow needle steps unevenly, and more smoothing evens it out. At 9 steps a second, with readings 5 to 80 ms apart, steps come 68 to 165 ms apart. A `smoothing` of 300 ms makes that 98 to 124.
 
@@ -90,27 +144,32 @@ Eight needles advance at once in a vector, and make one word. On one core of a r
 
 ## What's proved
 These hold for a panel of any size, and for any readings and sensor inputs. They're about the words, and the driver's own count of each needle's motion, which the motor's step is always less than one step from. The real needle only matches that count if it homed properly, and has had no slip or false pulse since it last passed its sensor. The proofs say nothing about a call that panics.
-- **Settings.** Each needle has its own instrument's motor, dial and smoothing time, and keeps them. A dial has the marks, travel and sensor that you gave it. `Panel.new` only refuses a motor that's too slow to speed up for the tick rate.
+- **Settings.** Each needle has its own instrument's motor, dial and smoothing time, and keeps them. A dial has the marks, travel and sensor that you gave it. `Panel.new` only refuses a motor that's too slow to speed up for the tick rate, or a tolerance as under Index sensors. A dial's sensor keeps to the rules there.
 - **Limits.** A needle's speed, and its change in speed in a tick, stay within its motor's limits. After the first tick, its 4 bits in the words never change twice within 1 / `max_speed`.
 - **No lost steps.** Each tick's words hold every motor's coil pattern where Wiring says, and spare outputs are off. A pattern moves through its sequence by just the step that its needle made. A homed needle counts that step.
-- **End stops.** A homed needle stays homed until you home it again or tell it its step, and a gauge stays from step 0 to `span`. A real stop may be up to half a coil cycle inside those, and no step toward a stop takes the needle past there, even just after a slip is corrected.
+- **End stops.** A homed needle stays homed until you home it again, measure it or tell it its step, and a gauge stays from step 0 to `span`. A real stop may be up to half a coil cycle inside those, and no step toward a stop takes the needle past there, even just after a slip is corrected.
 - **Arrival.** A homed needle whose reading holds still comes to rest on exactly the step that was chosen for it, and stays there. If its sensor shows a slip on the way, that starts again from the corrected count. Other needles' readings don't disturb it, and nor does the same reading again.
 - **Turns.** `show` aims a compass that has settled at most half a turn away, and a moving one at most half a turn and a step from where it could stop. It never changes an altimeter's count, so the needle has every turn still to make.
-- **Slips.** When a homed needle's sensor comes on, stays on for just its width in steps, and goes off, the count is set to the step beyond the sensor, however wrong it was. Those steps mustn't be against the way that the needle came in. On a dial with no stops that's give or take whole turns, and an altimeter's count changes by at most half a turn. No other sensor input changes a homed needle's count, or `slips_corrected`.
-- **Homing.** A needle that's homing goes at a quarter of its top speed at most, or is braking to that. A gauge's run down ends at the start of a coil cycle, and that's counted as step 0. From there it only goes up until it's homed, and if it gives up, its count is 4 steps short of `span`. Finding its sensor changes an altimeter's count by at most half a turn. One that's homed again and gives up is back at the count where it began, and one with no reading is sent to where it was taken to start.
+- **Slips.** When a homed needle's sensor comes on, stays on for the length of a pass, and goes off, the count is set to the step beyond the hysteresis, however wrong it was. Those steps mustn't be against the way that the needle came in. With a tolerance, it's set to the step within that which agrees with the coils, if there is one. On a dial with no stops that's give or take whole turns, and an altimeter's count changes by at most half a turn. No other sensor input changes a homed needle's count, or `slips_corrected`.
+- **Real sensors.** Take a sensor that keeps within its dial's numbers, and a needle that doesn't slip while that's on. However the sensor flickers, and wherever the needle turns, each pulse is ignored or means just the real step. One that's made by going straight across isn't ignored. With a tolerance, that takes a coil cycle to start at the real step 0.
+- **Homing.** A needle that's homing goes at a quarter of its top speed at most, or is braking to that. A gauge's run down ends at the start of a coil cycle, and that's counted as step 0. From there, unless it's measuring, it only goes up until it's homed, and if it gives up, its count is 4 steps short of `span`. Finding its sensor changes an altimeter's count by at most half a turn. One that's homed again and gives up is back at the count where it began, and one with no reading is sent to where it was taken to start.
 - **Homed by a pass.** A needle with a sensor is only ever homed by a pulse like the one under Slips, and a gauge never on its run down. That sets its count in the same way, and leaves `slips_corrected` alone.
-- **Giving up.** A needle with `:index_not_found` keeps that status, and its motor stays still, until you home it or tell it its step.
-- **Telling an altimeter.** `home_from` starts it homing with that step as its count, and one that then gives up is back there. The call changes no needle's speed, coils or reading, and nothing about any other needle. It fails just for a gauge or a compass, and then changes nothing. If the step is less than half a turn from the truth, the needle doesn't slip and its sensor reads true, then when it's homed, its count is its real step.
+- **Giving up.** A needle with `:index_not_found` keeps that status, and its motor stays still, until you home it, measure it or tell it its step.
+- **Telling an altimeter.** `home_from` starts it homing with that step as its count, and one that then gives up is back there. The call changes no needle's speed, coils or reading, and nothing about any other needle. It fails just for a gauge or a compass, and then changes nothing. If the step is less than half a turn from the truth, the needle doesn't slip and its sensor is as under Real sensors, then when it's homed, its count is its real step. That holds even if it's measured on the way.
+- **Measuring.** `measure` fails just for the two reasons given, and then changes nothing. Otherwise it changes no needle's speed, coils, count or reading, and nothing about any other needle. Left to run, measuring ends with an outcome, whatever the sensor does. The needle is homing until then, and counts no slip. After a gauge's run down, no step toward a stop takes its count nearer than 4 steps to it. An altimeter ends at the count where it began, or where the homing that it interrupted began. `home` and `home_from` cancel it, with no outcome.
+- **The fit.** Given the lowest and highest steps at which each edge of the pulses was met, the result fits them all, is one that the instrument accepts, is shifted as described, and has the least tolerance of any such sensor. It's only missing if there's none. Collecting those steps is only tested.
 - `tick` always ends, and neither it nor `show` allocates.
 
 ## What's only tested
-The tests of real needles use the simulated rig, whose rotors have no inertia, and whose sensors switch at once, on exact steps. Nothing has run on real motors.
+The tests of real needles use the simulated rig, whose rotors have no inertia, and whose sensors switch at once. Nothing has run on real motors.
 - That the step that's chosen for a reading is the nearest one. It's compared with exact arithmetic.
 - That homing ends, and that it finds a sensor that works. Except for an altimeter that was told its step, that the count then matches the real needle, even for a gauge with a sensor that was held. That a gauge has slowed down before it meets its stop.
-- That a real pass over a sensor gives the pulse that the driver looks for, and so that the real needle is right after a slip. One jam on the sensor doesn't mislead it, though two can, until the next pass.
+- That a real pass over a sensor gives the pulse that the driver looks for, and so that the real needle is right after a slip. With no hysteresis or tolerance, one jam on the sensor doesn't mislead it, though two can, until the next pass.
+- That over a whole flight, a needle whose sensor wanders within its numbers homes, rests exactly on its readings, and counts no slip unless it has slipped.
+- That measuring crosses the sensor three times each way from any start, keeps each crossing's longest pulse, and so gives the real sensor's numbers. That a real altimeter then keeps its turn.
 - That a steady change is shown evenly to within a step either way, at 500 to 10,000 ticks a second, and how far the needle trails it.
 - That a needle goes as fast as its limits allow, where the tick rate is high enough to reach them. NOTES.md says how they're rounded.
-- That each needle of a panel does just what it would do alone, even while it's homing.
+- That each needle of a panel does just what it would do alone, even while it's homing or measuring.
 - That no settings, readings or sensor inputs cause a panic.
 
-A needle's number, the size of `sensors`, and the ranges of tick rates, steps, motor limits and smoothing are checked at run time, and a bad one panics.
+A needle's number, the size of `sensors`, and the ranges of tick rates, steps, hysteresis, tolerance, motor limits and smoothing are checked at run time, and a bad one panics.
