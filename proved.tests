@@ -4,11 +4,21 @@ import ./rig { Rig }
 // Its claim would say nothing if it took every sensor for a liar.
 test "find_turn follows the rig's needle and sensor" {
   motor = Motor { coils: :full_step, max_speed: 500, max_acceleration: 1500 }
-  index = Index { sensor: Sensor { first: 30, last: 33 }, turn: 100 }
+  (sensor, distance) = each(
+    (Sensor { first: 30, last: 33 }, 550),
+    (Sensor { first: 30, last: 37, hysteresis: 3, tolerance: 1 }, 548),
+  )
+
+  index = Index { sensor, turn: 100 }
   dial = Dial.multi_turn(index.turn, [(0.0, 0), (1.0, 1000)], index.sensor)
-  start = each(-550, 550)
+  start = each(-1, 1) * distance
   var panel = Panel.new(1000, [Instrument { motor, dial }]), rig = Rig.new(1000)
   rig.mount(motor, dial, start)
+  rig.needle(0).sensor = Sensor {
+    ..sensor,
+    first: sensor.first - sensor.tolerance,
+    last: sensor.last + sensor.tolerance,
+  }
 
   var recorded = copy panel, calls = List<Call>()
   recorded.home_from(0, start + 49)
