@@ -89,8 +89,19 @@ pub fn keeps_steps_apart(
       :measure(at) => panel.measure(at) catch _ {}
       :home_from(at, step) => panel.home_from(at, step) catch _ {}
       :tick(sensors) => {
+        spec earlier = panel
         panel.tick(sensors)
         inputs = (panel.words[panel.words.size - 1 - needle / 8] >> (4 * (needle % 8))) & 0xf
+
+        // The inputs only change with a step, and a step takes a whole step's distance.
+        prove inputs == motor.coils.sequence()[panel.phase(needle)]
+        prove panel.step_since(earlier, needle) != 0 or panel.phase(needle) == earlier.phase(needle)
+        prove panel.motion(needle).follows(earlier.motion(needle))
+        prove motor.allows(
+          panel.motion(needle).step_size,
+          panel.motion(needle).top_speed,
+          tick_rate,
+        )
         if ticks_since_step is some(ticks) { ticks_since_step = ticks + 1 }
         if latched is some(before) and before != inputs {
           if ticks_since_step is some(ticks) and i128(ticks) * motor.max_speed < tick_rate {
