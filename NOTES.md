@@ -1,12 +1,13 @@
 # Notes
 
 ## Open questions
-None.
+1. **Should a gauge refuse a trim that takes a mark too near a stop?** A trim is added to every reading's step, and may be half the span, which would drive the needle into a stop. Rule 2 outranks that. So the trim is accepted, and just those readings stay 4 steps from the stop, which is as near as a mark may be.
+2. **Should an altimeter with no reading wait at its trim, even when that's about half a turn?** It does, as asked. But if it's switched off there, and isn't told its step at the next start, it may be out by a turn. README.md says to tell it.
 
 ## Rules that must always hold
 1. No needle goes faster, or changes speed more sharply, than its motor allows, even when its target reverses.
 2. Once homed, a needle with end stops is never driven into them.
-3. A steady reading brings its needle to exactly the calibrated step, where it stays.
+3. A steady reading brings its needle to exactly the calibrated step plus its trim, where it stays. On a gauge, that's never nearer than 4 steps to a stop.
 4. A compass goes the short way around, and an altimeter makes every full turn.
 5. No step is lost: each tick's words move each motor by just the step that the driver counted.
 6. A needle that has slipped is right again once it has passed its index sensor.
@@ -17,10 +18,14 @@ None.
 11. While its sensor keeps within its dial's numbers, a needle that doesn't slip homes, rests exactly on its readings, and counts no slip.
 12. With such a sensor, one that has slipped is exactly right after going straight across it.
 13. Measuring breaks no motor's limits, disturbs no other needle, counts no slip, costs an altimeter no turn, and always ends.
+14. Trimming a needle never changes its status, and never counts as a slip.
+15. A program that never trims gets the same words as it did before there were trims.
 
 ## Other rules
 - A reading beyond a dial's marks stays at the end of its scale. One between two steps goes to the nearer.
-- A reading that's given during homing is shown once the needle is homed. With none, an altimeter goes to step 0, and any other needle to its lowest mark.
+- A reading that's given during homing is shown once the needle is homed. With none, an altimeter goes to step 0, and any other needle to its lowest mark, plus its trim.
+- A trim above 0 is toward higher steps, even on a scale that runs backward. If a span or a turn is odd, the largest trim is half of it, rounded down.
+- A new reading or trim that leaves a needle bound for the same step, as it may beside a gauge's stop, doesn't disturb it.
 - A compass's short way is measured from where it could stop, so a fast one may carry on around. Exactly half a turn is made toward higher steps.
 - A step falls on a tick, so the top speed is rounded down to one step in a whole number of ticks. A needle takes at least 256 ticks to reach that speed.
 - Marks must be at least 4 steps from the end stops, and a sensor at least 8, counting its hysteresis and tolerance at both ends. A sensor near a stop lowers the needle's top speed, so that it can brake in time after finding a slip.
