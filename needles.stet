@@ -79,6 +79,15 @@ NotMultiTurn is Shown {
   }
 }
 
+// A trim was more than `limit` steps either way, which is half of its dial's span or turn.
+pub data TrimTooLarge { needle: Int, limit: Int }
+
+TrimTooLarge is Shown {
+  fn text(self) -> Text {
+    "needle {@needle}'s trim must be within half its span or turn, which is {@limit} steps"
+  }
+}
+
 // All the needles on one chain of shift registers. They're numbered from 0, nearest first.
 pub type Panel {
   tick_rate: ProofOnly<TickRate>,
@@ -138,7 +147,7 @@ pub type Panel {
   }
 
 // Every needle starts homing at the first tick. Until it's given a reading, an altimeter then waits
-// at step 0, and any other needle at its dial's lowest reading.
+// at step 0, and any other needle at its dial's lowest reading, plus any trim that it's given.
 pub fn Panel.new(tick_rate: TickRate, instruments: [Instrument]) -> Panel
     fails TimerTooFast | ToleranceTooLarge | TurnNotWholeCycles {
   claim fails == any instrument in instruments {
@@ -225,7 +234,7 @@ pub fn Panel.show(edit self, needle: Int, reading: F64) fails NotFinite {
   // and has all the steps from there to its reading still to go.
   claim if @status(needle) == :homed {
     to_go = @motion(needle).steps_left
-    @count(needle) + to_go == @needles[needle].wanted and match @needles[needle].dial.travel {
+    @count(needle) + to_go == @needles[needle].goal() and match @needles[needle].dial.travel {
       :compass(turn) => (@count(needle) - (old self).count(needle)) % turn == 0
         and @needles[needle].is_aimed_the_short_way(@motion(needle))
         and (not (old self).is_settled(needle) or -turn < 2 * to_go <= turn)
@@ -235,6 +244,19 @@ pub fn Panel.show(edit self, needle: Int, reading: F64) fails NotFinite {
 
   var motion = @motion(needle)
   if not @needles[needle].show(edit motion, reading) { fail NotFinite { needle } }
+  @banks[needle / lanes].set_motion(needle % lanes, motion)
+}
+
+// Sets the steps that are added to each of a needle's readings, in place of its last trim. A homed
+// needle sets off at once, and any other once it's homed. A gauge still keeps 4 steps from its
+// stops. A refused trim changes nothing.
+pub fn Panel.set_trim(edit self, needle: Int, steps: Int) fails TrimTooLarge {
+  require 0 <= needle < @size()
+
+  limit = @needles[needle].dial.max_trim()
+  if steps < -limit or steps > limit { fail TrimTooLarge { needle, limit } }
+  var motion = @motion(needle)
+  @needles[needle].set_trim(edit motion, steps)
   @banks[needle / lanes].set_motion(needle % lanes, motion)
 }
 
@@ -480,11 +502,11 @@ pub fn Panel.position(self, needle: Int) -> Int? {
     0 <= step <= span
   }
 
-  // A needle can only come to rest on exactly the step of its latest reading.
+  // A needle can only come to rest on exactly the trimmed step of its latest reading.
   claim if result is some(step) and @is_settled(needle) {
     match @needles[needle].dial.travel {
-      :compass(turn) => step == @needles[needle].wanted.floor_mod(turn)
-      :end_stops(_) | :multi_turn(_) => step == @needles[needle].wanted
+      :compass(turn) => step == @needles[needle].goal().floor_mod(turn)
+      :end_stops(_) | :multi_turn(_) => step == @needles[needle].goal()
     }
   }
 
@@ -506,6 +528,13 @@ pub fn Panel.slips_corrected(self, needle: Int) -> Int {
   require 0 <= needle < @size()
 
   @needles[needle].slips_corrected
+}
+
+// A needle's trim, as it was last set, which is 0 at first. Save it to set again at the next start.
+pub fn Panel.trim(self, needle: Int) -> Int {
+  require 0 <= needle < @size()
+
+  @needles[needle].trim
 }
 
 // How a needle's latest measuring ended. It's none until then, and stays none if that's canceled.

@@ -163,6 +163,20 @@ internal fn Dial.idle_step(self) -> Step {
   if @travel is :multi_turn(_) { 0 } else { @marks[0].1 }
 }
 
+// The largest trim either way, which is half of the span or of a turn.
+pub fn Dial.max_trim(self) -> Step {
+  match @travel {
+    :end_stops(steps) | :compass(steps) | :multi_turn(steps) => steps / 2
+  }
+}
+
+// Where a trim puts a calibrated step. No trim takes a gauge nearer to a stop than a mark may be,
+// or its needle could be driven into that.
+internal fn Dial.trimmed(self, step: Step, trim: Step) -> Int {
+  :end_stops(span) = @travel else return step + trim
+  (step + trim).clamp(stop_clearance, span - stop_clearance)
+}
+
 // The calibrated step for a reading, which is the nearest one on a straight line between two marks.
 // A reading beyond the marks stays at the end of the scale, or on a compass wraps around. Returns
 // none for NaN or an infinity.

@@ -31,8 +31,9 @@ pub type Needle {
   pub readonly status: Status = :homing,
   pub readonly slips_corrected: Int = 0,
 
-  // The calibrated step of the latest reading.
+  // The calibrated step of the latest reading, and the trim that's added to it.
   pub readonly wanted: Step,
+  pub readonly trim: Step = 0,
 
   // The step that the Motion is heading for. Until the needle is homed, it's only a guess.
   target: Int = 0,
@@ -100,6 +101,9 @@ fn limits_on_dial(limits: Limits, dial: Dial) -> Limits {
 // The step that the motor has been sent to. On a compass it may be out by whole turns.
 pub fn Needle.position(self, motion: Motion) -> Int { @target - motion.steps_left }
 
+// The step at which the needle should come to rest, once it's homed.
+pub fn Needle.goal(self) -> Int { @dial.trimmed(@wanted, @trim) }
+
 // Heads for a reading's step, or remembers it until the needle is homed. Returns false, and changes
 // nothing, if the reading isn't finite.
 pub fn Needle.show(edit self, edit motion: Motion, reading: F64) -> Bool {
@@ -116,14 +120,27 @@ pub fn Needle.show(edit self, edit motion: Motion, reading: F64) -> Bool {
     :end_stops(_) | :multi_turn(_) => @count(motion) == (old self).count(old motion)
   }
 
-  step = @dial.step_for(reading) else return false
-
-  // Each new plan spreads what's left over the whole smoothing time, so a needle that was replanned
-  // for the same step again and again would creep, and arrive late.
-  if step == @wanted { return true }
-  @wanted = step
-  if @status == :homed { @aim(edit motion) }
+  @wanted = @dial.step_for(reading) else return false
+  @follow_goal(edit motion)
   true
+}
+
+// Replaces the trim, and heads for the new step as it would for a new reading.
+pub fn Needle.set_trim(edit self, edit motion: Motion, trim: Step) {
+  proved require @is_safe(motion)
+
+  claim @is_safe(motion) and motion.continues(old motion)
+
+  @trim = trim
+  @follow_goal(edit motion)
+}
+
+// Each new plan spreads what's left over the whole smoothing time, so a needle that was replanned
+// for the same step again and again would creep, and arrive late.
+fn Needle.follow_goal(edit self, edit motion: Motion) {
+  proved require @is_clear(motion)
+
+  if @status == :homed and @goal() != @target { @aim(edit motion) }
 }
 
 // Starts homing, and cancels any measuring. `phase` is how far the coils are into their cycle.
@@ -305,7 +322,7 @@ fn Needle.step_after_pass(self, sensor: Sensor, steps: Int, phase: Int) -> Int? 
   if wander.abs() <= tolerance { beyond + wander } else { none }
 }
 
-// Points the motion at the wanted step.
+// Points the motion at the goal.
 fn Needle.aim(edit self, edit motion: Motion) {
   proved require @is_clear(motion) and @status == :homed
 
@@ -313,20 +330,22 @@ fn Needle.aim(edit self, edit motion: Motion) {
   claim @wanted == old @wanted
   claim @is_aimed_the_short_way(motion)
 
+  goal = @goal()
+
   // A compass has to reach its stopping point whichever way it goes, so the short way starts there.
   to_stopping_point = motion.stopping_point()
   steps = match @dial.travel {
-    :compass(turn) => to_stopping_point + short_way(@target + to_stopping_point, @wanted, turn)
-    :end_stops(_) | :multi_turn(_) => @wanted - @target
+    :compass(turn) => to_stopping_point + short_way(@target + to_stopping_point, goal, turn)
+    :end_stops(_) | :multi_turn(_) => goal - @target
   }
 
   motion.move_target(steps)
   motion.glide(@smoothing_ticks)
 
   // A compass's count may jump by whole turns here, which mustn't change the length of a pulse.
-  jump = @wanted - (@target + steps)
+  jump = goal - (@target + steps)
   if edit @sensor_on_at is some(on_at) { on_at += jump }
-  @target = @wanted
+  @target = goal
 }
 
 // How far it is between two steps, as far as a sensor can tell. It can't count whole turns.
@@ -528,7 +547,7 @@ pub spec fn Needle.is_homing_in_step(self, motion: Motion, phase: Int) -> Bool {
 // What always holds of a needle and its motion.
 pub spec fn Needle.is_safe(self, motion: Motion) -> Bool {
   @is_clear(motion)
-    and (@status != :homed or (@target == @wanted and @is_aimed_the_short_way(motion)))
+    and (@status != :homed or (@target == @goal() and @is_aimed_the_short_way(motion)))
     and (@status != :homing or 4 * motion.cruise <= motion.top_speed)
     and (@status != :index_not_found or (motion.is_settled() and motion.steps_left == 0))
     and (@status != :index_not_found
