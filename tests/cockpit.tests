@@ -218,6 +218,7 @@ pub type Mishap =
   | home
   | home_from(Reading)
   | measure
+  | trim(i8)
   | knock(i8)
   | jam(Bool)
   | force_sensor(Bool?)
@@ -228,6 +229,7 @@ pub fn Cockpit.suffer(edit self, needle: Int, mishap: Mishap) {
     :home => @panel.home(needle)
     :home_from(step) => @panel.home_from(needle, step) catch _ {}
     :measure => @panel.measure(needle) catch _ {}
+    :trim(steps) => @panel.set_trim(needle, steps) catch _ {}
     :knock(steps) => @rig.needle(needle).knock(steps)
     :jam(is_jammed) => @rig.needle(needle).is_jammed = is_jammed
     :force_sensor(is_on) => @rig.needle(needle).forced_sensor = is_on

@@ -13,7 +13,7 @@ fn largest_dials() -> List<Dial> {
   ]
 }
 
-type Event = show(F64) | home | home_from(Step) | measure | ticks(u8, u8)
+type Event = show(F64) | home | home_from(Step) | measure | trim(Int) | ticks(u8, u8)
 
 test "no settings, readings or sensor inputs make a panel panic" (
   tick_rate: TickRate,
@@ -35,6 +35,9 @@ test "no settings, readings or sensor inputs make a panel panic" (
         :home_from(step) => panel.home_from(needle, step) catch _ { expect needle < 2 }
         :measure => panel.measure(needle) catch _ {
           expect needle == 3 or motor.coils == :six_state
+        }
+        :trim(steps) => panel.set_trim(needle, steps) catch _ {
+          expect i128(steps).abs() > if needle == 3 { 2 } else { most / 2 }
         }
         :ticks(count, sensors) => for _ in 0..count { panel.tick([sensors]) }
       }

@@ -43,6 +43,7 @@ test "whatever a needle has been through, it's measured exactly, and goes to its
 
   if not history.is_empty() { cockpit.clear_faults() }
   slips = cockpit.panel.slips_corrected(0)
+  trimmed = reading + cockpit.panel.trim(0)
   cockpit.paths[0].clear()
   cockpit.panel.measure(0)
   cockpit.panel.show(0, F64(reading))
@@ -52,7 +53,8 @@ test "whatever a needle has been through, it's measured exactly, and goes to its
 
   // The history may have cost an altimeter turns. Tests below show that measuring doesn't.
   cockpit.settle()
-  expect (cockpit.position() - reading) % design_size == 0
+  rests_on = if design.kind == :gauge { trimmed.clamp(4, 140) } else { trimmed }
+  expect (cockpit.position() - rests_on) % design_size == 0
   expect cockpit.panel.slips_corrected(0) == slips and cockpit.rig.needle(0).rushed_steps == 0
 }
 

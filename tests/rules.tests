@@ -1,10 +1,10 @@
 // Generated flights, judged only by what the simulated needles really do.
-import needles { Coils, Instrument, Motor }
+import needles { Coils, Instrument, Motor, TrimTooLarge }
 import ./cockpit { Cockpit, Kind, Mishap, Reading }
 
 type Speed = Int where 150 <= it <= 1200
 type Acceleration = Int where 400 <= it <= 20_000
-type Event = show(Reading) | wait(u8) | home
+type Event = show(Reading) | trim(i8) | wait(u8) | home
 type Events = List<Event> where it.size <= 30
 
 test "whatever a needle is told, it keeps its limits, clears its stops and lands exactly" (
@@ -15,7 +15,13 @@ test "whatever a needle is told, it keeps its limits, clears its stops and lands
   events: Events,
 ) {
   motor = Motor { coils, max_speed, max_acceleration }
-  var cockpit = Cockpit.showing(kind.instrument(motor), 100.0), latest = 100
+  size = match kind {
+    :gauge => 200
+    :compass => 120
+    :altimeter => 100
+  }
+
+  var cockpit = Cockpit.showing(kind.instrument(motor), 100.0), latest = 100, trim = 0
   for event in events + [:wait(0)] {
     bumps = cockpit.rig.needle(0).bumps
     was_homed = cockpit.panel.status(0) == :homed
@@ -23,6 +29,14 @@ test "whatever a needle is told, it keeps its limits, clears its stops and lands
       :show(reading) => {
         cockpit.panel.show(0, F64(reading))
         latest = reading
+      }
+      :trim(steps) if 2 * Int(steps).abs() > size => {
+        expect cockpit.panel.set_trim(0, steps) fails TrimTooLarge { .. }
+      }
+      :trim(steps) => {
+        cockpit.panel.set_trim(0, steps)
+        trim = steps
+        expect (cockpit.panel.status(0) == :homed) == was_homed
       }
       :wait(ticks) => cockpit.run(3 * Int(ticks))
       :home => cockpit.panel.home(0)
@@ -37,11 +51,12 @@ test "whatever a needle is told, it keeps its limits, clears its stops and lands
   cockpit.settle()
   cockpit.run(50)
   match kind {
-    :gauge => expect cockpit.position() == latest.clamp(4, 196)
-    :compass => expect (cockpit.position() - latest) % 120 == 0
-    :altimeter => expect cockpit.position() == max(latest, -100)
+    :gauge => expect cockpit.position() == (latest.clamp(4, 196) + trim).clamp(4, 196)
+    :compass => expect (cockpit.position() - latest - trim) % 120 == 0
+    :altimeter => expect cockpit.position() == max(latest, -100) + trim
   }
 
+  expect cockpit.panel.trim(0) == trim and cockpit.panel.slips_corrected(0) == 0
   expect cockpit.rig.needle(0).rushed_steps == 0
 
   // A needle that stalls on its stop while homing is jolted by the stop, and not by the driver.
@@ -89,5 +104,6 @@ test "each needle of a mixed panel does just what it would do alone" (
     expect alone.panel.status(0) == together.panel.status(at)
     expect alone.panel.position(0) == together.panel.position(at)
     expect alone.panel.slips_corrected(0) == together.panel.slips_corrected(at)
+    expect alone.panel.trim(0) == together.panel.trim(at)
   }
 }

@@ -101,9 +101,10 @@ test "whatever it has been through, an altimeter that's told about where it is e
 
   if not history.is_empty() { cockpit.clear_faults() }
   slips = cockpit.panel.slips_corrected(0)
+  trim = cockpit.panel.trim(0)
   cockpit.panel.show(0, F64(reading))
   cockpit.panel.home_from(0, cockpit.position() + error)
   cockpit.settle()
-  expect cockpit.position() == reading and cockpit.panel.slips_corrected(0) == slips
+  expect cockpit.position() == reading + trim and cockpit.panel.slips_corrected(0) == slips
   expect cockpit.rig.needle(0).rushed_steps == 0
 }
