@@ -17,6 +17,7 @@ pub type TickRate = motor.TickRate
 pub type Dial = dial.Dial
 pub type DialError = dial.DialError
 pub type Mark = dial.Mark
+pub type Position = dial.Position
 pub type Sensor = dial.Sensor
 pub type Step = dial.Step
 pub type Travel = dial.Travel
@@ -287,7 +288,7 @@ pub fn Panel.home(edit self, needle: Int) {
 // Tells an altimeter about which step it's really at now, counting all its turns. It homes from
 // there, and returns to its latest reading, which is exact if `step` was out by under half a turn.
 // Call it before the first tick, or between any two. A refused call changes nothing.
-pub fn Panel.home_from(edit self, needle: Int, step: Step) fails NotMultiTurn {
+pub fn Panel.home_from(edit self, needle: Int, step: Position) fails NotMultiTurn {
   require 0 <= needle < @size()
 
   claim fails == not @is_altimeter(needle)

@@ -1,6 +1,6 @@
 // Rules that span several ticks. No program calls these functions: they're here to be proved.
 import ./driver/needle as needle_module { step_meant }
-import ./needles { Coils, Instrument, Panel, Sensor, Step, TickRate }
+import ./needles { Coils, Instrument, Panel, Position, Sensor, Step, TickRate }
 
 // A homed needle that's given a reading comes to rest in the end, on exactly its step, unless its
 // sensor shows a slip first. The sensors take each of `inputs` in turn, so they may do anything.
@@ -59,7 +59,12 @@ pub fn measure(edit panel: Panel, needle: Int, inputs: [List<u8>]) {
   }
 }
 
-pub type Call = show(Int, F64) | home(Int) | home_from(Int, Step) | measure(Int) | tick(List<u8>)
+pub type Call =
+  | show(Int, F64)
+  | home(Int)
+  | home_from(Int, Position)
+  | measure(Int)
+  | tick(List<u8>)
 
 // Makes a panel, and any calls on it. Returns whether one motor's inputs, as the words give them,
 // never changed twice within the time of one step at its `max_speed`.
@@ -122,7 +127,7 @@ pub fn keeps_steps_apart(
 // Homes an altimeter, perhaps from a step that it's told, and makes any calls until it's homed.
 // Returns the last step that it was told. If it gives up, nothing can tell whether its sensor was
 // dead or it was stuck. So it's counted as back where it began, which is right either way.
-pub fn search(edit panel: Panel, needle: Int, told: Step?, calls: [Call]) -> Step? {
+pub fn search(edit panel: Panel, needle: Int, told: Position?, calls: [Call]) -> Position? {
   require 0 <= needle < panel.size() and (told is not none or panel.status(needle) != :homing)
   proved require panel.is_altimeter(needle)
 
@@ -168,7 +173,7 @@ pub fn find_turn(
   needle: Int,
   index: Index,
   start: Int,
-  told: Step,
+  told: Position,
   calls: [Call],
 ) -> Int? {
   require 0 <= needle < panel.size() and 2 * (told - start).abs() < index.turn

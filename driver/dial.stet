@@ -5,6 +5,9 @@ import ./motor { Coils }
 // The limit keeps a needle's fine position within 64 bits.
 pub type Step = Int where -(1 << 24) <= it <= 1 << 24
 
+// A step at which a needle can come to rest. A trim can take it half as far again as a mark.
+pub type Position = Int where -(3 << 23) <= it <= 3 << 23
+
 // A reading, and the step at which the needle shows it.
 pub type Mark = (F64, Step)
 

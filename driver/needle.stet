@@ -1,7 +1,7 @@
 // Decides where one needle should go. This runs when something happens to the needle, such as a
 // reading or a sensor's edge, and leaves the work of each tick to its Motion.
 import ./dial {
-  Dial, Sensor, Step, can_resolve, has_whole_cycles, is_clear_of_stops, stop_clearance,
+  Dial, Position, Sensor, Step, can_resolve, has_whole_cycles, is_clear_of_stops, stop_clearance,
 }
 import ./motion { Glide, Limits, Motion }
 import ./motor { Coils, Motor, TickRate }
@@ -179,7 +179,7 @@ pub fn Needle.home(edit self, edit motion: Motion, phase: Int) {
 }
 
 // Starts homing an altimeter, taking it to be at a step now.
-pub fn Needle.home_from(edit self, edit motion: Motion, phase: Int, step: Step) {
+pub fn Needle.home_from(edit self, edit motion: Motion, phase: Int, step: Position) {
   proved require @is_safe(motion) and @dial.travel is :multi_turn(_)
 
   claim @is_safe(motion) and motion.continues(old motion)

@@ -1,4 +1,4 @@
-import needles { Dial, Instrument, Motor, Panel, Positive, Sensor, Smoothing, Step, TickRate }
+import needles { Dial, Instrument, Motor, Panel, Position, Positive, Sensor, Smoothing, TickRate }
 import ./cockpit { Cockpit }
 
 const most = 1 << 24
@@ -13,7 +13,7 @@ fn largest_dials() -> List<Dial> {
   ]
 }
 
-type Event = show(F64) | home | home_from(Step) | measure | trim(Int) | ticks(u8, u8)
+type Event = show(F64) | home | home_from(Position) | measure | trim(Int) | ticks(u8, u8)
 
 test "no settings, readings or sensor inputs make a panel panic" (
   tick_rate: TickRate,
@@ -69,6 +69,21 @@ test "an altimeter can be told the farthest step that a mark may have" {
   (step, reading) = each((most, -1.0), (-most, 1.0))
   motor = Motor { coils: :full_step, max_speed: 500, max_acceleration: 1500 }
   var cockpit = Cockpit.new([Instrument { motor, dial: largest_dials()[3] }], step + each(-2..=2))
+  cockpit.panel.home_from(0, step)
+  cockpit.go_to(reading)
+  expect cockpit.position() == step and cockpit.panel.position(0) == step
+}
+
+test "an altimeter that's trimmed beyond the farthest mark can be told its saved position" {
+  (sign, reading) = each((1, 1.0), (-1, -1.0))
+  step = sign * (most + most / 2)
+  motor = Motor { coils: :full_step, max_speed: 500, max_acceleration: 1500 }
+
+  // Its sensor is close by, or the search would take hours.
+  first = most / 2 - sign * 20
+  dial = Dial.multi_turn(most, [(-1.0, -most), (1.0, most)], Sensor { first, last: first + 3 })
+  var cockpit = Cockpit.new([Instrument { motor, dial }], step)
+  cockpit.panel.set_trim(0, sign * most / 2)
   cockpit.panel.home_from(0, step)
   cockpit.go_to(reading)
   expect cockpit.position() == step and cockpit.panel.position(0) == step
