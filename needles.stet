@@ -121,6 +121,11 @@ pub type Panel {
 
   claim every method { @has_settings_of(old self) }
 
+  // A needle keeps its trim until it's given another.
+  claim every method except [set_trim] {
+    every at, needle in old @needles { @needles[at].trim == needle.trim }
+  }
+
   // A needle that's homed stays homed, until it's told to home again or to measure.
   claim every method except [home, home_from, measure] {
     every at, needle in old @needles { needle.status != :homed or @needles[at].status == :homed }
@@ -166,15 +171,17 @@ pub fn Panel.new(tick_rate: TickRate, instruments: [Instrument]) -> Panel
 
   claim if succeeds {
     every needle in result.needles {
-      needle.status == :homing and needle.is_seeking_stop == (needle.dial.travel is :end_stops(_))
+      needle.status == :homing
+        and needle.is_seeking_stop == (needle.dial.travel is :end_stops(_))
+        and needle.trim == 0
     }
   }
 
-  // No sensor can tell which turn an altimeter starts on. So until it has a reading, it's wanted
-  // just where it's taken to start, which is where the next panel will look for it.
+  // No sensor can tell which turn an altimeter starts on. So until it has a reading or a trim,
+  // it's wanted just where it's taken to start, which is where the next panel will look for it.
   claim if succeeds {
     every at, needle in result.needles {
-      needle.dial.travel is not :multi_turn(_) or needle.wanted == result.count(at)
+      needle.dial.travel is not :multi_turn(_) or needle.goal() == result.count(at)
     }
   }
 
@@ -231,17 +238,7 @@ pub fn Panel.show(edit self, needle: Int, reading: F64) fails NotFinite {
     @matches(old self, needle)
   }
 
-  // A compass goes the short way, and only forgets whole turns. Any other needle keeps its count,
-  // and has all the steps from there to its reading still to go.
-  claim if @status(needle) == :homed {
-    to_go = @motion(needle).steps_left
-    @count(needle) + to_go == @needles[needle].goal() and match @needles[needle].dial.travel {
-      :compass(turn) => (@count(needle) - (old self).count(needle)) % turn == 0
-        and @needles[needle].is_aimed_the_short_way(@motion(needle))
-        and (not (old self).is_settled(needle) or -turn < 2 * to_go <= turn)
-      :end_stops(_) | :multi_turn(_) => @count(needle) == (old self).count(needle)
-    }
-  }
+  claim if @status(needle) == :homed { @has_set_off(old self, needle) }
 
   var motion = @motion(needle)
   if not @needles[needle].show(edit motion, reading) { fail NotFinite { needle } }
@@ -253,6 +250,23 @@ pub fn Panel.show(edit self, needle: Int, reading: F64) fails NotFinite {
 // stops. A refused trim changes nothing.
 pub fn Panel.set_trim(edit self, needle: Int, steps: Int) fails TrimTooLarge {
   require 0 <= needle < @size()
+
+  claim never allocates
+  claim fails == (2 * steps.abs() > span_or_turn(@needles[needle].dial.travel))
+  claim if succeeds { @trim(needle) == steps }
+  claim if fails { identical(self, old self) }
+  claim if steps == (old self).trim(needle) { identical(self, old self) }
+
+  claim @continues(old self) and @has_readings_of(old self) and @last_sensors == old @last_sensors
+  claim @needles[needle].has_sensed_as(
+    @motion(needle),
+    (old @needles)[needle],
+    (old self).motion(needle),
+  )
+  claim @status(needle) == (old self).status(needle) and @keeps_searches_of(old self)
+  claim @slips_corrected(needle) == (old self).slips_corrected(needle)
+  claim every other in 0..@size() { other == needle or @matches(old self, other) }
+  claim if @status(needle) == :homed { @has_set_off(old self, needle) }
 
   limit = @needles[needle].dial.max_trim()
   if steps < -limit or steps > limit { fail TrimTooLarge { needle, limit } }
@@ -622,6 +636,13 @@ spec fn has_unusable_tolerance(instrument: Instrument) -> Bool {
     or (sensor.tolerance > 0 and splits_a_cycle(instrument.dial.travel, coils))
 }
 
+spec fn span_or_turn(travel: Travel) -> Int {
+  match travel {
+    :end_stops(span) => span
+    :compass(turn) | :multi_turn(turn) => turn
+  }
+}
+
 spec fn splits_a_cycle(travel: Travel, coils: Coils) -> Bool {
   match travel {
     :end_stops(_) => false
@@ -649,6 +670,19 @@ spec fn Panel.continues(self, other: Panel) -> Bool {
   @needles.size == other.needles.size and @words == other.words and every at in 0..@needles.size {
     @motion(at).continues(other.motion(at)) and @phase(at) == other.phase(at)
   }
+}
+
+// Whether a needle is bound for its reading's trimmed step. A compass goes the short way, and only
+// forgets whole turns. Any other needle keeps its count, and has all the steps from there to go.
+spec fn Panel.has_set_off(self, earlier: Panel, needle: Int) -> Bool {
+  to_go = @motion(needle).steps_left
+  @needles[needle].dial.is_trimmed(@needles[needle].wanted, @trim(needle), @count(needle) + to_go)
+    and match @needles[needle].dial.travel {
+      :compass(turn) => (@count(needle) - earlier.count(needle)) % turn == 0
+        and @needles[needle].is_aimed_the_short_way(@motion(needle))
+        and (not earlier.is_settled(needle) or -turn < 2 * to_go <= turn)
+      :end_stops(_) | :multi_turn(_) => @count(needle) == earlier.count(needle)
+    }
 }
 
 // Whether a needle has done right by what its sensor did since an earlier panel.
@@ -704,14 +738,15 @@ spec fn Panel.keeps_searches_of(self, other: Panel) -> Bool {
 
 internal spec fn Panel.search_start(self, needle: Int) -> Int { @needles[needle].search_start }
 
-// Whether a step is the calibrated one for a reading. A compass's is within its first turn.
+// Whether a step is the calibrated one for a reading, with the needle's trim. A compass's is within
+// its first turn.
 internal spec fn Panel.is_step_for(self, needle: Int, reading: F64, step: Int) -> Bool {
   face = @needles[needle].dial
   calibrated = face.step_for(reading) else return false
   if face.travel is :compass(turn) {
-    step == calibrated.floor_mod(turn)
+    step == (calibrated + @trim(needle)).floor_mod(turn)
   } else {
-    step == calibrated
+    face.is_trimmed(calibrated, @trim(needle), step)
   }
 }
 

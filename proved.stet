@@ -2,9 +2,10 @@
 import ./driver/needle as needle_module { step_meant }
 import ./needles { Coils, Instrument, Panel, Position, Sensor, Step, TickRate }
 
-// A homed needle that's given a reading comes to rest in the end, on exactly its step, unless its
-// sensor shows a slip first. The sensors take each of `inputs` in turn, so they may do anything.
-pub fn settle(edit panel: Panel, needle: Int, reading: F64, inputs: [List<u8>]) {
+// A homed needle that's given a reading comes to rest in the end, on exactly its trimmed step,
+// unless its sensor shows a slip first. It may be given a new trim just after the reading. The
+// sensors take each of `inputs` in turn, so they may do anything.
+pub fn settle(edit panel: Panel, needle: Int, reading: F64, trim: Int?, inputs: [List<u8>]) {
   require 0 <= needle < panel.size() and panel.status(needle) == :homed and inputs.size > 0
 
   claim terminates
@@ -12,10 +13,12 @@ pub fn settle(edit panel: Panel, needle: Int, reading: F64, inputs: [List<u8>]) 
     panel.is_settled(needle)
       and panel.position(needle) is some(step)
       and panel.is_step_for(needle, reading, step)
+      and panel.trim(needle) == (trim else (old panel).trim(needle))
   }
 
   slips = panel.slips_corrected(needle)
   panel.show(needle, reading)
+  if trim is some(steps) { panel.set_trim(needle, steps) }
   var at = 0
   while not panel.is_settled(needle) {
     invariant needle < panel.size()
@@ -61,6 +64,7 @@ pub fn measure(edit panel: Panel, needle: Int, inputs: [List<u8>]) {
 
 pub type Call =
   | show(Int, F64)
+  | set_trim(Int, Int)
   | home(Int)
   | home_from(Int, Position)
   | measure(Int)
@@ -90,6 +94,7 @@ pub fn keeps_steps_apart(
 
     match call {
       :show(at, reading) => panel.show(at, reading) catch _ {}
+      :set_trim(at, steps) => panel.set_trim(at, steps) catch _ {}
       :home(at) => panel.home(at)
       :measure(at) => panel.measure(at) catch _ {}
       :home_from(at, step) => panel.home_from(at, step) catch _ {}
@@ -149,6 +154,7 @@ pub fn search(edit panel: Panel, needle: Int, told: Position?, calls: [Call]) ->
 
     match call {
       :show(at, reading) => panel.show(at, reading) catch _ {}
+      :set_trim(at, steps) => panel.set_trim(at, steps) catch _ {}
       :home(at) => panel.home(at)
       :measure(at) => panel.measure(at) catch _ {}
       :home_from(at, step) => {
@@ -202,6 +208,7 @@ pub fn find_turn(
 
     match call {
       :show(at, reading) => panel.show(at, reading) catch _ {}
+      :set_trim(at, steps) => panel.set_trim(at, steps) catch _ {}
       :home(at) => panel.home(at)
       :measure(at) => panel.measure(at) catch _ {}
       :home_from(at, _) if at == needle => return none

@@ -176,6 +176,9 @@ pub fn Dial.max_trim(self) -> Step {
 // Where a trim puts a calibrated step. No trim takes a gauge nearer to a stop than a mark may be,
 // or its needle could be driven into that.
 internal fn Dial.trimmed(self, step: Step, trim: Step) -> Int {
+  claim @is_trimmed(step, trim, result)
+  claim if trim == 0 and is_clear_of_stops(step, @travel) { result == step }
+
   :end_stops(span) = @travel else return step + trim
   (step + trim).clamp(stop_clearance, span - stop_clearance)
 }
@@ -207,6 +210,13 @@ fn Dial.wrapped(self, reading: F64) -> F64 {
   // Each is reduced by itself, since the difference of two huge numbers could overflow.
   turn = high - low
   low + (reading.floor_mod(turn) - low.floor_mod(turn)).floor_mod(turn)
+}
+
+// Whether a needle gets all of a trim, or else is a gauge that gets as much as its stops allow.
+pub spec fn Dial.is_trimmed(self, step: Int, trim: Int, trimmed: Int) -> Bool {
+  :end_stops(span) = @travel else return trimmed == step + trim
+  trimmed
+    == if step + trim < 4 { 4 } else if step + trim > span - 4 { span - 4 } else { step + trim }
 }
 
 pub spec fn Dial.is_made_of(self, marks: [Mark], travel: Travel, sensor: Sensor?) -> Bool {

@@ -60,6 +60,7 @@ pub type Needle {
   claim if @is_seeking_stop { @status == :homing and @dial.travel is :end_stops(_) }
   claim can_use_tolerance(@motor.coils, @dial)
   claim every method { @has_settings_of(old self) }
+  claim every method except [set_trim] { @trim == old @trim }
 
 // Returns a needle that has begun homing, and its motion, or none if its motor has no Limits.
 pub fn Needle.start(instrument: Instrument, tick_rate: TickRate) -> (Needle, Motion)? {
@@ -113,12 +114,7 @@ pub fn Needle.show(edit self, edit motion: Motion, reading: F64) -> Bool {
   claim result == reading.is_finite() and @status == old @status
   claim @has_sensed_as(motion, old self, old motion)
   claim if result { @dial.step_for(reading) == @wanted } else { @wanted == old @wanted }
-
-  // A reading never makes a needle lose count, except that a compass forgets whole turns.
-  claim match @dial.travel {
-    :compass(turn) => (@count(motion) - (old self).count(old motion)) % turn == 0
-    :end_stops(_) | :multi_turn(_) => @count(motion) == (old self).count(old motion)
-  }
+  claim @keeps_count(@count(motion), (old self).count(old motion))
 
   @wanted = @dial.step_for(reading) else return false
   @follow_goal(edit motion)
@@ -130,6 +126,9 @@ pub fn Needle.set_trim(edit self, edit motion: Motion, trim: Step) {
   proved require @is_safe(motion)
 
   claim @is_safe(motion) and motion.continues(old motion)
+  claim @trim == trim and @wanted == old @wanted and @status == old @status
+  claim @has_sensed_as(motion, old self, old motion)
+  claim @keeps_count(@count(motion), (old self).count(old motion))
 
   @trim = trim
   @follow_goal(edit motion)
@@ -490,6 +489,14 @@ spec fn Needle.is_same_place(self, count: Int, other: Int) -> Bool {
   match @dial.travel {
     :end_stops(_) => count == other
     :compass(turn) | :multi_turn(turn) => (count - other) % turn == 0
+  }
+}
+
+// Whether a needle's count is what it was, except that a compass may forget whole turns.
+spec fn Needle.keeps_count(self, count: Int, before: Int) -> Bool {
+  match @dial.travel {
+    :compass(turn) => (count - before) % turn == 0
+    :end_stops(_) | :multi_turn(_) => count == before
   }
 }
 
