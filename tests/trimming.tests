@@ -183,3 +183,17 @@ test "readings and trims that all end beside a stop don't make a gauge creep the
 
   expect repeated.paths == once.paths and once.panel.is_settled(0) and once.position() == 4
 }
+
+// With no reading it waits at its trim, and no sensor can tell half a turn up from half down.
+test "an altimeter that was left at a trim of half a turn has to be told its step" {
+  var cockpit = full_size.start(altimeter(), 300)
+  cockpit.trim_by(-540)
+  saved = cockpit.panel.position(0) else panic("it's homed")
+
+  (is_told, rests_on) = each((true, 540), (false, -540))
+  cockpit.panel = Panel.new(second, [altimeter()])
+  cockpit.panel.set_trim(0, -540)
+  if is_told { cockpit.panel.home_from(0, saved) }
+  cockpit.go_to(1000.0)
+  expect cockpit.position() == rests_on
+}
