@@ -56,6 +56,32 @@ if saved is some(step) { panel.home_from(altimeter, step) }
 
 It homes on its sensor, and goes to its latest reading. If the step was less than half a turn from the truth, it ends exactly right, with no slip counted. If the search fails, it goes back to that step, and keeps that turn for the next search. One that's never told is out by whole turns, unless it was left near step 0. The first tick's coils may pull a needle by up to half a cycle, so leave that much to spare.
 
+## Trimming a needle
+A pointer that's pressed on by hand ends up a few steps off. Show a reading that's marked on the face, and nudge the needle while you watch it, until it points there:
+
+```stet
+panel.show(0, 70.0)                   // It rests on step 260, which is a little below the mark.
+panel.set_trim(0, 5)                  // Keep ticking, and it moves to 265.
+panel.set_trim(0, panel.trim(0) - 1)  // Each trim replaces the last, so this makes it 264.
+```
+
+The trim is added to the step of every reading, and to where the needle waits for its first. Nothing is homed again, and no other needle is disturbed. A trim of more than half a turn either way, or half a gauge's span, fails with `TrimTooLarge`.
+
+A new panel's trims are all 0, so save yours, and set them at each start:
+
+```stet
+// Once the needles match their faces. Keep these in a file, say.
+trims = List.filled_by(panel.size(), needle => panel.trim(needle))
+
+// At the next start. Each needle goes to its trimmed step once it's homed.
+panel = Panel.new(10_000, instruments)
+for needle, trim in trims { panel.set_trim(needle, trim) }
+```
+
+- **The sensor hasn't moved.** Its numbers, a measurement, `position` and the step for `home_from` have no trim taken off. The needle above has a `position` of 264. Give an altimeter its saved position just as it was.
+- **A gauge still keeps 4 steps from its stops.** A reading that a trim would take nearer stays there, and the others get the whole trim. The gauge above has a mark at step 10, so with a trim under -6, its lowest readings all rest on step 4. If that matters, press the pointer on again.
+- **An altimeter with no reading waits at its trim,** and not at step 0. If that's about half a turn, tell it its saved position at the next start, or it may be out by a turn.
+
 ## Index sensors
 Each time that a needle passes right over its sensor, any slip is corrected. Put a gauge's sensor near the middle of its scale. A `Sensor` has four numbers, all in steps:
 
@@ -104,7 +130,7 @@ A pulse is a pass if its length is within twice the tolerance of the width plus 
    dial = Dial.with_stops(945, marks, Sensor { first: 441, last: 460, hysteresis: 7, tolerance: 1 })
    panel = Panel.new(10_000, [Instrument { motor, dial }])
    ```
-6. A gauge is now done. A compass or an altimeter has no stop to count from, so its result is shifted by whole coil cycles, to put `first` nearest your guess, or lower on a tie. That decides where step 0 points. So let it home and settle, and then fit its pointer, or set its marks, to match the face.
+6. A gauge is now done. A compass or an altimeter has no stop to count from, so its result is shifted by whole coil cycles, to put `first` nearest your guess, or lower on a tie. That decides where step 0 points. So let it home and settle, and then fit its pointer, or trim it, to match the face.
 
 **Tolerance has a cost,** so give no more than you need. More false pulses fit: with a tolerance of 2, nine lengths do, and not one. And one jam on the sensor may mislead the needle, by whole coil cycles, until its next pass.
 
@@ -115,6 +141,8 @@ To try all this on the rig, set `rig.needle(0).sensor` between any two ticks. Th
 |-|-|
 | `Panel.new(tick_rate, instruments)` | Numbers the needles from 0, and starts homing them. |
 | `show(needle, reading)` | Sets a new target. It fails for NaN or an infinity. |
+| `set_trim(needle, steps)` | Replaces a needle's trim, whatever its status or speed. A homed needle sets off at once, and any other once it's homed. It fails for over half a turn or span, and changes nothing. |
+| `trim(needle)` | Gives the trim, which is 0 at first. Homing, `home_from` and measuring keep it. |
 | `tick(sensors)` | Advances every needle, and builds `words`. |
 | `home(needle)` | Homes a needle again, forgetting any pulse that's under way. |
 | `home_from(needle, step)` | Homes an altimeter, taking it to be near that step now, whatever its status or speed. It fails for a gauge or a compass, and changes nothing. |
@@ -129,7 +157,7 @@ Time is counted in ticks, so the limits hold if the words are latched evenly. Af
 
 ## Limitations
 - **A gauge homes against its low stop,** even if it has a sensor. Its motor has to bear stalling there, at a quarter of its top speed.
-- **No needle leaves its reading to check its sensor.** Until a reading takes it past, one that has slipped reads wrong, and could be driven into a stop. A sensor that isn't between the marks may only ever be passed in homing.
+- **No needle leaves its reading to check its sensor.** Until a reading takes it past, one that has slipped reads wrong, and could be driven into a stop. A sensor that isn't between the marks, as they're trimmed, may only ever be passed in homing.
 - **An altimeter doesn't count passes.** A jam of over half a turn, in flight, in a search or in measuring, still costs it whole turns until it's told its step. `home` alone doesn't help.
 - **One pass is believed, however large the slip.** A false pulse of the right length looks like a pass, so it can home a needle wrongly, or send one into a stop. A wider sensor makes that less likely. A needle that catches on its sensor and springs back can give that pulse as it homes, unless there's no tolerance, and the width plus the hysteresis is a whole number of coil cycles, or up to half a cycle more. Other widths are accepted too.
 - **A sensor near a stop slows its gauge,** to leave it room to brake after a slip. With a sensor 8 steps from a stop, the gauge above takes 6 s to sweep, and not 0.9.
@@ -143,22 +171,23 @@ Time is counted in ticks, so the limits hold if the words are latched evenly. Af
 Eight needles advance at once in a vector, and make one word. On one core of a recent Xeon, a tick of 48 moving needles takes 45 ns (85 ns without AVX-512), and a reading 26 ns. bench/main.stet runs an hour of that at 20,000 ticks a second, in under 4 seconds.
 
 ## What's proved
-These hold for a panel of any size, and for any readings and sensor inputs. They're about the words, and the driver's own count of each needle's motion, which the motor's step is always less than one step from. The real needle only matches that count if it homed properly, and has had no slip or false pulse since it last passed its sensor. The proofs say nothing about a call that panics.
+These hold for a panel of any size, and for any readings, trims and sensor inputs. They're about the words, and the driver's own count of each needle's motion, which the motor's step is always less than one step from. The real needle only matches that count if it homed properly, and has had no slip or false pulse since it last passed its sensor. The proofs say nothing about a call that panics.
 - **Settings.** Each needle has its own instrument's motor, dial and smoothing time, and keeps them. A dial has the marks, travel and sensor that you gave it. `Panel.new` only refuses a motor that's too slow to speed up for the tick rate, or a tolerance as under Index sensors. A dial's sensor keeps to the rules there.
 - **Limits.** A needle's speed, and its change in speed in a tick, stay within its motor's limits. After the first tick, its 4 bits in the words never change twice within 1 / `max_speed`.
 - **No lost steps.** Each tick's words hold every motor's coil pattern where Wiring says, and spare outputs are off. A pattern moves through its sequence by just the step that its needle made. A homed needle counts that step.
 - **End stops.** A homed needle stays homed until you home it again, measure it or tell it its step, and a gauge stays from step 0 to `span`. A real stop may be up to half a coil cycle inside those, and no step toward a stop takes the needle past there, even just after a slip is corrected.
-- **Arrival.** A homed needle whose reading holds still comes to rest on exactly the step that was chosen for it, and stays there. If its sensor shows a slip on the way, that starts again from the corrected count. Other needles' readings don't disturb it, and nor does the same reading again.
+- **Arrival.** A homed needle whose reading holds still comes to rest on exactly the step that was chosen for it, plus its trim, and stays there. On a gauge, it stops 4 steps from a stop if that sum is any nearer. If its sensor shows a slip on the way, that starts again from the corrected count. Other needles' readings don't disturb it, and nor does the same reading again.
 - **Turns.** `show` aims a compass that has settled at most half a turn away, and a moving one at most half a turn and a step from where it could stop. It never changes an altimeter's count, so the needle has every turn still to make.
+- **Trims.** A trim is 0 at first, and only `set_trim` changes it. That fails just for over half a turn or span. If it fails, or the trim is the same, it changes nothing. It never changes a needle's status, slips, speed, coils, reading or measurement, or anything about another needle. It only changes a count by a compass's whole turns. A homed needle is aimed at its new step at once, by the rules under Turns.
 - **Slips.** When a homed needle's sensor comes on, stays on for the length of a pass, and goes off, the count is set to the step beyond the hysteresis, however wrong it was. Those steps mustn't be against the way that the needle came in. With a tolerance, it's set to the step within that which agrees with the coils, if there is one. On a dial with no stops that's give or take whole turns, and an altimeter's count changes by at most half a turn. No other sensor input changes a homed needle's count, or `slips_corrected`.
 - **Real sensors.** Take a sensor that keeps within its dial's numbers, and a needle that doesn't slip while that's on. However the sensor flickers, and wherever the needle turns, each pulse is ignored or means just the real step. One that's made by going straight across isn't ignored. With a tolerance, that takes a coil cycle to start at the real step 0.
-- **Homing.** A needle that's homing goes at a quarter of its top speed at most, or is braking to that. A gauge's run down ends at the start of a coil cycle, and that's counted as step 0. From there, unless it's measuring, it only goes up until it's homed, and if it gives up, its count is 4 steps short of `span`. Finding its sensor changes an altimeter's count by at most half a turn. One that's homed again and gives up is back at the count where it began, and one with no reading is sent to where it was taken to start.
+- **Homing.** A needle that's homing goes at a quarter of its top speed at most, or is braking to that. A gauge's run down ends at the start of a coil cycle, and that's counted as step 0. From there, unless it's measuring, it only goes up until it's homed, and if it gives up, its count is 4 steps short of `span`. Finding its sensor changes an altimeter's count by at most half a turn. One that's homed again and gives up is back at the count where it began, and one with no reading or trim is sent to where it was taken to start.
 - **Homed by a pass.** A needle with a sensor is only ever homed by a pulse like the one under Slips, and a gauge never on its run down. That sets its count in the same way, and leaves `slips_corrected` alone.
 - **Giving up.** A needle with `:index_not_found` keeps that status, and its motor stays still, until you home it, measure it or tell it its step.
 - **Telling an altimeter.** `home_from` starts it homing with that step as its count, and one that then gives up is back there. The call changes no needle's speed, coils or reading, and nothing about any other needle. It fails just for a gauge or a compass, and then changes nothing. If the step is less than half a turn from the truth, the needle doesn't slip and its sensor is as under Real sensors, then when it's homed, its count is its real step. That holds even if it's measured on the way.
 - **Measuring.** `measure` fails just for the two reasons given, and then changes nothing. Otherwise it changes no needle's speed, coils, count or reading, and nothing about any other needle. Left to run, measuring ends with an outcome, whatever the sensor does. The needle is homing until then, and counts no slip. After a gauge's run down, no step toward a stop takes its count nearer than 4 steps to it. An altimeter ends at the count where it began, or where the homing that it interrupted began. `home` and `home_from` cancel it, with no outcome.
 - **The fit.** Given the lowest and highest steps at which each edge of the pulses was met, the result fits them all, is one that the instrument accepts, is shifted as described, and has the least tolerance of any such sensor. It's only missing if there's none. Collecting those steps is only tested.
-- `tick` always ends, and neither it nor `show` allocates.
+- `tick` always ends, and neither it, `show` nor `set_trim` allocates.
 
 ## What's only tested
 The tests of real needles use the simulated rig, whose rotors have no inertia, and whose sensors switch at once. Nothing has run on real motors.
@@ -169,7 +198,8 @@ The tests of real needles use the simulated rig, whose rotors have no inertia, a
 - That measuring crosses the sensor three times each way from any start, keeps each crossing's longest pulse, and so gives the real sensor's numbers. That a real altimeter then keeps its turn.
 - That a steady change is shown evenly to within a step either way, at 500 to 10,000 ticks a second, and how far the needle trails it.
 - That a needle goes as fast as its limits allow, where the tick rate is high enough to reach them. NOTES.md says how they're rounded.
+- That a trim moves a needle just as a new reading would, tick for tick, and moves where it waits for its first. That a program that never trims gets the words that it did before there were trims.
 - That each needle of a panel does just what it would do alone, even while it's homing or measuring.
-- That no settings, readings or sensor inputs cause a panic.
+- That no settings, readings, trims or sensor inputs cause a panic.
 
 A needle's number, the size of `sensors`, and the ranges of tick rates, steps, hysteresis, tolerance, motor limits and smoothing are checked at run time, and a bad one panics.
