@@ -171,22 +171,25 @@ Time is counted in ticks, so the limits hold if the words are latched evenly. Af
 Eight needles advance at once in a vector, and make one word. On one core of a recent Xeon, a tick of 48 moving needles takes 45 ns (85 ns without AVX-512), and a reading 26 ns. bench/main.stet runs an hour of that at 20,000 ticks a second, in under 4 seconds.
 
 ## What's proved
-These hold for a panel of any size, and for any readings, trims and sensor inputs. They're about the words, and the driver's own count of each needle's motion, which the motor's step is always less than one step from. The real needle only matches that count if it homed properly, and has had no slip or false pulse since it last passed its sensor. The proofs say nothing about a call that panics.
+These hold for a panel of any size, and for any readings, trims and sensor inputs. They say nothing about a call that panics.
+
+They're about the words, and the *count*, which is the step where the driver takes a needle to be. The real needle only matches its count if it homed properly, any sensor is where its dial says, and it has had no slip or false pulse since it last passed that. Otherwise it can say `:homed`, read wrong and be driven into a stop. That goes for a dial that still has your guess at its sensor, even after measuring.
 - **Settings.** Each needle has its own instrument's motor, dial and smoothing time, and keeps them. A dial has the marks, travel and sensor that you gave it. `Panel.new` only refuses a motor that's too slow to speed up for the tick rate, or a tolerance as under Index sensors. A dial's sensor keeps to the rules there.
-- **Limits.** A needle's speed, and its change in speed in a tick, stay within its motor's limits. After the first tick, its 4 bits in the words never change twice within 1 / `max_speed`.
+- **Limits.** A needle's planned speed, and the change in that in a tick, stay within its motor's limits. The motor is always less than one step from that plan. After the first tick, its 4 bits in the words never change twice within 1 / `max_speed`.
 - **No lost steps.** Each tick's words hold every motor's coil pattern where Wiring says, and spare outputs are off. A pattern moves through its sequence by just the step that its needle made. A homed needle counts that step.
-- **End stops.** A homed needle stays homed until you home it again, measure it or tell it its step, and a gauge stays from step 0 to `span`. A real stop may be up to half a coil cycle inside those, and no step toward a stop takes the needle past there, even just after a slip is corrected.
-- **Arrival.** A homed needle whose reading holds still comes to rest on exactly the step that was chosen for it, plus its trim, and stays there. On a gauge, it stops 4 steps from a stop if that sum is any nearer. If its sensor shows a slip on the way, that starts again from the corrected count. Other needles' readings don't disturb it, and nor does the same reading again.
+- **End stops.** A homed needle stays homed until you home it again, measure it or tell it its step, and a homed gauge's count stays from 0 to `span`. A real stop may be up to half a coil cycle inside those, and no step toward a stop takes the count past there, even just after a slip is corrected.
+- **Arrival.** A homed needle whose reading holds still comes to rest on exactly the step that was chosen for it, plus its trim, and stays there. On a gauge, it stops 4 steps from a stop if that sum is any nearer. If its sensor shows a slip on the way, that starts again from the corrected count. Other needles' readings don't disturb it, and nor does the same reading again. How soon it arrives is only tested.
 - **Turns.** `show` aims a compass that has settled at most half a turn away, and a moving one at most half a turn and a step from where it could stop. It never changes an altimeter's count, so the needle has every turn still to make.
 - **Trims.** A trim is 0 at first, and only `set_trim` changes it. That fails just for over half a turn or span. If it fails, or the trim is the same, it changes nothing. It never changes a needle's status, slips, speed, coils, reading or measurement, or anything about another needle. It only changes a count by a compass's whole turns. A homed needle is aimed at its new step at once, by the rules under Turns.
 - **Slips.** When a homed needle's sensor comes on, stays on for the length of a pass, and goes off, the count is set to the step beyond the hysteresis, however wrong it was. Those steps mustn't be against the way that the needle came in. With a tolerance, it's set to the step within that which agrees with the coils, if there is one. On a dial with no stops that's give or take whole turns, and an altimeter's count changes by at most half a turn. No other sensor input changes a homed needle's count, or `slips_corrected`.
-- **Real sensors.** Take a sensor that keeps within its dial's numbers, and a needle that doesn't slip while that's on. However the sensor flickers, and wherever the needle turns, each pulse is ignored or means just the real step. One that's made by going straight across isn't ignored. With a tolerance, that takes a coil cycle to start at the real step 0.
-- **Homing.** A needle that's homing goes at a quarter of its top speed at most, or is braking to that. A gauge's run down ends at the start of a coil cycle, and that's counted as step 0. From there, unless it's measuring, it only goes up until it's homed, and if it gives up, its count is 4 steps short of `span`. Finding its sensor changes an altimeter's count by at most half a turn. One that's homed again and gives up is back at the count where it began, and one with no reading or trim is sent to where it was taken to start.
+- **Real sensors.** Take a sensor that keeps within its dial's numbers, and a needle that doesn't slip while that's on. However the sensor flickers, and wherever the needle turns, each pulse is ignored or means just the real step, give or take whole turns. A homed needle never ignores one that's made by going straight across. With a tolerance, that takes a coil cycle to start at the real step 0.
+- **Homing.** A needle that's homing goes at a quarter of its top speed at most, or is braking to that. A gauge's run down ends at the start of a coil cycle, and that's counted as step 0. From there, unless it's measuring, it only goes up until it's homed, and if it gives up, its count is 4 steps short of `span`.
+- **Homing an altimeter.** Finding its sensor changes its count by at most half a turn. If it's homed again and gives up, it's back at the count where it began. With no reading or trim, it goes to the step where a new panel takes it to start, even if you've told it another.
 - **Homed by a pass.** A needle with a sensor is only ever homed by a pulse like the one under Slips, and a gauge never on its run down. That sets its count in the same way, and leaves `slips_corrected` alone.
 - **Giving up.** A needle with `:index_not_found` keeps that status, and its motor stays still, until you home it, measure it or tell it its step.
-- **Telling an altimeter.** `home_from` starts it homing with that step as its count, and one that then gives up is back there. The call changes no needle's speed, coils or reading, and nothing about any other needle. It fails just for a gauge or a compass, and then changes nothing. If the step is less than half a turn from the truth, the needle doesn't slip and its sensor is as under Real sensors, then when it's homed, its count is its real step. That holds even if it's measured on the way.
+- **Telling an altimeter.** `home_from` starts it homing with that step as its count, and if it then gives up, it's back at that count. The call changes no needle's speed, coils or reading, and nothing about any other needle. It fails just for a gauge or a compass, and then changes nothing. If the step is less than half a turn from the truth, the needle doesn't slip and its sensor is as under Real sensors, then when it's homed, its count is its real step. That holds even if it's measured on the way. Any pull from the first tick's coils comes out of that half turn.
 - **Measuring.** `measure` fails just for the two reasons given, and then changes nothing. Otherwise it changes no needle's speed, coils, count or reading, and nothing about any other needle. Left to run, measuring ends with an outcome, whatever the sensor does. The needle is homing until then, and counts no slip. After a gauge's run down, no step toward a stop takes its count nearer than 4 steps to it. An altimeter ends at the count where it began, or where the homing that it interrupted began. `home` and `home_from` cancel it, with no outcome.
-- **The fit.** Given the lowest and highest steps at which each edge of the pulses was met, the result fits them all, is one that the instrument accepts, is shifted as described, and has the least tolerance of any such sensor. It's only missing if there's none. Collecting those steps is only tested.
+- **The fit.** Measuring records the lowest and highest steps at which the sensor came on and went off, going each way. The sensor that's worked out from those fits them all, is one that the instrument accepts, is shifted by coil cycles as under Index sensors, and has the least tolerance of any such sensor. One is found whenever there is one. Recording those steps, and passing the answer on to `measurement`, are only tested.
 - `tick` always ends, and neither it, `show` nor `set_trim` allocates.
 
 ## What's only tested
