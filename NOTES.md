@@ -1,8 +1,7 @@
 # Notes
 
 ## Open questions
-1. **Should a gauge refuse a trim that takes a mark too near a stop?** A trim is added to every reading's step, and may be half the span, which would drive the needle into a stop. Rule 2 outranks that. So the trim is accepted, and just those readings stay 4 steps from the stop, which is as near as a mark may be.
-2. **Should an altimeter with no reading wait at its trim, even when that's about half a turn?** It does, as asked. But if it's switched off there, and isn't told its step at the next start, it may be out by a turn. README.md says to tell it.
+None.
 
 ## Rules that must always hold
 1. No needle goes faster, or changes speed more sharply, than its motor allows, even when its target reverses.
