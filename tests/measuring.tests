@@ -44,6 +44,68 @@ test "a gauge that can't home is measured, and then works with those numbers" {
   expect cockpit.position() == 260
 }
 
+// A gauge that has been measured before its first tick, and is shown 120 knots.
+fn measured_gauge(guess: Sensor, real: Sensor) -> Cockpit {
+  var cockpit = full_size.start(full_size.gauge(guess), 300)
+  cockpit.rig.needle(0).sensor = real
+  cockpit.panel.show(0, 120.0)
+  expect cockpit.measure() == :measured(Sensor { ..real, tolerance: 0 })
+  cockpit
+}
+
+// Expects the needle to have given up on a step, and to stay there for longer than homing takes.
+fn Cockpit.expect_given_up(edit self, step: Int) {
+  for _ in 0..8 * second {
+    expect @panel.status(0) == :index_not_found and @position() == step
+    @run(1)
+  }
+}
+
+test "a gauge whose sensor is like its guess, but somewhere else, gives up after measuring" {
+  real = each(Sensor { first: 400, last: 405 }, Sensor { first: 540, last: 545 })
+  var cockpit = measured_gauge(Sensor { first: 468, last: 473 }, real)
+  cockpit.expect_given_up(4)
+
+  cockpit.panel = Panel.new(second, [full_size.gauge(real)])
+  cockpit.go_to(120.0)
+  expect cockpit.position() == 562
+}
+
+test "a gauge homes after measuring a sensor that's within its dial's tolerance" {
+  real = each(loose_sensor(464, 481), loose_sensor(460, 477))
+  var cockpit = measured_gauge(loose_sensor(462, 479), real)
+  cockpit.settle()
+  expect cockpit.position() == 562 and cockpit.panel.slips_corrected(0) == 0
+}
+
+test "a gauge gives up after measuring a sensor that's just beyond its dial's tolerance" {
+  real = each(loose_sensor(465, 482), loose_sensor(468, 485))
+  var cockpit = measured_gauge(loose_sensor(462, 479), real)
+  cockpit.expect_given_up(4)
+}
+
+test "a gauge that measures no pulse gives up where it stands, and can be homed again" {
+  var cockpit = full_size.start(full_size.gauge(loose_sensor(462, 479)), 300)
+  cockpit.rig.needle(0).forced_sensor = false
+  cockpit.panel.show(0, 120.0)
+  expect cockpit.measure() == :no_pulse
+  cockpit.expect_given_up(941)
+
+  cockpit.rig.needle(0).forced_sensor = none
+  cockpit.panel.home(0)
+  cockpit.settle()
+  expect cockpit.position() == 562
+}
+
+test "a compass has no stop to hit, so it homes after measuring wherever its sensor is" {
+  var cockpit = full_size.start(full_size.compass(Sensor { first: 0, last: 8 }), 300)
+  cockpit.rig.needle(0).sensor = Sensor { first: 100, last: 108 }
+  cockpit.panel.show(0, 90.0)
+  expect cockpit.measure() == :measured(Sensor { first: -2, last: 6 })
+  cockpit.settle()
+  expect cockpit.panel.position(0) == 270
+}
+
 // The sensor moves up by some steps, or back again, after every second crossing.
 fn measure_moving_sensor(steps: Step) -> Measurement? {
   var cockpit = misdescribed_gauge(), crossings = 0
