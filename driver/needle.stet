@@ -596,14 +596,32 @@ pub spec fn Needle.measures_as(self, other: Needle) -> Bool {
 }
 
 // Whether any measuring has gone on to its next run, if the needle had come to rest. After the
-// last, there's an outcome, and an altimeter is back where it began.
+// last, there's an outcome, and an altimeter is back where it began. A gauge gives up, unless it
+// found its sensor where its dial says.
 pub spec fn Needle.has_measured_on(self, before: Needle, motion_before: Motion) -> Bool {
   if not before.is_measuring() or not motion_before.is_settled() { return @measures_as(before) }
   if @measuring_left() >= before.measuring_left() { return false }
   if @is_measuring() { return true }
   @measurement is not none
-    and @status == :homing
-    and (@dial.travel is not :multi_turn(_) or before.count(motion_before) == before.search_start)
+    and match @dial.travel {
+      :end_stops(_) =>
+        @status == :index_not_found or (@status == :homing and @has_measured_dials_sensor())
+      :compass(_) => @status == :homing
+      :multi_turn(_) => @status == :homing and before.count(motion_before) == before.search_start
+    }
+}
+
+// Whether the sensor that was measured switches where the dial's does, as nearly as their two
+// tolerances can say.
+pub spec fn Needle.has_measured_dials_sensor(self) -> Bool {
+  given = @dial.sensor else return false
+  some(:measured(found)) = @measurement else return false
+  leeway = given.tolerance + found.tolerance
+  found.tolerance <= given.tolerance
+    and (found.first - given.first).abs() <= leeway
+    and (found.last - given.last).abs() <= leeway
+    and (found.first - found.hysteresis - (given.first - given.hysteresis)).abs() <= leeway
+    and (found.last + found.hysteresis - (given.last + given.hysteresis)).abs() <= leeway
 }
 
 // Whether a needle is homed, or is measuring and has ended any run against its low stop.

@@ -160,6 +160,21 @@ test "noise that carries a first crossing over the sensor's next turn doesn't sp
   expect cockpit.paths[0].max() == 246 and cockpit.panel.measurement(0) == exactly(sensor)
 }
 
+// A needle that has just been measured, and whose real sensor was its dial's in all crossings but
+// one.
+fn measured_with_odd_crossing(design: Design, odd_crossing: Int, odd_sensor: Sensor?) -> Cockpit {
+  sensor = design.sensor()
+  var cockpit = fitted_with(sensor, design.instrument(sensor), 24), crossings = 0
+  cockpit.panel.measure(0)
+  while cockpit.panel.measurement(0) is none {
+    cockpit.rig.needle(0).sensor = if crossings == odd_crossing { odd_sensor } else { sensor }
+    cockpit.run(1)
+    if cockpit.position() == [100, 40][crossings % 2] { crossings += 1 }
+  }
+
+  cockpit
+}
+
 test "every crossing counts, and needs a pulse" {
   design = typical(each(Kind.all))
   sensor = design.sensor()
@@ -169,15 +184,68 @@ test "every crossing counts, and needs a pulse" {
     (Sensor { ..sensor, first: 65, last: 76 }, :nothing_fits),
   )
 
-  var cockpit = fitted_with(sensor, design.instrument(sensor), 24), crossings = 0
-  cockpit.panel.measure(0)
-  while cockpit.panel.measurement(0) is none {
-    cockpit.rig.needle(0).sensor = if crossings == odd_crossing { odd_sensor } else { sensor }
-    cockpit.run(1)
-    if cockpit.position() == [100, 40][crossings % 2] { crossings += 1 }
+  expect measured_with_odd_crossing(design, odd_crossing, odd_sensor).panel.measurement(0)
+    == outcome
+}
+
+type Shift = Int where -45 <= it <= 35
+type Nudge = Int where -3 <= it <= 3
+
+// Homing can't tell such a sensor from the dial's, since its pulse is just as long.
+test "wherever its sensor is, a gauge that has measured it reads exactly or gives up" (
+  any_design: Design,
+  start: Start,
+  far: Shift,
+  near: Nudge,
+  reading: Reading,
+) {
+  design = Design { ..any_design, kind: :gauge }
+  guess = design.sensor()
+  for shift in [far, near] {
+    real = Sensor { ..guess, first: guess.first + shift, last: guess.last + shift }
+    var cockpit = fitted_with(real, design.instrument(guess), start)
+    cockpit.panel.show(0, F64(reading))
+    expect cockpit.measure() == exactly(real)
+    cockpit.finish_homing()
+    bumps = cockpit.rig.needle(0).bumps
+    cockpit.run(1000)
+    expect cockpit.rig.needle(0).bumps == bumps
+    expect (cockpit.panel.status(0), cockpit.position())
+      == if shift.abs() <= guess.tolerance { (:homed, reading) } else { (:index_not_found, 4) }
+  }
+}
+
+test "a gauge only homes after measuring if both ends of every pulse were within its tolerance" {
+  design = typical(:gauge)
+  sensor = design.sensor()
+  odd_crossing = each(0..6)
+  steps = each(-3..=3)
+  odd_sensor = if each(true, false) {
+    Sensor { ..sensor, hysteresis: sensor.hysteresis + steps }
+  } else if odd_crossing % 2 == 0 {
+    Sensor { ..sensor, first: sensor.first + steps }
+  } else {
+    Sensor { ..sensor, last: sensor.last + steps }
   }
 
-  expect cockpit.panel.measurement(0) == outcome
+  var cockpit = measured_with_odd_crossing(design, odd_crossing, odd_sensor)
+  cockpit.finish_homing()
+  expect cockpit.panel.status(0) == if steps.abs() <= 2 { :homed } else { :index_not_found }
+}
+
+test "a gauge whose sensor wanders within its dial's numbers homes after measuring" (
+  any_design: Design,
+  start: Start,
+  seed: u8,
+  reading: Reading,
+) {
+  design = Design { ..any_design, kind: :gauge }
+  sensor = design.sensor()
+  var cockpit = fitted_with(sensor, design.instrument(sensor), start)
+  cockpit.wander = Wander { sensor, ticks: [1, 7, 50][seed % 3], rng: random.new(seed) }
+  expect cockpit.measure() is :measured(_)
+  cockpit.go_to(F64(reading))
+  expect cockpit.position() == reading and cockpit.panel.slips_corrected(0) == 0
 }
 
 fn measure_gauge(first: Step, last: Step) -> Measurement {
