@@ -18,7 +18,8 @@ None.
 12. With such a sensor, one that has slipped is exactly right after going straight across it.
 13. Measuring breaks no motor's limits, disturbs no other needle, counts no slip, costs an altimeter no turn, and always ends.
 14. Trimming a needle never changes its status, and never counts as a slip.
-15. A program that never trims gets the same words as it did before there were trims.
+15. Measuring never leaves a gauge homed by a sensor that it found to be somewhere else.
+16. A program that never trims gets the same words as it did before there were trims, except as rule 15 needs.
 
 ## Other rules
 - A reading beyond a dial's marks stays at the end of its scale. One between two steps goes to the nearer.

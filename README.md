@@ -115,7 +115,9 @@ A pulse is a pass if its length is within twice the tolerance of the width plus 
    }
    ```
 
-   The needle crosses its sensor three times each way, at homing speed, and each crossing's longest pulse counts. A gauge first runs against its low stop, and then turns round 4 steps from each. Afterwards the needle homes as usual. Its dial still has your guess, so that may well fail.
+   The needle crosses its sensor three times each way, at homing speed, and each crossing's longest pulse counts. A gauge first runs against its low stop, and then turns round 4 steps from each. Its dial still has your guess afterwards.
+
+   A gauge then homes only if all six pulses began and ended where your guess would switch, to within its tolerance. Otherwise it gives up where it stands, with `:index_not_found`. **Don't home it again until its dial is right.** `home` trusts the dial, as a new panel does, so a wrong guess can drive the needle into a stop. A compass or an altimeter homes as usual, which may well fail.
 3. Look at `panel.measurement(0)`.
 
    | Outcome | What to do |
@@ -146,7 +148,7 @@ To try all this on the rig, set `rig.needle(0).sensor` between any two ticks. Th
 | `tick(sensors)` | Advances every needle, and builds `words`. |
 | `home(needle)` | Homes a needle again, forgetting any pulse that's under way. |
 | `home_from(needle, step)` | Homes an altimeter, taking it to be near that step now, whatever its status or speed. It fails for a gauge or a compass, and changes nothing. |
-| `measure(needle)` | Measures a needle's sensor, whatever its status or speed, and then homes it. It's `:homing` throughout. The call fails, and changes nothing, if there's no sensor or a turn isn't whole coil cycles. |
+| `measure(needle)` | Measures a needle's sensor, whatever its status or speed, and then homes it. It's `:homing` throughout. A gauge gives up instead of homing, unless it found its sensor where its dial says. The call fails, and changes nothing, if there's no sensor or a turn isn't whole coil cycles. |
 | `measurement(needle)` | Is none until measuring ends, and then its outcome. Measuring again clears it. `home` or `home_from` meanwhile cancels measuring, with no outcome. |
 | `status(needle)` | Is `:homing`, `:homed` or `:index_not_found`. |
 | `position(needle)`, `is_settled(needle)`, `slips_corrected(needle)` | Say how a needle is doing. |
@@ -157,6 +159,7 @@ Time is counted in ticks, so the limits hold if the words are latched evenly. Af
 
 ## Limitations
 - **A gauge homes against its low stop,** even if it has a sensor. Its motor has to bear stalling there, at a quarter of its top speed.
+- **Homing trusts the dial,** on a new panel and after `home`, even if measuring has just found the sensor somewhere else. If the real sensor's pulse is about as long as the dial's, the needle says `:homed` and reads wrong, and a gauge can be driven into a stop.
 - **No needle leaves its reading to check its sensor.** Until a reading takes it past, one that has slipped reads wrong, and could be driven into a stop. A sensor that isn't between the marks, as they're trimmed, may only ever be passed in homing.
 - **An altimeter doesn't count passes.** A jam of over half a turn, in flight, in a search or in measuring, still costs it whole turns until it's told its step. `home` alone doesn't help.
 - **One pass is believed, however large the slip.** A false pulse of the right length looks like a pass, so it can home a needle wrongly, or send one into a stop. A wider sensor makes that less likely. A needle that catches on its sensor and springs back can give that pulse as it homes, unless there's no tolerance, and the width plus the hysteresis is a whole number of coil cycles, or up to half a cycle more. Other widths are accepted too.
@@ -173,7 +176,7 @@ Eight needles advance at once in a vector, and make one word. On one core of a r
 ## What's proved
 These hold for a panel of any size, and for any readings, trims and sensor inputs. They say nothing about a call that panics.
 
-They're about the words, and the *count*, which is the step where the driver takes a needle to be. The real needle only matches its count if it homed properly, any sensor is where its dial says, and it has had no slip or false pulse since it last passed that. Otherwise it can say `:homed`, read wrong and be driven into a stop. That goes for a dial that still has your guess at its sensor, even after measuring.
+They're about the words, and the *count*, which is the step where the driver takes a needle to be. The real needle only matches its count if it homed properly, any sensor is where its dial says, and it has had no slip or false pulse since it last passed that. Otherwise it can say `:homed`, read wrong and be driven into a stop. That goes for a dial that still has your guess at its sensor, if you home it without measuring, or again afterwards.
 - **Settings.** Each needle has its own instrument's motor, dial and smoothing time, and keeps them. A dial has the marks, travel and sensor that you gave it. `Panel.new` only refuses a motor that's too slow to speed up for the tick rate, or a tolerance as under Index sensors. A dial's sensor keeps to the rules there.
 - **Limits.** A needle's planned speed, and the change in that in a tick, stay within its motor's limits. The motor is always less than one step from that plan. After the first tick, its 4 bits in the words never change twice within 1 / `max_speed`.
 - **No lost steps.** Each tick's words hold every motor's coil pattern where Wiring says, and spare outputs are off. A pattern moves through its sequence by just the step that its needle made. A homed needle counts that step.
@@ -189,6 +192,7 @@ They're about the words, and the *count*, which is the step where the driver tak
 - **Giving up.** A needle with `:index_not_found` keeps that status, and its motor stays still, until you home it, measure it or tell it its step.
 - **Telling an altimeter.** `home_from` starts it homing with that step as its count, and if it then gives up, it's back at that count. The call changes no needle's speed, coils or reading, and nothing about any other needle. It fails just for a gauge or a compass, and then changes nothing. If the step is less than half a turn from the truth, the needle doesn't slip and its sensor is as under Real sensors, then when it's homed, its count is its real step. That holds even if it's measured on the way. Any pull from the first tick's coils comes out of that half turn.
 - **Measuring.** `measure` fails just for the two reasons given, and then changes nothing. Otherwise it changes no needle's speed, coils, count or reading, and nothing about any other needle. Left to run, measuring ends with an outcome, whatever the sensor does. The needle is homing until then, and counts no slip. After a gauge's run down, no step toward a stop takes its count nearer than 4 steps to it. An altimeter ends at the count where it began, or where the homing that it interrupted began. `home` and `home_from` cancel it, with no outcome.
+- **After measuring.** A compass or an altimeter goes on homing. A gauge gives up, with its count 4 steps from a stop, unless the outcome is a sensor that switches where its dial's does, to within their two tolerances added together. The exact rule, that every pulse is within the dial's tolerance, is only tested from end to end, and so is that such a gauge does home.
 - **The fit.** Measuring records the lowest and highest steps at which the sensor came on and went off, going each way. The sensor that's worked out from those fits them all, is one that the instrument accepts, is shifted by coil cycles as under Index sensors, and has the least tolerance of any such sensor. One is found whenever there is one. Recording those steps, and passing the answer on to `measurement`, are only tested.
 - `tick` always ends, and neither it, `show` nor `set_trim` allocates.
 
@@ -198,10 +202,10 @@ The tests of real needles use the simulated rig, whose rotors have no inertia, a
 - That homing ends, and that it finds a sensor that works. Except for an altimeter that was told its step, that the count then matches the real needle, even for a gauge with a sensor that was held. That a gauge has slowed down before it meets its stop.
 - That a real pass over a sensor gives the pulse that the driver looks for, and so that the real needle is right after a slip. With no hysteresis or tolerance, one jam on the sensor doesn't mislead it, though two can, until the next pass.
 - That over a whole flight, a needle whose sensor wanders within its numbers homes, rests exactly on its readings, and counts no slip unless it has slipped.
-- That measuring crosses the sensor three times each way from any start, keeps each crossing's longest pulse, and so gives the real sensor's numbers. That a real altimeter then keeps its turn.
+- That measuring crosses the sensor three times each way from any start, keeps each crossing's longest pulse, and so gives the real sensor's numbers. That a real altimeter then keeps its turn, and a real gauge reads exactly or gives up, wherever its sensor is.
 - That a steady change is shown evenly to within a step either way, at 500 to 10,000 ticks a second, and how far the needle trails it.
 - That a needle goes as fast as its limits allow, where the tick rate is high enough to reach them. NOTES.md says how they're rounded.
-- That a trim moves a needle just as a new reading would, tick for tick, and moves where it waits for its first. That a program that never trims gets the words that it did before there were trims.
+- That a trim moves a needle just as a new reading would, tick for tick, and moves where it waits for its first. That a program that never trims gets the words that it did before there were trims, unless a gauge slips while it's measuring.
 - That each needle of a panel does just what it would do alone, even while it's homing or measuring.
 - That no settings, readings, trims or sensor inputs cause a panic.
 

@@ -328,6 +328,7 @@ pub fn Panel.home_from(edit self, needle: Int, step: Position) fails NotMultiTur
 
 // Starts measuring a needle's index sensor, however wrongly its dial describes that. The needle is
 // homing meanwhile. Once `measurement` has the outcome, it homes as usual, with its dial unchanged.
+// But a gauge gives up where it stands, unless every crossing found the sensor where its dial says.
 // `home` or `home_from` cancels it. A refused call changes nothing.
 pub fn Panel.measure(edit self, needle: Int) fails NoSensor | TurnNotWholeCycles {
   require 0 <= needle < @size()
@@ -444,7 +445,17 @@ pub fn Panel.tick(edit self, sensors: [u8]) {
     }
   }
 
-  // Whatever its sensor says, a needle that's measuring gets on with its runs.
+  // A gauge that gives up is 4 steps from its high stop, or from either if it was measuring.
+  claim every at, needle in @needles {
+    if (old self).status(at) == :homing
+        and needle.status == :index_not_found
+        and needle.dial.travel is :end_stops(span) {
+      @count(at) == span - 4 or ((old self).is_measuring(at) and @count(at) == 4)
+    }
+  }
+
+  // Whatever its sensor says, a needle that's measuring gets on with its runs. A gauge only goes on
+  // to home if it found its sensor where its dial says.
   claim every at, needle in @needles {
     needle.has_measured_on((old @needles)[at], (old self).motion(at))
   }
@@ -757,6 +768,14 @@ internal spec fn Panel.drives(self, needle: Int, fitted: Motor, tick_rate: TickR
 internal spec fn Panel.coils(self, needle: Int) -> Coils { @needles[needle].motor.coils }
 
 internal spec fn Panel.is_measuring(self, needle: Int) -> Bool { @needles[needle].is_measuring() }
+
+// Whether a needle that has just been measured is homing, or else is a gauge that has given up. A
+// gauge is only homing if it found its sensor where its dial says.
+internal spec fn Panel.heeds_measurement(self, needle: Int) -> Bool {
+  if @needles[needle].dial.travel is not :end_stops(_) { return @status(needle) == :homing }
+  @status(needle) == :index_not_found
+    or (@status(needle) == :homing and @needles[needle].has_measured_dials_sensor())
+}
 
 internal spec fn Panel.measuring_left(self, needle: Int) -> Int {
   @needles[needle].measuring_left()

@@ -33,13 +33,13 @@ pub fn settle(edit panel: Panel, needle: Int, reading: F64, trim: Int?, inputs: 
 }
 
 // Measuring ends with an outcome, whatever the sensors do. The needle is homing throughout, and
-// counts no slip.
+// counts no slip. A gauge then gives up, unless it found its sensor where its dial says.
 pub fn measure(edit panel: Panel, needle: Int, inputs: [List<u8>]) {
   require 0 <= needle < panel.size() and inputs.size > 0
 
   claim terminates
   claim if succeeds {
-    panel.measurement(needle) is not none and panel.status(needle) == :homing
+    panel.measurement(needle) is not none and panel.heeds_measurement(needle)
   }
 
   claim panel.slips_corrected(needle) == (old panel).slips_corrected(needle)
@@ -48,9 +48,13 @@ pub fn measure(edit panel: Panel, needle: Int, inputs: [List<u8>]) {
   var at = 0
   while panel.measurement(needle) is none {
     invariant needle < panel.size()
-      and panel.status(needle) == :homing
       and panel.slips_corrected(needle) == (old panel).slips_corrected(needle)
-    invariant panel.is_measuring(needle) or panel.measurement(needle) is not none
+    invariant if panel.measurement(needle) is none {
+      panel.is_measuring(needle) and panel.status(needle) == :homing
+    } else {
+      panel.heeds_measurement(needle)
+    }
+
     decreases (
       panel.measuring_left(needle),
       panel.motion(needle).slack.abs(),

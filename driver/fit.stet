@@ -3,7 +3,9 @@ import ./dial { Sensor, Step, Travel, can_resolve, sensor_error }
 import ./motor { Coils }
 
 // The lowest and highest steps at which one of a sensor's edges was met.
-pub data Spread { low: Int, high: Int }
+pub data Spread { low: Int, high: Int } where low <= high
+
+fn Spread.farthest_from(self, step: Int) -> Int { max(step - @low, @high - step) }
 
 // Where pulses began and ended, over all the crossings that went one way.
 pub data Edges { on: Spread, off: Spread }
@@ -19,6 +21,27 @@ pub fn Edges.add(edit self, on: Int, off: Int) {
 
 // What measuring has seen, in steps from the start of a coil cycle, and on what instrument.
 pub data Evidence { up: Edges, down: Edges, coils: Coils, travel: Travel, dials_first: Step }
+
+// Whether every pulse began and ended where a sensor would switch, to within its tolerance.
+pub fn Evidence.agrees_with(self, sensor: Sensor) -> Bool {
+  claim if @travel is :end_stops(_)
+      and sensor_error(sensor, @travel) is none
+      and can_resolve(@coils, sensor) {
+    result == @is_fitted_by(sensor, 0) and every found: Sensor {
+      every shift: Int {
+        if result and @is_fitted_by(found, shift) and found.tolerance <= sensor.tolerance {
+          bears_out(found, sensor)
+        }
+      }
+    }
+  }
+
+  Sensor { first, last, hysteresis, tolerance } = sensor
+  @up.on.farthest_from(first) <= tolerance
+    and @up.off.farthest_from(last + hysteresis + 1) <= tolerance
+    and @down.on.farthest_from(last) <= tolerance
+    and @down.off.farthest_from(first - hysteresis - 1) <= tolerance
+}
 
 // A sensor with the least tolerance of any that fits, and that the instrument would accept.
 pub fn Evidence.best_fit(self) -> Sensor? {
@@ -142,6 +165,17 @@ spec fn Evidence.is_fitted_by(self, sensor: Sensor, shift: Int) -> Bool {
     } else {
       shift % cycle == 0 and -cycle <= 2 * (first - @dials_first) < cycle
     }
+}
+
+// Whether a sensor that was measured is no looser than the one given, and switches in the same
+// places, as nearly as their two tolerances can say.
+pub spec fn bears_out(found: Sensor, given: Sensor) -> Bool {
+  leeway = given.tolerance + found.tolerance
+  found.tolerance <= given.tolerance
+    and (found.first - given.first).abs() <= leeway
+    and (found.last - given.last).abs() <= leeway
+    and (found.first - found.hysteresis - (given.first - given.hysteresis)).abs() <= leeway
+    and (found.last + found.hysteresis - (given.last + given.hysteresis)).abs() <= leeway
 }
 
 spec fn Spread.is_near(self, step: Int, tolerance: Int) -> Bool {

@@ -3,6 +3,7 @@
 import ./dial {
   Dial, Position, Sensor, Step, can_resolve, has_whole_cycles, is_clear_of_stops, stop_clearance,
 }
+import ./fit { bears_out }
 import ./motion { Glide, Limits, Motion }
 import ./motor { Coils, Motor, TickRate }
 import ./survey { Measurement, Pulse, Survey }
@@ -19,7 +20,8 @@ pub data Instrument {
 }
 
 // A needle is `index_not_found` if it searched for two turns, or a gauge from stop to stop, without
-// passing its sensor.
+// passing its sensor. So is a gauge that measured its sensor, and didn't find it where its dial
+// says.
 pub type Status = homing | homed | index_not_found
 
 type Direction = Int where -1 <= it <= 1
@@ -188,7 +190,7 @@ pub fn Needle.home_from(edit self, edit motion: Motion, phase: Int, step: Positi
   @home(edit motion, phase)
 }
 
-// Starts measuring the sensor, after which the needle homes.
+// Starts measuring the sensor, after which the needle homes, or a gauge may give up.
 pub fn Needle.measure(edit self, edit motion: Motion, phase: Int) {
   proved require @is_safe(motion) and @dial.sensor is not none
 
@@ -236,9 +238,16 @@ pub fn Needle.finish_homing(edit self, edit motion: Motion, phase: Int, is_senso
     // the count right either way.
     @run_to(edit motion, @search_start)
   } else if @survey is some(survey) and @dial.sensor is some(sensor) {
-    outcome = survey.outcome(@dial.travel, @motor.coils, sensor.first)
-    @home(edit motion, phase)
+    (outcome, is_dial_right) = survey.outcome(@dial.travel, @motor.coils, sensor)
+    @survey = none
     @measurement = outcome
+    if is_dial_right or @dial.travel is not :end_stops(_) {
+      @home(edit motion, phase)
+    } else {
+      // Homing believes the dial, so it could leave the count wrong, and drive the gauge into a
+      // stop.
+      @status = :index_not_found
+    }
   } else {
     @status = :index_not_found
   }
@@ -520,25 +529,25 @@ pub spec fn Needle.steps_on_sensor(self, motion: Motion) -> Int? {
 
 // Whether a needle has come to the end of one of homing's runs. A gauge that sought its low stop is
 // taken to be on it, which only homes one that has no sensor. Any other needle keeps its count,
-// and one that has finished measuring starts homing afresh.
+// and one that has finished measuring starts homing afresh, unless it gives up.
 pub spec fn Needle.has_ended_run(
   self,
   motion: Motion,
   before: Needle,
   motion_before: Motion,
 ) -> Bool {
-  has_measured = before.is_measuring() and not @is_measuring()
+  starts_afresh = before.is_measuring() and not @is_measuring() and @status == :homing
   before.status == :homing
     and motion_before.is_settled()
     and (@status == :homed) == (@dial.sensor is none)
-    and @is_seeking_stop == (has_measured and @dial.travel is :end_stops(_))
+    and @is_seeking_stop == (starts_afresh and @dial.travel is :end_stops(_))
     and @search_start == before.search_start
     and @slips_corrected == before.slips_corrected
     and if before.is_seeking_stop {
       @count(motion) == 0 and @sensor_on_at is none and @status != :index_not_found
     } else {
       @count(motion) == before.count(motion_before)
-        and if has_measured {
+        and if starts_afresh {
           @sensor_on_at is none
         } else {
           @has_sensed_as(motion, before, motion_before)
@@ -564,11 +573,11 @@ pub spec fn Needle.is_safe(self, motion: Motion) -> Bool {
 }
 
 // From its low stop until it's homed, a gauge only goes up, and only to 4 steps from its high stop.
-// One that's measuring goes between there and 4 steps from its low stop.
+// One that's measuring goes between there and 4 steps from its low stop, and may give up at either.
 spec fn Needle.sweeps_clear(self, motion: Motion) -> Bool {
   :end_stops(span) = @dial.travel else return true
   if @is_seeking_stop or @status == :homed { return true }
-  if @is_measuring() { return @target == 4 or @target == span - 4 }
+  if @is_measuring() or @status == :index_not_found { return @target == 4 or @target == span - 4 }
   @dial.sensor is not none and @target == span - 4 and motion.speed >= 0 and motion.slack >= 0
 }
 
@@ -602,26 +611,16 @@ pub spec fn Needle.has_measured_on(self, before: Needle, motion_before: Motion) 
   if not before.is_measuring() or not motion_before.is_settled() { return @measures_as(before) }
   if @measuring_left() >= before.measuring_left() { return false }
   if @is_measuring() { return true }
-  @measurement is not none
-    and match @dial.travel {
-      :end_stops(_) =>
-        @status == :index_not_found or (@status == :homing and @has_measured_dials_sensor())
-      :compass(_) => @status == :homing
-      :multi_turn(_) => @status == :homing and before.count(motion_before) == before.search_start
-    }
+  @measurement is not none and match @dial.travel {
+    :end_stops(_) =>
+      @status == :index_not_found or (@status == :homing and @has_measured_dials_sensor())
+    :compass(_) => @status == :homing
+    :multi_turn(_) => @status == :homing and before.count(motion_before) == before.search_start
+  }
 }
 
-// Whether the sensor that was measured switches where the dial's does, as nearly as their two
-// tolerances can say.
 pub spec fn Needle.has_measured_dials_sensor(self) -> Bool {
-  given = @dial.sensor else return false
-  some(:measured(found)) = @measurement else return false
-  leeway = given.tolerance + found.tolerance
-  found.tolerance <= given.tolerance
-    and (found.first - given.first).abs() <= leeway
-    and (found.last - given.last).abs() <= leeway
-    and (found.first - found.hysteresis - (given.first - given.hysteresis)).abs() <= leeway
-    and (found.last + found.hysteresis - (given.last + given.hysteresis)).abs() <= leeway
+  @dial.sensor is some(given) and @measurement is some(:measured(found)) and bears_out(found, given)
 }
 
 // Whether a needle is homed, or is measuring and has ended any run against its low stop.

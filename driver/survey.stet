@@ -3,7 +3,7 @@
 // A gauge crosses from one end to the other. A needle with no stops doesn't know where its sensor
 // is, so its first crossing is a whole turn that begins and ends with the sensor off. After that it
 // turns round half a turn to either side of what it found.
-import ./dial { Sensor, Step, Travel, stop_clearance }
+import ./dial { Sensor, Travel, stop_clearance }
 import ./fit { Edges, Evidence }
 import ./motor { Coils }
 
@@ -103,14 +103,16 @@ fn Survey.count_crossing(edit self, on: Int, off: Int) {
   if @crossings == crossings_needed { @stage = :ended }
 }
 
-// Call this once there are no more runs.
-pub fn Survey.outcome(self, travel: Travel, coils: Coils, dials_first: Step) -> Measurement {
+// Call this once there are no more runs. Returns the outcome, and whether every crossing found the
+// sensor just where the dial has it.
+pub fn Survey.outcome(self, travel: Travel, coils: Coils, given: Sensor) -> (Measurement, Bool) {
   if @crossings == crossings_needed and @up is some(up) and @down is some(down) {
-    sensor = Evidence { up, down, coils, travel, dials_first }.best_fit() else return :nothing_fits
-    return :measured(sensor)
+    evidence = Evidence { up, down, coils, travel, dials_first: given.first }
+    sensor = evidence.best_fit() else return (:nothing_fits, false)
+    return (:measured(sensor), evidence.agrees_with(given))
   }
 
-  :no_pulse
+  (:no_pulse, false)
 }
 
 // At least as many runs as there can still be.

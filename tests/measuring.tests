@@ -34,9 +34,8 @@ fn misdescribed_gauge() -> Cockpit {
 test "a gauge that can't home is measured, and then works with those numbers" {
   var cockpit = misdescribed_gauge()
   expect cockpit.measure() == :measured(real_sensor)
-  cockpit.finish_homing()
-  expect cockpit.panel.status(0) == :index_not_found
-  expect cockpit.position() == 941 and cockpit.paths[0].max() == 941
+  cockpit.expect_given_up(4)
+  expect cockpit.paths[0].max() == 941
   expect cockpit.panel.measurement(0) == :measured(real_sensor)
 
   cockpit.panel = Panel.new(second, [full_size.gauge(real_sensor)])

@@ -1,19 +1,26 @@
-// The checksum comes from the driver as it was before there were trims.
+// The checksum comes from the driver as it was before there were trims. The flight leaves out what
+// has been meant to change since, which is a gauge that slips while it's measuring.
 import random
-import ./cockpit { Cockpit, altimeter, compass, gauge }
+import ./cockpit { Cockpit, Mishap, altimeter, compass, gauge }
 
 test "a program that never trims gets the words that it always did" {
   var cockpit = Cockpit.new([gauge(), compass(), altimeter()], 17), rng = random.new(1)
   var checksum: u32 = 0
   for _ in 0..4000 {
-    cockpit.suffer(rng.below(3), match rng.below(200) {
+    needle = rng.below(3)
+    mishap: Mishap = match rng.below(200) {
       0 => :measure
       1 | 2 => :home
       3 | 4 => :home_from(rng.below(300))
       5..=9 => :knock(i8(rng.below(41) - 20))
       10..=99 => :show(rng.below(4))
       else => :show(rng.below(300) - 50)
-    })
+    }
+
+    may_be_measuring = cockpit.panel.status(0) == :homing and cockpit.panel.measurement(0) is none
+    if not (needle == 0 and may_be_measuring and mishap is :knock(_)) {
+      cockpit.suffer(needle, mishap)
+    }
 
     for _ in 0..rng.below(150) {
       cockpit.run(1)
@@ -21,5 +28,5 @@ test "a program that never trims gets the words that it always did" {
     }
   }
 
-  expect checksum == 2_130_327_191
+  expect checksum == 2_004_522_823
 }
