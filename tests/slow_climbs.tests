@@ -1,0 +1,57 @@
+// Slow needles on quick motors, and on slow timers.
+import needles { Instrument, Motor, Smoothing, TickRate }
+import ./cockpit { Cockpit }
+import ./full_size { loose_sensor, motor, second }
+
+const quick_motor = Motor { ..motor, max_speed: 5000, max_acceleration: 200_000 }
+
+fn altimeter_at_zero(fitted: Motor, smoothing: Smoothing, rate: TickRate) -> Cockpit {
+  dial = full_size.altimeter(loose_sensor(0, 17)).dial
+  var cockpit = Cockpit.new([Instrument { motor: fitted, dial, smoothing }], 300, rate: rate)
+  cockpit.go_to(0.0)
+  cockpit.paths[0].clear()
+  cockpit
+}
+
+// The shortest and longest times between the needle's steps, from some time on its path to the end.
+fn Cockpit.step_gaps(self, from: Duration) -> (Duration, Duration) {
+  path = @paths[0]
+  var gaps = List<Duration>(), last_step: Int? = none
+  for tick in from.ms() * @rate / 1000..path.size {
+    if path[tick] == path[tick - 1] { continue }
+    if last_step is some(last) { gaps.push(1s * (tick - last) / @rate) }
+    last_step = tick
+  }
+
+  (gaps.min() else panic("no steps"), gaps.max() else panic("no steps"))
+}
+
+test "a slow climb's steps are evenly spaced" {
+  (fitted, rate, steps_per_second, reading_ms, smoothing, shortest, longest) = each(
+    (quick_motor, second, 9, 500, 600ms, 90ms, 135ms),
+    (quick_motor, second, 9, 500, 5s, 90ms, 135ms),
+    (quick_motor, second, 9, 1000, 1.2s, 90ms, 135ms),
+    (quick_motor, second, 9, 80, 2s, 90ms, 135ms),
+    (quick_motor, second, 30, 500, 600ms, 30ms, 37ms),
+    (motor, 1000, 2, 1000, 5s, 450ms, 550ms),
+  )
+
+  var cockpit = altimeter_at_zero(fitted, smoothing, rate)
+  for ms in 0..40_000 by reading_ms {
+    cockpit.panel.show(0, F64(ms * steps_per_second) / 1080.0)
+    cockpit.run(reading_ms * rate / 1000)
+  }
+
+  gaps = cockpit.step_gaps(20s)
+  expect shortest <= gaps.0 and gaps.1 <= longest
+}
+
+test "an even climb isn't bought with a slower needle" {
+  (fitted, rate, ticks) = each((quick_motor, second, 2415), (motor, 1000, 1335))
+  var cockpit = altimeter_at_zero(fitted, 0s, rate)
+  cockpit.panel.show(0, 1000.0)
+  cockpit.run(ticks)
+  expect cockpit.position() == 1080
+  cockpit.settle()
+  expect cockpit.paths[0].max() == 1080 and cockpit.position() == 1080
+}
