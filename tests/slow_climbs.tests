@@ -1,6 +1,6 @@
 // Slow needles on quick motors, and on slow timers.
 import needles { Instrument, Motor, Smoothing, TickRate }
-import ./cockpit { Cockpit }
+import ./cockpit { Cockpit, altimeter }
 import ./full_size { loose_sensor, motor, second }
 
 const quick_motor = Motor { ..motor, max_speed: 5000, max_acceleration: 200_000 }
@@ -54,4 +54,54 @@ test "an even climb isn't bought with a slower needle" {
   expect cockpit.position() == 1080
   cockpit.settle()
   expect cockpit.paths[0].max() == 1080 and cockpit.position() == 1080
+}
+
+type Speed = Int where 200 <= it <= 1_000_000
+type Acceleration = Int where 1000 <= it <= 1_000_000_000
+type TicksPerMs = Int where 1 <= it <= 12
+type Steps = Int where 1 <= it <= 12
+type Interval = Int where 100 <= it <= 1000  // In milliseconds.
+type Multiple = Int where 1 <= it <= 3
+
+// Each reading is a whole step here, so there's no rounding to excuse an uneven needle.
+test "with any motor and timer, a needle's steps are as even as its readings" (
+  max_speed: Speed,
+  max_acceleration: Acceleration,
+  ticks_per_ms: TicksPerMs,
+  steps: Steps,
+  reading_ms: Interval,
+  multiple: Multiple,
+  is_upward: Bool,
+) {
+  interval = Duration.from_ms(reading_ms)
+  instrument = altimeter(Motor { ..motor, max_speed, max_acceleration })
+  start = if is_upward { 0 } else { 400 }
+  var cockpit = Cockpit.showing(
+    Instrument { ..instrument, smoothing: interval * multiple },
+    F64(start),
+    1000 * ticks_per_ms,
+  )
+
+  for readings in 1..=28 {
+    cockpit.panel.show(0, F64(start + readings * if is_upward { steps } else { -steps }))
+    cockpit.run(reading_ms * ticks_per_ms)
+  }
+
+  // A step can only fall on a tick, and the needle is still settling to its pace by under 1%.
+  (shortest, longest) = cockpit.step_gaps(interval * 24)
+  even = interval / steps
+  leeway = even / 100 + 1ms / ticks_per_ms
+  expect even - leeway <= shortest and longest <= even + leeway
+}
+
+test "a step a second is even on the quickest motor, at the highest tick rate" {
+  quickest = Motor { ..motor, max_speed: Int.max_value(), max_acceleration: Int.max_value() }
+  var cockpit = altimeter_at_zero(quickest, 2s, 1_000_000)
+  for steps in [2, 4, 6] {
+    cockpit.panel.show(0, F64(steps) / 1.08)
+    cockpit.run(2_000_000)
+  }
+
+  (shortest, longest) = cockpit.step_gaps(1s)
+  expect 990ms <= shortest and longest <= 1010ms
 }
