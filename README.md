@@ -153,7 +153,7 @@ To try all this on the rig, set `rig.needle(0).sensor` between any two ticks. Th
 | `status(needle)` | Is `:homing`, `:homed` or `:index_not_found`. |
 | `position(needle)`, `is_settled(needle)`, `slips_corrected(needle)` | Say how a needle is doing. |
 
-A needle glides between readings, and trails them by about its Instrument's `smoothing`, which is 100 ms unless you set it, plus the distance that it needs to brake. Make `smoothing` longer than the longest gap between your readings.
+A needle glides between readings, and trails them by about its Instrument's `smoothing`, which is 100 ms unless you set it, plus the distance that it needs to brake. Make `smoothing` longer than the longest gap between your readings. The glide is as even with a quick motor as with a slow one, at 1,000 ticks a second or more.
 
 Time is counted in ticks, so the limits hold if the words are latched evenly. After a late tick, don't send a burst to catch up. If readings arrive on another thread, queue them, and call `show` between ticks.
 
@@ -164,14 +164,14 @@ Time is counted in ticks, so the limits hold if the words are latched evenly. Af
 - **An altimeter doesn't count passes.** A jam of over half a turn, in flight, in a search or in measuring, still costs it whole turns until it's told its step. `home` alone doesn't help.
 - **One pass is believed, however large the slip.** A false pulse of the right length looks like a pass, so it can home a needle wrongly, or send one into a stop. A wider sensor makes that less likely. A needle that catches on its sensor and springs back can give that pulse as it homes, unless there's no tolerance, and the width plus the hysteresis is a whole number of coil cycles, or up to half a cycle more. Other widths are accepted too.
 - **A sensor near a stop slows its gauge,** to leave it room to brake after a slip. With a sensor 8 steps from a stop, the gauge above takes 6 s to sweep, and not 0.9.
-- **Readings are rounded to steps,** so a slow needle steps unevenly, and more smoothing evens it out. At 9 steps a second, with readings 5 to 80 ms apart, steps come 68 to 165 ms apart. A `smoothing` of 300 ms makes that 98 to 124.
+- **Readings are rounded to steps,** so a slow needle steps unevenly, and more smoothing evens it out. At 9 steps a second, with readings 5 to 80 ms apart, steps come about 65 to 165 ms apart. A `smoothing` of 300 ms makes that about 100 to 125.
 
 ## Wiring
 - **Motors.** Each has 4 outputs, one for each of its inputs, in the sequence that its `coils` names: `:full_step`, `:half_step`, or `:six_state` for X27-style gauge motors. Shift out the 32-bit `words` in order, highest bit first, and latch. Needle 0 gets the last 4 bits, so it's nearest, and any padding falls off the far end.
 - **Sensors.** Pass `tick` one byte for each word. Needle n's sensor is bit n % 8 of byte n / 8, and 1 means on.
 
 ## Speed
-Eight needles advance at once in a vector, and make one word. On one core of a recent Xeon, a tick of 48 moving needles takes 45 ns (85 ns without AVX-512), and a reading 26 ns. bench/main.stet runs an hour of that at 20,000 ticks a second, in under 4 seconds.
+Eight needles advance at once in a vector, and make one word. On one core of a shared Xeon, a tick of 48 moving needles takes 120 ns (220 ns without AVX-512), and a reading 90 ns. bench/main.stet runs an hour of that at 20,000 ticks a second, in under 10 seconds.
 
 ## What's proved
 These hold for a panel of any size, and for any readings, trims and sensor inputs. They say nothing about a call that panics.
@@ -203,9 +203,9 @@ The tests of real needles use the simulated rig, whose rotors have no inertia, a
 - That a real pass over a sensor gives the pulse that the driver looks for, and so that the real needle is right after a slip. With no hysteresis or tolerance, one jam on the sensor doesn't mislead it, though two can, until the next pass.
 - That over a whole flight, a needle whose sensor wanders within its numbers homes, rests exactly on its readings, and counts no slip unless it has slipped.
 - That measuring crosses the sensor three times each way from any start, keeps each crossing's longest pulse, and so gives the real sensor's numbers. That a real altimeter then keeps its turn, and a real gauge reads exactly or gives up, wherever its sensor is.
-- That a steady change is shown evenly to within a step either way, at 500 to 10,000 ticks a second, and how far the needle trails it.
+- That a steady change is shown evenly to within a step either way, at 500 to 10,000 ticks a second, and how far the needle trails it. That with any motor, at 1,000 ticks a second or more, evenly spaced readings of whole steps give steps that are even to within 1% and a tick.
 - That a needle goes as fast as its limits allow, where the tick rate is high enough to reach them. NOTES.md says how they're rounded.
-- That a trim moves a needle just as a new reading would, tick for tick, and moves where it waits for its first. That a program that never trims gets the words that it did before there were trims, unless a gauge slips while it's measuring.
+- That a trim moves a needle just as a new reading would, tick for tick, and moves where it waits for its first. That a program that never trims, and has no smoothing, gets the words that it did before there were trims, unless a gauge slips while it's measuring.
 - That each needle of a panel does just what it would do alone, even while it's homing or measuring.
 - That no settings, readings, trims or sensor inputs cause a panic.
 

@@ -24,7 +24,11 @@ pub fn settle(edit panel: Panel, needle: Int, reading: F64, trim: Int?, inputs: 
     invariant needle < panel.size()
       and panel.status(needle) == :homed
       and panel.slips_corrected(needle) == slips
-    decreases (panel.motion(needle).slack.abs(), Int(panel.motion(needle).speed).abs())
+    decreases (
+      panel.motion(needle).slack.abs(),
+      Int(panel.motion(needle).speed).abs(),
+      panel.motion(needle).owed,
+    )
 
     panel.tick(inputs[at])
     if panel.slips_corrected(needle) != slips { return }
@@ -59,6 +63,7 @@ pub fn measure(edit panel: Panel, needle: Int, inputs: [List<u8>]) {
       panel.measuring_left(needle),
       panel.motion(needle).slack.abs(),
       Int(panel.motion(needle).speed).abs(),
+      panel.motion(needle).owed,
     )
 
     panel.tick(inputs[at])

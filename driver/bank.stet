@@ -11,6 +11,8 @@ pub type Bank {
   step_size: [i32; lanes],
   top_speed: [i32; lanes],
   cruise: [i32; lanes],
+  shortfall: [i32; lanes],
+  owed: [i32; lanes],
   speed: [i32; lanes],
   slack: [Int; lanes],
   steps_left: [i32; lanes],
@@ -28,6 +30,8 @@ pub fn Bank.new() -> Bank {
     step_size: [1; lanes],
     top_speed: [1; lanes],
     cruise: [1; lanes],
+    shortfall: [0; lanes],
+    owed: [0; lanes],
     speed: [0; lanes],
     slack: [0; lanes],
     steps_left: [0; lanes],
@@ -52,6 +56,8 @@ pub inline fn Bank.motion(self, lane: Lane) -> Motion {
     step_size: @step_size[lane],
     top_speed: @top_speed[lane],
     cruise: @cruise[lane],
+    shortfall: @shortfall[lane],
+    owed: @owed[lane],
     speed: @speed[lane],
     slack: @slack[lane],
     steps_left: @steps_left[lane],
@@ -68,6 +74,8 @@ pub fn Bank.set_motion(edit self, lane: Lane, motion: Motion) {
   @step_size[lane] = motion.step_size
   @top_speed[lane] = motion.top_speed
   @cruise[lane] = motion.cruise
+  @shortfall[lane] = motion.shortfall
+  @owed[lane] = motion.owed
   @speed[lane] = motion.speed
   @slack[lane] = motion.slack
   @steps_left[lane] = motion.steps_left
@@ -89,6 +97,7 @@ inline fn Bank.advance(edit self) -> u32 {
 
     before = @motion(lane)
     after = before.next()
+    @owed[lane] = after.owed
     @speed[lane] = after.speed
     @slack[lane] = after.slack
     @steps_left[lane] = after.steps_left

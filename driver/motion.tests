@@ -34,7 +34,14 @@ test "a needle that has to turn around plans its glide from where it will stop" 
   // 50 ticks at a speed of 20, and then 200 units of braking.
   motion.move_target(sign * (13 - 1000))
   motion.glide(50)
-  expect motion.cruise == 20
+  expect motion.cruise == 20 and motion.shortfall == 0
+}
+
+test "a glide mixes two speeds to get one between them" {
+  var motion = Motion.at_rest(Limits { step_size: 3, top_speed: 3 })
+  motion.move_target(1)
+  motion.glide(9)
+  expect speeds_until_settled(motion) == [1, 0, 0, 1, 0, 0, 1, 0]
 }
 
 test "the largest limits and the longest move fit their lanes" (is_forward: Bool) {
@@ -47,7 +54,7 @@ test "the largest limits and the longest move fit their lanes" (is_forward: Bool
 }
 
 type Small = Int where 1 <= it <= 40
-data Change { target: i8, cruise: Small, ticks: u8 }
+data Change { target: i8, cruise: Small, shortfall: u8, ticks: u8 }
 
 test "it moves just as the plain version does" (top: Small, extra: u8, changes: List<Change>) {
   step_size = top + extra
@@ -56,6 +63,8 @@ test "it moves just as the plain version does" (top: Small, extra: u8, changes: 
   for change in changes {
     motion.move_target(change.target - plain.target)
     motion.cruise = i32(min(change.cruise, top))
+    motion.shortfall = i32(whole / 256 * Int(change.shortfall))
+    plain.shortfall = F64(change.shortfall) / 256.0
     plain.target = change.target
     plain.cruise = motion.cruise
     for _ in 0..change.ticks {

@@ -283,7 +283,7 @@ pub fn Needle.sensor_changed(edit self, edit motion: Motion, phase: Int, is_on: 
   position = @position(motion)
   if is_on {
     @sensor_on_at = position
-    @entry_direction = Int(motion.speed).sign()
+    @entry_direction = motion.direction()
     return
   }
 
@@ -422,7 +422,7 @@ pub spec fn Needle.heeds_sensor(
     return is_unchanged
       and @sensor_on_at is some(step)
       and step == count_before
-      and @entry_direction == Int(motion_before.speed).sign()
+      and @entry_direction == motion_before.direction()
   }
 
   actual = before.step_beyond(sensor, count_before, phase) else return is_unchanged
@@ -457,7 +457,7 @@ pub spec fn Needle.is_homed_only_by_a_pass(
       and if is_on == was_on {
         @sensor_on_at == before.sensor_on_at and @entry_direction == before.entry_direction
       } else {
-        is_on and on_at == count and @entry_direction == Int(motion_before.speed).sign()
+        is_on and on_at == count and @entry_direction == motion_before.direction()
       }
   }
 

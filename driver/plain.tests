@@ -3,7 +3,9 @@
 pub data PlainMotion {
   step_size: Int,
   cruise: Int,
-  target: Int = 0,  // In steps.
+  shortfall: F64 = 0.0,  // The fraction by which it should average less than `cruise`.
+  lost: F64 = 0.0,       // All of those so far.
+  target: Int = 0,       // In steps.
   step: Int = 0,
   position: Int = 0,  // In fine units.
   speed: Int = 0,
@@ -20,8 +22,11 @@ fn resting_place(position: Int, speed: Int) -> Int {
 pub fn PlainMotion.tick(edit self) {
   goal = @target * @step_size
   direction = if @speed != 0 { @speed.sign() } else { (goal - @position).sign() }
+  lost_before = @lost
+  if resting_place(@position, @speed - @speed.sign()) != goal { @lost += @shortfall }
+  limit = if @lost.floor() > lost_before.floor() { @cruise - 1 } else { @cruise }
   allowed = [@speed + direction, @speed].filter(speed => {
-    speed.abs() <= @cruise and (goal - resting_place(@position, speed)) * direction >= 0
+    speed.abs() <= limit and (goal - resting_place(@position, speed)) * direction >= 0
   })
 
   @speed = allowed.first() else (@speed - direction)

@@ -183,6 +183,20 @@ test "a needle that catches on its sensor's edge, and springs back, hasn't passe
   expect cockpit.position() == 18 and cockpit.panel.slips_corrected(0) == 0
 }
 
+// Such a needle stands still in most ticks, but it still has a way that it came in.
+test "a pulse that's against the way that a very slow needle was going is ignored" {
+  direction = each(1, -1)
+  var cockpit = Cockpit.showing(Instrument { ..gauge(), smoothing: 5s }, 130.0)
+  cockpit.panel.show(0, F64(130 + direction))
+  cockpit.run(each(1..20))
+  cockpit.rig.needle(0).forced_sensor = true
+  cockpit.run(2)  // The rig latches it, and then the panel reads it.
+  cockpit.go_to(F64(130 - 5 * direction))
+  cockpit.rig.needle(0).forced_sensor = none
+  cockpit.settle()
+  expect cockpit.position() == 130 - 5 * direction and cockpit.panel.slips_corrected(0) == 0
+}
+
 // The second gauge is the first one's twin, with no sensor.
 test "after a jam on or near its sensor, a needle is put right or left alone, and never misled" {
   fitted = Motor { ..fast_motor, coils: each(Coils.all) }

@@ -1,10 +1,13 @@
 // The checksum comes from the driver as it was before there were trims. The flight leaves out what
-// has been meant to change since, which is a gauge that slips while it's measuring.
+// has been meant to change since, which is smoothing, and a gauge that slips while it's measuring.
+import needles { Instrument }
 import random
 import ./cockpit { Cockpit, Mishap, altimeter, compass, gauge }
 
-test "a program that never trims gets the words that it always did" {
-  var cockpit = Cockpit.new([gauge(), compass(), altimeter()], 17), rng = random.new(1)
+test "a program that never trims or smooths gets the words that it always did" {
+  instruments =
+    [gauge(), compass(), altimeter()].map(plain => Instrument { ..plain, smoothing: 0s })
+  var cockpit = Cockpit.new(instruments, 17), rng = random.new(1)
   var checksum: u32 = 0
   for _ in 0..4000 {
     needle = rng.below(3)
@@ -28,5 +31,5 @@ test "a program that never trims gets the words that it always did" {
     }
   }
 
-  expect checksum == 2_004_522_823
+  expect checksum == 2_875_514_736
 }
