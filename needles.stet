@@ -238,6 +238,7 @@ pub fn Panel.show(edit self, needle: Int, reading: F64) fails NotFinite {
     @matches(old self, needle)
   }
 
+  claim @only_replans_for_a_new_step(old self, needle)
   claim if @status(needle) == :homed { @has_set_off(old self, needle) }
 
   var motion = @motion(needle)
@@ -266,6 +267,7 @@ pub fn Panel.set_trim(edit self, needle: Int, steps: Int) fails TrimTooLarge {
   claim @status(needle) == (old self).status(needle) and @keeps_searches_of(old self)
   claim @slips_corrected(needle) == (old self).slips_corrected(needle)
   claim every other in 0..@size() { other == needle or @matches(old self, other) }
+  claim @only_replans_for_a_new_step(old self, needle)
   claim if @status(needle) == :homed { @has_set_off(old self, needle) }
 
   limit = @needles[needle].dial.max_trim()
@@ -694,6 +696,13 @@ spec fn Panel.has_set_off(self, earlier: Panel, needle: Int) -> Bool {
         and (not earlier.is_settled(needle) or -turn < 2 * to_go <= turn)
       :end_stops(_) | :multi_turn(_) => @count(needle) == earlier.count(needle)
     }
+}
+
+// Whether a needle that was already bound for its reading's trimmed step has just the same count
+// and plan.
+spec fn Panel.only_replans_for_a_new_step(self, earlier: Panel, needle: Int) -> Bool {
+  not earlier.needles[needle].is_bound_for(@needles[needle].goal())
+    or (@motion(needle) == earlier.motion(needle) and @count(needle) == earlier.count(needle))
 }
 
 // Whether a needle has done right by what its sensor did since an earlier panel.

@@ -509,6 +509,9 @@ spec fn Needle.keeps_count(self, count: Int, before: Int) -> Bool {
   }
 }
 
+// Whether a needle is heading for a step. On a compass, a step has another number in every turn.
+pub spec fn Needle.is_bound_for(self, step: Int) -> Bool { @keeps_count(@target, step) }
+
 // Whether two needles have had as many slips, and have made as many steps since their sensors came
 // on.
 pub spec fn Needle.has_sensed_as(
