@@ -19,13 +19,14 @@ None.
 13. Measuring breaks no motor's limits, disturbs no other needle, counts no slip, costs an altimeter no turn, and always ends.
 14. Trimming a needle never changes its status, and never counts as a slip.
 15. Measuring never leaves a gauge homed by a sensor that it found to be somewhere else.
-16. A program that never trims gets the same words as it did before there were trims, except as rules 7 and 15 need.
+16. A reading or trim for the step that a needle is already bound for doesn't disturb it.
+17. A program that never trims gets the same words as it did before there were trims, except as rules 7, 15 and 16 need.
 
 ## Other rules
 - A reading beyond a dial's marks stays at the end of its scale. One between two steps goes to the nearer.
 - A reading that's given during homing is shown once the needle is homed. With none, an altimeter goes to step 0, and any other needle to its lowest mark, plus its trim.
 - A trim above 0 is toward higher steps, even on a scale that runs backward. If a span or a turn is odd, the largest trim is half of it, rounded down.
-- A new reading or trim that leaves a needle bound for the same step, as it may beside a gauge's stop, doesn't disturb it.
+- Steps that are whole turns apart are the same step on a compass, but not on an altimeter. Beside a gauge's stop, many readings and trims may be for the same step.
 - A move with smoothing takes its whole smoothing time, however short it is. With none, a needle goes as fast as its limits allow.
 - A compass's short way is measured from where it could stop, so a fast one may carry on around. Exactly half a turn is made toward higher steps.
 - A step falls on a tick, so the top speed is rounded down to one step in a whole number of ticks. A needle takes at least 256 ticks to reach that speed.

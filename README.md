@@ -181,7 +181,7 @@ They're about the words, and the *count*, which is the step where the driver tak
 - **Limits.** A needle's planned speed, and the change in that in a tick, stay within its motor's limits. The motor is always less than one step from that plan. After the first tick, its 4 bits in the words never change twice within 1 / `max_speed`.
 - **No lost steps.** Each tick's words hold every motor's coil pattern where Wiring says, and spare outputs are off. A pattern moves through its sequence by just the step that its needle made. A homed needle counts that step.
 - **End stops.** A homed needle stays homed until you home it again, measure it or tell it its step, and a homed gauge's count stays from 0 to `span`. A real stop may be up to half a coil cycle inside those, and no step toward a stop takes the count past there, even just after a slip is corrected.
-- **Arrival.** A homed needle whose reading holds still comes to rest on exactly the step that was chosen for it, plus its trim, and stays there. On a gauge, it stops 4 steps from a stop if that sum is any nearer. If its sensor shows a slip on the way, that starts again from the corrected count. Other needles' readings don't disturb it, and nor does the same reading again. How soon it arrives is only tested.
+- **Arrival.** A homed needle whose reading holds still comes to rest on exactly the step that was chosen for it, plus its trim, and stays there. On a gauge, it stops 4 steps from a stop if that sum is any nearer. If its sensor shows a slip on the way, that starts again from the corrected count. Other needles' readings don't disturb it, and nor does a reading or trim for the step that it's already bound for, even from the other side of a compass's north. How soon it arrives is only tested.
 - **Turns.** `show` aims a compass that has settled at most half a turn away, and a moving one at most half a turn and a step from where it could stop. It never changes an altimeter's count, so the needle has every turn still to make.
 - **Trims.** A trim is 0 at first, and only `set_trim` changes it. That fails just for over half a turn or span. If it fails, or the trim is the same, it changes nothing. It never changes a needle's status, slips, speed, coils, reading or measurement, or anything about another needle. It only changes a count by a compass's whole turns. A homed needle is aimed at its new step at once, by the rules under Turns.
 - **Slips.** When a homed needle's sensor comes on, stays on for the length of a pass, and goes off, the count is set to the step beyond the hysteresis, however wrong it was. Those steps mustn't be against the way that the needle came in. With a tolerance, it's set to the step within that which agrees with the coils, if there is one. On a dial with no stops that's give or take whole turns, and an altimeter's count changes by at most half a turn. No other sensor input changes a homed needle's count, or `slips_corrected`.

@@ -689,7 +689,9 @@ spec fn Panel.continues(self, other: Panel) -> Bool {
 // forgets whole turns. Any other needle keeps its count, and has all the steps from there to go.
 spec fn Panel.has_set_off(self, earlier: Panel, needle: Int) -> Bool {
   to_go = @motion(needle).steps_left
-  @needles[needle].dial.is_trimmed(@needles[needle].wanted, @trim(needle), @count(needle) + to_go)
+  goal = @needles[needle].goal()
+  @needles[needle].dial.is_trimmed(@needles[needle].wanted, @trim(needle), goal)
+    and @needles[needle].is_bound_for(goal)
     and match @needles[needle].dial.travel {
       :compass(turn) => (@count(needle) - earlier.count(needle)) % turn == 0
         and @needles[needle].is_aimed_the_short_way(@motion(needle))

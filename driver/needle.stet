@@ -141,7 +141,13 @@ pub fn Needle.set_trim(edit self, edit motion: Motion, trim: Step) {
 fn Needle.follow_goal(edit self, edit motion: Motion) {
   proved require @is_clear(motion)
 
-  if @status == :homed and @goal() != @target { @aim(edit motion) }
+  if @status != :homed { return }
+  is_new_step = match @dial.travel {
+    :compass(turn) => @target.floor_mod(turn) != @goal().floor_mod(turn)
+    :end_stops(_) | :multi_turn(_) => @target != @goal()
+  }
+
+  if is_new_step { @aim(edit motion) }
 }
 
 // Starts homing, and cancels any measuring. `phase` is how far the coils are into their cycle.
@@ -510,7 +516,10 @@ spec fn Needle.keeps_count(self, count: Int, before: Int) -> Bool {
 }
 
 // Whether a needle is heading for a step. On a compass, a step has another number in every turn.
-pub spec fn Needle.is_bound_for(self, step: Int) -> Bool { @keeps_count(@target, step) }
+pub spec fn Needle.is_bound_for(self, step: Int) -> Bool {
+  :compass(turn) = @dial.travel else return @target == step
+  @target.floor_mod(turn) == step.floor_mod(turn)
+}
 
 // Whether two needles have had as many slips, and have made as many steps since their sensors came
 // on.
@@ -566,7 +575,7 @@ pub spec fn Needle.is_homing_in_step(self, motion: Motion, phase: Int) -> Bool {
 // What always holds of a needle and its motion.
 pub spec fn Needle.is_safe(self, motion: Motion) -> Bool {
   @is_clear(motion)
-    and (@status != :homed or (@target == @goal() and @is_aimed_the_short_way(motion)))
+    and (@status != :homed or (@is_bound_for(@goal()) and @is_aimed_the_short_way(motion)))
     and (@status != :homing or 4 * motion.cruise <= motion.top_speed)
     and (@status != :index_not_found or (motion.is_settled() and motion.steps_left == 0))
     and (@status != :index_not_found
