@@ -122,10 +122,10 @@ A pulse is a pass if its length is within twice the tolerance of the width plus 
 
    | Outcome | What to do |
    |-|-|
-   | `:measured(sensor)` | Keep its four numbers. They fit all the pulses, with the least tolerance possible. |
+   | `:measured(sensor)` | Note its four numbers. They fit all the pulses, with the least tolerance possible. |
    | `:no_pulse` | In some crossing, the sensor didn't come on and go off. Check its wiring, that the needle moves, and that the sensor isn't right by a stop. |
    | `:nothing_fits` | It wanders too far for these coils, the needle slipped, or the table above would refuse the sensor. Steady it, move it, or change its width. |
-4. Six slow crossings may not show a sensor at its worst. Measure it a few times, warm and cold, and raise the tolerance to cover what you see, and any lag at top speed.
+4. **Give any real sensor a tolerance of at least 1,** even if it's measured as 0. Slow crossings can hide flicker, however often you measure, and with no tolerance a fast needle then counts false slips and rests on the wrong step. Measure it warm and cold too, and raise the tolerance further to cover any drift that you see, and any lag at top speed.
 5. Make the dial again with those numbers, and a new panel.
 
    ```stet
@@ -134,7 +134,7 @@ A pulse is a pass if its length is within twice the tolerance of the width plus 
    ```
 6. A gauge is now done. A compass or an altimeter has no stop to count from, so its result is shifted by whole coil cycles, to put `first` nearest your guess, or lower on a tie. That decides where step 0 points. So let it home and settle, and then fit its pointer, or trim it, to match the face.
 
-**Tolerance has a cost,** so give no more than you need. More false pulses fit: with a tolerance of 2, nine lengths do, and not one. And one jam on the sensor may mislead the needle, by whole coil cycles, until its next pass.
+**Tolerance has a cost,** so beyond 1, give no more than you need. More false pulses fit: with a tolerance of 2, nine lengths do, and not one. And one jam on the sensor may mislead the needle, by whole coil cycles, until its next pass.
 
 To try all this on the rig, set `rig.needle(0).sensor` between any two ticks. That real sensor has hysteresis, but switches on exact steps, so change it to make it wander. `rig.needle(0).alignment` is the real step at which a coil cycle starts. That's 0 for a dial with stops or a tolerance, and otherwise where the needle was mounted.
 

@@ -34,6 +34,19 @@ test "a gauge reads exactly, wherever in its tolerance its sensor switches" {
   expect cockpit.panel.slips_corrected(0) == 0 and cockpit.rig.needle(0).bumps == bumps
 }
 
+// Slow crossings nearly always meet such a sensor at its widest, and measure no tolerance.
+test "a tolerance of 1 covers flicker that measuring didn't show" {
+  dial_sensor = Sensor { first: 460, last: 481, hysteresis: 1, tolerance: 1 }
+  var cockpit = full_size.start(full_size.gauge(dial_sensor), 300)
+  cockpit.wander = Wander { sensor: loose_sensor(462, 479), ticks: 1, rng: random.new(each(1..=3)) }
+  for _ in 0..10 {
+    for (knots, step) in [(200.0, 930), (0.0, 10)] {
+      cockpit.go_to(knots)
+      expect cockpit.position() == step and cockpit.panel.slips_corrected(0) == 0
+    }
+  }
+}
+
 test "a pulse that's too short, too long or at odds with the coils is ignored" {
   var cockpit = full_size.start(full_size.gauge(loose_sensor(462, 479)), 300)
   cockpit.rig.needle(0).sensor = loose_sensor(464, 481)
