@@ -125,7 +125,9 @@ A pulse is a pass if its length is within twice the tolerance of the width plus 
    | `:measured(sensor)` | Note its four numbers. They fit all the pulses, with the least tolerance possible. |
    | `:no_pulse` | In some crossing, the sensor didn't come on and go off. Check its wiring, that the needle moves, and that the sensor isn't right by a stop. |
    | `:nothing_fits` | It wanders too far for these coils, the needle slipped, or the table above would refuse the sensor. Steady it, move it, or change its width. |
-4. **Give any real sensor a tolerance of at least 1,** even if it's measured as 0. Slow crossings can hide flicker, however often you measure, and with no tolerance a fast needle then counts false slips and rests on the wrong step. Measure it warm and cold too, and raise the tolerance further to cover any drift that you see, and any lag at top speed.
+4. **Give any real sensor a tolerance of at least 1,** even if it's measured as 0. Slow crossings can hide flicker, however often you measure, and with no tolerance a fast needle then counts false slips and rests on the wrong step. Measure it warm and cold too, and raise the tolerance further to cover any drift that you see.
+
+   A sensor that switches late has a limit. **The steps that the needle makes during the lag, plus the sensor's wander, must fit in the tolerance.** If the largest that your coils allow isn't enough, lower the motor's `max_speed`, or the needle will count false slips and rest on the wrong step. A lag of 3 ms is up to 5 steps at 1,500 steps a second, and `:six_state` allows 2. So that sensor needs a `max_speed` of about 650, or 330 if it also wanders by a step.
 5. Make the dial again with those numbers, and a new panel.
 
    ```stet
@@ -197,11 +199,12 @@ They're about the words, and the *count*, which is the step where the driver tak
 - `tick` always ends, and neither it, `show` nor `set_trim` allocates.
 
 ## What's only tested
-The tests of real needles use the simulated rig, whose rotors have no inertia, and whose sensors switch at once. Nothing has run on real motors.
+The tests of real needles use the simulated rig, whose rotors have no inertia, and whose sensors switch at once unless a test delays them. Nothing has run on real motors.
 - That the step that's chosen for a reading is the nearest one. It's compared with exact arithmetic.
 - That homing ends, and that it finds a sensor that works. Except for an altimeter that was told its step, that the count then matches the real needle, even for a gauge with a sensor that was held. That a gauge has slowed down before it meets its stop.
 - That a real pass over a sensor gives the pulse that the driver looks for, and so that the real needle is right after a slip. With no hysteresis or tolerance, one jam on the sensor doesn't mislead it, though two can, until the next pass.
 - That over a whole flight, a needle whose sensor wanders within its numbers homes, rests exactly on its readings, and counts no slip unless it has slipped.
+- That a gauge with a late sensor is still exact, if the steps of its lag and its wander fit in the tolerance.
 - That measuring crosses the sensor three times each way from any start, keeps each crossing's longest pulse, and so gives the real sensor's numbers. That a real altimeter then keeps its turn, and a real gauge reads exactly or gives up, wherever its sensor is.
 - That a steady change is shown evenly to within a step either way, at 500 to 10,000 ticks a second, and how far the needle trails it. That with any motor, at 1,000 ticks a second or more, evenly spaced readings of whole steps give steps that are even to within 1% and a tick.
 - That a needle goes as fast as its limits allow, where the tick rate is high enough to reach them. NOTES.md says how they're rounded.
