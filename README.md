@@ -194,7 +194,7 @@ They're about the words, and the *count*, which is the step where the driver tak
 - **Giving up.** A needle with `:index_not_found` keeps that status, and its motor stays still, until you home it, measure it or tell it its step.
 - **Telling an altimeter.** `home_from` starts it homing with that step as its count, and if it then gives up, it's back at that count. The call changes no needle's speed, coils or reading, and nothing about any other needle. It fails just for a gauge or a compass, and then changes nothing. If the step is less than half a turn from the truth, the needle doesn't slip and its sensor is as under Real sensors, then when it's homed, its count is its real step. That holds even if it's measured on the way. Any pull from the first tick's coils comes out of that half turn.
 - **Measuring.** `measure` fails just for the two reasons given, and then changes nothing. Otherwise it changes no needle's speed, coils, count or reading, and nothing about any other needle. Left to run, measuring ends with an outcome, whatever the sensor does. The needle is homing until then, and counts no slip. After a gauge's run down, no step toward a stop takes its count nearer than 4 steps to it. An altimeter ends at the count where it began, or where the homing that it interrupted began. `home` and `home_from` cancel it, with no outcome.
-- **After measuring.** A compass or an altimeter goes on homing. A gauge gives up, with its count 4 steps from a stop, unless the outcome is a sensor that switches where its dial's does, to within their two tolerances added together. The exact rule, that every pulse is within the dial's tolerance, is only tested from end to end, and so is that such a gauge does home.
+- **After measuring.** A compass or an altimeter goes on homing. A gauge gives up, with its count 4 steps from a stop, unless the outcome is a sensor that switches where its dial's does, to within their two tolerances added together. That it homes just when all six pulses are within the dial's tolerance is only tested.
 - **The fit.** Measuring records the lowest and highest steps at which the sensor came on and went off, going each way. The sensor that's worked out from those fits them all, is one that the instrument accepts, is shifted by coil cycles as under Index sensors, and has the least tolerance of any such sensor. One is found whenever there is one. Recording those steps, and passing the answer on to `measurement`, are only tested.
 - `tick` always ends, and neither it, `show` nor `set_trim` allocates.
 
@@ -208,7 +208,7 @@ The tests of real needles use the simulated rig, whose rotors have no inertia, a
 - That measuring crosses the sensor three times each way from any start, keeps each crossing's longest pulse, and so gives the real sensor's numbers. That a real altimeter then keeps its turn, and a real gauge reads exactly or gives up, wherever its sensor is.
 - That a steady change is shown evenly to within a step either way, at 500 to 10,000 ticks a second, and how far the needle trails it. That with any motor, at 1,000 ticks a second or more, evenly spaced readings of whole steps give steps that are even to within 1% and a tick.
 - That a needle goes as fast as its limits allow, where the tick rate is high enough to reach them. NOTES.md says how they're rounded.
-- That a trim moves a needle just as a new reading would, tick for tick, and moves where it waits for its first. That a program that never trims, and has no smoothing, gets the words that it did before there were trims, unless a gauge slips while it's measuring.
+- That a trim moves a needle just as a new reading would, tick for tick, and moves where it waits for its first. That a long flight with no trims or smoothing, in which no gauge slips while it's measuring, gets the words that it did before there were trims.
 - That each needle of a panel does just what it would do alone, even while it's homing or measuring.
 - That no settings, readings, trims or sensor inputs cause a panic.
 

@@ -60,6 +60,12 @@ pub fn Motion.is_settled(self) -> Bool { @speed == 0 and @slack == 0 }
 // Which way the needle is going: 1 for up, -1 for down, or 0 if it's at rest. One that's gliding at
 // a speed of under 1 stands still in some ticks, but it's on its way.
 pub fn Motion.direction(self) -> Int {
+  claim if @speed != 0 {
+    result == Int(@speed).sign()
+  } else {
+    result == 0 or result == @slack.sign()
+  }
+
   is_pausing = @speed == 0 and @cruise == 1 and @shortfall > 0
   if is_pausing { @slack.sign() } else { Int(@speed).sign() }
 }
