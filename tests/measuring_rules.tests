@@ -205,7 +205,8 @@ test "wherever its sensor is, a gauge that has measured it reads exactly or give
     real = Sensor { ..guess, first: guess.first + shift, last: guess.last + shift }
     var cockpit = fitted_with(real, design.instrument(guess), start)
     cockpit.panel.show(0, F64(reading))
-    expect cockpit.measure() == exactly(real)
+    is_too_near_stop = real.first - real.hysteresis < 8
+    expect cockpit.measure() == if is_too_near_stop { :nothing_fits } else { exactly(real) }
     cockpit.finish_homing()
     bumps = cockpit.rig.needle(0).bumps
     cockpit.run(1000)
