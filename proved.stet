@@ -246,6 +246,14 @@ pub fn find_turn(
           proof is_same_step(counted, last_sensed, index.place(last_sensed), index.turn)
           return real
         }
+
+        // A pulse that's under way began just now, or where it had already begun.
+        prove counted == before.count(needle)
+        prove if panel.steps_on_sensor(needle) is some(now) {
+          is_on
+            and (real - now == last_sensed
+              or (before.steps_on_sensor(needle) is not none and real - now == last_sensed - steps))
+        }
       }
     }
   }
