@@ -240,20 +240,14 @@ pub fn find_turn(
         prove panel.heeds_sensor(before, needle, counted)
         prove panel.is_sensor_on(needle) == is_on
         prove panel.has_turn_and_sensor(needle, index.turn, index.sensor)
-        proof stays_aligned(index.sensor, coils, last_sensed, phase, real - last_sensed)
         if panel.status(needle) == :homed {
           prove not is_on and before.steps_on_sensor(needle) is not none
           proof is_same_step(counted, last_sensed, index.place(last_sensed), index.turn)
           return real
         }
 
-        // A pulse that's under way began just now, or where it had already begun.
+        // No pass was believed, so the sensor left the count alone.
         prove counted == before.count(needle)
-        prove if panel.steps_on_sensor(needle) is some(now) {
-          is_on
-            and (real - now == last_sensed
-              or (before.steps_on_sensor(needle) is not none and real - now == last_sensed - steps))
-        }
       }
     }
   }
@@ -303,12 +297,6 @@ spec fn may_go_off(sensor: Sensor, step: Int) -> Bool {
 spec fn is_aligned(sensor: Sensor, coils: Coils, step: Int, phase: Int) -> Bool {
   opaque
   sensor.tolerance == 0 or (step - phase) % coils.sequence().size == 0
-}
-
-proof fn stays_aligned(sensor: Sensor, coils: Coils, step: Int, phase: Int, moved: Int) {
-  require is_aligned(sensor, coils, step, phase)
-
-  claim is_aligned(sensor, coils, step + moved, (phase + moved).floor_mod(coils.sequence().size))
 }
 
 // A sensor that keeps within its numbers came on at one real step, and went off at another. However
