@@ -1,5 +1,6 @@
 import needles { Dial, Instrument, Motor, NotFinite, Panel, Sensor, TimerTooFast }
 import ./cockpit { Cockpit, altimeter, compass, gauge, motor }
+import ./full_size { loose_sensor, second }
 
 fn compass_move(from: F64, to: F64) -> (Int, Int) {
   var cockpit = Cockpit.showing(compass(), from)
@@ -116,4 +117,54 @@ test "a sensor near a stop slows a needle no more than braking needs" {
 
   // It has 30 steps to brake in, which is enough at 300 steps a second.
   expect 299 <= cockpit.paths[0][2000] - cockpit.paths[0][1000] <= 301
+}
+
+test "a trim is toward higher steps, even on a scale that runs backward" {
+  dial = Dial.with_stops(945, [(0.0, 930), (200.0, 10)], loose_sensor(462, 479))
+  var cockpit = full_size.start(Instrument { motor: full_size.motor, dial }, 300)
+  for (trim, knots, step) in [(0, 50.0, 700), (5, 50.0, 705), (20, 0.0, 941)] {
+    cockpit.panel.set_trim(0, trim)
+    cockpit.go_to(knots)
+    expect cockpit.position() == step
+  }
+}
+
+// It turns at 120 degrees a second, so a smoothing of 2 s leaves it over half a turn behind.
+test "a compass that's turning steadily only goes backward if it trails by over half a turn" {
+  (smoothing, goes_backward) = each((1s, false), (2s, true))
+  instrument = Instrument { ..full_size.compass(loose_sensor(0, 17)), smoothing }
+  var cockpit = full_size.start(instrument, 300)
+  cockpit.go_to(0.0)
+  cockpit.paths[0].clear()
+  for readings in 1..=1500 {
+    cockpit.panel.show(0, 2.4 * F64(readings))
+    cockpit.run(second / 50)
+  }
+
+  cockpit.settle()
+  expect cockpit.paths[0].is_sorted() == not goes_backward
+  expect cockpit.panel.position(0) == 0 and cockpit.position().floor_mod(1080) == 0
+}
+
+// What a call's failure says, or none if it succeeds.
+fn refusal<E: Shown>(call: fn() fails E) -> Text? {
+  call() catch failure { return "{failure}" }
+  none
+}
+
+test "a refused reading, step, measuring or setting names what's at fault" {
+  first = full_size.gauge(loose_sensor(462, 479))
+  var panel = Panel.new(second, [first, first])
+  expect refusal(() => panel.show(1, F64.nan())) == "the reading for needle 1 isn't a finite number"
+  expect refusal(() => panel.home_from(1, 300))
+    == "needle 1 can't be told its step, as its dial isn't multi-turn"
+
+  panel = Panel.new(second, [first, full_size.gauge(none)])
+  expect refusal(() => panel.measure(1)) == "needle 1 has no index sensor to measure"
+
+  too_loose = full_size.gauge(Sensor { ..loose_sensor(462, 479), tolerance: 3 })
+  expect refusal(() => { _ = Panel.new(second, [first, too_loose]) })
+    == "needle 1's sensor needs a tolerance of under half a coil cycle"
+  expect refusal(() => { _ = Dial.with_stops(945, [(0.0, 10), (0.0, 50)]) })
+    == "mark 1 needs a finite reading, above the one before it"
 }

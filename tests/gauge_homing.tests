@@ -1,7 +1,7 @@
 // A gauge can't feel its stop, so only its sensor can show that it really moved.
 import needles { Coils, Dial, Instrument, Motor, Sensor }
 import ./cockpit { Cockpit, motor }
-import ./full_size { second }
+import ./full_size { loose_sensor, second }
 
 // A gauge that couldn't move for its first 2 seconds, and has just been freed.
 fn held_gauge(start: Int, knots: F64) -> Cockpit {
@@ -113,4 +113,19 @@ test "a gauge that jams on its way up is homed exactly or not at all, unless it 
       if cockpit.panel.position(0) is some(counted) { expect counted == cockpit.position() }
     }
   }
+}
+
+test "one tick's dropout in its only pass makes a gauge give up, and it can be homed again" {
+  var cockpit = full_size.start(full_size.gauge(loose_sensor(462, 479)), 300)
+  cockpit.panel.show(0, 70.0)
+  while cockpit.position() != 470 { cockpit.run(1) }
+  cockpit.rig.needle(0).forced_sensor = false
+  cockpit.run(1)
+  cockpit.rig.needle(0).forced_sensor = none
+  cockpit.finish_homing()
+  expect cockpit.panel.status(0) == :index_not_found and cockpit.position() == 941
+
+  cockpit.panel.home(0)
+  cockpit.settle()
+  expect cockpit.position() == 260
 }

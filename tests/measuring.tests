@@ -154,3 +154,14 @@ test "an altimeter keeps its turn and its latest reading, whether or not its sen
   cockpit.settle()
   expect cockpit.position() == 1080 and cockpit.panel.measurement(0) == :no_pulse
 }
+
+test "homing trusts a gauge's dial, even after measuring has found its sensor somewhere else" {
+  real = Sensor { first: 400, last: 405 }
+  var cockpit = measured_gauge(Sensor { first: 468, last: 473 }, real)
+  cockpit.expect_given_up(4)
+
+  cockpit.panel.home(0)
+  cockpit.settle()
+  expect cockpit.panel.status(0) == :homed and cockpit.panel.position(0) == 562
+  expect cockpit.position() == 494 and cockpit.panel.measurement(0) == :measured(real)
+}

@@ -105,3 +105,10 @@ test "a step a second is even on the quickest motor, at the highest tick rate" {
   (shortest, longest) = cockpit.step_gaps(1s)
   expect 990ms <= shortest and longest <= 1010ms
 }
+
+test "a short move takes its whole smoothing time, however quick the motor" {
+  var cockpit = altimeter_at_zero(each(motor, quick_motor), 2s, second)
+  cockpit.go_to(10.0)
+  expect cockpit.position() == 11 and cockpit.steps_made() == 11
+  expect cockpit.paths[0].find(11) is some(at) and 19_900 <= at + 1 <= 20_100
+}

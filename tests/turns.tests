@@ -1,7 +1,7 @@
 // No sensor can count an altimeter's turns, so its caller has to say which one it's on.
 import needles { NotMultiTurn, Panel }
 import ./cockpit { Cockpit, Mishap, altimeter, tick_rate }
-import ./full_size { second }
+import ./full_size { loose_sensor, second }
 
 test "an altimeter that's told its step before the first tick ends on the turn that it was told" {
   (told, rests_on) = each((5832, 5832), (5293, 5832), (6371, 5832), (6912, 4752))
@@ -107,4 +107,29 @@ test "whatever it has been through, an altimeter that's told about where it is e
   cockpit.settle()
   expect cockpit.position() == reading + trim and cockpit.panel.slips_corrected(0) == slips
   expect cockpit.rig.needle(0).rushed_steps == 0
+}
+
+test "an altimeter that's powered late can end a turn out, even if it was told its step" {
+  (held_for, rests_on) = each((second, 5832), (2 * second, 6912))
+  var cockpit = full_size.start(full_size.altimeter(loose_sensor(0, 17)), 5832)
+  cockpit.panel.home_from(0, 5832)
+  cockpit.panel.show(0, 5400.0)
+  cockpit.jam(held_for)
+  cockpit.settle()
+  expect cockpit.position() == rests_on
+  expect cockpit.panel.position(0) == 5832 and cockpit.panel.slips_corrected(0) == 0
+}
+
+test "an altimeter that's switched off while it homes has no position, and its old one is stale" {
+  instrument = full_size.altimeter(loose_sensor(0, 17))
+  var cockpit = full_size.start(instrument, 900)
+  cockpit.panel.home_from(0, 900)
+  cockpit.run(2 * second)
+  expect cockpit.panel.position(0) is none and cockpit.position() == 197
+
+  (told, rests_on) = each((900, 4752), (200, 5832))
+  cockpit.panel = Panel.new(second, [instrument])
+  cockpit.panel.home_from(0, told)
+  cockpit.go_to(5400.0)
+  expect cockpit.position() == rests_on
 }
