@@ -104,7 +104,7 @@ pub type Panel {
   claim @banks.size == @words.size == @last_sensors.size == (@needles.size + lanes - 1) / lanes
   claim every at, needle in @needles { needle.is_safe(@motion(at)) }
   claim every at, needle in @needles { needle.is_homing_in_step(@motion(at), @phase(at)) }
-  claim @is_any_homing or every needle in @needles { needle.status != :homing }
+  claim @is_any_homing or every needle in @needles { needle.status() != :homing }
 
   // Each lane has the limits and the coils of its own needle's motor, and a spare lane has none.
   claim every at, needle in @needles {
@@ -128,14 +128,16 @@ pub type Panel {
 
   // A needle that's homed stays homed, until it's told to home again or to measure.
   claim every method except [home, home_from, measure] {
-    every at, needle in old @needles { needle.status != :homed or @needles[at].status == :homed }
+    every at, needle in old @needles {
+      needle.status() != :homed or @needles[at].status() == :homed
+    }
   }
 
   // One that has given up stays still, and isn't homed, until then too.
   claim every method except [home, home_from, measure] {
     every at, needle in old @needles {
-      if needle.status == :index_not_found {
-        @needles[at].status == :index_not_found
+      if needle.status() == :index_not_found {
+        @needles[at].status() == :index_not_found
           and @motion(at) == (old self).motion(at)
           and @phase(at) == (old self).phase(at)
       }
@@ -144,7 +146,9 @@ pub type Panel {
 
   // Only a tick reads the sensors, so no other call can leave a needle newly homed.
   claim every pub method except [tick] {
-    every at, needle in old @needles { needle.status == :homed or @needles[at].status != :homed }
+    every at, needle in old @needles {
+      needle.status() == :homed or @needles[at].status() != :homed
+    }
   }
 
   // A measurement stays until the next is begun, and measuring that's canceled leaves none.
@@ -171,8 +175,8 @@ pub fn Panel.new(tick_rate: TickRate, instruments: [Instrument]) -> Panel
 
   claim if succeeds {
     every needle in result.needles {
-      needle.status == :homing
-        and needle.is_seeking_stop == (needle.dial.travel is :end_stops(_))
+      needle.status() == :homing
+        and needle.is_seeking_stop() == (needle.dial.travel is :end_stops(_))
         and needle.trim == 0
     }
   }
@@ -285,7 +289,7 @@ pub fn Panel.home(edit self, needle: Int) {
   claim @status(needle) == :homing and @last_sensors == old @last_sensors
   claim not @is_measuring(needle)
   claim @count(needle) == (old self).count(needle) and @steps_on_sensor(needle) is none
-  claim @needles[needle].is_seeking_stop == (@needles[needle].dial.travel is :end_stops(_))
+  claim @needles[needle].is_seeking_stop() == (@needles[needle].dial.travel is :end_stops(_))
   claim @search_start(needle)
     == if (old self).status(needle) == :homing {
       (old self).search_start(needle)
@@ -346,7 +350,7 @@ pub fn Panel.measure(edit self, needle: Int) fails NoSensor | TurnNotWholeCycles
     @is_measuring(needle)
       and @status(needle) == :homing
       and @measurement(needle) is none
-      and @needles[needle].is_seeking_stop == (@needles[needle].dial.travel is :end_stops(_))
+      and @needles[needle].is_seeking_stop() == (@needles[needle].dial.travel is :end_stops(_))
   }
 
   claim @search_start(needle)
@@ -408,10 +412,10 @@ pub fn Panel.tick(edit self, sensors: [u8]) {
   claim every at, needle in @needles {
     before = (old @needles)[at]
     needle.search_start == before.search_start
-      and if before.is_seeking_stop and not needle.is_seeking_stop {
+      and if before.is_seeking_stop() and not needle.is_seeking_stop() {
         (old self).motion(at).is_settled() and @count(at) == @step_since(old self, at)
       } else {
-        needle.status == :homed or @count(at) == (old self).count(at) + @step_since(old self, at)
+        needle.status() == :homed or @count(at) == (old self).count(at) + @step_since(old self, at)
       }
   }
 
@@ -432,7 +436,7 @@ pub fn Panel.tick(edit self, sensors: [u8]) {
   // A needle that's homing goes at a quarter of its top speed at most, or is braking to that.
   claim every at, needle in @needles {
     pace = Int(@motion(at).speed).abs()
-    needle.status != :homing
+    needle.status() != :homing
       or 4 * pace <= @motion(at).top_speed
       or pace < Int((old self).motion(at).speed).abs()
   }
@@ -450,7 +454,7 @@ pub fn Panel.tick(edit self, sensors: [u8]) {
   // A gauge that gives up is 4 steps from its high stop, or from either if it was measuring.
   claim every at, needle in @needles {
     if (old self).status(at) == :homing
-        and needle.status == :index_not_found
+        and needle.status() == :index_not_found
         and needle.dial.travel is :end_stops(span) {
       @count(at) == span - 4 or ((old self).is_measuring(at) and @count(at) == 4)
     }
@@ -492,7 +496,7 @@ pub fn Panel.tick(edit self, sensors: [u8]) {
   }
 
   prove every at, needle in @needles {
-    if (old @needles)[at].is_seeking_stop and not needle.is_seeking_stop {
+    if (old @needles)[at].is_seeking_stop() and not needle.is_seeking_stop() {
       (old self).motion(at).is_settled() and @count(at) == 0
     } else {
       @count(at) == sensed.count(at)
@@ -511,7 +515,7 @@ pub fn Panel.tick(edit self, sensors: [u8]) {
 pub fn Panel.status(self, needle: Int) -> Status {
   require 0 <= needle < @size()
 
-  @needles[needle].status
+  @needles[needle].status()
 }
 
 // The step that a needle is at, or none unless it's homed. A compass's is within its first turn.
@@ -610,7 +614,7 @@ fn Panel.sensors_changed(edit self, at: Size, byte: u8) {
 fn Panel.check_homing(edit self) {
   claim @continues(old self) and @has_readings_of(old self)
   claim every at, before in old @needles {
-    if before.is_seeking_stop and not @needles[at].is_seeking_stop {
+    if before.is_seeking_stop() and not @needles[at].is_seeking_stop() {
       (old self).motion(at).is_settled() and @count(at) == 0
     } else {
       @count(at) == (old self).count(at)
@@ -627,13 +631,13 @@ fn Panel.check_homing(edit self) {
 
   var is_any_homing = false
   for needle in 0..@size() {
-    if @needles[needle].status != :homing { continue }
+    if @needles[needle].status() != :homing { continue }
     is_any_homing = true
     var motion = @motion(needle)
     if not motion.is_settled() { continue }
     phase = @banks[needle / lanes].phase_of(needle % lanes)
     is_on = (@last_sensors[needle / lanes] & (u8(1) << (needle % lanes))) != 0
-    @needles[needle].finish_homing(edit motion, phase, is_on)
+    @needles[needle].end_run(edit motion, phase, is_on)
     @banks[needle / lanes].set_motion(needle % lanes, motion)
   }
 
@@ -714,7 +718,7 @@ internal spec fn Panel.heeds_sensor(self, earlier: Panel, needle: Int, count: In
   phase = earlier.phase(needle)
   was_on = earlier.is_sensor_on(needle)
   is_on = @is_sensor_on(needle)
-  if before.status == :homed {
+  if before.status() == :homed {
     @needles[needle].heeds_sensor(count, before, motion, phase, was_on, is_on)
   } else {
     @needles[needle].is_homed_only_by_a_pass(count, before, motion, phase, was_on, is_on)
@@ -733,8 +737,8 @@ spec fn Panel.matches(self, other: Panel, needle: Int) -> Bool {
 // Whether each needle that was homed in another panel has the same plan, or else had slipped.
 spec fn Panel.keeps_plans_of(self, other: Panel) -> Bool {
   every at, before in other.needles {
-    before.status != :homed
-      or (@needles[at].status == :homed
+    before.status() != :homed
+      or (@needles[at].status() == :homed
         and @needles[at].slips_corrected >= before.slips_corrected
         and (@needles[at].slips_corrected > before.slips_corrected
           or @motion(at) == other.motion(at)))
@@ -746,9 +750,9 @@ spec fn Panel.keeps_plans_of(self, other: Panel) -> Bool {
 spec fn Panel.keeps_searches_of(self, other: Panel) -> Bool {
   every at, before in other.needles {
     @needles[at].search_start == before.search_start
-      and @needles[at].is_seeking_stop == before.is_seeking_stop
+      and @needles[at].is_seeking_stop() == before.is_seeking_stop()
       and @needles[at].measures_as(before)
-      and (@needles[at].status == :homed
+      and (@needles[at].status() == :homed
         or (@count(at) == other.count(at) and @motion(at) == other.motion(at)))
       and if before.dial.travel is :multi_turn(turn) {
         2 * (@count(at) - other.count(at)).abs() <= turn

@@ -24,13 +24,24 @@ pub data Instrument {
 // says.
 pub type Status = homing | homed | index_not_found
 
+// What a needle is doing. Homing is a series of runs, each of which ends with the needle at rest,
+// and measuring is homing with more of them. A needle skips any that it has no use for.
+table Stage | status: Status {
+  run_up    | :homing  // A gauge runs against its low stop. Others only need one to measure.
+  searching | :homing  // It's looking for a pass over its sensor.
+  crossing  | :homing  // It's measuring, so it crosses its sensor, and records the pulses.
+  way_back  | :homing  // An altimeter is returning to where it began, after either of those.
+  homed     | :homed
+  given_up  | :index_not_found
+}
+
 type Direction = Int where -1 <= it <= 1
 
 pub type Needle {
   pub readonly motor: Motor,
   pub readonly dial: Dial,
   smoothing_ticks: Glide,
-  pub readonly status: Status = :homing,
+  stage: Stage = :searching,
   pub readonly slips_corrected: Int = 0,
 
   // The calibrated step of the latest reading, and the trim that's added to it.
@@ -43,9 +54,6 @@ pub type Needle {
   // Where the needle was when it began homing.
   pub readonly search_start: Int = 0,
 
-  // Whether a gauge is on its run against its low stop, which is how its homing begins.
-  pub readonly is_seeking_stop: Bool = false,
-
   // Where the needle was when its sensor came on, while that's still on.
   sensor_on_at: Int? = none,
 
@@ -57,9 +65,11 @@ pub type Needle {
   pub readonly measurement: Measurement? = none,
 }
   claim if @survey is not none {
-    @status == :homing and @dial.sensor is not none and @measurement is none
+    @dial.sensor is not none and @measurement is none and @stage is :run_up | :crossing | :way_back
+  } else {
+    @stage != :crossing and (@stage != :run_up or @dial.travel is :end_stops(_))
   }
-  claim if @is_seeking_stop { @status == :homing and @dial.travel is :end_stops(_) }
+
   claim can_use_tolerance(@motor.coils, @dial)
   claim every method { @has_settings_of(old self) }
   claim every method except [set_trim] { @trim == old @trim }
@@ -101,6 +111,8 @@ fn limits_on_dial(limits: Limits, dial: Dial) -> Limits {
   Limits { ..limits, top_speed: i32(min(Int(limits.top_speed), safe_speed)) }
 }
 
+pub fn Needle.status(self) -> Status { @stage.status }
+
 // The step that the motor has been sent to. On a compass it may be out by whole turns.
 pub fn Needle.position(self, motion: Motion) -> Int { @target - motion.steps_left }
 
@@ -113,7 +125,7 @@ pub fn Needle.show(edit self, edit motion: Motion, reading: F64) -> Bool {
   proved require @is_safe(motion)
 
   claim @is_safe(motion) and motion.continues(old motion)
-  claim result == reading.is_finite() and @status == old @status
+  claim result == reading.is_finite() and @status() == (old self).status()
   claim @has_sensed_as(motion, old self, old motion)
   claim if result { @dial.step_for(reading) == @wanted } else { @wanted == old @wanted }
   claim @keeps_count(@count(motion), (old self).count(old motion))
@@ -128,7 +140,7 @@ pub fn Needle.set_trim(edit self, edit motion: Motion, trim: Step) {
   proved require @is_safe(motion)
 
   claim @is_safe(motion) and motion.continues(old motion)
-  claim @trim == trim and @wanted == old @wanted and @status == old @status
+  claim @trim == trim and @wanted == old @wanted and @status() == (old self).status()
   claim @has_sensed_as(motion, old self, old motion)
   claim @keeps_count(@count(motion), (old self).count(old motion))
 
@@ -141,7 +153,7 @@ pub fn Needle.set_trim(edit self, edit motion: Motion, trim: Step) {
 fn Needle.follow_goal(edit self, edit motion: Motion) {
   proved require @is_clear(motion)
 
-  if @status != :homed { return }
+  if @status() != :homed { return }
   is_new_step = match @dial.travel {
     :compass(turn) => @target.floor_mod(turn) != @goal().floor_mod(turn)
     :end_stops(_) | :multi_turn(_) => @target != @goal()
@@ -157,7 +169,7 @@ pub fn Needle.home(edit self, edit motion: Motion, phase: Int) {
   claim @is_safe(motion) and motion.continues(old motion)
   claim @wanted == old @wanted and @is_homing_in_step(motion, phase)
 
-  if @status != :homing { @search_start = @position(motion) }
+  if @status() != :homing { @search_start = @position(motion) }
   to_stopping_point = motion.stopping_point()
   steps = match @dial.travel {
     // Wherever it starts, it stalls on the low stop. A stalled rotor's place depends on the last
@@ -177,8 +189,7 @@ pub fn Needle.home(edit self, edit motion: Motion, phase: Int) {
   motion.move_target(steps)
   motion.crawl()
   @target += steps
-  @status = :homing
-  @is_seeking_stop = @dial.travel is :end_stops(_)
+  @stage = if @dial.travel is :end_stops(_) { :run_up } else { :searching }
 
   // A pulse that has begun may come from the very fault that the needle is being homed for.
   @sensor_on_at = none
@@ -204,59 +215,117 @@ pub fn Needle.measure(edit self, edit motion: Motion, phase: Int) {
 
   @home(edit motion, phase)
   @measurement = none
-  if @is_seeking_stop {
-    @survey = Survey.from_low_stop()
+  if @dial.travel is :end_stops(_) {
+    @survey = Survey.new(is_upward: true)
   } else {
     // A rotor may start anywhere in its coil cycle, so it gets one cycle to fall into step. Like a
     // search, this goes toward step 0.
     is_upward = @position(motion) <= 0
     run_up = if is_upward { @motor.coils.cycle } else { -@motor.coils.cycle }
-    @survey = Survey.with_run_up(is_upward)
+    @stage = :run_up
+    @survey = Survey.new(is_upward)
     @run_to(edit motion, @target + motion.stopping_point() + run_up)
   }
 }
 
-// Call this when a needle that's homing has come to the end of its run.
-pub fn Needle.finish_homing(edit self, edit motion: Motion, phase: Int, is_sensor_on: Bool) {
-  proved require @is_safe(motion) and @status == :homing and motion.is_settled()
+// Call this when a needle that's homing has come to rest, to move it on to whatever comes next.
+pub fn Needle.end_run(edit self, edit motion: Motion, phase: Int, is_sensor_on: Bool) {
+  proved require @is_safe(motion) and @status() == :homing and motion.is_settled()
 
   claim @is_safe(motion) and motion.continues(old motion)
   claim @wanted == old @wanted and @has_ended_run(motion, old self, old motion)
   claim @has_measured_on(old self, old motion)
 
-  if @is_seeking_stop and @dial.travel is :end_stops(span) {
-    @is_seeking_stop = false
+  if is_sensor_on and @overrun() is some(step) {
+    @run_to(edit motion, step)
+    return
+  }
+
+  match @stage {
+    :run_up => @end_run_up(edit motion)
+    :crossing => @end_crossing(edit motion, phase)
+    :searching => @stop_looking(edit motion, phase)
+    :way_back => @conclude(edit motion, phase)
+    :homed | :given_up => never
+  }
+}
+
+// Where a run has to go on to, if measuring needs it to end off the sensor.
+fn Needle.overrun(edit self) -> Int? {
+  if @stage == :way_back { return none }
+  edit survey = @survey else return none
+  survey.overrun(@dial.travel, @target)
+}
+
+fn Needle.end_run_up(edit self, edit motion: Motion) {
+  proved require @is_safe(motion) and @stage == :run_up and motion.is_settled()
+
+  // A gauge is taken to be on its low stop now.
+  if @dial.travel is :end_stops(_) {
     @target = 0
     @sensor_on_at = none
-    if @dial.sensor is none {
-      @status = :homed
-      @aim(edit motion)
-    } else {
-      // If it was held, it never got to its stop. Only its sensor can say where it really is.
-      @target = span - stop_clearance
-      motion.move_target(@target)
-    }
-  } else if edit @survey is some(survey)
-      and survey.next_run(@dial.travel, @motor.coils, @target, phase, is_sensor_on) is some(step) {
-    @run_to(edit motion, step)
-  } else if @dial.travel is :multi_turn(_) and @target != @search_start {
+  }
+
+  if edit @survey is some(survey) {
+    @stage = :crossing
+    @run_to(edit motion, survey.begin_crossing(@dial.travel, @target))
+  } else if @dial.sensor is not none and @dial.travel is :end_stops(span) {
+    // If it was held, it never got to its stop. Only its sensor can say where it really is.
+    @stage = :searching
+    @run_to(edit motion, span - stop_clearance)
+  } else {
+    @stage = :homed
+    @aim(edit motion)
+  }
+}
+
+fn Needle.end_crossing(edit self, edit motion: Motion, phase: Int) {
+  proved require @is_safe(motion) and @stage == :crossing
+
+  edit survey = @survey else never
+  had_pulse = survey.record_crossing(@dial.travel, @motor.coils, @target, phase)
+  if had_pulse and not survey.is_complete() {
+    @run_to(edit motion, survey.begin_crossing(@dial.travel, @target))
+  } else {
+    @stop_looking(edit motion, phase)
+  }
+}
+
+// Call this after a search that found nothing, or the last crossing.
+fn Needle.stop_looking(edit self, edit motion: Motion, phase: Int) {
+  proved require @is_clear(motion) and @status() == :homing
+
+  if @dial.travel is :multi_turn(_) and @target != @search_start {
     // If its sensor is dead it has made those turns, and if it's stuck it hasn't. Going back makes
     // the count right either way.
+    @stage = :way_back
     @run_to(edit motion, @search_start)
-  } else if @survey is some(survey) and @dial.sensor is some(sensor) {
-    (outcome, is_dial_right) = survey.outcome(@dial.travel, @motor.coils, sensor)
-    @survey = none
-    @measurement = outcome
-    if is_dial_right or @dial.travel is not :end_stops(_) {
-      @home(edit motion, phase)
-    } else {
-      // Homing believes the dial, so it could leave the count wrong, and drive the gauge into a
-      // stop.
-      @status = :index_not_found
-    }
   } else {
-    @status = :index_not_found
+    @conclude(edit motion, phase)
   }
+}
+
+// With no runs left, a search has failed, or measuring has its outcome.
+fn Needle.conclude(edit self, edit motion: Motion, phase: Int) {
+  proved require @is_clear(motion) and @status() == :homing
+
+  if @survey is none { @stage = :given_up } else { @finish_measuring(edit motion, phase) }
+}
+
+fn Needle.finish_measuring(edit self, edit motion: Motion, phase: Int) {
+  proved require @is_clear(motion) and @survey is not none
+
+  (some(survey), some(given)) = (@survey, @dial.sensor) else never
+  outcome = survey.outcome(@dial.travel, @motor.coils, given)
+  if @dial.travel is not :end_stops(_) or survey.confirms(@dial.travel, @motor.coils, given) {
+    @home(edit motion, phase)
+  } else {
+    // Homing believes the dial, so it could leave the count wrong, and drive the gauge into a stop.
+    @survey = none
+    @stage = :given_up
+  }
+
+  @measurement = outcome
 }
 
 fn Needle.run_to(edit self, edit motion: Motion, step: Int) {
@@ -274,12 +343,15 @@ pub fn Needle.sensor_changed(edit self, edit motion: Motion, phase: Int, is_on: 
   claim @is_safe(motion) and motion.continues(old motion)
   claim @wanted == old @wanted and @slips_corrected >= old @slips_corrected
   claim @measures_as(old self)
-  claim if old @status == :index_not_found { @status == :index_not_found and motion == old motion }
-  claim if old @status == :homed {
-    @status == :homed and (@slips_corrected > old @slips_corrected or motion == old motion)
+  claim if (old self).status() == :index_not_found {
+    @status() == :index_not_found and motion == old motion
   }
 
-  claim if old @status == :homed {
+  claim if (old self).status() == :homed {
+    @status() == :homed and (@slips_corrected > old @slips_corrected or motion == old motion)
+  }
+
+  claim if (old self).status() == :homed {
     @heeds_sensor(@count(motion), old self, old motion, phase, not is_on, is_on)
   } else {
     @is_homed_only_by_a_pass(@count(motion), old self, old motion, phase, not is_on, is_on)
@@ -295,22 +367,29 @@ pub fn Needle.sensor_changed(edit self, edit motion: Motion, phase: Int, is_on: 
 
   on_at = @sensor_on_at.take() else return
   if edit @survey is some(survey) {
-    if not @is_seeking_stop { survey.add_pulse(Pulse { on: on_at, off: position }) }
+    if @stage == :crossing { survey.add_pulse(Pulse { on: on_at, off: position }) }
     return
   }
 
   actual = @step_after_pass(sensor, position - on_at, phase) else return
   error = @steps_between(position, actual)
-  match @status {
-    :homed if error != 0 => @slips_corrected += 1
-    :homing if not @is_seeking_stop => {}
-    :homed | :homing | :index_not_found => return
-  }
+  match @stage {
+    // This is the pass that homes a needle. Its count was only a guess, so it hasn't slipped.
+    :searching | :way_back => {
+      @target += error
+      @stage = :homed
+      @aim(edit motion)
+    }
 
-  // The motion is really heading for another step than was thought, so it has to be aimed again.
-  @target += error
-  @status = :homed
-  @aim(edit motion)
+    // The motion is really heading for another step than was thought, so it has to be aimed again.
+    :homed if error != 0 => {
+      @target += error
+      @slips_corrected += 1
+      @aim(edit motion)
+    }
+
+    :homed | :run_up | :crossing | :given_up => {}
+  }
 }
 
 // Where a needle must be if its sensor stayed on while it moved by some steps. Only a pass over the
@@ -338,7 +417,7 @@ fn Needle.step_after_pass(self, sensor: Sensor, steps: Int, phase: Int) -> Int? 
 
 // Points the motion at the goal.
 fn Needle.aim(edit self, edit motion: Motion) {
-  proved require @is_clear(motion) and @status == :homed
+  proved require @is_clear(motion) and @status() == :homed
 
   claim @is_safe(motion) and motion.continues(old motion)
   claim @wanted == old @wanted
@@ -457,7 +536,7 @@ pub spec fn Needle.is_homed_only_by_a_pass(
   sensor = @dial.sensor else return true
   if @slips_corrected != before.slips_corrected { return false }
   count_before = before.count(motion_before)
-  if @status != :homed {
+  if @status() != :homed {
     on_at = @sensor_on_at else return true
     return count == count_before
       and if is_on == was_on {
@@ -468,7 +547,7 @@ pub spec fn Needle.is_homed_only_by_a_pass(
   }
 
   actual = before.step_beyond(sensor, count_before, phase) else return false
-  was_on and not is_on and not before.is_seeking_stop and @is_same_place(count, actual)
+  was_on and not is_on and not before.is_seeking_stop() and @is_same_place(count, actual)
 }
 
 // The step beyond a sensor, if a pulse that ended at this count would be a pass over it.
@@ -548,15 +627,15 @@ pub spec fn Needle.has_ended_run(
   before: Needle,
   motion_before: Motion,
 ) -> Bool {
-  starts_afresh = before.is_measuring() and not @is_measuring() and @status == :homing
-  before.status == :homing
+  starts_afresh = before.is_measuring() and not @is_measuring() and @status() == :homing
+  before.status() == :homing
     and motion_before.is_settled()
-    and (@status == :homed) == (@dial.sensor is none)
-    and @is_seeking_stop == (starts_afresh and @dial.travel is :end_stops(_))
+    and (@status() == :homed) == (@dial.sensor is none)
+    and @is_seeking_stop() == (starts_afresh and @dial.travel is :end_stops(_))
     and @search_start == before.search_start
     and @slips_corrected == before.slips_corrected
-    and if before.is_seeking_stop {
-      @count(motion) == 0 and @sensor_on_at is none and @status != :index_not_found
+    and if before.is_seeking_stop() {
+      @count(motion) == 0 and @sensor_on_at is none and @status() != :index_not_found
     } else {
       @count(motion) == before.count(motion_before)
         and if starts_afresh {
@@ -567,20 +646,27 @@ pub spec fn Needle.has_ended_run(
     }
 }
 
+// Whether it's a gauge that's on its run against its low stop.
+pub spec fn Needle.is_seeking_stop(self) -> Bool {
+  @stage == :run_up and @dial.travel is :end_stops(_)
+}
+
 // A gauge's run against its stop will end with its coils at the start of their cycle.
 pub spec fn Needle.is_homing_in_step(self, motion: Motion, phase: Int) -> Bool {
-  not @is_seeking_stop or (phase + motion.steps_left) % @motor.coils.sequence().size == 0
+  not @is_seeking_stop() or (phase + motion.steps_left) % @motor.coils.sequence().size == 0
 }
 
 // What always holds of a needle and its motion.
 pub spec fn Needle.is_safe(self, motion: Motion) -> Bool {
   @is_clear(motion)
-    and (@status != :homed or (@is_bound_for(@goal()) and @is_aimed_the_short_way(motion)))
-    and (@status != :homing or 4 * motion.cruise <= motion.top_speed)
-    and (@status != :index_not_found or (motion.is_settled() and motion.steps_left == 0))
-    and (@status != :index_not_found
+    and (@status() != :homed or (@is_bound_for(@goal()) and @is_aimed_the_short_way(motion)))
+    and (@status() != :homing or 4 * motion.cruise <= motion.top_speed)
+    and (@status() != :index_not_found or (motion.is_settled() and motion.steps_left == 0))
+    and (@status() != :index_not_found
       or @dial.travel is not :multi_turn(_)
       or @target == @search_start)
+    and (@stage != :way_back or (@dial.travel is :multi_turn(_) and @target == @search_start))
+    and (@stage == :way_back or not (@survey is some(survey) and survey.is_complete()))
     and @sweeps_clear(motion)
 }
 
@@ -588,8 +674,8 @@ pub spec fn Needle.is_safe(self, motion: Motion) -> Bool {
 // One that's measuring goes between there and 4 steps from its low stop, and may give up at either.
 spec fn Needle.sweeps_clear(self, motion: Motion) -> Bool {
   :end_stops(span) = @dial.travel else return true
-  if @is_seeking_stop or @status == :homed { return true }
-  if @is_measuring() or @status == :index_not_found { return @target == 4 or @target == span - 4 }
+  if @is_seeking_stop() or @status() == :homed { return true }
+  if @is_measuring() or @status() == :index_not_found { return @target == 4 or @target == span - 4 }
   @dial.sensor is not none and @target == span - 4 and motion.speed >= 0 and motion.slack >= 0
 }
 
@@ -606,7 +692,8 @@ pub spec fn Needle.measuring_left(self) -> Int {
   claim result >= 0
 
   survey = @survey else return 0
-  2 * (survey.runs_left() + Int(@is_seeking_stop)) + Int(@target != @search_start) + 1
+  if @stage == :way_back { return 1 }
+  2 * Int(@stage == :run_up) + survey.runs_left() + 2
 }
 
 // Whether two needles are as far on with measuring.
@@ -625,9 +712,9 @@ pub spec fn Needle.has_measured_on(self, before: Needle, motion_before: Motion) 
   if @is_measuring() { return true }
   @measurement is not none and match @dial.travel {
     :end_stops(_) =>
-      @status == :index_not_found or (@status == :homing and @has_measured_dials_sensor())
-    :compass(_) => @status == :homing
-    :multi_turn(_) => @status == :homing and before.count(motion_before) == before.search_start
+      @status() == :index_not_found or (@status() == :homing and @has_measured_dials_sensor())
+    :compass(_) => @status() == :homing
+    :multi_turn(_) => @status() == :homing and before.count(motion_before) == before.search_start
   }
 }
 
@@ -637,7 +724,7 @@ pub spec fn Needle.has_measured_dials_sensor(self) -> Bool {
 
 // Whether a needle is homed, or is measuring and has ended any run against its low stop.
 pub spec fn Needle.is_kept_off_stops(self) -> Bool {
-  @status == :homed or (@is_measuring() and not @is_seeking_stop)
+  @status() == :homed or (@is_measuring() and not @is_seeking_stop())
 }
 
 // If such a needle has end stops, both where it is and where it could stop are between them.
@@ -673,7 +760,7 @@ spec fn can_brake_after_sensor(dial: Dial, step_size: Int, top_speed: Int) -> Bo
 pub spec fn Needle.moves_safely(self, motion: Motion, next: Motion) -> Bool {
   pace = Int(next.speed).abs()
   @is_safe(next)
-    and (@status != :homing or 4 * pace <= next.top_speed or pace < Int(motion.speed).abs())
+    and (@status() != :homing or 4 * pace <= next.top_speed or pace < Int(motion.speed).abs())
     and if @is_kept_off_stops() and @dial.travel is :end_stops(span) {
       (next.step_since(motion) >= 0 or @count(next) >= 4)
         and (next.step_since(motion) <= 0 or @count(next) <= span - 4)

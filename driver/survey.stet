@@ -13,7 +13,6 @@ pub type Measurement = measured(Sensor) | no_pulse | nothing_fits
 
 const crossings_needed = 6
 
-type Stage = run_up | crossing | ended
 type Crossings = Int where 0 <= it <= crossings_needed
 
 // The needle's count when its sensor came on, and when it went off.
@@ -23,7 +22,6 @@ fn Pulse.length(self) -> Int { (@off - @on).abs() }
 fn Pulse.middle(self) -> Int { (@on + @off) / 2 }
 
 pub type Survey {
-  stage: Stage,
   is_upward: Bool,
   crossings: Crossings = 0,   // How many have ended with a pulse.
   has_overrun: Bool = false,  // Whether this run has been lengthened, to get off the sensor.
@@ -32,53 +30,53 @@ pub type Survey {
   up: Edges? = none,
   down: Edges? = none,
 }
-  claim @stage == :ended or @crossings < crossings_needed
 
-// A gauge's run-up is its run against its low stop, which is left to its Needle.
-pub fn Survey.from_low_stop() -> Survey { Survey { stage: :crossing, is_upward: true } }
+// `is_upward` is the way that the first crossing goes.
+pub fn Survey.new(is_upward: Bool) -> Survey { Survey { is_upward } }
 
-pub fn Survey.with_run_up(is_upward: Bool) -> Survey { Survey { stage: :run_up, is_upward } }
+pub fn Survey.is_complete(self) -> Bool { @crossings == crossings_needed }
+
+// Call this when the run-up or a crossing ends with the sensor on. Returns where the run has to go
+// on to, if it's one that must end with the sensor off, and hasn't been lengthened already.
+pub fn Survey.overrun(edit self, travel: Travel, position: Int) -> Int? {
+  if @crossings > 0 or @has_overrun { return none }
+  :compass(turn) | :multi_turn(turn) = travel else return none
+
+  // Half a turn clears any sensor that a dial accepts, however its edges wander.
+  @has_overrun = true
+  position + @direction() * turn / 2
+}
+
+// Call this after the run-up, and after each crossing but the last. Returns where the next one
+// goes to.
+pub fn Survey.begin_crossing(edit self, travel: Travel, position: Int) -> Int {
+  claim if travel is :end_stops(span) { result == 4 or result == span - 4 }
+
+  @has_overrun = false
+  match travel {
+    :end_stops(span) => if @is_upward { span - stop_clearance } else { stop_clearance }
+    :compass(turn) | :multi_turn(turn) if @crossings == 0 => position + @direction() * turn
+    :compass(turn) | :multi_turn(turn) => @middle + @direction() * turn / 2
+  }
+}
 
 // Flicker and noise make short pulses, so only a crossing's longest is kept.
 pub fn Survey.add_pulse(edit self, pulse: Pulse) {
-  if @stage != :crossing { return }
   if @longest is some(longest) and longest.length() >= pulse.length() { return }
   @longest = pulse
 }
 
-// Call this when a run has ended. Returns where the next one goes to, or none if that was the last.
-pub fn Survey.next_run(
+// Records the pulse of the crossing that has just ended. Returns false if it had none.
+pub fn Survey.record_crossing(
   edit self,
   travel: Travel,
   coils: Coils,
   position: Int,
   phase: Int,
-  is_on: Bool,
-) -> Int? {
-  claim @runs_left() < (old self).runs_left() or (result is none and @runs_left() == 0)
-  claim if result is some(step) and travel is :end_stops(span) { step == 4 or step == span - 4 }
+) -> Bool {
+  proved require not @is_complete()
 
-  if @stage == :ended { return none }
-  direction = if @is_upward { 1 } else { -1 }
-  if travel is :compass(turn) | :multi_turn(turn) and @crossings == 0 {
-    // Half a turn clears any sensor that a dial accepts, however its edges wander.
-    if is_on and not @has_overrun {
-      @has_overrun = true
-      return position + direction * turn / 2
-    }
-
-    if @stage == :run_up {
-      @stage = :crossing
-      @has_overrun = false
-      return position + direction * turn
-    }
-  }
-
-  pulse = @longest.take() else {
-    @stage = :ended
-    return none
-  }
-
+  pulse = @longest.take() else return false
   if @crossings == 0 { @middle = pulse.middle() }
 
   // Step 0 is to start a coil cycle. An overrun can also have reached the sensor's next turn.
@@ -87,38 +85,38 @@ pub fn Survey.next_run(
     shift -= (pulse.middle() - @middle + turn / 2).floor_div(turn) * turn
   }
 
-  @count_crossing(pulse.on + shift, pulse.off + shift)
-  if @stage == :ended { return none }
-  @is_upward = not @is_upward
-  match travel {
-    :end_stops(span) => if @is_upward { span - stop_clearance } else { stop_clearance }
-    :compass(turn) | :multi_turn(turn) => @middle - direction * turn / 2
-  }
-}
-
-fn Survey.count_crossing(edit self, on: Int, off: Int) {
+  (on, off) = (pulse.on + shift, pulse.off + shift)
   edit seen = if @is_upward { @up } else { @down }
   if edit seen is some(edges) { edges.add(on, off) } else { seen = Edges.of(on, off) }
   @crossings += 1
-  if @crossings == crossings_needed { @stage = :ended }
+  @is_upward = not @is_upward
+  true
 }
 
-// Call this once there are no more runs. Returns the outcome, and whether every crossing found the
-// sensor just where the dial has it.
-pub fn Survey.outcome(self, travel: Travel, coils: Coils, given: Sensor) -> (Measurement, Bool) {
-  if @crossings == crossings_needed and @up is some(up) and @down is some(down) {
-    evidence = Evidence { up, down, coils, travel, dials_first: given.first }
-    sensor = evidence.best_fit() else return (:nothing_fits, false)
-    return (:measured(sensor), evidence.agrees_with(given))
-  }
-
-  (:no_pulse, false)
+// Call this once there are no more crossings. `given` is the dial's sensor.
+pub fn Survey.outcome(self, travel: Travel, coils: Coils, given: Sensor) -> Measurement {
+  evidence = @evidence(travel, coils, given) else return :no_pulse
+  if evidence.best_fit() is some(sensor) { :measured(sensor) } else { :nothing_fits }
 }
 
-// At least as many runs as there can still be.
+// Whether every crossing found a gauge's sensor just where its dial has it.
+pub fn Survey.confirms(self, travel: Travel, coils: Coils, given: Sensor) -> Bool {
+  @evidence(travel, coils, given) is some(evidence) and evidence.agrees_with(given)
+}
+
+// This is none unless every crossing had a pulse.
+fn Survey.evidence(self, travel: Travel, coils: Coils, given: Sensor) -> Evidence? {
+  if not @is_complete() { return none }
+  Evidence { up: try @up, down: try @down, coils, travel, dials_first: given.first }
+}
+
+fn Survey.direction(self) -> Int {
+  if @is_upward { 1 } else { -1 }
+}
+
+// At least as many runs as the crossings can still take, since each may be lengthened once.
 pub spec fn Survey.runs_left(self) -> Int {
   claim result >= 0
 
-  if @stage == :ended { return 0 }
-  crossings_needed - @crossings + 2 * Int(@stage == :run_up) + Int(not @has_overrun)
+  2 * (crossings_needed - @crossings) + Int(not @has_overrun)
 }
