@@ -2,6 +2,8 @@
 
 pub module
 
+part panel/chain
+
 import ./driver/bank { Bank, lanes }
 import ./driver/dial
 import ./driver/motion { Motion }
@@ -93,7 +95,7 @@ TrimTooLarge is Shown {
 pub type Panel {
   tick_rate: ProofOnly<TickRate>,
   needles: List<Needle>,
-  banks: List<Bank>,  // Needle n is lane n % 8 of bank n / 8.
+  chain: Chain,
   last_sensors: List<u8>,
   is_any_homing: Bool = true,
 
@@ -101,7 +103,10 @@ pub type Panel {
   // needle has 4 bits, and needle 0 has the lowest 4 of the last word.
   pub readonly words: List<u32>,
 }
-  claim @banks.size == @words.size == @last_sensors.size == (@needles.size + lanes - 1) / lanes
+  claim @chain.word_count()
+    == @words.size
+    == @last_sensors.size
+    == (@needles.size + lanes - 1) / lanes
   claim every at, needle in @needles { needle.is_safe(@motion(at)) }
   claim every at, needle in @needles { needle.is_homing_in_step(@motion(at), @phase(at)) }
   claim @is_any_homing or every needle in @needles { needle.status() != :homing }
@@ -111,13 +116,9 @@ pub type Panel {
     needle.motor.allows(@motion(at).step_size, @motion(at).top_speed, @tick_rate)
   }
 
-  claim every at, needle in @needles {
-    @banks[at / lanes].has_coils(at % lanes, needle.motor.coils)
-  }
+  claim every at, needle in @needles { @chain.has_coils(at, needle.motor.coils) }
 
-  claim every at in @needles.size..@banks.size * lanes {
-    @banks[at / lanes].is_unconnected(at % lanes)
-  }
+  claim every at in @needles.size..@chain.word_count() * lanes { @chain.is_unconnected(at) }
 
   claim every method { @has_settings_of(old self) }
 
@@ -189,8 +190,7 @@ pub fn Panel.new(tick_rate: TickRate, instruments: [Instrument]) -> Panel
     }
   }
 
-  bank_count = (instruments.size + lanes - 1) / lanes
-  var needles = List<Needle>(), banks = List.filled(bank_count, Bank.new())
+  var needles = List<Needle>(), chain = Chain.new(instruments.size)
   for at, instrument in instruments {
     coils = instrument.motor.coils
     if instrument.dial.sensor is some(sensor) and sensor.tolerance > 0 {
@@ -202,16 +202,16 @@ pub fn Panel.new(tick_rate: TickRate, instruments: [Instrument]) -> Panel
 
     (needle, motion) = Needle.start(instrument, tick_rate) else fail TimerTooFast { needle: at }
     needles.push(needle)
-    banks[at / lanes].connect(at % lanes, coils)
-    banks[at / lanes].set_motion(at % lanes, motion)
+    chain.connect(at, coils, motion)
   }
 
+  word_count = chain.word_count()
   Panel {
     tick_rate: proof_only(tick_rate),
     needles,
-    banks,
-    last_sensors: List.filled(bank_count, u8(0)),
-    words: List.filled(bank_count, u32(0)),
+    chain,
+    last_sensors: List.filled(word_count, u8(0)),
+    words: List.filled(word_count, u32(0)),
   }
 }
 
@@ -245,9 +245,9 @@ pub fn Panel.show(edit self, needle: Int, reading: F64) fails NotFinite {
   claim @only_replans_for_a_new_step(old self, needle)
   claim if @status(needle) == :homed { @has_set_off(old self, needle) }
 
-  var motion = @motion(needle)
-  if not @needles[needle].show(edit motion, reading) { fail NotFinite { needle } }
-  @banks[needle / lanes].set_motion(needle % lanes, motion)
+  @chain.steer(needle, (edit motion, _) => {
+    if not @needles[needle].show(edit motion, reading) { fail NotFinite { needle } }
+  })
 }
 
 // Sets the steps that are added to each of a needle's readings, in place of its last trim. A homed
@@ -276,9 +276,7 @@ pub fn Panel.set_trim(edit self, needle: Int, steps: Int) fails TrimTooLarge {
 
   limit = @needles[needle].dial.max_trim()
   if steps < -limit or steps > limit { fail TrimTooLarge { needle, limit } }
-  var motion = @motion(needle)
-  @needles[needle].set_trim(edit motion, steps)
-  @banks[needle / lanes].set_motion(needle % lanes, motion)
+  @chain.steer(needle, (edit motion, _) => @needles[needle].set_trim(edit motion, steps))
 }
 
 // Homes a needle again, and then returns it to its latest reading.
@@ -300,9 +298,7 @@ pub fn Panel.home(edit self, needle: Int) {
   claim every other in 0..@size() { other == needle or @matches(old self, other) }
 
   @is_any_homing = true
-  var motion = @motion(needle)
-  @needles[needle].home(edit motion, @banks[needle / lanes].phase_of(needle % lanes))
-  @banks[needle / lanes].set_motion(needle % lanes, motion)
+  @chain.steer(needle, (edit motion, phase) => @needles[needle].home(edit motion, phase))
 }
 
 // Tells an altimeter about which step it's really at now, counting all its turns. It homes from
@@ -327,9 +323,7 @@ pub fn Panel.home_from(edit self, needle: Int, step: Position) fails NotMultiTur
 
   if @needles[needle].dial.travel is not :multi_turn(_) { fail NotMultiTurn { needle } }
   @is_any_homing = true
-  var motion = @motion(needle)
-  @needles[needle].home_from(edit motion, @banks[needle / lanes].phase_of(needle % lanes), step)
-  @banks[needle / lanes].set_motion(needle % lanes, motion)
+  @chain.steer(needle, (edit motion, phase) => @needles[needle].home_from(edit motion, phase, step))
 }
 
 // Starts measuring a needle's index sensor, however wrongly its dial describes that. The needle is
@@ -368,9 +362,7 @@ pub fn Panel.measure(edit self, needle: Int) fails NoSensor | TurnNotWholeCycles
   }
 
   @is_any_homing = true
-  var motion = @motion(needle)
-  @needles[needle].measure(edit motion, @banks[needle / lanes].phase_of(needle % lanes))
-  @banks[needle / lanes].set_motion(needle % lanes, motion)
+  @chain.steer(needle, (edit motion, phase) => @needles[needle].measure(edit motion, phase))
 }
 
 // Advances every needle by one tick, and builds `words`. `sensors` has a byte for each word, in
@@ -507,7 +499,7 @@ pub fn Panel.tick(edit self, sensors: [u8]) {
     needle_module.stays_safe(needle, @motion(at))
   }
 
-  bank.advance_all(edit @banks, edit @words)
+  @chain.advance(edit @words)
   prove every at in 0..@size() { @motion(at) == planned.motion(at).next() }
   prove every at in 0..@size() { @count(at) == planned.count(at) + @step_since(old self, at) }
 }
@@ -576,9 +568,7 @@ pub fn Panel.measurement(self, needle: Int) -> Measurement? {
   @needles[needle].measurement
 }
 
-internal fn Panel.motion(self, needle: Size) -> Motion {
-  @banks[needle / lanes].motion(needle % lanes)
-}
+internal fn Panel.motion(self, needle: Size) -> Motion { @chain.motion(needle) }
 
 fn Panel.sensors_changed(edit self, at: Size, byte: u8) {
   claim @continues(old self) and @has_readings_of(old self) and @keeps_plans_of(old self)
@@ -602,12 +592,10 @@ fn Panel.sensors_changed(edit self, at: Size, byte: u8) {
       }
     }
 
-    bit = u8(1) << (needle % lanes)
-    if (changed & bit) == 0 { continue }
-    var motion = @motion(needle)
-    phase = @banks[needle / lanes].phase_of(needle % lanes)
-    @needles[needle].sensor_changed(edit motion, phase, (byte & bit) != 0)
-    @banks[needle / lanes].set_motion(needle % lanes, motion)
+    if not has_bit(changed, needle) { continue }
+    @chain.steer(needle, (edit motion, phase) => {
+      @needles[needle].sensor_changed(edit motion, phase, has_bit(byte, needle))
+    })
   }
 }
 
@@ -633,16 +621,19 @@ fn Panel.check_homing(edit self) {
   for needle in 0..@size() {
     if @needles[needle].status() != :homing { continue }
     is_any_homing = true
-    var motion = @motion(needle)
-    if not motion.is_settled() { continue }
-    phase = @banks[needle / lanes].phase_of(needle % lanes)
-    is_on = (@last_sensors[needle / lanes] & (u8(1) << (needle % lanes))) != 0
-    @needles[needle].end_run(edit motion, phase, is_on)
-    @banks[needle / lanes].set_motion(needle % lanes, motion)
+    if not @motion(needle).is_settled() { continue }
+    is_on = has_bit(@last_sensors[needle / lanes], needle)
+    @chain.steer(
+      needle,
+      (edit motion, phase) => @needles[needle].end_run(edit motion, phase, is_on),
+    )
   }
 
   @is_any_homing = is_any_homing
 }
+
+// Whether a needle's own bit is set, in a byte of sensors that it shares with seven others.
+fn has_bit(byte: u8, needle: Size) -> Bool { (byte & (u8(1) << (needle % lanes))) != 0 }
 
 // The claims are written in terms of the definitions below.
 
@@ -674,9 +665,7 @@ spec fn Panel.output(self, needle: Int) -> Int {
 
 internal spec fn Panel.count(self, needle: Int) -> Int { @needles[needle].count(@motion(needle)) }
 
-internal spec fn Panel.phase(self, needle: Int) -> Int {
-  @banks[needle / lanes].phase_of(needle % lanes)
-}
+internal spec fn Panel.phase(self, needle: Int) -> Int { @chain.phase(needle) }
 
 internal spec fn Panel.step_since(self, earlier: Panel, needle: Int) -> Int {
   @motion(needle).step_since(earlier.motion(needle))
