@@ -2,7 +2,7 @@
 
 pub module
 
-part panel/chain
+part panel/chain, panel/definitions, panel/errors, panel/ticking
 
 import ./driver/bank { Bank, lanes }
 import ./driver/dial
@@ -30,71 +30,10 @@ pub type Status = needle_module.Status
 
 pub type Measurement = survey.Measurement
 
-// The timer is so fast, and this needle's motor so slow to speed up, that its gain in one tick is
-// too small to count. max_acceleration has to be at least tick_rate * tick_rate / 2^30.
-pub data TimerTooFast { needle: Int }
-
-TimerTooFast is Shown {
-  fn text(self) -> Text {
-    "needle {@needle}'s max_acceleration is too low for this tick rate"
-  }
-}
-
-// A sensor's tolerance is half a coil cycle or more, so the coils couldn't say which step a pass
-// meant.
-pub data ToleranceTooLarge { needle: Int }
-
-ToleranceTooLarge is Shown {
-  fn text(self) -> Text {
-    "needle {@needle}'s sensor needs a tolerance of under half a coil cycle"
-  }
-}
-
-// A dial's turn isn't a whole number of coil cycles, so its sensor doesn't keep its place in them.
-pub data TurnNotWholeCycles { needle: Int }
-
-TurnNotWholeCycles is Shown {
-  fn text(self) -> Text {
-    "needle {@needle}'s turn must be whole coil cycles, to have a tolerance or be measured"
-  }
-}
-
-// A gauge that has no index sensor was told to measure it.
-pub data NoSensor { needle: Int }
-
-NoSensor is Shown {
-  fn text(self) -> Text { "needle {@needle} has no index sensor to measure" }
-}
-
-// A reading was NaN or an infinity.
-pub data NotFinite { needle: Int }
-
-NotFinite is Shown {
-  fn text(self) -> Text { "the reading for needle {@needle} isn't a finite number" }
-}
-
-// A gauge or a compass was told its step. Only a dial from `Dial.multi_turn` has turns to tell.
-pub data NotMultiTurn { needle: Int }
-
-NotMultiTurn is Shown {
-  fn text(self) -> Text {
-    "needle {@needle} can't be told its step, as its dial isn't multi-turn"
-  }
-}
-
-// A trim was more than `limit` steps either way, which is half of its dial's span or turn.
-pub data TrimTooLarge { needle: Int, limit: Int }
-
-TrimTooLarge is Shown {
-  fn text(self) -> Text {
-    "needle {@needle}'s trim must be within half its span or turn, which is {@limit} steps"
-  }
-}
-
 // All the needles on one chain of shift registers. They're numbered from 0, nearest first.
 pub type Panel {
-  tick_rate: ProofOnly<TickRate>,
-  needles: List<Needle>,
+  internal readonly tick_rate: ProofOnly<TickRate>,
+  internal readonly needles: List<Needle>,
   chain: Chain,
   last_sensors: List<u8>,
   is_any_homing: Bool = true,
@@ -228,18 +167,18 @@ pub fn Panel.show(edit self, needle: Int, reading: F64) fails NotFinite {
     @needles[needle].dial.step_for(reading) == @needles[needle].wanted
   }
 
-  claim @continues(old self) and @last_sensors == old @last_sensors
+  claim @has_speeds_and_coils_of(old self) and @last_sensors == old @last_sensors
   claim @needles[needle].has_sensed_as(
     @motion(needle),
     (old @needles)[needle],
     (old self).motion(needle),
   )
-  claim @status(needle) == (old self).status(needle) and @keeps_searches_of(old self)
-  claim every other in 0..@size() { other == needle or @matches(old self, other) }
+  claim @status(needle) == (old self).status(needle) and @has_homing_progress_of(old self)
+  claim every other in 0..@size() { other == needle or @is_untouched_since(old self, other) }
 
   // A reading that's refused, or is for the same step again, doesn't disturb its own needle either.
   claim if fails or @needles[needle].wanted == (old @needles)[needle].wanted {
-    @matches(old self, needle)
+    @is_untouched_since(old self, needle)
   }
 
   claim @only_replans_for_a_new_step(old self, needle)
@@ -262,15 +201,16 @@ pub fn Panel.set_trim(edit self, needle: Int, steps: Int) fails TrimTooLarge {
   claim if fails { identical(self, old self) }
   claim if steps == (old self).trim(needle) { identical(self, old self) }
 
-  claim @continues(old self) and @has_readings_of(old self) and @last_sensors == old @last_sensors
+  claim @has_speeds_and_coils_of(old self)
+    and @has_readings_of(old self)
+    and @last_sensors == old @last_sensors
   claim @needles[needle].has_sensed_as(
     @motion(needle),
     (old @needles)[needle],
     (old self).motion(needle),
   )
-  claim @status(needle) == (old self).status(needle) and @keeps_searches_of(old self)
-  claim @slips_corrected(needle) == (old self).slips_corrected(needle)
-  claim every other in 0..@size() { other == needle or @matches(old self, other) }
+  claim @status(needle) == (old self).status(needle) and @has_homing_progress_of(old self)
+  claim every other in 0..@size() { other == needle or @is_untouched_since(old self, other) }
   claim @only_replans_for_a_new_step(old self, needle)
   claim if @status(needle) == :homed { @has_set_off(old self, needle) }
 
@@ -283,7 +223,7 @@ pub fn Panel.set_trim(edit self, needle: Int, steps: Int) fails TrimTooLarge {
 pub fn Panel.home(edit self, needle: Int) {
   require 0 <= needle < @size()
 
-  claim @continues(old self) and @has_readings_of(old self)
+  claim @has_speeds_and_coils_of(old self) and @has_readings_of(old self)
   claim @status(needle) == :homing and @last_sensors == old @last_sensors
   claim not @is_measuring(needle)
   claim @count(needle) == (old self).count(needle) and @steps_on_sensor(needle) is none
@@ -295,7 +235,7 @@ pub fn Panel.home(edit self, needle: Int) {
       @count(needle)
     }
 
-  claim every other in 0..@size() { other == needle or @matches(old self, other) }
+  claim every other in 0..@size() { other == needle or @is_untouched_since(old self, other) }
 
   @is_any_homing = true
   @chain.steer(needle, (edit motion, phase) => @needles[needle].home(edit motion, phase))
@@ -309,7 +249,9 @@ pub fn Panel.home_from(edit self, needle: Int, step: Position) fails NotMultiTur
 
   claim fails == not @is_altimeter(needle)
   claim if fails { identical(self, old self) }
-  claim @continues(old self) and @has_readings_of(old self) and @last_sensors == old @last_sensors
+  claim @has_speeds_and_coils_of(old self)
+    and @has_readings_of(old self)
+    and @last_sensors == old @last_sensors
   claim @slips_corrected(needle) == (old self).slips_corrected(needle)
   claim if succeeds {
     @status(needle) == :homing
@@ -319,7 +261,7 @@ pub fn Panel.home_from(edit self, needle: Int, step: Position) fails NotMultiTur
       and not @is_measuring(needle)
   }
 
-  claim every other in 0..@size() { other == needle or @matches(old self, other) }
+  claim every other in 0..@size() { other == needle or @is_untouched_since(old self, other) }
 
   if @needles[needle].dial.travel is not :multi_turn(_) { fail NotMultiTurn { needle } }
   @is_any_homing = true
@@ -337,7 +279,9 @@ pub fn Panel.measure(edit self, needle: Int) fails NoSensor | TurnNotWholeCycles
     == (@needles[needle].dial.sensor is none
       or splits_a_cycle(@needles[needle].dial.travel, @needles[needle].motor.coils))
   claim if fails { identical(self, old self) }
-  claim @continues(old self) and @has_readings_of(old self) and @last_sensors == old @last_sensors
+  claim @has_speeds_and_coils_of(old self)
+    and @has_readings_of(old self)
+    and @last_sensors == old @last_sensors
   claim @count(needle) == (old self).count(needle)
   claim @slips_corrected(needle) == (old self).slips_corrected(needle)
   claim if succeeds {
@@ -354,7 +298,7 @@ pub fn Panel.measure(edit self, needle: Int) fails NoSensor | TurnNotWholeCycles
       @count(needle)
     }
 
-  claim every other in 0..@size() { other == needle or @matches(old self, other) }
+  claim every other in 0..@size() { other == needle or @is_untouched_since(old self, other) }
 
   if @needles[needle].dial.sensor is none { fail NoSensor { needle } }
   if not dial.has_whole_cycles(@needles[needle].dial.travel, @needles[needle].motor.coils) {
@@ -465,15 +409,17 @@ pub fn Panel.tick(edit self, sensors: [u8]) {
   }
 
   for at, byte in sensors {
-    invariant @continues(old self) and @has_readings_of(old self) and @keeps_plans_of(old self)
-    invariant @keeps_searches_of(old self)
+    invariant @has_speeds_and_coils_of(old self)
+      and @has_readings_of(old self)
+      and @only_replans_for_a_slip(old self)
+    invariant @has_homing_progress_of(old self)
     invariant @last_sensors[..at] == sensors[..at]
       and @last_sensors[at..] == (old @last_sensors)[at..]
     invariant every needle in 0..@size() {
       if needle < at * lanes {
         @heeds_sensor(old self, needle, @count(needle))
       } else {
-        @matches(old self, needle)
+        @is_untouched_since(old self, needle)
       }
     }
 
@@ -484,7 +430,7 @@ pub fn Panel.tick(edit self, sensors: [u8]) {
   if @is_any_homing { @check_homing() }
   spec planned = self
   prove every at in 0..@size() { @heeds_sensor(old self, at, @count(at)) } by {
-    cases @matches(sensed, at)
+    cases @is_untouched_since(sensed, at)
   }
 
   prove every at, needle in @needles {
@@ -566,244 +512,4 @@ pub fn Panel.measurement(self, needle: Int) -> Measurement? {
   require 0 <= needle < @size()
 
   @needles[needle].measurement
-}
-
-internal fn Panel.motion(self, needle: Size) -> Motion { @chain.motion(needle) }
-
-fn Panel.sensors_changed(edit self, at: Size, byte: u8) {
-  claim @continues(old self) and @has_readings_of(old self) and @keeps_plans_of(old self)
-  claim @keeps_searches_of(old self)
-  claim @last_sensors == (old @last_sensors).with_item_at(at, byte)
-  claim every needle in 0..@size() {
-    if needle / lanes == at {
-      @heeds_sensor(old self, needle, @count(needle))
-    } else {
-      @matches(old self, needle)
-    }
-  }
-
-  changed = byte ^ replace(edit @last_sensors[at], byte)
-  for needle in at * lanes..min((at + 1) * lanes, @size()) {
-    invariant every other in 0..@size() {
-      if at * lanes <= other < needle {
-        @heeds_sensor(old self, other, @count(other))
-      } else {
-        @matches(old self, other)
-      }
-    }
-
-    if not has_bit(changed, needle) { continue }
-    @chain.steer(needle, (edit motion, phase) => {
-      @needles[needle].sensor_changed(edit motion, phase, has_bit(byte, needle))
-    })
-  }
-}
-
-fn Panel.check_homing(edit self) {
-  claim @continues(old self) and @has_readings_of(old self)
-  claim every at, before in old @needles {
-    if before.is_seeking_stop() and not @needles[at].is_seeking_stop() {
-      (old self).motion(at).is_settled() and @count(at) == 0
-    } else {
-      @count(at) == (old self).count(at)
-    }
-  }
-
-  claim every at, before in old @needles {
-    @matches(old self, at) or @needles[at].has_ended_run(@motion(at), before, (old self).motion(at))
-  }
-
-  claim every at, before in old @needles {
-    @needles[at].has_measured_on(before, (old self).motion(at))
-  }
-
-  var is_any_homing = false
-  for needle in 0..@size() {
-    if @needles[needle].status() != :homing { continue }
-    is_any_homing = true
-    if not @motion(needle).is_settled() { continue }
-    is_on = has_bit(@last_sensors[needle / lanes], needle)
-    @chain.steer(
-      needle,
-      (edit motion, phase) => @needles[needle].end_run(edit motion, phase, is_on),
-    )
-  }
-
-  @is_any_homing = is_any_homing
-}
-
-// Whether a needle's own bit is set, in a byte of sensors that it shares with seven others.
-fn has_bit(byte: u8, needle: Size) -> Bool { (byte & (u8(1) << (needle % lanes))) != 0 }
-
-// The claims are written in terms of the definitions below.
-
-spec fn has_unusable_tolerance(instrument: Instrument) -> Bool {
-  sensor = instrument.dial.sensor else return false
-  coils = instrument.motor.coils
-  2 * sensor.tolerance >= coils.sequence().size
-    or (sensor.tolerance > 0 and splits_a_cycle(instrument.dial.travel, coils))
-}
-
-spec fn span_or_turn(travel: Travel) -> Int {
-  match travel {
-    :end_stops(span) => span
-    :compass(turn) | :multi_turn(turn) => turn
-  }
-}
-
-spec fn splits_a_cycle(travel: Travel, coils: Coils) -> Bool {
-  match travel {
-    :end_stops(_) => false
-    :compass(turn) | :multi_turn(turn) => turn % coils.sequence().size != 0
-  }
-}
-
-// The 4 bits that the chain of shift registers holds for a needle, once `words` is latched.
-spec fn Panel.output(self, needle: Int) -> Int {
-  bank.digit(@words[@words.size - 1 - needle / lanes], needle % lanes)
-}
-
-internal spec fn Panel.count(self, needle: Int) -> Int { @needles[needle].count(@motion(needle)) }
-
-internal spec fn Panel.phase(self, needle: Int) -> Int { @chain.phase(needle) }
-
-internal spec fn Panel.step_since(self, earlier: Panel, needle: Int) -> Int {
-  @motion(needle).step_since(earlier.motion(needle))
-}
-
-// Whether every needle still has the speed, the limits and the coils that it had in another panel.
-spec fn Panel.continues(self, other: Panel) -> Bool {
-  @needles.size == other.needles.size and @words == other.words and every at in 0..@needles.size {
-    @motion(at).continues(other.motion(at)) and @phase(at) == other.phase(at)
-  }
-}
-
-// Whether a needle is bound for its reading's trimmed step. A compass goes the short way, and only
-// forgets whole turns. Any other needle keeps its count, and has all the steps from there to go.
-spec fn Panel.has_set_off(self, earlier: Panel, needle: Int) -> Bool {
-  to_go = @motion(needle).steps_left
-  goal = @needles[needle].goal()
-  @needles[needle].dial.is_trimmed(@needles[needle].wanted, @trim(needle), goal)
-    and @needles[needle].is_bound_for(goal)
-    and match @needles[needle].dial.travel {
-      :compass(turn) => (@count(needle) - earlier.count(needle)) % turn == 0
-        and @needles[needle].is_aimed_the_short_way(@motion(needle))
-        and (not earlier.is_settled(needle) or -turn < 2 * to_go <= turn)
-      :end_stops(_) | :multi_turn(_) => @count(needle) == earlier.count(needle)
-    }
-}
-
-// Whether a needle that was already bound for its reading's trimmed step has just the same count
-// and plan.
-spec fn Panel.only_replans_for_a_new_step(self, earlier: Panel, needle: Int) -> Bool {
-  not earlier.needles[needle].is_bound_for(@needles[needle].goal())
-    or (@motion(needle) == earlier.motion(needle) and @count(needle) == earlier.count(needle))
-}
-
-// Whether a needle has done right by what its sensor did since an earlier panel.
-internal spec fn Panel.heeds_sensor(self, earlier: Panel, needle: Int, count: Int) -> Bool {
-  before = earlier.needles[needle]
-  motion = earlier.motion(needle)
-  phase = earlier.phase(needle)
-  was_on = earlier.is_sensor_on(needle)
-  is_on = @is_sensor_on(needle)
-  if before.status() == :homed {
-    @needles[needle].heeds_sensor(count, before, motion, phase, was_on, is_on)
-  } else {
-    @needles[needle].is_homed_only_by_a_pass(count, before, motion, phase, was_on, is_on)
-  }
-}
-
-internal spec fn Panel.is_sensor_on(self, needle: Int) -> Bool {
-  ((@last_sensors[needle / 8] >> (needle % 8)) & 1) == 1
-}
-
-// Whether a needle is just as it was in another panel.
-spec fn Panel.matches(self, other: Panel, needle: Int) -> Bool {
-  identical(@needles[needle], other.needles[needle]) and @motion(needle) == other.motion(needle)
-}
-
-// Whether each needle that was homed in another panel has the same plan, or else had slipped.
-spec fn Panel.keeps_plans_of(self, other: Panel) -> Bool {
-  every at, before in other.needles {
-    before.status() != :homed
-      or (@needles[at].status() == :homed
-        and @needles[at].slips_corrected >= before.slips_corrected
-        and (@needles[at].slips_corrected > before.slips_corrected
-          or @motion(at) == other.motion(at)))
-  }
-}
-
-// Whether each needle still knows where its search began and what it seeks, and has the same count
-// and plan unless it's homed. Even then, an altimeter's count is within half a turn.
-spec fn Panel.keeps_searches_of(self, other: Panel) -> Bool {
-  every at, before in other.needles {
-    @needles[at].search_start == before.search_start
-      and @needles[at].is_seeking_stop() == before.is_seeking_stop()
-      and @needles[at].measures_as(before)
-      and (@needles[at].status() == :homed
-        or (@count(at) == other.count(at) and @motion(at) == other.motion(at)))
-      and if before.dial.travel is :multi_turn(turn) {
-        2 * (@count(at) - other.count(at)).abs() <= turn
-      } else {
-        true
-      }
-  }
-}
-
-internal spec fn Panel.search_start(self, needle: Int) -> Int { @needles[needle].search_start }
-
-// Whether a step is the calibrated one for a reading, with the needle's trim. A compass's is within
-// its first turn.
-internal spec fn Panel.is_step_for(self, needle: Int, reading: F64, step: Int) -> Bool {
-  face = @needles[needle].dial
-  calibrated = face.step_for(reading) else return false
-  if face.travel is :compass(turn) {
-    step == (calibrated + @trim(needle)).floor_mod(turn)
-  } else {
-    face.is_trimmed(calibrated, @trim(needle), step)
-  }
-}
-
-internal spec fn Panel.drives(self, needle: Int, fitted: Motor, tick_rate: TickRate) -> Bool {
-  @needles[needle].motor == fitted and @tick_rate == tick_rate
-}
-
-internal spec fn Panel.coils(self, needle: Int) -> Coils { @needles[needle].motor.coils }
-
-internal spec fn Panel.is_measuring(self, needle: Int) -> Bool { @needles[needle].is_measuring() }
-
-// Whether a needle that has just been measured is homing, or else is a gauge that has given up. A
-// gauge is only homing if it found its sensor where its dial says.
-internal spec fn Panel.heeds_measurement(self, needle: Int) -> Bool {
-  if @needles[needle].dial.travel is not :end_stops(_) { return @status(needle) == :homing }
-  @status(needle) == :index_not_found
-    or (@status(needle) == :homing and @needles[needle].has_measured_dials_sensor())
-}
-
-internal spec fn Panel.measuring_left(self, needle: Int) -> Int {
-  @needles[needle].measuring_left()
-}
-
-internal spec fn Panel.is_altimeter(self, needle: Int) -> Bool {
-  @needles[needle].dial.travel is :multi_turn(_)
-}
-
-internal spec fn Panel.has_turn_and_sensor(self, needle: Int, turn: Step, sensor: Sensor) -> Bool {
-  @needles[needle].dial.travel == :multi_turn(turn) and @needles[needle].dial.sensor == sensor
-}
-
-internal spec fn Panel.steps_on_sensor(self, needle: Int) -> Int? {
-  @needles[needle].steps_on_sensor(@motion(needle))
-}
-
-spec fn Panel.has_settings_of(self, other: Panel) -> Bool {
-  @tick_rate == other.tick_rate
-    and @needles.size == other.needles.size
-    and every at, needle in @needles { needle.has_settings_of(other.needles[at]) }
-}
-
-spec fn Panel.has_readings_of(self, other: Panel) -> Bool {
-  @needles.size == other.needles.size
-    and every at, needle in @needles { needle.wanted == other.needles[at].wanted }
 }

@@ -1,6 +1,6 @@
 // Rules that span several ticks. No program calls these functions: they're here to be proved.
 import ./driver/needle as needle_module { step_meant }
-import ./needles { Coils, Instrument, Panel, Position, Sensor, Step, TickRate }
+import ./needles { Coils, Instrument, Motor, Panel, Position, Sensor, Step, TickRate }
 
 // A homed needle that's given a reading comes to rest in the end, on exactly its trimmed step,
 // unless its sensor shows a slip first. It may be given a new trim just after the reading. The
@@ -12,7 +12,7 @@ pub fn settle(edit panel: Panel, needle: Int, reading: F64, trim: Int?, inputs: 
   claim if succeeds and panel.slips_corrected(needle) == (old panel).slips_corrected(needle) {
     panel.is_settled(needle)
       and panel.position(needle) is some(step)
-      and panel.is_step_for(needle, reading, step)
+      and is_step_for(panel, needle, reading, step)
       and panel.trim(needle) == (trim else (old panel).trim(needle))
   }
 
@@ -43,7 +43,7 @@ pub fn measure(edit panel: Panel, needle: Int, inputs: [List<u8>]) {
 
   claim terminates
   claim if succeeds {
-    panel.measurement(needle) is not none and panel.heeds_measurement(needle)
+    panel.measurement(needle) is not none and heeds_measurement(panel, needle)
   }
 
   claim panel.slips_corrected(needle) == (old panel).slips_corrected(needle)
@@ -56,11 +56,11 @@ pub fn measure(edit panel: Panel, needle: Int, inputs: [List<u8>]) {
     invariant if panel.measurement(needle) is none {
       panel.is_measuring(needle) and panel.status(needle) == :homing
     } else {
-      panel.heeds_measurement(needle)
+      heeds_measurement(panel, needle)
     }
 
     decreases (
-      panel.measuring_left(needle),
+      panel.needles[needle].measuring_left(),
       panel.motion(needle).slack.abs(),
       Int(panel.motion(needle).speed).abs(),
       panel.motion(needle).owed,
@@ -95,7 +95,7 @@ pub fn keeps_steps_apart(
   var panel = Panel.new(tick_rate, instruments)
   var latched: u32? = none, ticks_since_step: Size? = none
   for call in calls {
-    invariant panel.size() == instruments.size and panel.drives(needle, motor, tick_rate)
+    invariant panel.size() == instruments.size and drives(panel, needle, motor, tick_rate)
     invariant if latched is some(inputs) { inputs == motor.coils.sequence()[panel.phase(needle)] }
     invariant if ticks_since_step is some(ticks) {
       Int(panel.motion(needle).offset).abs() < (ticks + 1) * panel.motion(needle).top_speed
@@ -192,21 +192,26 @@ pub fn find_turn(
   calls: [Call],
 ) -> Int? {
   require 0 <= needle < panel.size() and 2 * (told - start).abs() < index.turn
-  proved require panel.has_turn_and_sensor(needle, index.turn, index.sensor)
-  proved require is_aligned(index.sensor, panel.coils(needle), start, panel.phase(needle))
+  proved require has_turn_and_sensor(panel, needle, index.turn, index.sensor)
+  proved require is_aligned(
+    index.sensor,
+    panel.needles[needle].motor.coils,
+    start,
+    panel.phase(needle),
+  )
 
   claim if succeeds and result is some(real) { panel.position(needle) == real }
 
   panel.home_from(needle, told)
   var real = start, was_on = false
-  spec coils = panel.coils(needle)
+  spec coils = panel.needles[needle].motor.coils
   spec var last_sensed = start
   for call in calls {
     invariant needle < panel.size()
-      and panel.has_turn_and_sensor(needle, index.turn, index.sensor)
+      and has_turn_and_sensor(panel, needle, index.turn, index.sensor)
       and panel.status(needle) != :homed
     invariant panel.count(needle) - real == told - start and (real - last_sensed).abs() <= 1
-    invariant panel.coils(needle) == coils
+    invariant panel.needles[needle].motor.coils == coils
       and is_aligned(index.sensor, coils, real, panel.phase(needle))
     invariant if panel.steps_on_sensor(needle) is some(steps) {
       index.may_be_on(real - steps)
@@ -239,7 +244,7 @@ pub fn find_turn(
         prove real - last_sensed == panel.step_since(before, needle)
         prove panel.heeds_sensor(before, needle, counted)
         prove panel.is_sensor_on(needle) == is_on
-        prove panel.has_turn_and_sensor(needle, index.turn, index.sensor)
+        prove has_turn_and_sensor(panel, needle, index.turn, index.sensor)
         if panel.status(needle) == :homed {
           prove not is_on and before.steps_on_sensor(needle) is not none
           proof is_same_step(counted, last_sensed, index.place(last_sensed), index.turn)
@@ -253,6 +258,38 @@ pub fn find_turn(
   }
 
   none
+}
+
+// The claims are written in terms of the definitions below.
+
+// Whether a step is the calibrated one for a reading, with the needle's trim. A compass's is within
+// its first turn.
+spec fn is_step_for(panel: Panel, needle: Int, reading: F64, step: Int) -> Bool {
+  dial = panel.needles[needle].dial
+  calibrated = dial.step_for(reading) else return false
+  if dial.travel is :compass(turn) {
+    step == (calibrated + panel.trim(needle)).floor_mod(turn)
+  } else {
+    dial.is_trimmed(calibrated, panel.trim(needle), step)
+  }
+}
+
+// Whether a needle that has just been measured is homing, or else is a gauge that has given up. A
+// gauge is only homing if it found its sensor where its dial says.
+spec fn heeds_measurement(panel: Panel, needle: Int) -> Bool {
+  status = panel.status(needle)
+  if panel.needles[needle].dial.travel is not :end_stops(_) { return status == :homing }
+  status == :index_not_found
+    or (status == :homing and panel.needles[needle].has_measured_dials_sensor())
+}
+
+spec fn drives(panel: Panel, needle: Int, motor: Motor, tick_rate: TickRate) -> Bool {
+  panel.needles[needle].motor == motor and panel.tick_rate == tick_rate
+}
+
+spec fn has_turn_and_sensor(panel: Panel, needle: Int, turn: Step, sensor: Sensor) -> Bool {
+  dial = panel.needles[needle].dial
+  dial.travel == :multi_turn(turn) and dial.sensor == sensor
 }
 
 // A real index sensor, which comes round once in each turn.
