@@ -1,4 +1,11 @@
-// Drives a panel of stepper-driven instrument needles from one timer.
+// Drives a panel of stepper-driven instrument needles from one timer. Panel's calls are all here:
+//
+//   To run a panel:      new, tick, show
+//   To ask about it:     size, status, position, is_settled, slips_corrected, trim, measurement
+//   To set a needle up:  set_trim, home, home_from, measure
+//
+// A call's `claim` lines are proved, in terms from panel/definitions.stet. Its failures are in
+// panel/errors.stet, and the ways to make a Dial are in driver/dial.stet.
 
 pub module
 
@@ -61,6 +68,14 @@ pub type Panel {
 
   claim every method { @has_settings_of(old self) }
 
+  // Only a tick moves a motor or reads the sensors, so no other call can jolt a needle.
+  claim every pub method except [tick] {
+    @has_speeds_and_coils_of(old self) and @last_sensors == old @last_sensors
+  }
+
+  // A needle keeps its reading until it's shown another.
+  claim every method except [show] { @has_readings_of(old self) }
+
   // A needle keeps its trim until it's given another.
   claim every method except [set_trim] {
     every at, needle in old @needles { @needles[at].trim == needle.trim }
@@ -84,7 +99,7 @@ pub type Panel {
     }
   }
 
-  // Only a tick reads the sensors, so no other call can leave a needle newly homed.
+  // No call but a tick can leave a needle newly homed.
   claim every pub method except [tick] {
     every at, needle in old @needles {
       needle.status() == :homed or @needles[at].status() != :homed
@@ -154,161 +169,6 @@ pub fn Panel.new(tick_rate: TickRate, instruments: [Instrument]) -> Panel
   }
 }
 
-// How many needles there are.
-pub fn Panel.size(self) -> Int { @needles.size }
-
-// Gives a needle a new reading, at any time between ticks. A refused reading changes nothing.
-pub fn Panel.show(edit self, needle: Int, reading: F64) fails NotFinite {
-  require 0 <= needle < @size()
-
-  claim never allocates
-  claim fails == not reading.is_finite()
-  claim if succeeds {
-    @needles[needle].dial.step_for(reading) == @needles[needle].wanted
-  }
-
-  claim @has_speeds_and_coils_of(old self) and @last_sensors == old @last_sensors
-  claim @needles[needle].has_sensed_as(
-    @motion(needle),
-    (old @needles)[needle],
-    (old self).motion(needle),
-  )
-  claim @status(needle) == (old self).status(needle) and @has_homing_progress_of(old self)
-  claim every other in 0..@size() { other == needle or @is_untouched_since(old self, other) }
-
-  // A reading that's refused, or is for the same step again, doesn't disturb its own needle either.
-  claim if fails or @needles[needle].wanted == (old @needles)[needle].wanted {
-    @is_untouched_since(old self, needle)
-  }
-
-  claim @only_replans_for_a_new_step(old self, needle)
-  claim if @status(needle) == :homed { @has_set_off(old self, needle) }
-
-  @chain.steer(needle, (edit motion, _) => {
-    if not @needles[needle].show(edit motion, reading) { fail NotFinite { needle } }
-  })
-}
-
-// Sets the steps that are added to each of a needle's readings, in place of its last trim. A homed
-// needle sets off at once, and any other once it's homed. A gauge still keeps 4 steps from its
-// stops. A refused trim changes nothing.
-pub fn Panel.set_trim(edit self, needle: Int, steps: Int) fails TrimTooLarge {
-  require 0 <= needle < @size()
-
-  claim never allocates
-  claim fails == (2 * steps.abs() > span_or_turn(@needles[needle].dial.travel))
-  claim if succeeds { @trim(needle) == steps }
-  claim if fails { identical(self, old self) }
-  claim if steps == (old self).trim(needle) { identical(self, old self) }
-
-  claim @has_speeds_and_coils_of(old self)
-    and @has_readings_of(old self)
-    and @last_sensors == old @last_sensors
-  claim @needles[needle].has_sensed_as(
-    @motion(needle),
-    (old @needles)[needle],
-    (old self).motion(needle),
-  )
-  claim @status(needle) == (old self).status(needle) and @has_homing_progress_of(old self)
-  claim every other in 0..@size() { other == needle or @is_untouched_since(old self, other) }
-  claim @only_replans_for_a_new_step(old self, needle)
-  claim if @status(needle) == :homed { @has_set_off(old self, needle) }
-
-  limit = @needles[needle].dial.max_trim()
-  if steps < -limit or steps > limit { fail TrimTooLarge { needle, limit } }
-  @chain.steer(needle, (edit motion, _) => @needles[needle].set_trim(edit motion, steps))
-}
-
-// Homes a needle again, and then returns it to its latest reading.
-pub fn Panel.home(edit self, needle: Int) {
-  require 0 <= needle < @size()
-
-  claim @has_speeds_and_coils_of(old self) and @has_readings_of(old self)
-  claim @status(needle) == :homing and @last_sensors == old @last_sensors
-  claim not @is_measuring(needle)
-  claim @count(needle) == (old self).count(needle) and @steps_on_sensor(needle) is none
-  claim @needles[needle].is_seeking_stop() == (@needles[needle].dial.travel is :end_stops(_))
-  claim @search_start(needle)
-    == if (old self).status(needle) == :homing {
-      (old self).search_start(needle)
-    } else {
-      @count(needle)
-    }
-
-  claim every other in 0..@size() { other == needle or @is_untouched_since(old self, other) }
-
-  @is_any_homing = true
-  @chain.steer(needle, (edit motion, phase) => @needles[needle].home(edit motion, phase))
-}
-
-// Tells an altimeter about which step it's really at now, counting all its turns. It homes from
-// there, and returns to its latest reading, which is exact if `step` was out by under half a turn.
-// Call it before the first tick, or between any two. A refused call changes nothing.
-pub fn Panel.home_from(edit self, needle: Int, step: Position) fails NotMultiTurn {
-  require 0 <= needle < @size()
-
-  claim fails == not @is_altimeter(needle)
-  claim if fails { identical(self, old self) }
-  claim @has_speeds_and_coils_of(old self)
-    and @has_readings_of(old self)
-    and @last_sensors == old @last_sensors
-  claim @slips_corrected(needle) == (old self).slips_corrected(needle)
-  claim if succeeds {
-    @status(needle) == :homing
-      and @count(needle) == step
-      and @search_start(needle) == step
-      and @steps_on_sensor(needle) is none
-      and not @is_measuring(needle)
-  }
-
-  claim every other in 0..@size() { other == needle or @is_untouched_since(old self, other) }
-
-  if @needles[needle].dial.travel is not :multi_turn(_) { fail NotMultiTurn { needle } }
-  @is_any_homing = true
-  @chain.steer(needle, (edit motion, phase) => @needles[needle].home_from(edit motion, phase, step))
-}
-
-// Starts measuring a needle's index sensor, however wrongly its dial describes that. The needle is
-// homing meanwhile. Once `measurement` has the outcome, it homes as usual, with its dial unchanged.
-// But a gauge gives up where it stands, unless every crossing found the sensor where its dial says.
-// `home` or `home_from` cancels it. A refused call changes nothing.
-pub fn Panel.measure(edit self, needle: Int) fails NoSensor | TurnNotWholeCycles {
-  require 0 <= needle < @size()
-
-  claim fails
-    == (@needles[needle].dial.sensor is none
-      or splits_a_cycle(@needles[needle].dial.travel, @needles[needle].motor.coils))
-  claim if fails { identical(self, old self) }
-  claim @has_speeds_and_coils_of(old self)
-    and @has_readings_of(old self)
-    and @last_sensors == old @last_sensors
-  claim @count(needle) == (old self).count(needle)
-  claim @slips_corrected(needle) == (old self).slips_corrected(needle)
-  claim if succeeds {
-    @is_measuring(needle)
-      and @status(needle) == :homing
-      and @measurement(needle) is none
-      and @needles[needle].is_seeking_stop() == (@needles[needle].dial.travel is :end_stops(_))
-  }
-
-  claim @search_start(needle)
-    == if fails or (old self).status(needle) == :homing {
-      (old self).search_start(needle)
-    } else {
-      @count(needle)
-    }
-
-  claim every other in 0..@size() { other == needle or @is_untouched_since(old self, other) }
-
-  if @needles[needle].dial.sensor is none { fail NoSensor { needle } }
-  if not dial.has_whole_cycles(@needles[needle].dial.travel, @needles[needle].motor.coils) {
-    fail TurnNotWholeCycles { needle }
-  }
-
-  @is_any_homing = true
-  @chain.steer(needle, (edit motion, phase) => @needles[needle].measure(edit motion, phase))
-}
-
 // Advances every needle by one tick, and builds `words`. `sensors` has a byte for each word, in
 // which needle n's index sensor is bit n % 8 of byte n / 8. Read them just before the call.
 pub fn Panel.tick(edit self, sensors: [u8]) {
@@ -316,51 +176,16 @@ pub fn Panel.tick(edit self, sensors: [u8]) {
 
   claim never allocates
   claim terminates
-  claim @has_readings_of(old self)
 
   // Whatever the sensors say, no needle's speed changes by more than its motor's limit.
   claim every at in 0..@size() { @motion(at).follows((old self).motion(at)) }
 
-  // Each motor's coils move through their sequence by just the step that its motion made.
-  claim every at, needle in @needles {
-    sequence = needle.motor.coils.sequence()
-    @phase(at) == ((old self).phase(at) + @step_since(old self, at)).floor_mod(sequence.size)
-      and @output(at) == sequence[@phase(at)]
-  }
-
+  // The words move each motor by just the step that its motion made, and the needle counts that.
+  claim every at in 0..@size() { @outputs_its_step(old self, at) }
   claim every spare in @size()..@words.size * lanes { @output(spare) == 0 }
-
-  // Unless its sensor shows a slip, a homed needle moves on by a tick, and counts the step it made.
-  claim every at in 0..@size() {
-    if (old self).status(at) == :homed and @slips_corrected(at) == (old self).slips_corrected(at) {
-      @motion(at) == (old self).motion(at).next()
-        and @count(at) == (old self).count(at) + @step_since(old self, at)
-        and if (old self).is_settled(at) {
-          @is_settled(at) and @step_since(old self, at) == 0
-        } else {
-          true
-        }
-    }
-  }
-
-  // One that isn't homed counts its steps too, which is how an altimeter keeps its turns. A gauge
-  // that has ended its run against its stop counts from 0.
-  claim every at, needle in @needles {
-    before = (old @needles)[at]
-    needle.search_start == before.search_start
-      and if before.is_seeking_stop() and not needle.is_seeking_stop() {
-        (old self).motion(at).is_settled() and @count(at) == @step_since(old self, at)
-      } else {
-        needle.status() == :homed or @count(at) == (old self).count(at) + @step_since(old self, at)
-      }
-  }
-
-  // Not even homing changes an altimeter's count by more than half a turn.
-  claim every at, needle in @needles {
-    if needle.dial.travel is :multi_turn(turn) {
-      2 * (@count(at) - @step_since(old self, at) - (old self).count(at)).abs() <= turn
-    }
-  }
+  claim every at in 0..@size() { @moves_on_if_homed(old self, at) }
+  claim every at in 0..@size() { @counts_steps_until_homed(old self, at) }
+  claim every at in 0..@size() { @keeps_its_turn(old self, at) }
 
   // Every needle heeds its own sensor, before it makes its step. Only a pass over that corrects a
   // slip, or homes a needle that has one.
@@ -369,63 +194,12 @@ pub fn Panel.tick(edit self, sensors: [u8]) {
     @heeds_sensor(old self, at, @count(at) - @step_since(old self, at))
   }
 
-  // A needle that's homing goes at a quarter of its top speed at most, or is braking to that.
-  claim every at, needle in @needles {
-    pace = Int(@motion(at).speed).abs()
-    needle.status() != :homing
-      or 4 * pace <= @motion(at).top_speed
-      or pace < Int((old self).motion(at).speed).abs()
-  }
+  claim every at in 0..@size() { @keeps_to_homing_speed(old self, at) }
+  claim every at in 0..@size() { @keeps_off_stops(old self, at) }
+  claim every at in 0..@size() { @only_gives_up_by_a_stop(old self, at) }
+  claim every at in 0..@size() { @gets_on_with_measuring(old self, at) }
 
-  // A real stop may be half a coil cycle inside step 0 or `span`. No step pushes a homed needle
-  // past there, even in the tick that finds a slip. One that's measuring keeps 4 steps away.
-  claim every at, needle in @needles {
-    if needle.is_kept_off_stops() and needle.dial.travel is :end_stops(span) {
-      margin = if needle.is_measuring() { 4 } else { needle.motor.coils.sequence().size / 2 }
-      (@step_since(old self, at) >= 0 or @count(at) >= margin)
-        and (@step_since(old self, at) <= 0 or @count(at) <= span - margin)
-    }
-  }
-
-  // A gauge that gives up is 4 steps from its high stop, or from either if it was measuring.
-  claim every at, needle in @needles {
-    if (old self).status(at) == :homing
-        and needle.status() == :index_not_found
-        and needle.dial.travel is :end_stops(span) {
-      @count(at) == span - 4 or ((old self).is_measuring(at) and @count(at) == 4)
-    }
-  }
-
-  // Whatever its sensor says, a needle that's measuring gets on with its runs. A gauge only goes on
-  // to home if it found its sensor where its dial says.
-  claim every at, needle in @needles {
-    needle.has_measured_on((old @needles)[at], (old self).motion(at))
-  }
-
-  claim every at in 0..@size() {
-    if (old self).is_measuring(at) and not (old self).motion(at).is_settled() {
-      @motion(at) == (old self).motion(at).next()
-    }
-  }
-
-  for at, byte in sensors {
-    invariant @has_speeds_and_coils_of(old self)
-      and @has_readings_of(old self)
-      and @only_replans_for_a_slip(old self)
-    invariant @has_homing_progress_of(old self)
-    invariant @last_sensors[..at] == sensors[..at]
-      and @last_sensors[at..] == (old @last_sensors)[at..]
-    invariant every needle in 0..@size() {
-      if needle < at * lanes {
-        @heeds_sensor(old self, needle, @count(needle))
-      } else {
-        @is_untouched_since(old self, needle)
-      }
-    }
-
-    if byte != @last_sensors[at] { @sensors_changed(at, byte) }
-  }
-
+  @read_sensors(sensors)
   spec sensed = self
   if @is_any_homing { @check_homing() }
   spec planned = self
@@ -450,6 +224,37 @@ pub fn Panel.tick(edit self, sensors: [u8]) {
   prove every at in 0..@size() { @count(at) == planned.count(at) + @step_since(old self, at) }
 }
 
+// Gives a needle a new reading, at any time between ticks. A refused reading changes nothing.
+pub fn Panel.show(edit self, needle: Int, reading: F64) fails NotFinite {
+  require 0 <= needle < @size()
+
+  claim never allocates
+  claim fails == not reading.is_finite()
+  claim if succeeds {
+    @needles[needle].dial.step_for(reading) == @needles[needle].wanted
+  }
+
+  claim @has_sensed_as(old self, needle)
+  claim @status(needle) == (old self).status(needle) and @has_homing_progress_of(old self)
+  claim @leaves_others_untouched(old self, needle)
+
+  // A reading that's refused, or is for the same step again, doesn't disturb its own needle either.
+  claim if fails or @needles[needle].wanted == (old @needles)[needle].wanted {
+    @is_untouched_since(old self, needle)
+  }
+
+  claim @only_replans_for_a_new_step(old self, needle)
+  claim if @status(needle) == :homed { @has_set_off(old self, needle) }
+
+  @chain.steer(needle, (edit motion, _) => {
+    if not @needles[needle].show(edit motion, reading) { fail NotFinite { needle } }
+  })
+}
+
+// How many needles there are.
+pub fn Panel.size(self) -> Int { @needles.size }
+
+// Whether a needle is homing or homed, or has given up.
 pub fn Panel.status(self, needle: Int) -> Status {
   require 0 <= needle < @size()
 
@@ -512,4 +317,109 @@ pub fn Panel.measurement(self, needle: Int) -> Measurement? {
   require 0 <= needle < @size()
 
   @needles[needle].measurement
+}
+
+// Sets the steps that are added to each of a needle's readings, in place of its last trim. A homed
+// needle sets off at once, and any other once it's homed. A gauge still keeps 4 steps from its
+// stops. A refused trim changes nothing.
+pub fn Panel.set_trim(edit self, needle: Int, steps: Int) fails TrimTooLarge {
+  require 0 <= needle < @size()
+
+  claim never allocates
+  claim fails == (2 * steps.abs() > span_or_turn(@needles[needle].dial.travel))
+  claim if succeeds { @trim(needle) == steps }
+  claim if fails { identical(self, old self) }
+  claim if steps == (old self).trim(needle) { identical(self, old self) }
+
+  claim @has_sensed_as(old self, needle)
+  claim @status(needle) == (old self).status(needle) and @has_homing_progress_of(old self)
+  claim @leaves_others_untouched(old self, needle)
+  claim @only_replans_for_a_new_step(old self, needle)
+  claim if @status(needle) == :homed { @has_set_off(old self, needle) }
+
+  limit = @needles[needle].dial.max_trim()
+  if steps < -limit or steps > limit { fail TrimTooLarge { needle, limit } }
+  @chain.steer(needle, (edit motion, _) => @needles[needle].set_trim(edit motion, steps))
+}
+
+// Homes a needle again, and then returns it to its latest reading.
+pub fn Panel.home(edit self, needle: Int) {
+  require 0 <= needle < @size()
+
+  claim @status(needle) == :homing and not @is_measuring(needle)
+  claim @count(needle) == (old self).count(needle) and @steps_on_sensor(needle) is none
+  claim @needles[needle].is_seeking_stop() == (@needles[needle].dial.travel is :end_stops(_))
+  claim @search_start(needle)
+    == if (old self).status(needle) == :homing {
+      (old self).search_start(needle)
+    } else {
+      @count(needle)
+    }
+
+  claim @leaves_others_untouched(old self, needle)
+
+  @is_any_homing = true
+  @chain.steer(needle, (edit motion, phase) => @needles[needle].home(edit motion, phase))
+}
+
+// Tells an altimeter about which step it's really at now, counting all its turns. It homes from
+// there, and returns to its latest reading, which is exact if `step` was out by under half a turn.
+// Call it before the first tick, or between any two. A refused call changes nothing.
+pub fn Panel.home_from(edit self, needle: Int, step: Position) fails NotMultiTurn {
+  require 0 <= needle < @size()
+
+  claim fails == not @is_altimeter(needle)
+  claim if fails { identical(self, old self) }
+  claim @slips_corrected(needle) == (old self).slips_corrected(needle)
+  claim if succeeds {
+    @status(needle) == :homing
+      and @count(needle) == step
+      and @search_start(needle) == step
+      and @steps_on_sensor(needle) is none
+      and not @is_measuring(needle)
+  }
+
+  claim @leaves_others_untouched(old self, needle)
+
+  if @needles[needle].dial.travel is not :multi_turn(_) { fail NotMultiTurn { needle } }
+  @is_any_homing = true
+  @chain.steer(needle, (edit motion, phase) => @needles[needle].home_from(edit motion, phase, step))
+}
+
+// Starts measuring a needle's index sensor, however wrongly its dial describes that. The needle is
+// homing meanwhile. Once `measurement` has the outcome, it homes as usual, with its dial unchanged.
+// But a gauge gives up where it stands, unless every crossing found the sensor where its dial says.
+// `home` or `home_from` cancels it. A refused call changes nothing.
+pub fn Panel.measure(edit self, needle: Int) fails NoSensor | TurnNotWholeCycles {
+  require 0 <= needle < @size()
+
+  claim fails
+    == (@needles[needle].dial.sensor is none
+      or splits_a_cycle(@needles[needle].dial.travel, @needles[needle].motor.coils))
+  claim if fails { identical(self, old self) }
+  claim @count(needle) == (old self).count(needle)
+  claim @slips_corrected(needle) == (old self).slips_corrected(needle)
+  claim if succeeds {
+    @is_measuring(needle)
+      and @status(needle) == :homing
+      and @measurement(needle) is none
+      and @needles[needle].is_seeking_stop() == (@needles[needle].dial.travel is :end_stops(_))
+  }
+
+  claim @search_start(needle)
+    == if fails or (old self).status(needle) == :homing {
+      (old self).search_start(needle)
+    } else {
+      @count(needle)
+    }
+
+  claim @leaves_others_untouched(old self, needle)
+
+  if @needles[needle].dial.sensor is none { fail NoSensor { needle } }
+  if not dial.has_whole_cycles(@needles[needle].dial.travel, @needles[needle].motor.coils) {
+    fail TurnNotWholeCycles { needle }
+  }
+
+  @is_any_homing = true
+  @chain.steer(needle, (edit motion, phase) => @needles[needle].measure(edit motion, phase))
 }

@@ -66,7 +66,9 @@ pub fn measure(edit panel: Panel, needle: Int, inputs: [List<u8>]) {
       panel.motion(needle).owed,
     )
 
+    spec earlier = panel
     panel.tick(inputs[at])
+    prove panel.gets_on_with_measuring(earlier, needle)
     at = (at + 1) % inputs.size
   }
 }

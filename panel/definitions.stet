@@ -109,6 +109,15 @@ spec fn Panel.is_untouched_since(self, earlier: Panel, needle: Int) -> Bool {
   identical(@needles[needle], earlier.needles[needle]) and @motion(needle) == earlier.motion(needle)
 }
 
+spec fn Panel.leaves_others_untouched(self, earlier: Panel, needle: Int) -> Bool {
+  every other in 0..@size() { other == needle or @is_untouched_since(earlier, other) }
+}
+
+// Whether a needle has had as many slips, and is as far through any pulse.
+spec fn Panel.has_sensed_as(self, earlier: Panel, needle: Int) -> Bool {
+  @needles[needle].has_sensed_as(@motion(needle), earlier.needles[needle], earlier.motion(needle))
+}
+
 // What a reading or a trim does.
 
 // Whether a needle is bound for its reading's trimmed step. A compass goes the short way, and only
@@ -133,10 +142,45 @@ spec fn Panel.only_replans_for_a_new_step(self, earlier: Panel, needle: Int) -> 
     or (@motion(needle) == earlier.motion(needle) and @count(needle) == earlier.count(needle))
 }
 
-// What a tick does.
+// What a tick does to one needle.
 
 internal spec fn Panel.step_since(self, earlier: Panel, needle: Int) -> Int {
   @motion(needle).step_since(earlier.motion(needle))
+}
+
+// Whether a motor's coils have moved through their sequence by just the step that its motion made.
+spec fn Panel.outputs_its_step(self, earlier: Panel, needle: Int) -> Bool {
+  sequence = @needles[needle].motor.coils.sequence()
+  @phase(needle) == (earlier.phase(needle) + @step_since(earlier, needle)).floor_mod(sequence.size)
+    and @output(needle) == sequence[@phase(needle)]
+}
+
+// Unless its sensor shows a slip, a homed needle moves on by a tick, and counts the step it made.
+spec fn Panel.moves_on_if_homed(self, earlier: Panel, needle: Int) -> Bool {
+  if earlier.status(needle) != :homed { return true }
+  if @slips_corrected(needle) != earlier.slips_corrected(needle) { return true }
+  step = @step_since(earlier, needle)
+  @motion(needle) == earlier.motion(needle).next()
+    and @count(needle) == earlier.count(needle) + step
+    and (not earlier.is_settled(needle) or (@is_settled(needle) and step == 0))
+}
+
+// One that isn't homed counts its steps too, which is how an altimeter keeps its turns. A gauge
+// that has ended its run against its stop counts from 0.
+spec fn Panel.counts_steps_until_homed(self, earlier: Panel, needle: Int) -> Bool {
+  step = @step_since(earlier, needle)
+  @search_start(needle) == earlier.search_start(needle)
+    and if earlier.needles[needle].is_seeking_stop() and not @needles[needle].is_seeking_stop() {
+      earlier.motion(needle).is_settled() and @count(needle) == step
+    } else {
+      @status(needle) == :homed or @count(needle) == earlier.count(needle) + step
+    }
+}
+
+// Not even homing changes an altimeter's count by more than half a turn.
+spec fn Panel.keeps_its_turn(self, earlier: Panel, needle: Int) -> Bool {
+  :multi_turn(turn) = @needles[needle].dial.travel else return true
+  2 * (@count(needle) - @step_since(earlier, needle) - earlier.count(needle)).abs() <= turn
 }
 
 // Whether a needle has done right by what its sensor did since an earlier panel.
@@ -151,4 +195,39 @@ internal spec fn Panel.heeds_sensor(self, earlier: Panel, needle: Int, count: In
   } else {
     @needles[needle].is_homed_only_by_a_pass(count, before, motion, phase, was_on, is_on)
   }
+}
+
+// A needle that's homing goes at a quarter of its top speed at most, or is braking to that.
+spec fn Panel.keeps_to_homing_speed(self, earlier: Panel, needle: Int) -> Bool {
+  pace = Int(@motion(needle).speed).abs()
+  @status(needle) != :homing
+    or 4 * pace <= @motion(needle).top_speed
+    or pace < Int(earlier.motion(needle).speed).abs()
+}
+
+// A real stop may be half a coil cycle inside step 0 or `span`. No step pushes a homed needle past
+// there, even in the tick that finds a slip. One that's measuring keeps 4 steps away.
+spec fn Panel.keeps_off_stops(self, earlier: Panel, needle: Int) -> Bool {
+  :end_stops(span) = @needles[needle].dial.travel else return true
+  if not @needles[needle].is_kept_off_stops() { return true }
+  margin = if @is_measuring(needle) { 4 } else { @needles[needle].motor.coils.sequence().size / 2 }
+  step = @step_since(earlier, needle)
+  (step >= 0 or @count(needle) >= margin) and (step <= 0 or @count(needle) <= span - margin)
+}
+
+// A gauge that gives up is 4 steps from its high stop, or from either if it was measuring.
+spec fn Panel.only_gives_up_by_a_stop(self, earlier: Panel, needle: Int) -> Bool {
+  :end_stops(span) = @needles[needle].dial.travel else return true
+  if earlier.status(needle) != :homing or @status(needle) != :index_not_found { return true }
+  @count(needle) == span - 4 or (earlier.is_measuring(needle) and @count(needle) == 4)
+}
+
+// Whatever its sensor says, a needle that's measuring gets on with its runs. A gauge only goes on
+// to home if it found its sensor where its dial says.
+internal spec fn Panel.gets_on_with_measuring(self, earlier: Panel, needle: Int) -> Bool {
+  motion = earlier.motion(needle)
+  @needles[needle].has_measured_on(earlier.needles[needle], motion)
+    and (not earlier.is_measuring(needle)
+      or motion.is_settled()
+      or @motion(needle) == motion.next())
 }
