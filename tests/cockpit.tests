@@ -4,20 +4,20 @@ import random
 import ../rig { Rig }
 
 pub const tick_rate = 1000
-pub const motor = Motor { coils: :six_state, max_speed: 500, max_acceleration: 1500 }
+pub const small_motor = Motor { coils: :six_state, max_speed: 500, max_acceleration: 1500 }
 
 // On all three dials, a reading is the number of its own step.
-pub fn gauge(fitted: Motor = motor) -> Instrument {
+pub fn small_gauge(fitted: Motor = small_motor) -> Instrument {
   dial = Dial.with_stops(200, [(4.0, 4), (196.0, 196)], Sensor { first: 60, last: 64 })
   Instrument { motor: fitted, dial }
 }
 
-pub fn compass(fitted: Motor = motor) -> Instrument {
+pub fn small_compass(fitted: Motor = small_motor) -> Instrument {
   dial = Dial.compass(120, [(0.0, 0), (120.0, 120)], Sensor { first: -2, last: 2 })
   Instrument { motor: fitted, dial }
 }
 
-pub fn altimeter(fitted: Motor = motor) -> Instrument {
+pub fn small_altimeter(fitted: Motor = small_motor) -> Instrument {
   dial = Dial.multi_turn(100, [(-100.0, -100), (5000.0, 5000)], Sensor { first: 30, last: 33 })
   Instrument { motor: fitted, dial }
 }
@@ -26,9 +26,9 @@ pub type Kind = gauge | compass | altimeter
 
 pub fn Kind.instrument(self, fitted: Motor) -> Instrument {
   match self {
-    :gauge => gauge(fitted)
-    :compass => compass(fitted)
-    :altimeter => altimeter(fitted)
+    :gauge => small_gauge(fitted)
+    :compass => small_compass(fitted)
+    :altimeter => small_altimeter(fitted)
   }
 }
 
@@ -184,6 +184,8 @@ pub data Design {
 
 pub const design_size = 144  // A gauge's span, or a turn. It's whole cycles of any coils.
 
+pub type DesignStart = Int where 0 <= it <= design_size
+
 // It can only be on between steps 48 and 103.
 pub fn Design.sensor(self) -> Sensor {
   tolerance = @looseness % (@coils.cycle / 2)
@@ -203,7 +205,7 @@ pub fn Design.instrument(self, sensor: Sensor) -> Instrument {
     :altimeter => Dial.multi_turn(design_size, [(-1000.0, -1000), (1000.0, 1000)], sensor)
   }
 
-  Instrument { motor: Motor { ..motor, coils: @coils }, dial }
+  Instrument { motor: Motor { ..small_motor, coils: @coils }, dial }
 }
 
 // Whether a real needle at this step shows a reading.
@@ -211,12 +213,13 @@ pub fn Design.shows(self, step: Int, reading: Int) -> Bool {
   if @kind == :compass { (step - reading) % design_size == 0 } else { step == reading }
 }
 
-pub type Reading = Int where -150 <= it <= 350
+// This runs past both ends of a small gauge or compass, and below a small altimeter's marks.
+pub type AnyReading = Int where -150 <= it <= 350
 
 pub type Mishap =
-  | show(Reading)
+  | show(AnyReading)
   | home
-  | home_from(Reading)
+  | home_from(AnyReading)
   | measure
   | trim(i8)
   | knock(i8)

@@ -1,9 +1,9 @@
 import needles { Dial, Instrument, Motor, NotFinite, Panel, Sensor, TimerTooFast }
-import ./cockpit { Cockpit, altimeter, compass, gauge, motor }
-import ./full_size { loose_sensor, second }
+import ./cockpit { Cockpit, small_altimeter, small_compass, small_gauge, small_motor }
+import ./full_size { loose_compass, loose_gauge, loose_sensor, second }
 
 fn compass_move(from: F64, to: F64) -> (Int, Int) {
-  var cockpit = Cockpit.showing(compass(), from)
+  var cockpit = Cockpit.showing(small_compass(), from)
   start = cockpit.position()
   cockpit.go_to(to)
   (cockpit.position() - start, cockpit.steps_made())
@@ -20,7 +20,7 @@ test compass_move {
 }
 
 test "a compass keeps turning one way for as long as its heading does" {
-  var cockpit = Cockpit.showing(compass(), 0.0)
+  var cockpit = Cockpit.showing(small_compass(), 0.0)
   start = cockpit.position()
   direction = each(1, -1)
   for step in 1..=600 {
@@ -34,7 +34,7 @@ test "a compass keeps turning one way for as long as its heading does" {
 }
 
 test "an altimeter makes every turn, up and down" {
-  var cockpit = Cockpit.showing(altimeter(), 0.0)
+  var cockpit = Cockpit.showing(small_altimeter(), 0.0)
   cockpit.go_to(790.0)
   expect cockpit.position() == 790 and cockpit.panel.position(0) == 790
   cockpit.go_to(-10.0)
@@ -42,7 +42,8 @@ test "an altimeter makes every turn, up and down" {
 }
 
 test "a gauge that's thrown from end to end stays off its stops" {
-  var cockpit = Cockpit.new([gauge(Motor { ..motor, coils: :half_step })], 50, each(-3, 4))
+  var cockpit =
+    Cockpit.new([small_gauge(Motor { ..small_motor, coils: :half_step })], 50, each(-3, 4))
   cockpit.settle()
   bumps = cockpit.rig.needle(0).bumps
   for swing in 1..12 {
@@ -55,7 +56,7 @@ test "a gauge that's thrown from end to end stays off its stops" {
 }
 
 test "a reading that isn't a number is refused, and the needle carries on" {
-  var cockpit = Cockpit.showing(each(gauge(), compass()), 10.0)
+  var cockpit = Cockpit.showing(each(small_gauge(), small_compass()), 10.0)
   cockpit.panel.show(0, 50.0)
   expect cockpit.panel.show(0, each(F64.nan(), F64.infinity())) fails NotFinite { needle: 0 }
   cockpit.settle()
@@ -63,7 +64,7 @@ test "a reading that isn't a number is refused, and the needle carries on" {
 }
 
 test "needles in different words each get their own reading and sensor" {
-  kinds = [gauge(), compass(), altimeter()]
+  kinds = [small_gauge(), small_compass(), small_altimeter()]
   var cockpit = Cockpit.new(List.filled_by(19, at => kinds[at % 3]), 17)
   for at in 0..19 { cockpit.panel.show(at, F64(10 + 2 * at)) }
   cockpit.settle()
@@ -76,7 +77,7 @@ test "needles in different words each get their own reading and sensor" {
 
 test "sensor inputs with no sensor behind them are ignored" {
   dial = Dial.with_stops(20, [(0.0, 4), (1.0, 16)])
-  var panel = Panel.new(1000, [Instrument { motor, dial }])
+  var panel = Panel.new(1000, [Instrument { motor: small_motor, dial }])
   for tick in 0..1000 {
     panel.tick([if tick % 7 < 3 { 0xff } else { 0 }])
   }
@@ -91,8 +92,8 @@ test "a panel may be empty" {
 }
 
 test "a motor that's too sluggish for the timer is named" {
-  sluggish = gauge(Motor { ..motor, max_acceleration: 900 })
-  expect Panel.new(1_000_000, [gauge(), sluggish]) fails TimerTooFast { needle: 1 }
+  sluggish = small_gauge(Motor { ..small_motor, max_acceleration: 900 })
+  expect Panel.new(1_000_000, [small_gauge(), sluggish]) fails TimerTooFast { needle: 1 }
 }
 
 // A driver that barely moved its needles would keep to every limit.
@@ -100,7 +101,7 @@ test "without smoothing, a long move takes just as long as its motor's limits ma
   (rate, max_speed, max_acceleration) =
     each((1000, 250, 500), (10_000, 2500, 5000), (40_000, 4000, 8000))
   fitted = Motor { coils: :half_step, max_speed, max_acceleration }
-  var cockpit = Cockpit.showing(Instrument { ..altimeter(fitted), smoothing: 0s }, 0.0, rate)
+  var cockpit = Cockpit.showing(Instrument { ..small_altimeter(fitted), smoothing: 0s }, 0.0, rate)
   cockpit.panel.show(0, F64(max_speed))
   while not cockpit.panel.is_settled(0) { cockpit.run(1) }
 
@@ -112,7 +113,7 @@ test "without smoothing, a long move takes just as long as its motor's limits ma
 test "a sensor near a stop slows a needle no more than braking needs" {
   sensor = each(Sensor { first: 36, last: 39 }, Sensor { first: 961, last: 964 })
   dial = Dial.with_stops(1000, [(4.0, 4), (996.0, 996)], sensor)
-  var cockpit = Cockpit.showing(Instrument { motor, dial, smoothing: 0s }, 4.0)
+  var cockpit = Cockpit.showing(Instrument { motor: small_motor, dial, smoothing: 0s }, 4.0)
   cockpit.go_to(996.0)
 
   // It has 30 steps to brake in, which is enough at 300 steps a second.
@@ -132,7 +133,7 @@ test "a trim is toward higher steps, even on a scale that runs backward" {
 // It turns at 120 degrees a second, so a smoothing of 2 s leaves it over half a turn behind.
 test "a compass that's turning steadily only goes backward if it trails by over half a turn" {
   (smoothing, goes_backward) = each((1s, false), (2s, true))
-  instrument = Instrument { ..full_size.compass(loose_sensor(0, 17)), smoothing }
+  instrument = Instrument { ..loose_compass(), smoothing }
   var cockpit = full_size.start(instrument, 300)
   cockpit.go_to(0.0)
   cockpit.paths[0].clear()
@@ -153,7 +154,7 @@ fn refusal<E: Shown>(call: fn() fails E) -> Text? {
 }
 
 test "a refused reading, step, measuring or setting names what's at fault" {
-  first = full_size.gauge(loose_sensor(462, 479))
+  first = loose_gauge()
   var panel = Panel.new(second, [first, first])
   expect refusal(() => panel.show(1, F64.nan())) == "the reading for needle 1 isn't a finite number"
   expect refusal(() => panel.home_from(1, 300))

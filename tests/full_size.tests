@@ -25,6 +25,11 @@ pub fn altimeter(sensor: Sensor = Sensor { first: 0, last: 8 }) -> Instrument {
   Instrument { motor, dial }
 }
 
+// The same three, with sensors that are as loose as real ones.
+pub fn loose_gauge() -> Instrument { gauge(loose_sensor(462, 479)) }
+pub fn loose_compass() -> Instrument { compass(loose_sensor(0, 17)) }
+pub fn loose_altimeter() -> Instrument { altimeter(loose_sensor(0, 17)) }
+
 // A cockpit that has yet to tick, with one needle that's really at a step.
 pub fn start(instrument: Instrument, step: Int) -> Cockpit {
   Cockpit.new([instrument], step, rate: second)

@@ -1,7 +1,7 @@
 // A gauge can't feel its stop, so only its sensor can show that it really moved.
 import needles { Coils, Dial, Instrument, Motor, Sensor }
-import ./cockpit { Cockpit, motor }
-import ./full_size { loose_sensor, second }
+import ./cockpit { Cockpit, small_motor }
+import ./full_size { loose_gauge, second }
 
 // A gauge that couldn't move for its first 2 seconds, and has just been freed.
 fn held_gauge(start: Int, knots: F64) -> Cockpit {
@@ -61,22 +61,22 @@ test "a gauge with no sensor goes from its stop straight to its reading" {
   expect checksum == 2_348_945_147
 }
 
-type Start = Int where 0 <= it <= 200
-type First = Int where 8 <= it <= 181
-type Width = Int where 2 <= it <= 12
-type Ticks = Int where 0 <= it <= 3500
-type Reading = Int where 4 <= it <= 196
+type SmallGaugeStep = Int where 0 <= it <= 200
+type SensorFirst = Int where 8 <= it <= 181
+type SensorWidth = Int where 2 <= it <= 12
+type HeldTicks = Int where 0 <= it <= 3500
+type SmallGaugeReading = Int where 4 <= it <= 196
 
 test "however long a gauge was held, it only says that it's homed if it reads right" (
   coils: Coils,
-  first: First,
-  width: Width,
-  start: Start,
-  held_for: Ticks,
-  reading: Reading,
+  first: SensorFirst,
+  width: SensorWidth,
+  start: SmallGaugeStep,
+  held_for: HeldTicks,
+  reading: SmallGaugeReading,
 ) {
   dial = Dial.with_stops(200, [(4.0, 4), (196.0, 196)], Sensor { first, last: first + width - 1 })
-  var cockpit = Cockpit.new([Instrument { motor: Motor { ..motor, coils }, dial }], start)
+  var cockpit = Cockpit.new([Instrument { motor: Motor { ..small_motor, coils }, dial }], start)
   cockpit.panel.show(0, F64(reading))
   cockpit.jam(held_for)
   cockpit.finish_homing()
@@ -97,7 +97,7 @@ test "a gauge that jams on its way up is homed exactly or not at all, unless it 
   coils = each(Coils.all)
   sensor = Sensor { first: 20, last: each(21..=28) }
   dial = Dial.with_stops(60, [(4.0, 4), (56.0, 56)], sensor)
-  var rising = Cockpit.new([Instrument { motor: Motor { ..motor, coils }, dial }])
+  var rising = Cockpit.new([Instrument { motor: Motor { ..small_motor, coils }, dial }])
 
   // A needle that's caught on its sensor for just the sensor's width may then be nearer to the coil
   // cycle behind it. It springs back off the sensor, which gives the very pulse that a pass does.
@@ -116,7 +116,7 @@ test "a gauge that jams on its way up is homed exactly or not at all, unless it 
 }
 
 test "one tick's dropout in its only pass makes a gauge give up, and it can be homed again" {
-  var cockpit = full_size.start(full_size.gauge(loose_sensor(462, 479)), 300)
+  var cockpit = full_size.start(loose_gauge(), 300)
   cockpit.panel.show(0, 70.0)
   while cockpit.position() != 470 { cockpit.run(1) }
   cockpit.rig.needle(0).forced_sensor = false

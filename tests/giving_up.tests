@@ -1,6 +1,6 @@
 // A needle that has given up waits for its caller, whatever its sensor does.
 import needles { Instrument }
-import ./cockpit { Cockpit, Reading, altimeter, compass, gauge }
+import ./cockpit { Cockpit, AnyReading, small_altimeter, small_compass, small_gauge }
 import ./full_size { second }
 
 // A needle whose sensor was off for some steps of its search, and then stuck on.
@@ -47,10 +47,10 @@ test "homing again forgets a pulse that's under way" {
   expect cockpit.position().floor_mod(1080) == 270
 }
 
-type Pulses = List<(Reading, u8)> where it.size <= 20
+type Pulses = List<(AnyReading, u8)> where it.size <= 20
 
 test "no reading or sensor input moves a needle that has given up" (pulses: Pulses) {
-  var cockpit = Cockpit.new([gauge(), compass(), altimeter()])
+  var cockpit = Cockpit.new([small_gauge(), small_compass(), small_altimeter()])
   for at in 0..3 { cockpit.rig.needle(at).forced_sensor = false }
   cockpit.run(5000)
   words = copy cockpit.panel.words

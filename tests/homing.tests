@@ -1,8 +1,8 @@
 import needles { Coils, Dial, Instrument, Motor, Panel, Sensor }
-import ./cockpit { Cockpit, altimeter, compass, gauge, motor, tick_rate }
+import ./cockpit { Cockpit, small_altimeter, small_compass, small_gauge, small_motor, tick_rate }
 
 test "a gauge homes from anywhere, wherever its stop falls in the coil cycle" {
-  instrument = gauge(Motor { ..motor, coils: each(Coils.all) })
+  instrument = small_gauge(Motor { ..small_motor, coils: each(Coils.all) })
   var cockpit = Cockpit.new([instrument], each(0, 97, 200), low_stop: each(-1, 0, 2))
   expect cockpit.panel.status(0) == :homing and cockpit.panel.position(0) is none
   cockpit.settle()
@@ -10,19 +10,19 @@ test "a gauge homes from anywhere, wherever its stop falls in the coil cycle" {
 }
 
 test "a compass homes on its sensor from anywhere" {
-  var cockpit = Cockpit.new([compass()], each(-3, -2, -1, 2, 3, 60, 119))
+  var cockpit = Cockpit.new([small_compass()], each(-3, -2, -1, 2, 3, 60, 119))
   cockpit.go_to(77.0)
   expect cockpit.position().floor_mod(120) == 77 and cockpit.panel.position(0) == 77
 }
 
 test "an altimeter starts on the turn that's nearest to step 0" {
-  var cockpit = Cockpit.new([altimeter()], each(-49, 0, 31, 50))
+  var cockpit = Cockpit.new([small_altimeter()], each(-49, 0, 31, 50))
   cockpit.go_to(250.0)
   expect cockpit.position() == 250
 }
 
 test "homing again in mid-move returns to the latest reading" {
-  var cockpit = Cockpit.showing(each(gauge(), altimeter()), 10.0)
+  var cockpit = Cockpit.showing(each(small_gauge(), small_altimeter()), 10.0)
   cockpit.panel.show(0, 190.0)
   cockpit.run(each(0, 333, 500))
   cockpit.panel.home(0)
@@ -32,7 +32,7 @@ test "homing again in mid-move returns to the latest reading" {
 }
 
 test "a dead sensor is reported, and homing can be tried again" {
-  var cockpit = Cockpit.new([altimeter()])
+  var cockpit = Cockpit.new([small_altimeter()])
   cockpit.rig.needle(0).forced_sensor = each(false, true)
   cockpit.panel.show(0, 420.0)
   cockpit.run(5000)
@@ -55,19 +55,23 @@ test "every kind of needle homes at a quarter of its top speed, whatever reading
   rate = each(1000, 10_000)
 
   // This gauge has no sensor, since one near a stop would lower its top speed.
-  plain_gauge = Instrument { motor, dial: Dial.with_stops(200, [(4.0, 4), (196.0, 196)]) }
-  (instrument, start) = each((plain_gauge, 200), (compass(), 10), (altimeter(), 40))
+  plain_gauge = Instrument {
+    motor: small_motor,
+    dial: Dial.with_stops(200, [(4.0, 4), (196.0, 196)]),
+  }
+
+  (instrument, start) = each((plain_gauge, 200), (small_compass(), 10), (small_altimeter(), 40))
   var cockpit = Cockpit.new([instrument], start, rate: rate)
   while cockpit.panel.status(0) == :homing {
     cockpit.panel.show(0, F64(cockpit.paths[0].size % 100))
     cockpit.run(1)
   }
 
-  expect step_intervals(cockpit.paths[0]).min() == 4 * rate / motor.max_speed
+  expect step_intervals(cockpit.paths[0]).min() == 4 * rate / small_motor.max_speed
 }
 
 test "a gauge that's homed while it races toward its stop has slowed down when it gets there" {
-  var cockpit = Cockpit.showing(Instrument { ..gauge(), smoothing: 0s }, 196.0)
+  var cockpit = Cockpit.showing(Instrument { ..small_gauge(), smoothing: 0s }, 196.0)
   cockpit.panel.show(0, 4.0)
   cockpit.run(each(0..15) * 50)
   cockpit.panel.home(0)
@@ -76,7 +80,7 @@ test "a gauge that's homed while it races toward its stop has slowed down when i
 }
 
 test "any gauge of a panel can be homed again, wherever its coils are in their cycle" {
-  var cockpit = Cockpit.new(List.filled(11, gauge()))
+  var cockpit = Cockpit.new(List.filled(11, small_gauge()))
   for at in 0..11 { cockpit.panel.show(at, F64(100 + at)) }
   cockpit.settle()
   for at in 0..11 {
@@ -103,15 +107,15 @@ test "a long gauge homes from its far end" {
 test "with no reading, an altimeter goes to step 0, and any other needle to its lowest mark" {
   backward = Dial.with_stops(200, [(0.0, 190), (1.0, 10)])
   card = Dial.compass(120, [(0.0, 30), (360.0, 150)], Sensor { first: 0, last: 4 })
-  dials = [altimeter().dial, backward, card]
-  var cockpit = Cockpit.new(dials.map(dial => Instrument { motor, dial }), 17)
+  dials = [small_altimeter().dial, backward, card]
+  var cockpit = Cockpit.new(dials.map(dial => Instrument { motor: small_motor, dial }), 17)
   cockpit.settle()
   expect cockpit.position(0) == 0
   expect cockpit.position(1) == 190 and cockpit.position(2).floor_mod(120) == 30
 }
 
 test "a sensor that came on before a gauge was homed says nothing when it goes off" {
-  var cockpit = Cockpit.showing(gauge(), 20.0)
+  var cockpit = Cockpit.showing(small_gauge(), 20.0)
   cockpit.rig.needle(0).forced_sensor = true
   cockpit.run(2)
   cockpit.panel.home(0)
@@ -124,7 +128,7 @@ test "a sensor that came on before a gauge was homed says nothing when it goes o
 }
 
 test "an altimeter's failed searches each go two turns, and come back" {
-  var cockpit = Cockpit.new([altimeter()])
+  var cockpit = Cockpit.new([small_altimeter()])
   cockpit.rig.needle(0).forced_sensor = false
   for searches in 1..=4 {
     cockpit.run(5000)
@@ -135,7 +139,7 @@ test "an altimeter's failed searches each go two turns, and come back" {
 }
 
 test "searches that keep being restarted don't wind an altimeter up" {
-  var cockpit = Cockpit.new([altimeter()])
+  var cockpit = Cockpit.new([small_altimeter()])
   cockpit.rig.needle(0).forced_sensor = false
   for _ in 0..10 {
     cockpit.run(1000)
@@ -146,7 +150,7 @@ test "searches that keep being restarted don't wind an altimeter up" {
 }
 
 test "a compass's failed searches go two turns each" {
-  var cockpit = Cockpit.new([compass()])
+  var cockpit = Cockpit.new([small_compass()])
   cockpit.rig.needle(0).forced_sensor = false
   for expected in [240, 0, 240, 0] {
     cockpit.run(2500)
@@ -156,10 +160,10 @@ test "a compass's failed searches go two turns each" {
 }
 
 test "an altimeter keeps its turn if its panel is restarted before any reading" {
-  var cockpit = Cockpit.new([altimeter()])
+  var cockpit = Cockpit.new([small_altimeter()])
   for _ in 0..3 {
     cockpit.settle()
-    cockpit.panel = Panel.new(tick_rate, [altimeter()])
+    cockpit.panel = Panel.new(tick_rate, [small_altimeter()])
   }
 
   cockpit.go_to(250.0)
@@ -167,7 +171,7 @@ test "an altimeter keeps its turn if its panel is restarted before any reading" 
 }
 
 test "an altimeter that was stuck for a whole search is on the right turn once it's homed" {
-  var cockpit = Cockpit.new([altimeter()])
+  var cockpit = Cockpit.new([small_altimeter()])
   cockpit.rig.needle(0).is_jammed = true
   cockpit.run(5000)
   expect cockpit.panel.status(0) == :index_not_found
@@ -179,17 +183,17 @@ test "an altimeter that was stuck for a whole search is on the right turn once i
 }
 
 type Fault = stuck_needle | sensor_off | sensor_on
-type Altitude = Int where -100 <= it <= 1000
+type LowAltitude = Int where -100 <= it <= 1000
 
 // A search that a fault spoils. Someone may lose patience, and start it again after some tens of
 // ms.
 data Search { fault: Fault, restarts: [u8?; 2] }
 
 test "no failed search costs an altimeter a turn, whatever made it fail" (
-  shown_first: Altitude?,
+  shown_first: LowAltitude?,
   searches: [Search?; 3],
 ) {
-  var cockpit = Cockpit.new([altimeter()])
+  var cockpit = Cockpit.new([small_altimeter()])
   if shown_first is some(reading) { cockpit.go_to(F64(reading)) }
   for search in searches.filter_map(search => search) {
     match search.fault {
@@ -218,7 +222,7 @@ test "no failed search costs an altimeter a turn, whatever made it fail" (
 }
 
 test "a sensor that's wired the wrong way up is reported" {
-  var cockpit = Cockpit.new([each(compass(), altimeter())])
+  var cockpit = Cockpit.new([each(small_compass(), small_altimeter())])
   for _ in 0..5000 {
     cockpit.panel.tick([cockpit.rig.sensors[0] ^ 1])
     cockpit.rig.latch(cockpit.panel.words)

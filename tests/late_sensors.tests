@@ -1,7 +1,7 @@
 // Sensors that the panel reads some ticks late, within the limit that README.md gives.
 import needles { Instrument, Motor, Step }
 import ./cockpit { Cockpit }
-import ./full_size { loose_sensor, motor }
+import ./full_size { loose_gauge, loose_sensor, motor }
 
 type LateGauge {
   cockpit: Cockpit,
@@ -10,10 +10,7 @@ type LateGauge {
 
 // Its dial has a tolerance of 2, and its real sensor is `wander` steps from there.
 fn LateGauge.new(max_speed: Int, lag_ticks: Size, wander: Step = 0) -> LateGauge {
-  gauge = Instrument {
-    ..full_size.gauge(loose_sensor(462, 479)),
-    motor: Motor { ..motor, max_speed },
-  }
+  gauge = Instrument { ..loose_gauge(), motor: Motor { ..motor, max_speed } }
 
   var cockpit = full_size.start(gauge, 300), unread = Deque<u8>()
   cockpit.rig.needle(0).sensor = loose_sensor(462 + wander, 479 + wander)

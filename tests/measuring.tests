@@ -1,7 +1,7 @@
 // Measuring the sensors of full-size instruments.
 import needles { Dial, Instrument, Measurement, NoSensor, Panel, Sensor, Step, TurnNotWholeCycles }
 import ./cockpit { Cockpit }
-import ./full_size { loose_sensor, motor, second }
+import ./full_size { loose_altimeter, loose_gauge, loose_sensor, motor, second }
 
 test "a needle that can't be measured carries on as if it hadn't been asked" {
   dial = Dial.compass(1000, [(0.0, 0), (360.0, 1000)], Sensor { first: 0, last: 17, hysteresis: 5 })
@@ -84,7 +84,7 @@ test "a gauge gives up after measuring a sensor that's just beyond its dial's to
 }
 
 test "a gauge that measures no pulse gives up where it stands, and can be homed again" {
-  var cockpit = full_size.start(full_size.gauge(loose_sensor(462, 479)), 300)
+  var cockpit = full_size.start(loose_gauge(), 300)
   cockpit.rig.needle(0).forced_sensor = false
   cockpit.panel.show(0, 120.0)
   expect cockpit.measure() == :no_pulse
@@ -134,7 +134,7 @@ test "a compass's sensor is shifted by whole coil cycles, to be nearest its dial
 
 test "an altimeter keeps its turn and its latest reading, whether or not its sensor gives a pulse" {
   sensor = Sensor { first: 1, last: 18, hysteresis: 5 }
-  var cockpit = full_size.start(full_size.altimeter(loose_sensor(0, 17)), 300)
+  var cockpit = full_size.start(loose_altimeter(), 300)
   cockpit.rig.needle(0).sensor = sensor
   cockpit.go_to(5400.0)
   cockpit.panel.measure(0)

@@ -1,7 +1,7 @@
 // Measuring, from awkward starts and through faults, on dials that are small enough to try many.
 import needles { Coils, Dial, Instrument, Measurement, Motor, Sensor, Step }
 import random
-import ./cockpit { Cockpit, Design, Kind, Mishap, Wander, design_size, motor }
+import ./cockpit { Cockpit, Design, DesignStart, Kind, Mishap, Wander, design_size, small_motor }
 
 fn typical(kind: Kind) -> Design {
   Design { kind, coils: :six_state, place: 0, spare_width: 2, hysteresis: 3, looseness: 2 }
@@ -24,15 +24,14 @@ fn count_steps(path: [Int], from: Int, to: Int) -> Int {
   List.filled_by(path.size - 1, at => at).count(at => places[at] == from and places[at + 1] == to)
 }
 
-type Start = Int where 0 <= it <= design_size
-type Reading = Int where 4 <= it <= 140
+type DesignReading = Int where 4 <= it <= 140
 type History = List<(Mishap, u8)> where it.size <= 8
 
 test "whatever a needle has been through, it's measured exactly, and goes to its reading" (
   design: Design,
-  start: Start,
+  start: DesignStart,
   history: History,
-  reading: Reading,
+  reading: DesignReading,
 ) {
   sensor = design.sensor()
   var cockpit = fitted_with(sensor, design.instrument(sensor), start)
@@ -68,7 +67,7 @@ test "a needle that's measured at any speed keeps to its limits, and an altimete
   expect cockpit.measure() == exactly(design.sensor())
   cockpit.settle()
   expect design.shows(cockpit.position(), reading) and cockpit.panel.slips_corrected(0) == 0
-  expect cockpit.rig.needle(0).rushed_steps == 0 and cockpit.keeps_to_acceleration(motor)
+  expect cockpit.rig.needle(0).rushed_steps == 0 and cockpit.keeps_to_acceleration(small_motor)
 }
 
 test "after its run down, a gauge that's measuring stays 4 steps from its stops" {
@@ -81,7 +80,7 @@ test "after its run down, a gauge that's measuring stays 4 steps from its stops"
   cockpit.paths[0].clear()
   expect cockpit.finish_measuring() == exactly(design.sensor())
   expect cockpit.paths[0].min() == 4 and cockpit.paths[0].max() == design_size - 4
-  expect cockpit.rig.needle(0).bumps == bumps and cockpit.keeps_to_acceleration(motor)
+  expect cockpit.rig.needle(0).bumps == bumps and cockpit.keeps_to_acceleration(small_motor)
 }
 
 test "a sensor that wanders is measured to within that, from any start on it or near it" (
@@ -132,7 +131,7 @@ test "on a tiny compass, every sensor is measured or refused, from every start" 
   }
 }
 
-test "short pulses of noise don't change a measurement" (kind: Kind, start: Start, seed: u8) {
+test "short pulses of noise don't change a measurement" (kind: Kind, start: DesignStart, seed: u8) {
   design = typical(kind)
   sensor = design.sensor()
   var cockpit = fitted_with(sensor, design.instrument(sensor), start), rng = random.new(seed)
@@ -194,10 +193,10 @@ type Nudge = Int where -3 <= it <= 3
 // Homing can't tell such a sensor from the dial's, since its pulse is just as long.
 test "wherever its sensor is, a gauge that has measured it reads exactly or gives up" (
   any_design: Design,
-  start: Start,
+  start: DesignStart,
   far: Shift,
   near: Nudge,
-  reading: Reading,
+  reading: DesignReading,
 ) {
   design = Design { ..any_design, kind: :gauge }
   guess = design.sensor()
@@ -236,9 +235,9 @@ test "a gauge only homes after measuring if both ends of every pulse were within
 
 test "a gauge whose sensor wanders within its dial's numbers homes after measuring" (
   any_design: Design,
-  start: Start,
+  start: DesignStart,
   seed: u8,
-  reading: Reading,
+  reading: DesignReading,
 ) {
   design = Design { ..any_design, kind: :gauge }
   sensor = design.sensor()

@@ -1,8 +1,8 @@
 // Sensors that don't switch on exact steps.
 import needles { Dial, Instrument, Motor, Panel, Sensor, ToleranceTooLarge, TurnNotWholeCycles }
 import random
-import ./cockpit { Cockpit, Design, Few, Wander, design_size }
-import ./full_size { loose_sensor, motor, second }
+import ./cockpit { Cockpit, Design, DesignStart, Few, Wander }
+import ./full_size { loose_altimeter, loose_compass, loose_gauge, loose_sensor, motor, second }
 
 test "a sensor's hysteresis isn't taken for a slip" {
   var cockpit =
@@ -48,7 +48,7 @@ test "a tolerance of 1 covers flicker that measuring didn't show" {
 }
 
 test "a pulse that's too short, too long or at odds with the coils is ignored" {
-  var cockpit = full_size.start(full_size.gauge(loose_sensor(462, 479)), 300)
+  var cockpit = full_size.start(loose_gauge(), 300)
   cockpit.rig.needle(0).sensor = loose_sensor(464, 481)
   for (on_at, off_at) in [(101, 119), (97, 125), (99, 122)] {
     cockpit.go_to(40.0)
@@ -67,14 +67,14 @@ test "a pulse that's too short, too long or at odds with the coils is ignored" {
 }
 
 test "a compass homes exactly on a sensor that's out by its tolerance" {
-  var cockpit = full_size.start(full_size.compass(loose_sensor(0, 17)), 301)
+  var cockpit = full_size.start(loose_compass(), 301)
   cockpit.rig.needle(0).sensor = loose_sensor(-2, 15)
   cockpit.go_to(90.0)
   expect cockpit.position().floor_mod(1080) == 270
 }
 
 test "a sensor that's out by its tolerance doesn't cost an altimeter the turn that it was told" {
-  var cockpit = full_size.start(full_size.altimeter(loose_sensor(0, 17)), 5832)
+  var cockpit = full_size.start(loose_altimeter(), 5832)
   cockpit.rig.needle(0).sensor = each(loose_sensor(-2, 15), loose_sensor(2, 19))
   cockpit.panel.home_from(0, each(5293, 6371))
   cockpit.go_to(5400.0)
@@ -111,7 +111,6 @@ test "a tolerance needs a turn of whole coil cycles" {
   }
 }
 
-type Start = Int where 0 <= it <= design_size
 type NearSensor = Int where 45 <= it <= 105
 type Event = show(NearSensor) | wait(u8) | home
 type Events = List<Event> where it.size <= 30
@@ -127,7 +126,7 @@ fn wandering(design: Design, start: Int, seed: u8) -> Cockpit {
 
 test "however its sensor wanders, a needle homes, reads exactly and counts no slip" (
   design: Design,
-  start: Start,
+  start: DesignStart,
   seed: u8,
   events: Events,
   reading: NearSensor,

@@ -1,10 +1,10 @@
 // Generated flights, judged only by what the simulated needles really do.
 import needles { Coils, Instrument, Motor, TrimTooLarge }
-import ./cockpit { Cockpit, Kind, Mishap, Reading }
+import ./cockpit { Cockpit, Kind, Mishap, AnyReading }
 
 type Speed = Int where 150 <= it <= 1200
 type Acceleration = Int where 400 <= it <= 20_000
-type Event = show(Reading) | trim(i8) | wait(u8) | home
+type Event = show(AnyReading) | trim(i8) | wait(u8) | home
 type Events = List<Event> where it.size <= 30
 
 test "whatever a needle is told, it keeps its limits, clears its stops and lands exactly" (

@@ -1,10 +1,10 @@
 // Readings and trims for the step that a needle is already bound for.
 import needles { Instrument, Smoothing }
 import ./cockpit { Cockpit }
-import ./full_size { loose_sensor, second }
+import ./full_size { loose_compass, second }
 
 fn compass_on(heading: F64, smoothing: Smoothing) -> Cockpit {
-  instrument = Instrument { ..full_size.compass(loose_sensor(0, 17)), smoothing }
+  instrument = Instrument { ..loose_compass(), smoothing }
   var cockpit = full_size.start(instrument, 300)
   cockpit.go_to(heading)
   cockpit

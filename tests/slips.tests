@@ -1,12 +1,12 @@
 import needles { Coils, Dial, Instrument, Mark, Motor, Sensor }
-import ./cockpit { Cockpit, altimeter, compass, gauge, motor }
+import ./cockpit { Cockpit, small_altimeter, small_compass, small_gauge, small_motor }
 
-const fast_motor = Motor { ..motor, max_speed: 1000, max_acceleration: 4000 }
+const fast_motor = Motor { ..small_motor, max_speed: 1000, max_acceleration: 4000 }
 
 test "a knocked gauge is corrected as it passes its sensor, in either direction" {
   (from, to) = each((30, 150), (150, 30))
   slip = each(-18, -6, 6, 18)
-  var cockpit = Cockpit.showing(gauge(), F64(from))
+  var cockpit = Cockpit.showing(small_gauge(), F64(from))
   cockpit.rig.needle(0).knock(slip)
   cockpit.run(5)
   expect cockpit.position() == from + slip
@@ -16,7 +16,7 @@ test "a knocked gauge is corrected as it passes its sensor, in either direction"
 }
 
 test "an altimeter that jams for a moment is corrected, and keeps its turns" {
-  var cockpit = Cockpit.showing(altimeter(), 1000.0)
+  var cockpit = Cockpit.showing(small_altimeter(), 1000.0)
   cockpit.panel.show(0, 1480.0)
   cockpit.run(400)
   cockpit.rig.needle(0).is_jammed = true
@@ -27,20 +27,20 @@ test "an altimeter that jams for a moment is corrected, and keeps its turns" {
 }
 
 test "a compass is corrected however far it has slipped" {
-  var cockpit = Cockpit.showing(compass(), 30.0)
+  var cockpit = Cockpit.showing(small_compass(), 30.0)
   cockpit.rig.needle(0).knock(6 * each(1..20))
   for heading in [70.0, 110.0, 150.0, 190.0] { cockpit.go_to(heading) }
   expect cockpit.position().floor_mod(120) == 70 and cockpit.panel.slips_corrected(0) == 1
 }
 
 test "a needle that turns back on its sensor hasn't slipped" {
-  var cockpit = Cockpit.showing(gauge(), 50.0)
+  var cockpit = Cockpit.showing(small_gauge(), 50.0)
   for reading in [60.0, 59.0, 64.0, 61.0, 65.0, 64.0, 66.0, 62.0, 50.0] { cockpit.go_to(reading) }
   expect cockpit.position() == 50 and cockpit.panel.slips_corrected(0) == 0
 }
 
 test "a spike of noise on a sensor's line moves nothing" {
-  var cockpit = Cockpit.showing(gauge(), 40.0)
+  var cockpit = Cockpit.showing(small_gauge(), 40.0)
   cockpit.panel.show(0, 100.0)
   cockpit.run(each(0..80) * 6)
   cockpit.rig.needle(0).forced_sensor = cockpit.rig.sensors[0] == 0
@@ -60,7 +60,7 @@ test "a needle that finds a slip at full speed, near a stop, still brakes in tim
   )
 
   dial = Dial.with_stops(600, [(4.0, 4), (596.0, 596)], sensor)
-  instrument = Instrument { motor: Motor { ..motor, coils: :half_step }, dial }
+  instrument = Instrument { motor: Motor { ..small_motor, coils: :half_step }, dial }
   var cockpit = Cockpit.new([instrument], 0, low_stop: each(-3, 4))
   cockpit.run(30_000)  // The last of these gauges is so slow that it takes over a minute to home.
   cockpit.go_to(F64(from))
@@ -72,7 +72,7 @@ test "a needle that finds a slip at full speed, near a stop, still brakes in tim
 }
 
 test "no sensor input, however wild, breaks the speed limit" (pulses: List<(u8, i8)>) {
-  var cockpit = Cockpit.showing(each(gauge(), compass(), altimeter()), 100.0)
+  var cockpit = Cockpit.showing(each(small_gauge(), small_compass(), small_altimeter()), 100.0)
   for at, (ticks, reading) in pulses {
     cockpit.rig.needle(0).forced_sensor = at % 2 == 0
     cockpit.panel.show(0, F64(reading))
@@ -83,7 +83,7 @@ test "no sensor input, however wild, breaks the speed limit" (pulses: List<(u8, 
 }
 
 test "each needle of a large panel has its own slip corrected, and no other's" {
-  kinds = [gauge(), compass(), altimeter()]
+  kinds = [small_gauge(), small_compass(), small_altimeter()]
   var cockpit = Cockpit.new(List.filled_by(27, at => kinds[at % 3]))
   cockpit.send_all(20.0)
   starts = List.filled_by(27, at => cockpit.position(at))
@@ -99,7 +99,7 @@ test "each needle of a large panel has its own slip corrected, and no other's" {
 }
 
 test "needles that slip together are all corrected, even in the same tick" {
-  var cockpit = Cockpit.new(List.filled(70, gauge()))
+  var cockpit = Cockpit.new(List.filled(70, small_gauge()))
   cockpit.send_all(30.0)
   for at in 0..70 {
     cockpit.rig.needle(at).knock(if at % 5 == 0 { -18 } else { 12 })
@@ -139,7 +139,7 @@ test "a large compass is corrected however far it has slipped" {
 }
 
 test "every slip is corrected and counted, and not just the first" {
-  var cockpit = Cockpit.showing(gauge(Motor { ..motor, coils: :full_step }), 30.0)
+  var cockpit = Cockpit.showing(small_gauge(Motor { ..small_motor, coils: :full_step }), 30.0)
   for slips in 1..=6 {
     cockpit.rig.needle(0).knock(4)
     to = if slips % 2 == 1 { 150 } else { 30 }
@@ -149,7 +149,7 @@ test "every slip is corrected and counted, and not just the first" {
 }
 
 test "a sensor that sticks on for most of a turn moves nothing" {
-  var cockpit = Cockpit.showing(altimeter(), 50.0)
+  var cockpit = Cockpit.showing(small_altimeter(), 50.0)
   cockpit.rig.needle(0).forced_sensor = true
   cockpit.go_to(146.0)
   cockpit.rig.needle(0).forced_sensor = none
@@ -158,7 +158,7 @@ test "a sensor that sticks on for most of a turn moves nothing" {
 }
 
 test "only a pulse of just its sensor's width moves a needle, even one that's crossing north" {
-  (instrument, width) = each((compass(), 5), (altimeter(), 4))
+  (instrument, width) = each((small_compass(), 5), (small_altimeter(), 4))
   direction = each(1, -1)
   var cockpit = Cockpit.showing(instrument, 360.0)
   cockpit.rig.needle(0).forced_sensor = false
@@ -175,7 +175,7 @@ test "only a pulse of just its sensor's width moves a needle, even one that's cr
 
 test "a needle that catches on its sensor's edge, and springs back, hasn't passed it" {
   dial = Dial.with_stops(60, [(4.0, 4), (56.0, 56)], Sensor { first: 20, last: 21 })
-  var cockpit = Cockpit.showing(Instrument { motor, dial }, 20.0)
+  var cockpit = Cockpit.showing(Instrument { motor: small_motor, dial }, 20.0)
   cockpit.rig.needle(0).is_jammed = true
   cockpit.go_to(18.0)
   cockpit.rig.needle(0).is_jammed = false
@@ -186,7 +186,7 @@ test "a needle that catches on its sensor's edge, and springs back, hasn't passe
 // Such a needle stands still in most ticks, but it still has a way that it came in.
 test "a pulse that's against the way that a very slow needle was going is ignored" {
   direction = each(1, -1)
-  var cockpit = Cockpit.showing(Instrument { ..gauge(), smoothing: 5s }, 130.0)
+  var cockpit = Cockpit.showing(Instrument { ..small_gauge(), smoothing: 5s }, 130.0)
   cockpit.panel.show(0, F64(130 + direction))
   cockpit.run(each(1..20))
   cockpit.rig.needle(0).forced_sensor = true

@@ -1,12 +1,12 @@
 // Slow needles on quick motors, and on slow timers.
 import needles { Instrument, Motor, Smoothing, TickRate }
-import ./cockpit { Cockpit, altimeter }
-import ./full_size { loose_sensor, motor, second }
+import ./cockpit { Cockpit, small_altimeter }
+import ./full_size { loose_altimeter, motor, second }
 
 const quick_motor = Motor { ..motor, max_speed: 5000, max_acceleration: 200_000 }
 
 fn altimeter_at_zero(fitted: Motor, smoothing: Smoothing, rate: TickRate) -> Cockpit {
-  dial = full_size.altimeter(loose_sensor(0, 17)).dial
+  dial = loose_altimeter().dial
   var cockpit = Cockpit.new([Instrument { motor: fitted, dial, smoothing }], 300, rate: rate)
   cockpit.go_to(0.0)
   cockpit.paths[0].clear()
@@ -74,7 +74,7 @@ test "with any motor and timer, a needle's steps are as even as its readings" (
   is_upward: Bool,
 ) {
   interval = Duration.from_ms(reading_ms)
-  instrument = altimeter(Motor { ..motor, max_speed, max_acceleration })
+  instrument = small_altimeter(Motor { ..motor, max_speed, max_acceleration })
   start = if is_upward { 0 } else { 400 }
   var cockpit = Cockpit.showing(
     Instrument { ..instrument, smoothing: interval * multiple },

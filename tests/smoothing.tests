@@ -1,5 +1,5 @@
 import needles { Instrument, TickRate }
-import ./cockpit { Cockpit, altimeter, compass, gauge, tick_rate }
+import ./cockpit { Cockpit, small_altimeter, small_compass, small_gauge, tick_rate }
 
 // Changes a reading steadily for 4 seconds, with the given milliseconds between readings.
 fn fly(instrument: Instrument, steps_per_second: Int, gaps: [Int], rate: TickRate) -> Cockpit {
@@ -36,7 +36,7 @@ test "a steady climb is shown steadily, however the readings are spaced" (
   gaps: [Gap; 12],
   pace: Pace,
 ) {
-  (slowest, fastest) = climb(altimeter(), 20 * pace, gaps.map(gap => Int(gap)))
+  (slowest, fastest) = climb(small_altimeter(), 20 * pace, gaps.map(gap => Int(gap)))
 
   // Readings are rounded to whole steps, so one step either way is as even as it can be.
   expect pace - 1 <= slowest and fastest <= pace + 1
@@ -44,7 +44,7 @@ test "a steady climb is shown steadily, however the readings are spaced" (
 
 test "it's as steady at any tick rate, going down, and on a compass that passes north" {
   pace = each(4, -4, 17, -17)
-  instrument = each(altimeter(), compass())
+  instrument = each(small_altimeter(), small_compass())
   (slowest, fastest) = climb(instrument, 20 * pace, [90, 5, 8, 80, 30], each(500, 2500, 10_000))
   expect pace - 1 <= slowest and fastest <= pace + 1
 }
@@ -57,7 +57,7 @@ test "a slow change is shown without dashing from reading to reading" (
   gaps: [Gap; 12],
   pace: SlowPace,
 ) {
-  path = fly(altimeter(), pace, gaps.map(gap => Int(gap)), 10_000).paths[0]
+  path = fly(small_altimeter(), pace, gaps.map(gap => Int(gap)), 10_000).paths[0]
 
   // How far it trails the true reading at each of its steps, in 10,000ths of a step.
   var lags = List<Int>()
@@ -73,14 +73,14 @@ test "a slow change is shown without dashing from reading to reading" (
 test "longer smoothing bridges longer gaps" {
   gaps = [380, 20, 150, 7, 300]
   rate = each(1000, 10_000)
-  (slowest, fastest) = climb(Instrument { ..altimeter(), smoothing: 400ms }, 200, gaps, rate)
+  (slowest, fastest) = climb(Instrument { ..small_altimeter(), smoothing: 400ms }, 200, gaps, rate)
   expect 9 <= slowest and fastest <= 11
-  expect climb(altimeter(), 200, gaps, rate).0 == 0
+  expect climb(small_altimeter(), 200, gaps, rate).0 == 0
 }
 
 test "a needle trails a reading by its smoothing time and its room to brake, at any tick rate" {
   (smoothing, rate) = each((100ms, 1000), (100ms, 50_000), (30ms, 10_000), (500ms, 10_000))
-  cockpit = fly(Instrument { ..altimeter(), smoothing }, 200, [10], rate)
+  cockpit = fly(Instrument { ..small_altimeter(), smoothing }, 200, [10], rate)
 
   // A step takes 5 ms, and braking from this speed takes 13 steps. On average the latest reading is
   // a step old, and the motor may be up to a step behind its ideal position.
@@ -90,12 +90,12 @@ test "a needle trails a reading by its smoothing time and its room to brake, at 
 
 test "without smoothing, the same climb stutters" {
   gaps = [90, 5, 8, 80, 30]
-  expect climb(altimeter(), 60, gaps).0 >= 2
-  expect climb(Instrument { ..altimeter(), smoothing: 0s }, 60, gaps).0 <= 1
+  expect climb(small_altimeter(), 60, gaps).0 >= 2
+  expect climb(Instrument { ..small_altimeter(), smoothing: 0s }, 60, gaps).0 <= 1
 }
 
 test "a reading that's sent over and over is reached as soon as one that's sent once" {
-  var once = Cockpit.showing(gauge(), 20.0), repeated = Cockpit.showing(gauge(), 20.0)
+  var once = Cockpit.showing(small_gauge(), 20.0), repeated = Cockpit.showing(small_gauge(), 20.0)
   once.panel.show(0, 40.0)
   once.run(400)
   for _ in 0..40 {
@@ -107,7 +107,7 @@ test "a reading that's sent over and over is reached as soon as one that's sent 
 }
 
 test "a needle never passes a reading that stops changing" {
-  var cockpit = Cockpit.showing(altimeter(), 0.0)
+  var cockpit = Cockpit.showing(small_altimeter(), 0.0)
   for step in 1..=40 {
     cockpit.panel.show(0, F64(step * 12))
     cockpit.run(30)
@@ -117,4 +117,4 @@ test "a needle never passes a reading that stops changing" {
   expect cockpit.paths[0].is_sorted() and cockpit.position() == 480
 }
 
-test "smoothing is 100 ms unless it's set" { expect gauge().smoothing == 100ms }
+test "smoothing is 100 ms unless it's set" { expect small_gauge().smoothing == 100ms }

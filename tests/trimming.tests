@@ -1,11 +1,7 @@
 // Trimming full-size instruments, whose sensors have hysteresis and tolerance.
 import needles { Instrument, Panel, Sensor, TrimTooLarge }
 import ./cockpit { Cockpit }
-import ./full_size { loose_sensor, second }
-
-fn gauge() -> Instrument { full_size.gauge(loose_sensor(462, 479)) }
-fn compass() -> Instrument { full_size.compass(loose_sensor(0, 17)) }
-fn altimeter() -> Instrument { full_size.altimeter(loose_sensor(0, 17)) }
+import ./full_size { loose_altimeter, loose_compass, loose_gauge, second }
 
 fn settled_on(instrument: Instrument, reading: F64) -> Cockpit {
   var cockpit = full_size.start(instrument, 300)
@@ -29,7 +25,7 @@ fn Cockpit.run_homed(edit self) {
 }
 
 test "each trim replaces the last, and is added to every reading" {
-  var cockpit = settled_on(gauge(), 70.0)
+  var cockpit = settled_on(loose_gauge(), 70.0)
   expect cockpit.position() == 260 and cockpit.panel.trim(0) == 0
 
   cockpit.panel.set_trim(0, 5)
@@ -50,7 +46,7 @@ test "each trim replaces the last, and is added to every reading" {
 }
 
 test "a trim moves where a needle waits for a reading, and is kept when it's homed again" {
-  var cockpit = full_size.start(gauge(), 300)
+  var cockpit = full_size.start(loose_gauge(), 300)
   cockpit.trim_by(4)
   expect cockpit.position() == 14
 
@@ -63,7 +59,7 @@ test "a trim moves where a needle waits for a reading, and is kept when it's hom
 }
 
 test "a compass goes the short way to its trim" {
-  var cockpit = settled_on(compass(), 359.0)
+  var cockpit = settled_on(loose_compass(), 359.0)
   expect cockpit.position().floor_mod(1080) == 1077
 
   for (trim, moved, position) in [(10, 10, 7), (-10, -20, 1067), (540, -530, 537), (-540, 0, 537)] {
@@ -75,14 +71,14 @@ test "a compass goes the short way to its trim" {
 }
 
 test "an altimeter's position, and the step that it's told, have no trim taken off" {
-  var cockpit = settled_on(altimeter(), 5400.0)
+  var cockpit = settled_on(loose_altimeter(), 5400.0)
   expect cockpit.position() == 5832
 
   cockpit.trim_by(-25)
   expect cockpit.position() == 5807 and cockpit.panel.position(0) == 5807
 
   (is_trimmed, rests_on) = each((true, 5807), (false, 5832))
-  cockpit.panel = Panel.new(second, [altimeter()])
+  cockpit.panel = Panel.new(second, [loose_altimeter()])
   if is_trimmed { cockpit.panel.set_trim(0, -25) }
   cockpit.panel.home_from(0, 5807)
   cockpit.go_to(5400.0)
@@ -90,7 +86,7 @@ test "an altimeter's position, and the step that it's told, have no trim taken o
 }
 
 test "a trimmed needle's sensor corrects a slip, and is measured, just where it is" {
-  var cockpit = full_size.start(gauge(), 300)
+  var cockpit = full_size.start(loose_gauge(), 300)
   cockpit.panel.set_trim(0, 5)
   cockpit.go_to(70.0)
   cockpit.rig.needle(0).knock(60)
@@ -103,7 +99,7 @@ test "a trimmed needle's sensor corrects a slip, and is measured, just where it 
 }
 
 test "a needle that has given up stays still when it's trimmed, until it's homed" {
-  var cockpit = full_size.start(compass(), 300)
+  var cockpit = full_size.start(loose_compass(), 300)
   cockpit.rig.needle(0).forced_sensor = false
   cockpit.finish_homing()
   cockpit.paths[0] = [cockpit.position()]
@@ -119,7 +115,8 @@ test "a needle that has given up stays still when it's trimmed, until it's homed
 }
 
 test "a trim that's refused, or is the same again, changes nothing" {
-  var left_alone = Cockpit.new([gauge(), compass(), altimeter()], 300, rate: second)
+  var left_alone =
+    Cockpit.new([loose_gauge(), loose_compass(), loose_altimeter()], 300, rate: second)
   for needle in 0..3 { left_alone.panel.set_trim(needle, 2) }
   left_alone.settle()
   for needle, reading in [70.0, 40.0, 300.0] { left_alone.panel.show(needle, reading) }
@@ -161,7 +158,7 @@ test "no trim takes a gauge nearer than 4 steps to a stop, and other readings ge
     (472, 70.0, 732),
   )
 
-  instrument = each(gauge(), full_size.gauge(none))
+  instrument = each(loose_gauge(), full_size.gauge(none))
   var cockpit = Cockpit.new([instrument], 300, low_stop: each(-2, 3), rate: second)
   cockpit.go_to(reading)
   bumps = cockpit.rig.needle(0).bumps
@@ -171,7 +168,7 @@ test "no trim takes a gauge nearer than 4 steps to a stop, and other readings ge
 }
 
 test "readings and trims that all end beside a stop don't make a gauge creep there" {
-  var once = settled_on(gauge(), 0.0)
+  var once = settled_on(loose_gauge(), 0.0)
   once.panel.set_trim(0, -100)
   var repeated = copy once
   once.run(second / 2)
@@ -186,12 +183,12 @@ test "readings and trims that all end beside a stop don't make a gauge creep the
 
 // With no reading it waits at its trim, and no sensor can tell half a turn up from half down.
 test "an altimeter that was left at a trim of half a turn has to be told its step" {
-  var cockpit = full_size.start(altimeter(), 300)
+  var cockpit = full_size.start(loose_altimeter(), 300)
   cockpit.trim_by(-540)
   saved = cockpit.panel.position(0) else panic("it's homed")
 
   (is_told, rests_on) = each((true, 540), (false, -540))
-  cockpit.panel = Panel.new(second, [altimeter()])
+  cockpit.panel = Panel.new(second, [loose_altimeter()])
   cockpit.panel.set_trim(0, -540)
   if is_told { cockpit.panel.home_from(0, saved) }
   cockpit.go_to(1000.0)

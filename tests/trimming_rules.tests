@@ -1,9 +1,9 @@
 // Trimming at awkward times, on dials that are small enough to try many.
-import ./cockpit { Cockpit, Design, Mishap, altimeter, compass, gauge }
+import ./cockpit { Cockpit, Design, Mishap, small_altimeter, small_compass, small_gauge }
 
-type Reading = Int where 40 <= it <= 104
+type MidDialReading = Int where 40 <= it <= 104
 type Trim = Int where -36 <= it <= 36
-type Event = show(Reading) | trim(Trim) | other(Mishap)
+type Event = show(MidDialReading) | trim(Trim) | other(Mishap)
 type Events = List<(Event, u8)> where it.size <= 12
 
 // On these dials a reading is its own step, so a twin that's never trimmed can be shown the sum.
@@ -44,12 +44,12 @@ test "at any status or speed, a trim does just what a new reading would" (
 
 test "with no reading, a needle waits at its trim, which may be half its span or turn" {
   (instrument, trim, waits_at) = each(
-    (gauge(), 100, 104),
-    (gauge(), -100, 4),
-    (compass(), 60, 60),
-    (compass(), -7, 113),
-    (altimeter(), 50, 50),
-    (altimeter(), -50, -50),
+    (small_gauge(), 100, 104),
+    (small_gauge(), -100, 4),
+    (small_compass(), 60, 60),
+    (small_compass(), -7, 113),
+    (small_altimeter(), 50, 50),
+    (small_altimeter(), -50, -50),
   )
 
   var cockpit = Cockpit.new([instrument], 17)
@@ -61,7 +61,7 @@ test "with no reading, a needle waits at its trim, which may be half its span or
 
 // Its count jumps by a turn as it's aimed, which mustn't spoil the pulse that's under way.
 test "a compass that's trimmed across north while it's on its sensor still finds a slip" {
-  var cockpit = Cockpit.showing(compass(), 60.0)
+  var cockpit = Cockpit.showing(small_compass(), 60.0)
   cockpit.rig.needle(0).knock(6)
   cockpit.panel.set_trim(0, 54)
   cockpit.settle()

@@ -1,7 +1,7 @@
 // No sensor can count an altimeter's turns, so its caller has to say which one it's on.
 import needles { NotMultiTurn, Panel }
-import ./cockpit { Cockpit, Mishap, altimeter, tick_rate }
-import ./full_size { loose_sensor, second }
+import ./cockpit { Cockpit, Mishap, small_altimeter, tick_rate }
+import ./full_size { loose_altimeter, second }
 
 test "an altimeter that's told its step before the first tick ends on the turn that it was told" {
   (told, rests_on) = each((5832, 5832), (5293, 5832), (6371, 5832), (6912, 4752))
@@ -64,16 +64,16 @@ test "an altimeter whose search fails goes back to the step that it was told, an
 
 // A new panel starts its coils at the top of their cycle, which tugs the needle by a few steps.
 test "an altimeter restarts from a saved position, on its sensor or off it" {
-  var cockpit = Cockpit.showing(altimeter(), F64(each(724..740)))
+  var cockpit = Cockpit.showing(small_altimeter(), F64(each(724..740)))
   saved = cockpit.panel.position(0) else panic("it's homed")
-  cockpit.panel = Panel.new(tick_rate, [altimeter()])
+  cockpit.panel = Panel.new(tick_rate, [small_altimeter()])
   cockpit.panel.home_from(0, saved)
   cockpit.go_to(800.0)
   expect cockpit.position() == 800 and cockpit.panel.slips_corrected(0) == 0
 }
 
 test "a pulse that began before an altimeter was told its step doesn't home it" {
-  var cockpit = Cockpit.showing(altimeter(), 250.0)
+  var cockpit = Cockpit.showing(small_altimeter(), 250.0)
   cockpit.rig.needle(0).forced_sensor = true
   cockpit.run(2)
   cockpit.go_to(each(250.0, 254.0))
@@ -93,7 +93,7 @@ test "whatever it has been through, an altimeter that's told about where it is e
   error: UnderHalfATurn,
   reading: Altitude,
 ) {
-  var cockpit = Cockpit.new([altimeter()], start)
+  var cockpit = Cockpit.new([small_altimeter()], start)
   for (mishap, wait) in history {
     cockpit.suffer(0, mishap)
     cockpit.run(17 * Int(wait))
@@ -111,7 +111,7 @@ test "whatever it has been through, an altimeter that's told about where it is e
 
 test "an altimeter that's powered late can end a turn out, even if it was told its step" {
   (held_for, rests_on) = each((second, 5832), (2 * second, 6912))
-  var cockpit = full_size.start(full_size.altimeter(loose_sensor(0, 17)), 5832)
+  var cockpit = full_size.start(loose_altimeter(), 5832)
   cockpit.panel.home_from(0, 5832)
   cockpit.panel.show(0, 5400.0)
   cockpit.jam(held_for)
@@ -121,7 +121,7 @@ test "an altimeter that's powered late can end a turn out, even if it was told i
 }
 
 test "an altimeter that's switched off while it homes has no position, and its old one is stale" {
-  instrument = full_size.altimeter(loose_sensor(0, 17))
+  instrument = loose_altimeter()
   var cockpit = full_size.start(instrument, 900)
   cockpit.panel.home_from(0, 900)
   cockpit.run(2 * second)

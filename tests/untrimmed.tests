@@ -2,11 +2,14 @@
 // has been meant to change since, which is smoothing, and a gauge that slips while it's measuring.
 import needles { Instrument }
 import random
-import ./cockpit { Cockpit, Mishap, altimeter, compass, gauge }
+import ./cockpit { Cockpit, Mishap, small_altimeter, small_compass, small_gauge }
 
 test "a program that never trims or smooths gets the words that it always did" {
-  instruments =
-    [gauge(), compass(), altimeter()].map(plain => Instrument { ..plain, smoothing: 0s })
+  instruments = [small_gauge(), small_compass(), small_altimeter()].map(plain => Instrument {
+    ..plain,
+    smoothing: 0s,
+  })
+
   var cockpit = Cockpit.new(instruments, 17), rng = random.new(1)
   var checksum: u32 = 0
   for _ in 0..4000 {
