@@ -38,11 +38,21 @@ pub data Cockpit {
   rig: Rig,
   paths: List<List<Int>>,  // Each needle's real position after each tick.
   wander: Wander? = none,
+
+  // What the sensors have said, oldest first, while it's on its way to the panel.
+  unread: Deque<List<u8>> = Deque(),
 }
 
 // Makes the first needle's real sensor switch anywhere within a sensor's tolerance. Its places are
-// drawn again every so many ticks. A slow needle only meets the late ones if they last a while.
+// drawn again every so many ticks.
 pub data Wander { sensor: Sensor, ticks: Int, rng: random.Rng }
+
+// A sensor that's drawn again at every tick flickers, and a slow needle nearly always sets it off
+// at its widest. It only meets the other places if they last a while. So the seed also picks how
+// long they last: a tick, about one step at homing speed, or several steps.
+pub fn Wander.from_seed(sensor: Sensor, seed: u8) -> Wander {
+  Wander { sensor, ticks: [1, 7, 50][seed % 3], rng: random.new(seed) }
+}
 
 fn Wander.draw(edit self) -> Sensor {
   Sensor { first, last, hysteresis, tolerance } = @sensor
@@ -75,11 +85,17 @@ pub fn Cockpit.showing(
   instrument: Instrument,
   reading: F64,
   rate: TickRate = tick_rate,
+  start: Int = 0,
 ) -> Cockpit {
-  var cockpit = Cockpit.new([instrument], rate: rate)
+  var cockpit = Cockpit.new([instrument], start, rate: rate)
   cockpit.go_to(reading)
   cockpit.paths[0].clear()
   cockpit
+}
+
+// Has the panel read its sensors some ticks late. Call it before the first tick.
+pub fn Cockpit.delay_sensors(edit self, ticks: Size) {
+  for _ in 0..ticks { @unread.push_back(@rig.sensors) }
 }
 
 pub fn Cockpit.run(edit self, ticks: Int) {
@@ -88,9 +104,24 @@ pub fn Cockpit.run(edit self, ticks: Int) {
       @rig.needle(0).sensor = wander.draw()
     }
 
-    @panel.tick(@rig.sensors)
+    if @unread.pop_front() is some(late) {
+      @unread.push_back(@rig.sensors)
+      @panel.tick(late)
+    } else {
+      @panel.tick(@rig.sensors)
+    }
+
     @rig.latch(@panel.words)
     for at in 0..@paths.size { @paths[at].push(@position(at)) }
+  }
+}
+
+// Runs two cockpits side by side, and expects the same words from both in every tick.
+pub fn expect_same_words(edit one: Cockpit, edit other: Cockpit, ticks: Int) {
+  for _ in 0..ticks {
+    one.run(1)
+    other.run(1)
+    expect one.panel.words == other.panel.words
   }
 }
 
@@ -153,6 +184,20 @@ pub fn Cockpit.steps_made(self) -> Int {
   var steps = 0
   for at in 1..@paths[0].size { steps += (@paths[0][at] - @paths[0][at - 1]).abs() }
   steps
+}
+
+// The times between each of the first needle's steps and the next, from some time on its path.
+pub fn Cockpit.step_gaps(self, from: Duration = 0s) -> List<Duration> {
+  path = @paths[0]
+  var gaps = List<Duration>(), last_step: Int? = none
+  for tick in max(from.ms() * @rate / 1000, 1)..path.size {
+    if path[tick] == path[tick - 1] { continue }
+    if last_step is some(last) { gaps.push(1s * (tick - last) / @rate) }
+    last_step = tick
+  }
+
+  expect not gaps.is_empty()
+  gaps
 }
 
 // Over any two windows in a row, the distances differ by at most the acceleration times a window

@@ -134,9 +134,7 @@ test "a trim is toward higher steps, even on a scale that runs backward" {
 test "a compass that's turning steadily only goes backward if it trails by over half a turn" {
   (smoothing, goes_backward) = each((1s, false), (2s, true))
   instrument = Instrument { ..loose_compass(), smoothing }
-  var cockpit = full_size.start(instrument, 300)
-  cockpit.go_to(0.0)
-  cockpit.paths[0].clear()
+  var cockpit = Cockpit.showing(instrument, 0.0, second, start: 300)
   for readings in 1..=1500 {
     cockpit.panel.show(0, 2.4 * F64(readings))
     cockpit.run(second / 50)

@@ -45,12 +45,6 @@ test "a dead sensor is reported, and homing can be tried again" {
   expect cockpit.position() == 420
 }
 
-// The ticks between each of a needle's steps and the next.
-fn step_intervals(path: [Int]) -> List<Int> {
-  ticks = List.filled_by(path.size, at => at).filter(at => at > 0 and path[at] != path[at - 1])
-  List.filled_by(ticks.size - 1, at => ticks[at + 1] - ticks[at])
-}
-
 test "every kind of needle homes at a quarter of its top speed, whatever readings come" {
   rate = each(1000, 10_000)
 
@@ -67,7 +61,7 @@ test "every kind of needle homes at a quarter of its top speed, whatever reading
     cockpit.run(1)
   }
 
-  expect step_intervals(cockpit.paths[0]).min() == 4 * rate / small_motor.max_speed
+  expect cockpit.step_gaps().min() == 4s / small_motor.max_speed
 }
 
 test "a gauge that's homed while it races toward its stop has slowed down when it gets there" {
@@ -76,7 +70,7 @@ test "a gauge that's homed while it races toward its stop has slowed down when i
   cockpit.run(each(0..15) * 50)
   cockpit.panel.home(0)
   while cockpit.position() > 0 { cockpit.run(1) }
-  expect step_intervals(cockpit.paths[0]).last_items(4).all(ticks => ticks >= 8)
+  expect cockpit.step_gaps().last_items(4).all(gap => gap >= 8ms)
 }
 
 test "any gauge of a panel can be homed again, wherever its coils are in their cycle" {

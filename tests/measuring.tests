@@ -1,6 +1,6 @@
 // Measuring the sensors of full-size instruments.
 import needles { Dial, Instrument, Measurement, NoSensor, Panel, Sensor, Step, TurnNotWholeCycles }
-import ./cockpit { Cockpit }
+import ./cockpit { Cockpit, expect_same_words }
 import ./full_size { loose_altimeter, loose_gauge, loose_sensor, motor, second }
 
 test "a needle that can't be measured carries on as if it hadn't been asked" {
@@ -16,11 +16,7 @@ test "a needle that can't be measured carries on as if it hadn't been asked" {
     expect asked.panel.measure(0) fails TurnNotWholeCycles { needle: 0 }
   }
 
-  for _ in 0..4 * second {
-    unasked.run(1)
-    asked.run(1)
-    expect asked.panel.words == unasked.panel.words
-  }
+  expect_same_words(edit unasked, edit asked, 4 * second)
 }
 
 const real_sensor = Sensor { first: 440, last: 459, hysteresis: 7 }

@@ -93,7 +93,7 @@ test "a sensor that wanders is measured to within that, from any start on it or 
   for edge in [real.first, real.last] {
     for start in edge - 12..=edge + 4 by 3 {
       var cockpit = fitted_with(real, instrument, start)
-      cockpit.wander = Wander { sensor: real, ticks: [1, 7, 50][seed % 3], rng: random.new(seed) }
+      cockpit.wander = Wander.from_seed(real, seed)
       cockpit.run(seed % 100)
       :measured(found) = cockpit.measure() else panic("the real sensor fits")
       slack = real.tolerance + found.tolerance
@@ -242,7 +242,7 @@ test "a gauge whose sensor wanders within its dial's numbers homes after measuri
   design = Design { ..any_design, kind: :gauge }
   sensor = design.sensor()
   var cockpit = fitted_with(sensor, design.instrument(sensor), start)
-  cockpit.wander = Wander { sensor, ticks: [1, 7, 50][seed % 3], rng: random.new(seed) }
+  cockpit.wander = Wander.from_seed(sensor, seed)
   expect cockpit.measure() is :measured(_)
   cockpit.go_to(F64(reading))
   expect cockpit.position() == reading and cockpit.panel.slips_corrected(0) == 0

@@ -119,7 +119,7 @@ type Events = List<Event> where it.size <= 30
 fn wandering(design: Design, start: Int, seed: u8) -> Cockpit {
   sensor = design.sensor()
   var cockpit = Cockpit.new([design.instrument(sensor)], start)
-  cockpit.wander = Wander { sensor, ticks: [1, 7, 50][seed % 3], rng: random.new(seed) }
+  cockpit.wander = Wander.from_seed(sensor, seed)
   if design.kind == :altimeter { cockpit.panel.home_from(0, start) }
   cockpit
 }

@@ -1,25 +1,11 @@
 // Readings and trims for the step that a needle is already bound for.
-import needles { Instrument, Smoothing }
-import ./cockpit { Cockpit }
+import needles { Instrument }
+import ./cockpit { Cockpit, expect_same_words }
 import ./full_size { loose_compass, second }
 
-fn compass_on(heading: F64, smoothing: Smoothing) -> Cockpit {
-  instrument = Instrument { ..loose_compass(), smoothing }
-  var cockpit = full_size.start(instrument, 300)
-  cockpit.go_to(heading)
-  cockpit
-}
-
-fn expect_same_words(edit one: Cockpit, edit other: Cockpit, ticks: Int) {
-  for _ in 0..ticks {
-    one.run(1)
-    other.run(1)
-    expect one.panel.words == other.panel.words
-  }
-}
-
 test "readings on both sides of north don't make a compass creep there" {
-  var once = compass_on(each(30.0, 330.0), each(100ms, 1s))
+  instrument = Instrument { ..loose_compass(), smoothing: each(100ms, 1s) }
+  var once = Cockpit.showing(instrument, each(30.0, 330.0), second, start: 300)
   var wavering = copy once
   once.panel.show(0, 0.1)
   for turn in 0..60 {
@@ -31,7 +17,7 @@ test "readings on both sides of north don't make a compass creep there" {
 }
 
 test "nor do trims of half a turn either way" {
-  var once = compass_on(150.0, 100ms)
+  var once = Cockpit.showing(loose_compass(), 150.0, second, start: 300)
   var wavering = copy once
   once.panel.set_trim(0, 540)
   for turn in 0..32 {

@@ -1,30 +1,9 @@
 // Slow needles on quick motors, and on slow timers.
-import needles { Instrument, Motor, Smoothing, TickRate }
+import needles { Instrument, Motor }
 import ./cockpit { Cockpit, small_altimeter }
 import ./full_size { loose_altimeter, motor, second }
 
 const quick_motor = Motor { ..motor, max_speed: 5000, max_acceleration: 200_000 }
-
-fn altimeter_at_zero(fitted: Motor, smoothing: Smoothing, rate: TickRate) -> Cockpit {
-  dial = loose_altimeter().dial
-  var cockpit = Cockpit.new([Instrument { motor: fitted, dial, smoothing }], 300, rate: rate)
-  cockpit.go_to(0.0)
-  cockpit.paths[0].clear()
-  cockpit
-}
-
-// The shortest and longest times between the needle's steps, from some time on its path to the end.
-fn Cockpit.step_gaps(self, from: Duration) -> (Duration, Duration) {
-  path = @paths[0]
-  var gaps = List<Duration>(), last_step: Int? = none
-  for tick in from.ms() * @rate / 1000..path.size {
-    if path[tick] == path[tick - 1] { continue }
-    if last_step is some(last) { gaps.push(1s * (tick - last) / @rate) }
-    last_step = tick
-  }
-
-  (gaps.min() else panic("no steps"), gaps.max() else panic("no steps"))
-}
 
 test "a slow climb's steps are evenly spaced" {
   (fitted, rate, steps_per_second, reading_ms, smoothing, shortest, longest) = each(
@@ -36,19 +15,20 @@ test "a slow climb's steps are evenly spaced" {
     (motor, 1000, 2, 1000, 5s, 450ms, 550ms),
   )
 
-  var cockpit = altimeter_at_zero(fitted, smoothing, rate)
+  instrument = Instrument { ..loose_altimeter(), motor: fitted, smoothing }
+  var cockpit = Cockpit.showing(instrument, 0.0, rate, start: 300)
   for ms in 0..40_000 by reading_ms {
     cockpit.panel.show(0, F64(ms * steps_per_second) / 1080.0)
     cockpit.run(reading_ms * rate / 1000)
   }
 
-  gaps = cockpit.step_gaps(20s)
-  expect shortest <= gaps.0 and gaps.1 <= longest
+  for gap in cockpit.step_gaps(20s) { expect shortest <= gap <= longest }
 }
 
 test "an even climb isn't bought with a slower needle" {
   (fitted, rate, ticks) = each((quick_motor, second, 2415), (motor, 1000, 1335))
-  var cockpit = altimeter_at_zero(fitted, 0s, rate)
+  instrument = Instrument { ..loose_altimeter(), motor: fitted, smoothing: 0s }
+  var cockpit = Cockpit.showing(instrument, 0.0, rate, start: 300)
   cockpit.panel.show(0, 1000.0)
   cockpit.run(ticks)
   expect cockpit.position() == 1080
@@ -88,26 +68,26 @@ test "with any motor and timer, a needle's steps are as even as its readings" (
   }
 
   // A step can only fall on a tick, and the needle is still settling to its pace by under 1%.
-  (shortest, longest) = cockpit.step_gaps(interval * 24)
   even = interval / steps
   leeway = even / 100 + 1ms / ticks_per_ms
-  expect even - leeway <= shortest and longest <= even + leeway
+  for gap in cockpit.step_gaps(interval * 24) { expect even - leeway <= gap <= even + leeway }
 }
 
 test "a step a second is even on the quickest motor, at the highest tick rate" {
   quickest = Motor { ..motor, max_speed: Int.max_value(), max_acceleration: Int.max_value() }
-  var cockpit = altimeter_at_zero(quickest, 2s, 1_000_000)
+  instrument = Instrument { ..loose_altimeter(), motor: quickest, smoothing: 2s }
+  var cockpit = Cockpit.showing(instrument, 0.0, 1_000_000, start: 300)
   for steps in [2, 4, 6] {
     cockpit.panel.show(0, F64(steps) / 1.08)
     cockpit.run(2_000_000)
   }
 
-  (shortest, longest) = cockpit.step_gaps(1s)
-  expect 990ms <= shortest and longest <= 1010ms
+  for gap in cockpit.step_gaps(1s) { expect 990ms <= gap <= 1010ms }
 }
 
 test "a short move takes its whole smoothing time, however quick the motor" {
-  var cockpit = altimeter_at_zero(each(motor, quick_motor), 2s, second)
+  instrument = Instrument { ..loose_altimeter(), motor: each(motor, quick_motor), smoothing: 2s }
+  var cockpit = Cockpit.showing(instrument, 0.0, second, start: 300)
   cockpit.go_to(10.0)
   expect cockpit.position() == 11 and cockpit.steps_made() == 11
   expect cockpit.paths[0].find(11) is some(at) and 19_900 <= at + 1 <= 20_100

@@ -1,13 +1,7 @@
 // Trimming full-size instruments, whose sensors have hysteresis and tolerance.
 import needles { Instrument, Panel, Sensor, TrimTooLarge }
-import ./cockpit { Cockpit }
+import ./cockpit { Cockpit, expect_same_words }
 import ./full_size { loose_altimeter, loose_compass, loose_gauge, second }
-
-fn settled_on(instrument: Instrument, reading: F64) -> Cockpit {
-  var cockpit = full_size.start(instrument, 300)
-  cockpit.go_to(reading)
-  cockpit
-}
 
 // Trims the needle and lets it settle, leaving just that move as its path.
 fn Cockpit.trim_by(edit self, steps: Int) {
@@ -25,7 +19,7 @@ fn Cockpit.run_homed(edit self) {
 }
 
 test "each trim replaces the last, and is added to every reading" {
-  var cockpit = settled_on(loose_gauge(), 70.0)
+  var cockpit = Cockpit.showing(loose_gauge(), 70.0, second, start: 300)
   expect cockpit.position() == 260 and cockpit.panel.trim(0) == 0
 
   cockpit.panel.set_trim(0, 5)
@@ -59,7 +53,7 @@ test "a trim moves where a needle waits for a reading, and is kept when it's hom
 }
 
 test "a compass goes the short way to its trim" {
-  var cockpit = settled_on(loose_compass(), 359.0)
+  var cockpit = Cockpit.showing(loose_compass(), 359.0, second, start: 300)
   expect cockpit.position().floor_mod(1080) == 1077
 
   for (trim, moved, position) in [(10, 10, 7), (-10, -20, 1067), (540, -530, 537), (-540, 0, 537)] {
@@ -71,7 +65,7 @@ test "a compass goes the short way to its trim" {
 }
 
 test "an altimeter's position, and the step that it's told, have no trim taken off" {
-  var cockpit = settled_on(loose_altimeter(), 5400.0)
+  var cockpit = Cockpit.showing(loose_altimeter(), 5400.0, second, start: 300)
   expect cockpit.position() == 5832
 
   cockpit.trim_by(-25)
@@ -134,11 +128,7 @@ test "a trim that's refused, or is the same again, changes nothing" {
     expect asked.panel.trim(needle) == 2
   }
 
-  for _ in 0..2 * second {
-    left_alone.run(1)
-    asked.run(1)
-    expect asked.panel.words == left_alone.panel.words
-  }
+  expect_same_words(edit left_alone, edit asked, 2 * second)
 }
 
 test "a refusal says why" {
@@ -168,7 +158,7 @@ test "no trim takes a gauge nearer than 4 steps to a stop, and other readings ge
 }
 
 test "readings and trims that all end beside a stop don't make a gauge creep there" {
-  var once = settled_on(loose_gauge(), 0.0)
+  var once = Cockpit.showing(loose_gauge(), 0.0, second, start: 300)
   once.panel.set_trim(0, -100)
   var repeated = copy once
   once.run(second / 2)

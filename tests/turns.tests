@@ -1,6 +1,6 @@
 // No sensor can count an altimeter's turns, so its caller has to say which one it's on.
 import needles { NotMultiTurn, Panel }
-import ./cockpit { Cockpit, Mishap, small_altimeter, tick_rate }
+import ./cockpit { Cockpit, Mishap, expect_same_words, small_altimeter, tick_rate }
 import ./full_size { loose_altimeter, second }
 
 test "an altimeter that's told its step before the first tick ends on the turn that it was told" {
@@ -41,11 +41,7 @@ test "a gauge or a compass can't be told its step, and carries on as if it hadn'
   untold.run(second / 4)
   var told = copy untold
   expect told.panel.home_from(0, 300) fails NotMultiTurn { needle: 0 }
-  for _ in 0..2 * second {
-    untold.run(1)
-    told.run(1)
-    expect told.panel.words == untold.panel.words
-  }
+  expect_same_words(edit untold, edit told, 2 * second)
 }
 
 test "an altimeter whose search fails goes back to the step that it was told, and keeps that turn" {
