@@ -1,11 +1,11 @@
 // Measuring the sensors of full-size instruments.
 import needles { Dial, Instrument, Measurement, NoSensor, Panel, Sensor, Step, TurnNotWholeCycles }
 import ./cockpit { Cockpit, expect_same_words }
-import ./full_size { loose_altimeter, loose_gauge, loose_sensor, motor, second }
+import ./full_size { loose_altimeter, loose_gauge, loose_sensor, second }
 
 test "a needle that can't be measured carries on as if it hadn't been asked" {
   dial = Dial.compass(1000, [(0.0, 0), (360.0, 1000)], Sensor { first: 0, last: 17, hysteresis: 5 })
-  instrument = each(Instrument { motor, dial }, full_size.gauge(none))
+  instrument = each(Instrument { motor: full_size.motor, dial }, full_size.gauge(none))
   var unasked = full_size.start(instrument, 300)
   unasked.panel.show(0, 150.0)
   unasked.run(each(0, 3 * second))

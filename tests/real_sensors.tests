@@ -2,7 +2,7 @@
 import needles { Dial, Instrument, Motor, Panel, Sensor, ToleranceTooLarge, TurnNotWholeCycles }
 import random
 import ./cockpit { Cockpit, Design, DesignStart, Few, Wander }
-import ./full_size { loose_altimeter, loose_compass, loose_gauge, loose_sensor, motor, second }
+import ./full_size { loose_altimeter, loose_compass, loose_gauge, loose_sensor, second }
 
 test "a sensor's hysteresis isn't taken for a slip" {
   var cockpit =
@@ -84,7 +84,7 @@ test "a sensor that's out by its tolerance doesn't cost an altimeter the turn th
 test "a tolerance of half a coil cycle is refused" {
   gauge = full_size.gauge(Sensor { ..loose_sensor(462, 479), tolerance: 3 })
   expect Panel.new(second, [full_size.gauge(), gauge]) fails ToleranceTooLarge { needle: 1 }
-  finer = Instrument { ..gauge, motor: Motor { ..motor, coils: :half_step } }
+  finer = Instrument { ..gauge, motor: Motor { ..full_size.motor, coils: :half_step } }
   expect Panel.new(second, [finer]) succeeds
 }
 
@@ -103,7 +103,7 @@ test "a tolerance needs a turn of whole coil cycles" {
     Dial.multi_turn(1000, [(0.0, 0), (360.0, 1000)], sensor),
   )
 
-  instruments = [Instrument { motor, dial }]
+  instruments = [Instrument { motor: full_size.motor, dial }]
   if tolerance == 0 {
     expect Panel.new(second, instruments) succeeds
   } else {

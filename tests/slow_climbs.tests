@@ -1,9 +1,9 @@
 // Slow needles on quick motors, and on slow timers.
 import needles { Instrument, Motor }
 import ./cockpit { Cockpit, small_altimeter }
-import ./full_size { loose_altimeter, motor, second }
+import ./full_size { loose_altimeter, second }
 
-const quick_motor = Motor { ..motor, max_speed: 5000, max_acceleration: 200_000 }
+const quick_motor = Motor { ..full_size.motor, max_speed: 5000, max_acceleration: 200_000 }
 
 test "a slow climb's steps are evenly spaced" {
   (fitted, rate, steps_per_second, reading_ms, smoothing, shortest, longest) = each(
@@ -12,7 +12,7 @@ test "a slow climb's steps are evenly spaced" {
     (quick_motor, second, 9, 1000, 1.2s, 90ms, 135ms),
     (quick_motor, second, 9, 80, 2s, 90ms, 135ms),
     (quick_motor, second, 30, 500, 600ms, 30ms, 37ms),
-    (motor, 1000, 2, 1000, 5s, 450ms, 550ms),
+    (full_size.motor, 1000, 2, 1000, 5s, 450ms, 550ms),
   )
 
   instrument = Instrument { ..loose_altimeter(), motor: fitted, smoothing }
@@ -26,7 +26,7 @@ test "a slow climb's steps are evenly spaced" {
 }
 
 test "an even climb isn't bought with a slower needle" {
-  (fitted, rate, ticks) = each((quick_motor, second, 2415), (motor, 1000, 1335))
+  (fitted, rate, ticks) = each((quick_motor, second, 2415), (full_size.motor, 1000, 1335))
   instrument = Instrument { ..loose_altimeter(), motor: fitted, smoothing: 0s }
   var cockpit = Cockpit.showing(instrument, 0.0, rate, start: 300)
   cockpit.panel.show(0, 1000.0)
@@ -54,7 +54,7 @@ test "with any motor and timer, a needle's steps are as even as its readings" (
   is_upward: Bool,
 ) {
   interval = Duration.from_ms(reading_ms)
-  instrument = small_altimeter(Motor { ..motor, max_speed, max_acceleration })
+  instrument = small_altimeter(Motor { ..full_size.motor, max_speed, max_acceleration })
   start = if is_upward { 0 } else { 400 }
   var cockpit = Cockpit.showing(
     Instrument { ..instrument, smoothing: interval * multiple },
@@ -74,7 +74,12 @@ test "with any motor and timer, a needle's steps are as even as its readings" (
 }
 
 test "a step a second is even on the quickest motor, at the highest tick rate" {
-  quickest = Motor { ..motor, max_speed: Int.max_value(), max_acceleration: Int.max_value() }
+  quickest = Motor {
+    ..full_size.motor,
+    max_speed: Int.max_value(),
+    max_acceleration: Int.max_value(),
+  }
+
   instrument = Instrument { ..loose_altimeter(), motor: quickest, smoothing: 2s }
   var cockpit = Cockpit.showing(instrument, 0.0, 1_000_000, start: 300)
   for steps in [2, 4, 6] {
@@ -86,7 +91,12 @@ test "a step a second is even on the quickest motor, at the highest tick rate" {
 }
 
 test "a short move takes its whole smoothing time, however quick the motor" {
-  instrument = Instrument { ..loose_altimeter(), motor: each(motor, quick_motor), smoothing: 2s }
+  instrument = Instrument {
+    ..loose_altimeter(),
+    motor: each(full_size.motor, quick_motor),
+    smoothing: 2s,
+  }
+
   var cockpit = Cockpit.showing(instrument, 0.0, second, start: 300)
   cockpit.go_to(10.0)
   expect cockpit.position() == 11 and cockpit.steps_made() == 11

@@ -1,10 +1,23 @@
-// The checksum comes from the driver as it was before there were trims. The flight leaves out what
-// has been meant to change since, which is smoothing, and a gauge that slips while it's measuring.
+// Flights whose words were recorded, so that a change to any of them is noticed.
 import needles { Instrument }
 import random
 import ./cockpit { Cockpit, Mishap, small_altimeter, small_compass, small_gauge }
+import ./full_size { second }
 
-test "a program that never trims or smooths gets the words that it always did" {
+test "a gauge with no sensor goes from its stop straight to its reading, with its recorded words" {
+  var cockpit = full_size.start(full_size.gauge(none), 300), checksum: u32 = 0
+  cockpit.panel.show(0, 70.0)
+  for _ in 0..5 * second {
+    cockpit.run(1)
+    checksum = checksum *% 1_000_003 +% cockpit.panel.words[0]
+  }
+
+  expect cockpit.panel.is_settled(0) and cockpit.position() == 260
+  expect checksum == 2_348_945_147
+}
+
+// This flight has no trims, no smoothing, and no knock to a gauge that may be measuring.
+test "a long flight of readings, knocks, homing and measuring gets its recorded words" {
   instruments = [small_gauge(), small_compass(), small_altimeter()].map(plain => Instrument {
     ..plain,
     smoothing: 0s,
