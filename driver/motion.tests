@@ -56,7 +56,11 @@ test "the largest limits and the longest move fit their lanes" (is_forward: Bool
 type Small = Int where 1 <= it <= 40
 data Change { target: i8, cruise: Small, shortfall: u8, ticks: u8 }
 
-test "it moves just as the plain version does" (top: Small, extra: u8, changes: List<Change>) {
+test "a motion moves just as the plain version does" (
+  top: Small,
+  extra: u8,
+  changes: List<Change>,
+) {
   step_size = top + extra
   var motion = Motion.at_rest(Limits { step_size: i32(step_size), top_speed: i32(top) })
   var plain = PlainMotion { step_size, cruise: top }

@@ -215,6 +215,10 @@ pub fn Cockpit.keeps_to_acceleration(self, fitted: Motor) -> Bool {
   true
 }
 
+// Limits for a drawn motor.
+pub type Speed = Int where 150 <= it <= 1200
+pub type Acceleration = Int where 400 <= it <= 20_000
+
 pub type Few = Int where 0 <= it <= 9
 
 // Any kind of instrument, with any sensor that its coils allow. A reading is its own step.

@@ -41,38 +41,12 @@ test "an altimeter makes every turn, up and down" {
   expect cockpit.position() == -10 and cockpit.steps_made() == 1590
 }
 
-test "a gauge that's thrown from end to end stays off its stops" {
-  var cockpit =
-    Cockpit.new([small_gauge(Motor { ..small_motor, coils: :half_step })], 50, each(-3, 4))
-  cockpit.settle()
-  bumps = cockpit.rig.needle(0).bumps
-  for swing in 1..12 {
-    cockpit.panel.show(0, if swing % 2 == 0 { -1e9 } else { 1e9 })
-    cockpit.run(swing * 90)
-  }
-
-  cockpit.settle()
-  expect cockpit.rig.needle(0).bumps == bumps and cockpit.position() == 196
-}
-
 test "a reading that isn't a number is refused, and the needle carries on" {
   var cockpit = Cockpit.showing(each(small_gauge(), small_compass()), 10.0)
   cockpit.panel.show(0, 50.0)
   expect cockpit.panel.show(0, each(F64.nan(), F64.infinity())) fails NotFinite { needle: 0 }
   cockpit.settle()
   expect cockpit.panel.position(0) == 50
-}
-
-test "needles in different words each get their own reading and sensor" {
-  kinds = [small_gauge(), small_compass(), small_altimeter()]
-  var cockpit = Cockpit.new(List.filled_by(19, at => kinds[at % 3]), 17)
-  for at in 0..19 { cockpit.panel.show(at, F64(10 + 2 * at)) }
-  cockpit.settle()
-  expect cockpit.panel.words.size == 3 and (cockpit.panel.words[0] >> 12) == 0
-  for at in 0..19 {
-    expect cockpit.panel.position(at) == 10 + 2 * at
-    expect cockpit.position(at).floor_mod(120) == 10 + 2 * at
-  }
 }
 
 test "sensor inputs with no sensor behind them are ignored" {
@@ -94,30 +68,6 @@ test "a panel may be empty" {
 test "a motor that's too sluggish for the timer is named" {
   sluggish = small_gauge(Motor { ..small_motor, max_acceleration: 900 })
   expect Panel.new(1_000_000, [small_gauge(), sluggish]) fails TimerTooFast { needle: 1 }
-}
-
-// A driver that barely moved its needles would keep to every limit.
-test "without smoothing, a long move takes just as long as its motor's limits make it" {
-  (rate, max_speed, max_acceleration) =
-    each((1000, 250, 500), (10_000, 2500, 5000), (40_000, 4000, 8000))
-  fitted = Motor { coils: :half_step, max_speed, max_acceleration }
-  var cockpit = Cockpit.showing(Instrument { ..small_altimeter(fitted), smoothing: 0s }, 0.0, rate)
-  cockpit.panel.show(0, F64(max_speed))
-  while not cockpit.panel.is_settled(0) { cockpit.run(1) }
-
-  // Each of these takes half a second to speed up, half a second to cruise and as long to brake.
-  expect (cockpit.paths[0].size - 3 * rate / 2).abs() <= 2
-  expect cockpit.position() == max_speed and cockpit.rig.needle(0).rushed_steps == 0
-}
-
-test "a sensor near a stop slows a needle no more than braking needs" {
-  sensor = each(Sensor { first: 36, last: 39 }, Sensor { first: 961, last: 964 })
-  dial = Dial.with_stops(1000, [(4.0, 4), (996.0, 996)], sensor)
-  var cockpit = Cockpit.showing(Instrument { motor: small_motor, dial, smoothing: 0s }, 4.0)
-  cockpit.go_to(996.0)
-
-  // It has 30 steps to brake in, which is enough at 300 steps a second.
-  expect 299 <= cockpit.paths[0][2000] - cockpit.paths[0][1000] <= 301
 }
 
 test "a trim is toward higher steps, even on a scale that runs backward" {

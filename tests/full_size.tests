@@ -4,6 +4,7 @@ import ./cockpit { Cockpit }
 
 pub const second = 10_000  // In ticks.
 pub const motor = Motor { coils: :six_state, max_speed: 1500, max_acceleration: 6000 }
+pub const quick_motor = Motor { ..motor, max_speed: 5000, max_acceleration: 200_000 }
 
 // A sensor with a typical hysteresis and tolerance.
 pub fn loose_sensor(first: Step, last: Step) -> Sensor {

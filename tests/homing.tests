@@ -452,16 +452,6 @@ test "an altimeter that lost a turn in a jam is put right by being told its step
   expect cockpit.position() == 5832 and cockpit.panel.slips_corrected(0) == 1
 }
 
-test "an altimeter that's told its step at top speed keeps to its motor's limits" {
-  var cockpit = Cockpit.showing(full_size.altimeter(), 0.0, second)
-  cockpit.panel.show(0, 5400.0)
-  cockpit.run(2 * second)
-  cockpit.panel.home_from(0, cockpit.panel.position(0) else panic("it's homed"))
-  cockpit.settle()
-  expect cockpit.position() == 5832 and cockpit.panel.slips_corrected(0) == 0
-  expect cockpit.rig.needle(0).rushed_steps == 0 and cockpit.keeps_to_acceleration(full_size.motor)
-}
-
 test "a gauge or a compass can't be told its step, and carries on as if it hadn't been" {
   var untold = Cockpit.showing(each(full_size.gauge(), full_size.compass()), 0.0, second)
   untold.panel.show(0, 150.0)

@@ -1,7 +1,19 @@
-// Readings and trims for the step that a needle is already bound for.
+// A reading or trim for the step that a needle is already bound for doesn't disturb it.
 import needles { Instrument }
-import ./cockpit { Cockpit, expect_same_words }
-import ./full_size { loose_compass, second }
+import ./cockpit { Cockpit, expect_same_words, small_gauge }
+import ./full_size { loose_compass, loose_gauge, second }
+
+test "a reading that's sent over and over is reached as soon as one that's sent once" {
+  var once = Cockpit.showing(small_gauge(), 20.0), repeated = Cockpit.showing(small_gauge(), 20.0)
+  once.panel.show(0, 40.0)
+  once.run(400)
+  for _ in 0..40 {
+    repeated.panel.show(0, 40.0)
+    repeated.run(10)
+  }
+
+  expect repeated.paths == once.paths and once.panel.is_settled(0) and once.position() == 40
+}
 
 test "readings on both sides of north don't make a compass creep there" {
   instrument = Instrument { ..loose_compass(), smoothing: each(100ms, 1s) }
@@ -16,7 +28,7 @@ test "readings on both sides of north don't make a compass creep there" {
   expect wavering.panel.is_settled(0) and wavering.position().floor_mod(1080) == 0
 }
 
-test "nor do trims of half a turn either way" {
+test "trims of half a turn either way don't make a compass creep" {
   var once = Cockpit.showing(loose_compass(), 150.0, second, start: 300)
   var wavering = copy once
   once.panel.set_trim(0, 540)
@@ -27,4 +39,18 @@ test "nor do trims of half a turn either way" {
 
   expect wavering.panel.is_settled(0) and wavering.position().floor_mod(1080) == 990
   expect wavering.panel.trim(0) == -540
+}
+
+test "readings and trims that all end beside a stop don't make a gauge creep there" {
+  var once = Cockpit.showing(loose_gauge(), 0.0, second, start: 300)
+  once.panel.set_trim(0, -100)
+  var repeated = copy once
+  once.run(second / 2)
+  for change in 0..50 {
+    repeated.panel.show(0, F64(change))
+    repeated.panel.set_trim(0, -120 - change)
+    repeated.run(second / 100)
+  }
+
+  expect repeated.paths == once.paths and once.panel.is_settled(0) and once.position() == 4
 }

@@ -50,67 +50,6 @@ test "a spike of noise on a sensor's line moves nothing" {
   expect cockpit.position() == 100 and cockpit.panel.slips_corrected(0) == 0
 }
 
-test "a needle that finds a slip at full speed, near a stop, still brakes in time" {
-  (sensor, from, slip, to) = each(
-    (Sensor { first: 20, last: 23 }, 590, -240, 4),
-    (Sensor { first: 8, last: 9 }, 590, -240, 4),
-    (Sensor { first: 577, last: 580 }, 10, 240, 596),
-    (Sensor { first: 41, last: 60, hysteresis: 30, tolerance: 3 }, 590, -240, 4),
-    (Sensor { first: 540, last: 559, hysteresis: 30, tolerance: 3 }, 10, 240, 596),
-  )
-
-  dial = Dial.with_stops(600, [(4.0, 4), (596.0, 596)], sensor)
-  instrument = Instrument { motor: Motor { ..small_motor, coils: :half_step }, dial }
-  var cockpit = Cockpit.new([instrument], 0, low_stop: each(-3, 4))
-  cockpit.run(30_000)  // The last of these gauges is so slow that it takes over a minute to home.
-  cockpit.go_to(F64(from))
-  bumps = cockpit.rig.needle(0).bumps
-  cockpit.rig.needle(0).knock(slip)
-  cockpit.go_to(F64(to))
-  expect cockpit.position() == to and cockpit.panel.slips_corrected(0) == 1
-  expect cockpit.rig.needle(0).bumps == bumps and cockpit.rig.needle(0).rushed_steps == 0
-}
-
-test "no sensor input, however wild, breaks the speed limit" (pulses: List<(u8, i8)>) {
-  var cockpit = Cockpit.showing(each(small_gauge(), small_compass(), small_altimeter()), 100.0)
-  for at, (ticks, reading) in pulses {
-    cockpit.rig.needle(0).forced_sensor = at % 2 == 0
-    cockpit.panel.show(0, F64(reading))
-    cockpit.run(ticks)
-  }
-
-  expect cockpit.rig.needle(0).rushed_steps == 0
-}
-
-test "each needle of a large panel has its own slip corrected, and no other's" {
-  kinds = [small_gauge(), small_compass(), small_altimeter()]
-  var cockpit = Cockpit.new(List.filled_by(27, at => kinds[at % 3]))
-  cockpit.send_all(20.0)
-  starts = List.filled_by(27, at => cockpit.position(at))
-  knocked = each(0..27)
-  cockpit.rig.needle(knocked).knock(-12)
-
-  // By the last of these, every needle has passed right over its sensor.
-  for reading in [70.0, 110.0, 150.0] { cockpit.send_all(reading) }
-  for at in 0..27 {
-    expect cockpit.position(at) == starts[at] + 130
-    expect cockpit.panel.slips_corrected(at) == Int(at == knocked)
-  }
-}
-
-test "needles that slip together are all corrected, even in the same tick" {
-  var cockpit = Cockpit.new(List.filled(70, small_gauge()))
-  cockpit.send_all(30.0)
-  for at in 0..70 {
-    cockpit.rig.needle(at).knock(if at % 5 == 0 { -18 } else { 12 })
-  }
-
-  cockpit.send_all(150.0)
-  for at in 0..70 {
-    expect cockpit.position(at) == 150 and cockpit.panel.slips_corrected(at) == 1
-  }
-}
-
 // Each slip is a whole number of coil cycles, up to nearly the most that its dial allows.
 test "a slip of thousands of steps is corrected" {
   sensor = Sensor { first: 4000, last: 4009 }

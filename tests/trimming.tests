@@ -1,5 +1,5 @@
 // Trimming full-size instruments, whose sensors have hysteresis and tolerance.
-import needles { Instrument, Panel, Sensor, TrimTooLarge }
+import needles { Panel, Sensor, TrimTooLarge }
 import ./cockpit { Cockpit, expect_same_words }
 import ./full_size { loose_altimeter, loose_compass, loose_gauge, second }
 
@@ -155,20 +155,6 @@ test "no trim takes a gauge nearer than 4 steps to a stop, and other readings ge
   cockpit.trim_by(trim)
   expect cockpit.position() == rests_on and cockpit.rig.needle(0).bumps == bumps
   expect cockpit.panel.trim(0) == trim
-}
-
-test "readings and trims that all end beside a stop don't make a gauge creep there" {
-  var once = Cockpit.showing(loose_gauge(), 0.0, second, start: 300)
-  once.panel.set_trim(0, -100)
-  var repeated = copy once
-  once.run(second / 2)
-  for change in 0..50 {
-    repeated.panel.show(0, F64(change))
-    repeated.panel.set_trim(0, -120 - change)
-    repeated.run(second / 100)
-  }
-
-  expect repeated.paths == once.paths and once.panel.is_settled(0) and once.position() == 4
 }
 
 // With no reading it waits at its trim, and no sensor can tell half a turn up from half down.

@@ -1,5 +1,7 @@
-import needles { Instrument, TickRate }
+// A reading that changes steadily moves its needle steadily.
+import needles { Instrument, Motor, TickRate }
 import ./cockpit { Cockpit, small_altimeter, small_compass, small_gauge, tick_rate }
+import ./full_size { loose_altimeter, quick_motor, second }
 
 // Changes a reading steadily for 4 seconds, with the given milliseconds between readings.
 fn fly(instrument: Instrument, steps_per_second: Int, gaps: [Int], rate: TickRate) -> Cockpit {
@@ -42,7 +44,7 @@ test "a steady climb is shown steadily, however the readings are spaced" (
   expect pace - 1 <= slowest and fastest <= pace + 1
 }
 
-test "it's as steady at any tick rate, going down, and on a compass that passes north" {
+test "a steady change is shown steadily at any tick rate, going down, and on a compass that passes north" {
   pace = each(4, -4, 17, -17)
   instrument = each(small_altimeter(), small_compass())
   (slowest, fastest) = climb(instrument, 20 * pace, [90, 5, 8, 80, 30], each(500, 2500, 10_000))
@@ -70,7 +72,7 @@ test "a slow change is shown without dashing from reading to reading" (
   expect lags[lags.size - 1] - lags[0] <= 20_000
 }
 
-test "longer smoothing bridges longer gaps" {
+test "longer smoothing bridges longer gaps between readings" {
   gaps = [380, 20, 150, 7, 300]
   rate = each(1000, 10_000)
   (slowest, fastest) = climb(Instrument { ..small_altimeter(), smoothing: 400ms }, 200, gaps, rate)
@@ -88,22 +90,10 @@ test "a needle trails a reading by its smoothing time and its room to brake, at 
   expect expected <= 800 - cockpit.position() <= expected + 1
 }
 
-test "without smoothing, the same climb stutters" {
+test "uneven readings make a needle stutter without smoothing, and not with it" {
   gaps = [90, 5, 8, 80, 30]
   expect climb(small_altimeter(), 60, gaps).0 >= 2
   expect climb(Instrument { ..small_altimeter(), smoothing: 0s }, 60, gaps).0 <= 1
-}
-
-test "a reading that's sent over and over is reached as soon as one that's sent once" {
-  var once = Cockpit.showing(small_gauge(), 20.0), repeated = Cockpit.showing(small_gauge(), 20.0)
-  once.panel.show(0, 40.0)
-  once.run(400)
-  for _ in 0..40 {
-    repeated.panel.show(0, 40.0)
-    repeated.run(10)
-  }
-
-  expect repeated.paths == once.paths and once.panel.is_settled(0) and once.position() == 40
 }
 
 test "a needle never passes a reading that stops changing" {
@@ -118,3 +108,92 @@ test "a needle never passes a reading that stops changing" {
 }
 
 test "smoothing is 100 ms unless it's set" { expect small_gauge().smoothing == 100ms }
+
+// Slow needles on quick motors, and on slow timers.
+
+test "a slow climb's steps are evenly spaced" {
+  (fitted, rate, steps_per_second, reading_ms, smoothing, shortest, longest) = each(
+    (quick_motor, second, 9, 500, 600ms, 90ms, 135ms),
+    (quick_motor, second, 9, 500, 5s, 90ms, 135ms),
+    (quick_motor, second, 9, 1000, 1.2s, 90ms, 135ms),
+    (quick_motor, second, 9, 80, 2s, 90ms, 135ms),
+    (quick_motor, second, 30, 500, 600ms, 30ms, 37ms),
+    (full_size.motor, 1000, 2, 1000, 5s, 450ms, 550ms),
+  )
+
+  instrument = Instrument { ..loose_altimeter(), motor: fitted, smoothing }
+  var cockpit = Cockpit.showing(instrument, 0.0, rate, start: 300)
+  for ms in 0..40_000 by reading_ms {
+    cockpit.panel.show(0, F64(ms * steps_per_second) / 1080.0)
+    cockpit.run(reading_ms * rate / 1000)
+  }
+
+  for gap in cockpit.step_gaps(20s) { expect shortest <= gap <= longest }
+}
+
+type WideSpeed = Int where 200 <= it <= 1_000_000
+type WideAcceleration = Int where 1000 <= it <= 1_000_000_000
+type TicksPerMs = Int where 1 <= it <= 12
+type Steps = Int where 1 <= it <= 12
+type Interval = Int where 100 <= it <= 1000  // In milliseconds.
+type Multiple = Int where 1 <= it <= 3
+
+// Each reading is a whole step here, so there's no rounding to excuse an uneven needle.
+test "with any motor and timer, a needle's steps are as even as its readings" (
+  max_speed: WideSpeed,
+  max_acceleration: WideAcceleration,
+  ticks_per_ms: TicksPerMs,
+  steps: Steps,
+  reading_ms: Interval,
+  multiple: Multiple,
+  is_upward: Bool,
+) {
+  interval = Duration.from_ms(reading_ms)
+  instrument = small_altimeter(Motor { ..full_size.motor, max_speed, max_acceleration })
+  start = if is_upward { 0 } else { 400 }
+  var cockpit = Cockpit.showing(
+    Instrument { ..instrument, smoothing: interval * multiple },
+    F64(start),
+    1000 * ticks_per_ms,
+  )
+
+  for readings in 1..=28 {
+    cockpit.panel.show(0, F64(start + readings * if is_upward { steps } else { -steps }))
+    cockpit.run(reading_ms * ticks_per_ms)
+  }
+
+  // A step can only fall on a tick, and the needle is still settling to its pace by under 1%.
+  even = interval / steps
+  leeway = even / 100 + 1ms / ticks_per_ms
+  for gap in cockpit.step_gaps(interval * 24) { expect even - leeway <= gap <= even + leeway }
+}
+
+test "a step a second is even on the quickest motor, at the highest tick rate" {
+  quickest = Motor {
+    ..full_size.motor,
+    max_speed: Int.max_value(),
+    max_acceleration: Int.max_value(),
+  }
+
+  instrument = Instrument { ..loose_altimeter(), motor: quickest, smoothing: 2s }
+  var cockpit = Cockpit.showing(instrument, 0.0, 1_000_000, start: 300)
+  for steps in [2, 4, 6] {
+    cockpit.panel.show(0, F64(steps) / 1.08)
+    cockpit.run(2_000_000)
+  }
+
+  for gap in cockpit.step_gaps(1s) { expect 990ms <= gap <= 1010ms }
+}
+
+test "a short move takes its whole smoothing time, however quick the motor" {
+  instrument = Instrument {
+    ..loose_altimeter(),
+    motor: each(full_size.motor, quick_motor),
+    smoothing: 2s,
+  }
+
+  var cockpit = Cockpit.showing(instrument, 0.0, second, start: 300)
+  cockpit.go_to(10.0)
+  expect cockpit.position() == 11 and cockpit.steps_made() == 11
+  expect cockpit.paths[0].find(11) is some(at) and 19_900 <= at + 1 <= 20_100
+}
