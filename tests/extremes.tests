@@ -1,5 +1,6 @@
-import needles { Dial, Instrument, Motor, Panel, Position, Positive, Sensor, Smoothing, TickRate }
-import ./cockpit { Cockpit }
+// The largest and smallest settings and inputs that are allowed.
+import needles { Dial, Instrument, Motor, Panel, Position, Sensor, Smoothing, TickRate }
+import ./helpers/cockpit { Cockpit }
 
 const most = 1 << 24
 
@@ -87,4 +88,10 @@ test "an altimeter that's trimmed beyond the farthest mark can be told its saved
   cockpit.panel.home_from(0, step)
   cockpit.go_to(reading)
   expect cockpit.position() == step and cockpit.panel.position(0) == step
+}
+
+test "a panel may be empty" {
+  var panel = Panel.new(1000, [])
+  panel.tick([])
+  expect panel.words.is_empty()
 }

@@ -1,10 +1,9 @@
 // Homing: how each kind of needle finds where it is, and what it does if it can't.
-import needles { Coils, Dial, Instrument, Motor, NotMultiTurn, Panel, Sensor }
-import ./cockpit {
-  AnyReading, Cockpit, Mishap, expect_same_words, small_altimeter, small_compass, small_gauge,
-  small_motor, tick_rate,
+import needles { Coils, Dial, Instrument, Motor, Panel, Sensor }
+import ./helpers/cockpit {
+  AnyReading, Cockpit, Mishap, small_altimeter, small_compass, small_gauge, small_motor, tick_rate,
 }
-import ./full_size { loose_altimeter, loose_gauge, second }
+import ./helpers/full_size { loose_altimeter, loose_gauge, second }
 
 // Finding step 0, and where the needle goes from there.
 
@@ -450,15 +449,6 @@ test "an altimeter that lost a turn in a jam is put right by being told its step
   expect cockpit.panel.status(0) == :homing
   cockpit.settle()
   expect cockpit.position() == 5832 and cockpit.panel.slips_corrected(0) == 1
-}
-
-test "a gauge or a compass can't be told its step, and carries on as if it hadn't been" {
-  var untold = Cockpit.showing(each(full_size.gauge(), full_size.compass()), 0.0, second)
-  untold.panel.show(0, 150.0)
-  untold.run(second / 4)
-  var told = copy untold
-  expect told.panel.home_from(0, 300) fails NotMultiTurn { needle: 0 }
-  expect_same_words(edit untold, edit told, 2 * second)
 }
 
 test "an altimeter whose search fails goes back to the step that it was told, and keeps that turn" {

@@ -1,6 +1,6 @@
 // Nothing that's done to one needle disturbs another.
 import needles { Coils, Instrument, Motor }
-import ./cockpit {
+import ./helpers/cockpit {
   Acceleration, Cockpit, Kind, Mishap, Speed, small_altimeter, small_compass, small_gauge,
 }
 

@@ -1,10 +1,10 @@
 // A needle keeps to its motor's limits and clears its stops, and is no slower than that needs.
 import needles { Coils, Dial, Instrument, Motor, Sensor, TrimTooLarge }
-import ./cockpit {
+import ./helpers/cockpit {
   Acceleration, AnyReading, Cockpit, Kind, Speed, small_altimeter, small_compass, small_gauge,
   small_motor,
 }
-import ./full_size { loose_altimeter, quick_motor, second }
+import ./helpers/full_size { loose_altimeter, quick_motor, second }
 
 type Event = show(AnyReading) | trim(i8) | wait(u8) | home
 type Events = List<Event> where it.size <= 30

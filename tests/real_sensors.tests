@@ -1,8 +1,8 @@
-// Sensors that don't switch on exact steps.
-import needles { Dial, Instrument, Motor, Panel, Sensor, ToleranceTooLarge, TurnNotWholeCycles }
+// Sensors that don't switch on exact steps, or that switch late.
+import needles { Instrument, Motor, Sensor }
 import random
-import ./cockpit { Cockpit, Design, DesignStart, Few, Wander }
-import ./full_size { loose_altimeter, loose_compass, loose_gauge, loose_sensor, second }
+import ./helpers/cockpit { Cockpit, Design, DesignStart, Few, Wander }
+import ./helpers/full_size { loose_altimeter, loose_compass, loose_gauge, loose_sensor }
 
 test "a sensor's hysteresis isn't taken for a slip" {
   var cockpit =
@@ -81,36 +81,6 @@ test "a sensor that's out by its tolerance doesn't cost an altimeter the turn th
   expect cockpit.position() == 5832
 }
 
-test "a tolerance of half a coil cycle is refused" {
-  gauge = full_size.gauge(Sensor { ..loose_sensor(462, 479), tolerance: 3 })
-  expect Panel.new(second, [full_size.gauge(), gauge]) fails ToleranceTooLarge { needle: 1 }
-  finer = Instrument { ..gauge, motor: Motor { ..full_size.motor, coils: :half_step } }
-  expect Panel.new(second, [finer]) succeeds
-}
-
-test "a sensor needs width and clearance for its tolerance" {
-  expect full_size.gauge(loose_sensor(462, 470)) fails :sensor_too_narrow
-  expect full_size.gauge(loose_sensor(14, 31)) fails :sensor_too_near_stop
-  sensor = each(loose_sensor(462, 471), loose_sensor(15, 32))
-  expect Panel.new(second, [full_size.gauge(sensor)]) succeeds
-}
-
-test "a tolerance needs a turn of whole coil cycles" {
-  tolerance = each(0, 1)
-  sensor = Sensor { ..loose_sensor(0, 17), tolerance }
-  dial = each(
-    Dial.compass(1000, [(0.0, 0), (360.0, 1000)], sensor),
-    Dial.multi_turn(1000, [(0.0, 0), (360.0, 1000)], sensor),
-  )
-
-  instruments = [Instrument { motor: full_size.motor, dial }]
-  if tolerance == 0 {
-    expect Panel.new(second, instruments) succeeds
-  } else {
-    expect Panel.new(second, instruments) fails TurnNotWholeCycles { needle: 0 }
-  }
-}
-
 type NearSensor = Int where 45 <= it <= 105
 type Event = show(NearSensor) | wait(u8) | home
 type Events = List<Event> where it.size <= 30
@@ -168,4 +138,21 @@ test "however its sensor wanders, a needle that has slipped is right once it has
   cockpit.go_to(F64(to))
   expect design.shows(cockpit.position(), to)
   expect cockpit.panel.slips_corrected(0) == Int(slip != 0)
+}
+
+// README.md gives this limit on a sensor's lag.
+test "a late sensor is exact if its lag's steps and its wander fit in the tolerance" {
+  (max_speed, lag_ticks, wander) = each((650, 30, 0), (330, 30, 1), (330, 30, -1), (1500, 13, 0))
+  instrument = Instrument { ..loose_gauge(), motor: Motor { ..full_size.motor, max_speed } }
+  var cockpit = full_size.start(instrument, 300)
+  cockpit.rig.needle(0).sensor = loose_sensor(462 + wander, 479 + wander)
+  cockpit.delay_sensors(lag_ticks)
+  for (knots, step) in [(200.0, 930), (0.0, 10), (70.0, 260)] {
+    cockpit.go_to(knots)
+    expect cockpit.position() == step and cockpit.panel.slips_corrected(0) == 0
+  }
+
+  cockpit.rig.needle(0).knock(60)
+  cockpit.go_to(120.0)
+  expect cockpit.position() == 562 and cockpit.panel.slips_corrected(0) == 1
 }

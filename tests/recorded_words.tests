@@ -1,8 +1,8 @@
 // Flights whose words were recorded, so that a change to any of them is noticed.
 import needles { Instrument }
 import random
-import ./cockpit { Cockpit, Mishap, small_altimeter, small_compass, small_gauge }
-import ./full_size { second }
+import ./helpers/cockpit { Cockpit, Mishap, small_altimeter, small_compass, small_gauge }
+import ./helpers/full_size { second }
 
 test "a gauge with no sensor goes from its stop straight to its reading, with its recorded words" {
   var cockpit = full_size.start(full_size.gauge(none), 300), checksum: u32 = 0

@@ -1,7 +1,7 @@
 // A reading or trim for the step that a needle is already bound for doesn't disturb it.
 import needles { Instrument }
-import ./cockpit { Cockpit, expect_same_words, small_gauge }
-import ./full_size { loose_compass, loose_gauge, second }
+import ./helpers/cockpit { Cockpit, expect_same_words, small_gauge }
+import ./helpers/full_size { loose_compass, loose_gauge, second }
 
 test "a reading that's sent over and over is reached as soon as one that's sent once" {
   var once = Cockpit.showing(small_gauge(), 20.0), repeated = Cockpit.showing(small_gauge(), 20.0)

@@ -1,5 +1,6 @@
-import needles { Coils, Dial, Instrument, Mark, Motor, Sensor }
-import ./cockpit { Cockpit, small_altimeter, small_compass, small_gauge, small_motor }
+// A pass over its sensor corrects a needle that has slipped, and no other pulse moves it.
+import needles { Coils, Dial, Instrument, Mark, Motor, Panel, Sensor }
+import ./helpers/cockpit { Cockpit, small_altimeter, small_compass, small_gauge, small_motor }
 
 const fast_motor = Motor { ..small_motor, max_speed: 1000, max_acceleration: 4000 }
 
@@ -157,4 +158,14 @@ test "after a jam on or near its sensor, a needle is put right or left alone, an
       }
     }
   }
+}
+
+test "sensor inputs with no sensor behind them are ignored" {
+  dial = Dial.with_stops(20, [(0.0, 4), (1.0, 16)])
+  var panel = Panel.new(1000, [Instrument { motor: small_motor, dial }])
+  for tick in 0..1000 {
+    panel.tick([if tick % 7 < 3 { 0xff } else { 0 }])
+  }
+
+  expect panel.position(0) == 4
 }

@@ -1,7 +1,7 @@
 // A reading that changes steadily moves its needle steadily.
 import needles { Instrument, Motor, TickRate }
-import ./cockpit { Cockpit, small_altimeter, small_compass, small_gauge, tick_rate }
-import ./full_size { loose_altimeter, quick_motor, second }
+import ./helpers/cockpit { Cockpit, small_altimeter, small_compass, small_gauge, tick_rate }
+import ./helpers/full_size { loose_altimeter, quick_motor, second }
 
 // Changes a reading steadily for 4 seconds, with the given milliseconds between readings.
 fn fly(instrument: Instrument, steps_per_second: Int, gaps: [Int], rate: TickRate) -> Cockpit {
@@ -44,7 +44,7 @@ test "a steady climb is shown steadily, however the readings are spaced" (
   expect pace - 1 <= slowest and fastest <= pace + 1
 }
 
-test "a steady change is shown steadily at any tick rate, going down, and on a compass that passes north" {
+test "a needle is steady at any tick rate, going down, and on a compass that passes north" {
   pace = each(4, -4, 17, -17)
   instrument = each(small_altimeter(), small_compass())
   (slowest, fastest) = climb(instrument, 20 * pace, [90, 5, 8, 80, 30], each(500, 2500, 10_000))

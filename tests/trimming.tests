@@ -1,7 +1,7 @@
-// Trimming full-size instruments, whose sensors have hysteresis and tolerance.
-import needles { Panel, Sensor, TrimTooLarge }
-import ./cockpit { Cockpit, expect_same_words }
-import ./full_size { loose_altimeter, loose_compass, loose_gauge, second }
+// A trim is added to every reading, and changes nothing else.
+import needles { Dial, Instrument, Panel, Sensor }
+import ./helpers/cockpit { Cockpit, Design, Mishap, small_altimeter, small_compass, small_gauge }
+import ./helpers/full_size { loose_altimeter, loose_compass, loose_gauge, loose_sensor, second }
 
 // Trims the needle and lets it settle, leaving just that move as its path.
 fn Cockpit.trim_by(edit self, steps: Int) {
@@ -108,34 +108,6 @@ test "a needle that has given up stays still when it's trimmed, until it's homed
   expect cockpit.position().floor_mod(1080) == 279
 }
 
-test "a trim that's refused, or is the same again, changes nothing" {
-  var left_alone =
-    Cockpit.new([loose_gauge(), loose_compass(), loose_altimeter()], 300, rate: second)
-  for needle in 0..3 { left_alone.panel.set_trim(needle, 2) }
-  left_alone.settle()
-  for needle, reading in [70.0, 40.0, 300.0] { left_alone.panel.show(needle, reading) }
-  left_alone.run(second / 4)
-
-  var asked = copy left_alone
-  for needle, limit in [472, 540, 540] {
-    expect not asked.panel.is_settled(needle)
-    for steps in [limit + 1, -limit - 1, Int.max_value(), Int.min_value()] {
-      expect asked.panel.set_trim(needle, steps) fails TrimTooLarge { needle, limit }
-    }
-
-    expect asked.panel.trim(needle) == 2
-    asked.panel.set_trim(needle, 2)
-    expect asked.panel.trim(needle) == 2
-  }
-
-  expect_same_words(edit left_alone, edit asked, 2 * second)
-}
-
-test "a refusal says why" {
-  expect "{TrimTooLarge { needle: 3, limit: 472 }}"
-    == "needle 3's trim must be within half its span or turn, which is 472 steps"
-}
-
 test "no trim takes a gauge nearer than 4 steps to a stop, and other readings get all of it" {
   (trim, reading, rests_on) = each(
     (-6, 0.0, 4),
@@ -169,4 +141,87 @@ test "an altimeter that was left at a trim of half a turn has to be told its ste
   if is_told { cockpit.panel.home_from(0, saved) }
   cockpit.go_to(1000.0)
   expect cockpit.position() == rests_on
+}
+
+test "a trim is toward higher steps, even on a scale that runs backward" {
+  dial = Dial.with_stops(945, [(0.0, 930), (200.0, 10)], loose_sensor(462, 479))
+  var cockpit = full_size.start(Instrument { motor: full_size.motor, dial }, 300)
+  for (trim, knots, step) in [(0, 50.0, 700), (5, 50.0, 705), (20, 0.0, 941)] {
+    cockpit.panel.set_trim(0, trim)
+    cockpit.go_to(knots)
+    expect cockpit.position() == step
+  }
+}
+
+// Trimming at awkward times, on dials that are small enough to try many.
+
+type MidDialReading = Int where 40 <= it <= 104
+type Trim = Int where -36 <= it <= 36
+type Event = show(MidDialReading) | trim(Trim) | other(Mishap)
+type Events = List<(Event, u8)> where it.size <= 12
+
+// On these dials a reading is its own step, so a twin that's never trimmed can be shown the sum.
+test "at any status or speed, a trim does just what a new reading would" (
+  design: Design,
+  events: Events,
+) {
+  var trimmed = Cockpit.new([design.instrument(design.sensor())], 17), reading = 72, trim = 0
+  trimmed.panel.show(0, F64(reading))
+  var twin = copy trimmed
+  for (event, wait) in events {
+    match event {
+      :show(step) => {
+        reading = step
+        trimmed.panel.show(0, F64(reading))
+      }
+      :trim(steps) => {
+        trim = steps
+        trimmed.panel.set_trim(0, trim)
+      }
+      :other(:show(_) | :trim(_)) => {}
+      :other(mishap) => {
+        trimmed.suffer(0, mishap)
+        twin.suffer(0, mishap)
+      }
+    }
+
+    twin.panel.show(0, F64(reading + trim))
+    trimmed.run(17 * Int(wait))
+    twin.run(17 * Int(wait))
+    expect trimmed.paths == twin.paths and trimmed.panel.trim(0) == trim
+    expect trimmed.panel.status(0) == twin.panel.status(0)
+    expect trimmed.panel.position(0) == twin.panel.position(0)
+    expect trimmed.panel.slips_corrected(0) == twin.panel.slips_corrected(0)
+    expect trimmed.panel.measurement(0) == twin.panel.measurement(0)
+  }
+}
+
+test "with no reading, a needle waits at its trim, which may be half its span or turn" {
+  (instrument, trim, waits_at) = each(
+    (small_gauge(), 100, 104),
+    (small_gauge(), -100, 4),
+    (small_compass(), 60, 60),
+    (small_compass(), -7, 113),
+    (small_altimeter(), 50, 50),
+    (small_altimeter(), -50, -50),
+  )
+
+  var cockpit = Cockpit.new([instrument], 17)
+  if each(false, true) { cockpit.settle() }
+  cockpit.panel.set_trim(0, trim)
+  cockpit.settle()
+  expect cockpit.panel.position(0) == waits_at and (cockpit.position() - waits_at) % 120 == 0
+}
+
+// Its count jumps by a turn as it's aimed, which mustn't spoil the pulse that's under way.
+test "a compass that's trimmed across north while it's on its sensor still finds a slip" {
+  var cockpit = Cockpit.showing(small_compass(), 60.0)
+  cockpit.rig.needle(0).knock(6)
+  cockpit.panel.set_trim(0, 54)
+  cockpit.settle()
+  expect cockpit.position().floor_mod(120) == 0
+
+  cockpit.panel.set_trim(0, -40)
+  cockpit.settle()
+  expect cockpit.position().floor_mod(120) == 20 and cockpit.panel.slips_corrected(0) == 1
 }

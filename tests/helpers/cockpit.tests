@@ -1,7 +1,7 @@
 // A panel wired to simulated hardware, with small dials so that tests are quick.
 import needles { Coils, Dial, Instrument, Measurement, Motor, Panel, Sensor, TickRate }
 import random
-import ../rig { Rig }
+import ../../rig { Rig }
 
 pub const tick_rate = 1000
 pub const small_motor = Motor { coils: :six_state, max_speed: 500, max_acceleration: 1500 }
