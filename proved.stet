@@ -27,7 +27,7 @@ pub fn settle(edit panel: Panel, needle: Int, reading: F64, trim: Int?, inputs: 
     decreases (
       panel.motion(needle).slack.abs(),
       Int(panel.motion(needle).speed).abs(),
-      panel.motion(needle).owed,
+      panel.motion(needle).cruise.owed,
     )
 
     panel.tick(inputs[at])
@@ -63,7 +63,7 @@ pub fn measure(edit panel: Panel, needle: Int, inputs: [List<u8>]) {
       panel.needles[needle].measuring_left(),
       panel.motion(needle).slack.abs(),
       Int(panel.motion(needle).speed).abs(),
-      panel.motion(needle).owed,
+      panel.motion(needle).cruise.owed,
     )
 
     spec earlier = panel

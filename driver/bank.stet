@@ -1,4 +1,5 @@
 // Eight motors side by side, which advance together as one vector and fill one output word.
+import ./cruise { Cruise }
 import ./motion { Limits, Motion }
 import ./motor { Coils }
 
@@ -6,11 +7,11 @@ pub const lanes = 8
 
 pub type Lane = Int where 0 <= it < lanes
 
-// Each array has one of a Motion's fields, or one fact about the coils, for every lane.
+// Each array has one of a Motion's numbers, or one fact about the coils, for every lane.
 pub type Bank {
   step_size: [i32; lanes],
   top_speed: [i32; lanes],
-  cruise: [i32; lanes],
+  ceiling: [i32; lanes],
   shortfall: [i32; lanes],
   owed: [i32; lanes],
   speed: [i32; lanes],
@@ -29,7 +30,7 @@ pub fn Bank.new() -> Bank {
   Bank {
     step_size: [1; lanes],
     top_speed: [1; lanes],
-    cruise: [1; lanes],
+    ceiling: [1; lanes],
     shortfall: [0; lanes],
     owed: [0; lanes],
     speed: [0; lanes],
@@ -55,9 +56,7 @@ pub inline fn Bank.motion(self, lane: Lane) -> Motion {
   Motion {
     step_size: @step_size[lane],
     top_speed: @top_speed[lane],
-    cruise: @cruise[lane],
-    shortfall: @shortfall[lane],
-    owed: @owed[lane],
+    cruise: Cruise { ceiling: @ceiling[lane], shortfall: @shortfall[lane], owed: @owed[lane] },
     speed: @speed[lane],
     slack: @slack[lane],
     steps_left: @steps_left[lane],
@@ -73,9 +72,9 @@ pub fn Bank.set_motion(edit self, lane: Lane, motion: Motion) {
 
   @step_size[lane] = motion.step_size
   @top_speed[lane] = motion.top_speed
-  @cruise[lane] = motion.cruise
-  @shortfall[lane] = motion.shortfall
-  @owed[lane] = motion.owed
+  @ceiling[lane] = motion.cruise.ceiling
+  @shortfall[lane] = motion.cruise.shortfall
+  @owed[lane] = motion.cruise.owed
   @speed[lane] = motion.speed
   @slack[lane] = motion.slack
   @steps_left[lane] = motion.steps_left
@@ -97,7 +96,7 @@ inline fn Bank.advance(edit self) -> u32 {
 
     before = @motion(lane)
     after = before.next()
-    @owed[lane] = after.owed
+    @owed[lane] = after.cruise.owed
     @speed[lane] = after.speed
     @slack[lane] = after.slack
     @steps_left[lane] = after.steps_left

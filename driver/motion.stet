@@ -6,17 +6,11 @@
 // No profile is stored. A Motion tracks its stopping point, which is where it would come to rest if
 // it braked from now on. Each tick takes the highest speed that doesn't carry that point past the
 // target, so a new target is planned for in the very next tick, with a few sums and comparisons.
-//
-// On a quick motor or a slow timer, a speed of 1 is many steps a second, which is too coarse for a
-// slow needle. So a glide gets a speed between two whole ones by mixing them, tick by tick. That
-// keeps it within a unit of where it would be at an even speed.
+import ./cruise { Cruise }
 
 // These two keep a lane's numbers within 32 bits, and its slack within 64.
 pub const max_step_size = 1 << 30
 pub const reach = 1 << 30  // The most steps that there can be between a needle and its target.
-
-// A speed of 1, in the parts that a fraction of it is counted in.
-pub const whole = 1 << 30
 
 // A number of ticks, up to a minute at the fastest tick rate.
 pub type Glide = Int where 0 <= it <= 60_000_000
@@ -28,9 +22,7 @@ pub data Limits { step_size: i32, top_speed: i32 }
 pub data Motion {
   step_size: i32,
   top_speed: i32,
-  cruise: i32,     // The speed that's planned for this move, rounded up.
-  shortfall: i32,  // The fraction that it was rounded up by.
-  owed: i32,       // Shortfalls add up here, and each whole one is paid by a tick at `cruise - 1`.
+  cruise: Cruise,
   speed: i32,
   slack: Int,       // From the stopping point to the target.
   steps_left: i32,  // From the motor's step to the target, in whole steps.
@@ -45,9 +37,7 @@ pub fn Motion.at_rest(limits: Limits) -> Motion {
   Motion {
     step_size,
     top_speed,
-    cruise: top_speed,
-    shortfall: 0,
-    owed: 0,
+    cruise: Cruise { ceiling: top_speed },
     speed: 0,
     slack: 0,
     steps_left: 0,
@@ -66,7 +56,7 @@ pub fn Motion.direction(self) -> Int {
     result == 0 or result == @slack.sign()
   }
 
-  is_pausing = @speed == 0 and @cruise == 1 and @shortfall > 0
+  is_pausing = @speed == 0 and @cruise.has_pauses()
   if is_pausing { @slack.sign() } else { Int(@speed).sign() }
 }
 
@@ -76,8 +66,8 @@ pub inline fn Motion.next(self) -> Motion {
   proved require @is_sound()
 
   claim result.is_sound() and result.follows(self)
-  claim result.cruise == @cruise and result.shortfall == @shortfall
-  claim Int(result.speed).abs() <= max(Int(@cruise), Int(@speed).abs() - 1)
+  claim result.cruise.has_speed_of(@cruise)
+  claim Int(result.speed).abs() <= max(Int(@cruise.ceiling), Int(@speed).abs() - 1)
   claim result.distance() == @distance() - result.speed
   claim result.steps_left == @steps_left - result.step_since(self)
 
@@ -88,7 +78,8 @@ pub inline fn Motion.next(self) -> Motion {
   // Any other needle gets nearer to settling: its stopping point closes in, or it slows down, or
   // else it stands for a tick, and owes less.
   claim if not @is_settled() and result.slack == @slack {
-    Int(result.speed).abs() < Int(@speed).abs() or (result.speed == @speed and result.owed < @owed)
+    Int(result.speed).abs() < Int(@speed).abs()
+      or (result.speed == @speed and result.cruise.owed < @cruise.owed)
   }
 
   claim every low: Int {
@@ -108,11 +99,7 @@ pub inline fn Motion.next(self) -> Motion {
   is_forward = (@speed > 0) | ((@speed == 0) & (@slack > 0))
   pace = if is_forward { @speed } else { 0 -% @speed }
   room = if is_forward { @slack } else { 0 -% @slack }
-
-  owing = @owed +% (if @slack == 0 { 0 } else { @shortfall })
-  is_due = owing >= whole
-  limit = if is_due { @cruise -% 1 } else { @cruise }
-  owed = if is_due { owing -% whole } else { owing }
+  (cruise, limit) = @cruise.next(is_under_way: @slack != 0)
 
   // Braking leaves the stopping point where it is. Holding the pace moves it on by that pace, and
   // speeding up moves it on by the old pace and the new one.
@@ -131,7 +118,7 @@ pub inline fn Motion.next(self) -> Motion {
   step: i32 = if steps_up { 1 } else if steps_down { -1 } else { 0 }
   offset = moved -% (if steps_up { @step_size } else if steps_down { 0 -% @step_size } else { 0 })
 
-  Motion { ..self, owed, speed, slack, offset, steps_left: @steps_left -% step }
+  Motion { ..self, cruise, speed, slack, offset, steps_left: @steps_left -% step }
 }
 
 // Moves the target by some steps. The needle carries on from where it is, at the speed that it has.
@@ -158,7 +145,8 @@ pub fn Motion.move_target(edit self, steps: Int) {
 pub fn Motion.glide(edit self, ticks: Glide) {
   proved require @is_sound()
 
-  claim @is_sound() and self == Motion { ..old self, cruise: @cruise, shortfall: @shortfall }
+  claim @is_sound() and self == Motion { ..old self, cruise: @cruise }
+  claim @cruise.owed == old @cruise.owed
 
   // A needle that has to turn around starts its approach from its stopping point.
   is_turning = (@speed > 0 and @slack < 0) or (@speed < 0 and @slack > 0)
@@ -168,17 +156,11 @@ pub fn Motion.glide(edit self, ticks: Glide) {
   // straight line between the two nearest squares.
   square = ticks * ticks + 2 * approach
   root = square.isqrt()
-  fraction = (square - root * root) * whole / (2 * root + 1)
-  parts = ((root - ticks) * whole + fraction).clamp(1, Int(@top_speed) * whole)
-  @cruise = i32(parts.ceil_div(whole))
-  @shortfall = i32(Int(@cruise) * whole - parts)
+  @cruise.set_mixed(root - ticks, square - root * root, 2 * root + 1, @top_speed)
 }
 
 // Plans to move at a quarter of the top speed, which is gentle enough for homing.
-pub fn Motion.crawl(edit self) {
-  @cruise = max(@top_speed / 4, 1)
-  @shortfall = 0
-}
+pub fn Motion.crawl(edit self) { @cruise.set(max(@top_speed / 4, 1)) }
 
 // Where the needle would come to rest if it braked now, in whole steps from its target.
 pub fn Motion.stopping_point(self) -> Int { -@slack / @step_size }
@@ -189,9 +171,8 @@ pub fn Motion.distance(self) -> Int { Int(@steps_left) * @step_size - @offset }
 // The claims are written in terms of the definitions below.
 
 pub spec fn Motion.is_sound(self) -> Bool {
-  1 <= @cruise <= @top_speed <= @step_size <= max_step_size
-    and 0 <= @shortfall < whole
-    and 0 <= @owed < whole
+  @cruise.is_sound(@top_speed)
+    and @top_speed <= @step_size <= max_step_size
     and -@top_speed <= @speed <= @top_speed
     and -@step_size < @offset < @step_size
     and 2 * (@distance() - @slack) == twice_braking_distance(@speed)

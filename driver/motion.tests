@@ -34,7 +34,7 @@ test "a needle that has to turn around plans its glide from where it will stop" 
   // 50 ticks at a speed of 20, and then 200 units of braking.
   motion.move_target(sign * (13 - 1000))
   motion.glide(50)
-  expect motion.cruise == 20 and motion.shortfall == 0
+  expect motion.cruise.ceiling == 20 and motion.cruise.shortfall == 0
 }
 
 test "a glide mixes two speeds to get one between them" {
@@ -66,11 +66,10 @@ test "a motion moves just as the plain version does" (
   var plain = PlainMotion { step_size, cruise: top }
   for change in changes {
     motion.move_target(change.target - plain.target)
-    motion.cruise = i32(min(change.cruise, top))
-    motion.shortfall = i32(whole / 256 * Int(change.shortfall))
+    plain.cruise = min(change.cruise, top)
     plain.shortfall = F64(change.shortfall) / 256.0
     plain.target = change.target
-    plain.cruise = motion.cruise
+    motion.cruise.set_mixed(plain.cruise - 1, 256 - Int(change.shortfall), 256, i32(top))
     for _ in 0..change.ticks {
       motion = motion.next()
       plain.tick()

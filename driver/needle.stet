@@ -478,7 +478,7 @@ pub spec fn Needle.is_homing_in_step(self, motion: Motion, phase: Int) -> Bool {
 pub spec fn Needle.is_safe(self, motion: Motion) -> Bool {
   @is_clear(motion)
     and (@status() != :homed or (@is_bound_for(@goal()) and @is_aimed_the_short_way(motion)))
-    and (@status() != :homing or 4 * motion.cruise <= motion.top_speed)
+    and (@status() != :homing or 4 * motion.cruise.ceiling <= motion.top_speed)
     and (@status() != :index_not_found or (motion.is_settled() and motion.steps_left == 0))
     and (@status() != :index_not_found
       or @dial.travel is not :multi_turn(_)
