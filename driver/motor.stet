@@ -20,8 +20,9 @@ pub data Motor {
   max_acceleration: Positive,  // In steps per second per second.
 }
 
-// Speeds are whole numbers, so a motor that could reach its top speed in a few ticks would have
-// only a few to choose from, and would lurch between them. It's given at least this many.
+// The least that a top speed can be, which keeps the fine unit a small part of a step. A glide is
+// only even to within a unit, so a coarser one would show in the timing of its steps. The cost is
+// that even the quickest motor takes this many ticks to reach its top speed.
 const speed_levels = 256
 
 // The fewest ticks that there may be between two steps.
