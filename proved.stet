@@ -1,6 +1,6 @@
 // Rules that span several ticks. No program calls these functions: they're here to be proved.
-import ./driver/needle as needle_module { step_meant }
-import ./needles { Coils, Instrument, Motor, Panel, Position, Sensor, Step, TickRate }
+import ./needles { Instrument, Motor, Panel, Position, TickRate }
+import ./proofs/real_sensor { RealSensor, is_aligned, is_same_step, pass_means_real_place }
 
 // A homed needle that's given a reading comes to rest in the end, on exactly its trimmed step,
 // unless its sensor shows a slip first. It may be given a new trim just after the reading. The
@@ -188,15 +188,15 @@ pub fn search(edit panel: Panel, needle: Int, told: Position?, calls: [Call]) ->
 pub fn find_turn(
   edit panel: Panel,
   needle: Int,
-  index: Index,
+  fitted: RealSensor,
   start: Int,
   told: Position,
   calls: [Call],
 ) -> Int? {
-  require 0 <= needle < panel.size() and 2 * (told - start).abs() < index.turn
-  proved require has_turn_and_sensor(panel, needle, index.turn, index.sensor)
+  require 0 <= needle < panel.size() and 2 * (told - start).abs() < fitted.turn
+  proved require is_fitted_with(panel, needle, fitted)
   proved require is_aligned(
-    index.sensor,
+    fitted.sensor,
     panel.needles[needle].motor.coils,
     start,
     panel.phase(needle),
@@ -210,14 +210,14 @@ pub fn find_turn(
   spec var last_sensed = start
   for call in calls {
     invariant needle < panel.size()
-      and has_turn_and_sensor(panel, needle, index.turn, index.sensor)
+      and is_fitted_with(panel, needle, fitted)
       and panel.status(needle) != :homed
     invariant panel.count(needle) - real == told - start and (real - last_sensed).abs() <= 1
     invariant panel.needles[needle].motor.coils == coils
-      and is_aligned(index.sensor, coils, real, panel.phase(needle))
+      and is_aligned(fitted.sensor, coils, real, panel.phase(needle))
     invariant if panel.steps_on_sensor(needle) is some(steps) {
-      index.may_be_on(real - steps)
-        and index.may_be_on(last_sensed)
+      fitted.may_be_on(real - steps)
+        and fitted.may_be_on(last_sensed)
         and panel.is_sensor_on(needle)
         and was_on
     }
@@ -231,11 +231,11 @@ pub fn find_turn(
       :home_from(at, step) => panel.home_from(at, step) catch _ {}
       :tick(sensors) => {
         is_on = ((sensors[needle / 8] >> (needle % 8)) & 1) == 1
-        if not index.could_read(real, was_on, is_on) { return none }
+        if not fitted.could_read(real, was_on, is_on) { return none }
         spec before = panel
         spec steps = panel.steps_on_sensor(needle) else 0
         spec phase = panel.phase(needle)
-        proof pass_means_real_place(index, coils, last_sensed, real, steps, phase)
+        proof pass_means_real_place(fitted, coils, last_sensed, real, steps, phase)
 
         was_on = is_on
         spec last_sensed = real
@@ -246,10 +246,10 @@ pub fn find_turn(
         prove real - last_sensed == panel.step_since(before, needle)
         prove panel.heeds_sensor(before, needle, counted)
         prove panel.is_sensor_on(needle) == is_on
-        prove has_turn_and_sensor(panel, needle, index.turn, index.sensor)
+        prove is_fitted_with(panel, needle, fitted)
         if panel.status(needle) == :homed {
           prove not is_on and before.steps_on_sensor(needle) is not none
-          proof is_same_step(counted, last_sensed, index.place(last_sensed), index.turn)
+          proof is_same_step(counted, last_sensed, fitted.place(last_sensed), fitted.turn)
           return real
         }
 
@@ -289,124 +289,8 @@ spec fn drives(panel: Panel, needle: Int, motor: Motor, tick_rate: TickRate) -> 
   panel.needles[needle].motor == motor and panel.tick_rate == tick_rate
 }
 
-spec fn has_turn_and_sensor(panel: Panel, needle: Int, turn: Step, sensor: Sensor) -> Bool {
+// Whether a needle is an altimeter whose dial has a real sensor's turn and numbers.
+spec fn is_fitted_with(panel: Panel, needle: Int, fitted: RealSensor) -> Bool {
   dial = panel.needles[needle].dial
-  dial.travel == :multi_turn(turn) and dial.sensor == sensor
-}
-
-// A real index sensor, which comes round once in each turn.
-pub data Index { sensor: Sensor, turn: Step }
-  where sensor.last - sensor.first > 4 * sensor.tolerance
-    and 2 * (sensor.last - sensor.first + 1 + 2 * (sensor.hysteresis + sensor.tolerance)) < turn
-
-// Whether it could be on, or off, at a step. This even lets it fail to come on.
-fn Index.could_read(self, step: Int, was_on: Bool, is_on: Bool) -> Bool {
-  claim result
-    == if is_on { @may_be_on(step) } else { not was_on or may_go_off(@sensor, @place(step)) }
-
-  Sensor { first, last, hysteresis, tolerance } = @sensor
-  lowest = first - hysteresis - tolerance - 1
-  place = lowest + (step - lowest).floor_mod(@turn)
-  outside = max(first - place, place - last)
-  if is_on {
-    outside <= hysteresis + tolerance
-  } else {
-    not was_on or outside > hysteresis - tolerance
-  }
-}
-
-// A step, moved by whole turns to the turn that begins just below the sensor.
-spec fn Index.place(self, step: Int) -> Int {
-  opaque
-  lowest = @sensor.first - @sensor.hysteresis - @sensor.tolerance - 1
-  lowest + (step - lowest).floor_mod(@turn)
-}
-
-spec fn Index.may_be_on(self, step: Int) -> Bool { may_be_on(@sensor, @place(step)) }
-
-spec fn may_be_on(sensor: Sensor, step: Int) -> Bool {
-  max(sensor.first - step, step - sensor.last) <= sensor.hysteresis + sensor.tolerance
-}
-
-spec fn may_go_off(sensor: Sensor, step: Int) -> Bool {
-  max(sensor.first - step, step - sensor.last) > sensor.hysteresis - sensor.tolerance
-}
-
-// Whether a real step agrees with the coils, if the sensor needs it to.
-spec fn is_aligned(sensor: Sensor, coils: Coils, step: Int, phase: Int) -> Bool {
-  opaque
-  sensor.tolerance == 0 or (step - phase) % coils.sequence().size == 0
-}
-
-// A sensor that keeps within its numbers came on at one real step, and went off at another. However
-// it flickered, and wherever the needle turned, the pulse is ignored or means just the real step.
-// If the needle went straight across, it isn't ignored.
-pub proof fn pass_means_real_step(
-  sensor: Sensor,
-  coils: Coils,
-  on_at: Int,
-  off_at: Int,
-  entry_direction: Int,
-  phase: Int,
-) {
-  require sensor.last - sensor.first > 4 * sensor.tolerance
-  require 2 * sensor.tolerance < coils.sequence().size and is_aligned(sensor, coils, off_at, phase)
-
-  spec meant = step_meant(sensor, coils, off_at - on_at, entry_direction, phase)
-  spec is_true = may_be_on(sensor, on_at)
-    and may_go_off(sensor, off_at)
-    and (may_be_on(sensor, off_at - 1) or may_be_on(sensor, off_at + 1))
-  spec went_up = (on_at - sensor.first).abs() <= sensor.tolerance
-    and entry_direction >= 0
-    and 2 * off_at > sensor.first + sensor.last
-  spec went_down = (on_at - sensor.last).abs() <= sensor.tolerance
-    and entry_direction <= 0
-    and 2 * off_at < sensor.first + sensor.last
-  claim if is_true and meant is some(step) { step == off_at }
-  claim if is_true and (went_up or went_down) { meant is not none }
-}
-
-// The same holds of a sensor that comes round in each turn, give or take whole turns.
-proof fn pass_means_real_place(
-  index: Index,
-  coils: Coils,
-  before: Int,
-  now: Int,
-  steps: Int,
-  phase: Int,
-) {
-  require 2 * index.sensor.tolerance < coils.sequence().size
-  require is_aligned(index.sensor, coils, now, phase)
-    and is_aligned(index.sensor, coils, index.turn, 0)
-
-  spec sensor = index.sensor
-  spec place = index.place(now)
-  spec is_true = (now - before).abs() <= 1
-    and index.may_be_on(before)
-    and index.may_be_on(now - steps)
-    and may_go_off(sensor, place)
-  claim (now - place) % index.turn == 0
-  claim every direction: Int {
-    if is_true and step_meant(sensor, coils, steps, direction, phase) is some(step) {
-      step == place
-    }
-  }
-
-  prove (now - place) % index.turn == 0
-
-  if is_true
-      and steps.abs() <= sensor.last - sensor.first + 1 + sensor.hysteresis + 2 * sensor.tolerance {
-    prove every direction: Int {
-      if step_meant(sensor, coils, steps, direction, phase) is some(step) { step == place }
-    } by {
-      pass_means_real_step(sensor, coils, place - steps, place, direction, phase)
-    }
-  }
-}
-
-// Two steps that point the same way, and are less than a turn apart, are the same.
-proof fn is_same_step(step: Int, other: Int, place: Int, turn: Int) {
-  require (step - other).abs() < turn
-
-  claim if (step - place) % turn == 0 and (other - place) % turn == 0 { step == other }
+  dial.travel == :multi_turn(fitted.turn) and dial.sensor == fitted.sensor
 }

@@ -1,4 +1,4 @@
-import ./needles { Dial, Motor }
+import ./needles { Dial, Motor, Sensor }
 import ./rig { Rig }
 
 // Its claim would say nothing if it took every sensor for a liar.
@@ -9,8 +9,8 @@ test "find_turn follows the rig's needle and sensor" {
     (Sensor { first: 30, last: 37, hysteresis: 3, tolerance: 1 }, 548),
   )
 
-  index = Index { sensor, turn: 100 }
-  dial = Dial.multi_turn(index.turn, [(0.0, 0), (1.0, 1000)], index.sensor)
+  fitted = RealSensor { sensor, turn: 100 }
+  dial = Dial.multi_turn(fitted.turn, [(0.0, 0), (1.0, 1000)], fitted.sensor)
   start = each(-1, 1) * distance
   var panel = Panel.new(1000, [Instrument { motor, dial }]), rig = Rig.new(1000)
   rig.mount(motor, dial, start)
@@ -28,5 +28,5 @@ test "find_turn follows the rig's needle and sensor" {
     rig.latch(recorded.words)
   }
 
-  expect find_turn(edit panel, 0, index, start, start + 49, calls) == rig.needle(0).position
+  expect find_turn(edit panel, 0, fitted, start, start + 49, calls) == rig.needle(0).position
 }
