@@ -73,6 +73,7 @@ pub fn measure(edit panel: Panel, needle: Int, inputs: [List<u8>]) {
   }
 }
 
+// Anything that a program can do to a panel.
 pub type Call =
   | show(Int, F64)
   | set_trim(Int, Int)
@@ -80,6 +81,18 @@ pub type Call =
   | home_from(Int, Position)
   | measure(Int)
   | tick(List<u8>)
+
+// Makes a call, and carries on if it's refused.
+fn Call.make(self, edit panel: Panel) {
+  match self {
+    :show(at, reading) => panel.show(at, reading) catch _ {}
+    :set_trim(at, steps) => panel.set_trim(at, steps) catch _ {}
+    :home(at) => panel.home(at)
+    :home_from(at, step) => panel.home_from(at, step) catch _ {}
+    :measure(at) => panel.measure(at) catch _ {}
+    :tick(sensors) => panel.tick(sensors)
+  }
+}
 
 // Makes a panel, and any calls on it. Returns whether one motor's inputs, as the words give them,
 // never changed twice within the time of one step at its `max_speed`.
@@ -103,38 +116,26 @@ pub fn keeps_steps_apart(
       Int(panel.motion(needle).offset).abs() < (ticks + 1) * panel.motion(needle).top_speed
     }
 
-    match call {
-      :show(at, reading) => panel.show(at, reading) catch _ {}
-      :set_trim(at, steps) => panel.set_trim(at, steps) catch _ {}
-      :home(at) => panel.home(at)
-      :measure(at) => panel.measure(at) catch _ {}
-      :home_from(at, step) => panel.home_from(at, step) catch _ {}
-      :tick(sensors) => {
-        spec earlier = panel
-        panel.tick(sensors)
-        inputs = (panel.words[panel.words.size - 1 - needle / 8] >> (4 * (needle % 8))) & 0xf
+    spec earlier = panel
+    call.make(edit panel)
+    if call is not :tick(_) { continue }
+    inputs = (panel.words[panel.words.size - 1 - needle / 8] >> (4 * (needle % 8))) & 0xf
 
-        // The inputs only change with a step, and a step takes a whole step's distance.
-        prove inputs == motor.coils.sequence()[panel.phase(needle)]
-        prove panel.step_since(earlier, needle) != 0 or panel.phase(needle) == earlier.phase(needle)
-        prove panel.motion(needle).follows(earlier.motion(needle))
-        prove motor.allows(
-          panel.motion(needle).step_size,
-          panel.motion(needle).top_speed,
-          tick_rate,
-        )
-        if ticks_since_step is some(ticks) { ticks_since_step = ticks + 1 }
-        if latched is some(before) and before != inputs {
-          if ticks_since_step is some(ticks) and i128(ticks) * motor.max_speed < tick_rate {
-            return false
-          }
-
-          ticks_since_step = 0
-        }
-
-        latched = inputs
+    // The inputs only change with a step, and a step takes a whole step's distance.
+    prove inputs == motor.coils.sequence()[panel.phase(needle)]
+    prove panel.step_since(earlier, needle) != 0 or panel.phase(needle) == earlier.phase(needle)
+    prove panel.motion(needle).follows(earlier.motion(needle))
+    prove motor.allows(panel.motion(needle).step_size, panel.motion(needle).top_speed, tick_rate)
+    if ticks_since_step is some(ticks) { ticks_since_step = ticks + 1 }
+    if latched is some(before) and before != inputs {
+      if ticks_since_step is some(ticks) and i128(ticks) * motor.max_speed < tick_rate {
+        return false
       }
+
+      ticks_since_step = 0
     }
+
+    latched = inputs
   }
 
   true
@@ -163,18 +164,8 @@ pub fn search(edit panel: Panel, needle: Int, told: Position?, calls: [Call]) ->
       == if last_told is some(step) { step } else { (old panel).count(needle) }
     invariant panel.status(needle) == :homing or panel.count(needle) == panel.search_start(needle)
 
-    match call {
-      :show(at, reading) => panel.show(at, reading) catch _ {}
-      :set_trim(at, steps) => panel.set_trim(at, steps) catch _ {}
-      :home(at) => panel.home(at)
-      :measure(at) => panel.measure(at) catch _ {}
-      :home_from(at, step) => {
-        panel.home_from(at, step) catch _ {}
-        if at == needle { last_told = step }
-      }
-      :tick(sensors) => panel.tick(sensors)
-    }
-
+    call.make(edit panel)
+    if call is :home_from(at, step) and at == needle { last_told = step }
     if panel.status(needle) == :homed { break }
   }
 
@@ -222,41 +213,37 @@ pub fn find_turn(
         and was_on
     }
 
-    match call {
-      :show(at, reading) => panel.show(at, reading) catch _ {}
-      :set_trim(at, steps) => panel.set_trim(at, steps) catch _ {}
-      :home(at) => panel.home(at)
-      :measure(at) => panel.measure(at) catch _ {}
-      :home_from(at, _) if at == needle => return none
-      :home_from(at, step) => panel.home_from(at, step) catch _ {}
-      :tick(sensors) => {
-        is_on = ((sensors[needle / 8] >> (needle % 8)) & 1) == 1
-        if not fitted.could_read(real, was_on, is_on) { return none }
-        spec before = panel
-        spec steps = panel.steps_on_sensor(needle) else 0
-        spec phase = panel.phase(needle)
-        proof pass_means_real_place(fitted, coils, last_sensed, real, steps, phase)
-
-        was_on = is_on
-        spec last_sensed = real
-        offset = Int(panel.motion(needle).offset)
-        panel.tick(sensors)
-        real += (offset + panel.motion(needle).speed - panel.motion(needle).offset).sign()
-        spec counted = last_sensed + panel.count(needle) - real
-        prove real - last_sensed == panel.step_since(before, needle)
-        prove panel.heeds_sensor(before, needle, counted)
-        prove panel.is_sensor_on(needle) == is_on
-        prove is_fitted_with(panel, needle, fitted)
-        if panel.status(needle) == :homed {
-          prove not is_on and before.steps_on_sensor(needle) is not none
-          proof is_same_step(counted, last_sensed, fitted.place(last_sensed), fitted.turn)
-          return real
-        }
-
-        // No pass was believed, so the sensor left the count alone.
-        prove counted == before.count(needle)
-      }
+    if call is :home_from(at, _) and at == needle { return none }
+    :tick(sensors) = call else {
+      call.make(edit panel)
+      continue
     }
+
+    is_on = ((sensors[needle / 8] >> (needle % 8)) & 1) == 1
+    if not fitted.could_read(real, was_on, is_on) { return none }
+    spec before = panel
+    spec steps = panel.steps_on_sensor(needle) else 0
+    spec phase = panel.phase(needle)
+    proof pass_means_real_place(fitted, coils, last_sensed, real, steps, phase)
+
+    was_on = is_on
+    spec last_sensed = real
+    offset = Int(panel.motion(needle).offset)
+    panel.tick(sensors)
+    real += (offset + panel.motion(needle).speed - panel.motion(needle).offset).sign()
+    spec counted = last_sensed + panel.count(needle) - real
+    prove real - last_sensed == panel.step_since(before, needle)
+    prove panel.heeds_sensor(before, needle, counted)
+    prove panel.is_sensor_on(needle) == is_on
+    prove is_fitted_with(panel, needle, fitted)
+    if panel.status(needle) == :homed {
+      prove not is_on and before.steps_on_sensor(needle) is not none
+      proof is_same_step(counted, last_sensed, fitted.place(last_sensed), fitted.turn)
+      return real
+    }
+
+    // No pass was believed, so the sensor left the count alone.
+    prove counted == before.count(needle)
   }
 
   none
