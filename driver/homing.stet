@@ -84,7 +84,7 @@ pub fn Needle.end_run(edit self, edit motion: Motion, phase: Int, is_sensor_on: 
 
   claim @is_safe(motion) and motion.continues(old motion)
   claim @wanted == old @wanted and @has_ended_run(motion, old self, old motion)
-  claim @has_measured_on(old self, old motion)
+  claim @has_measured_on(old self, old motion) and @is_homing_in_step(motion, phase)
 
   if is_sensor_on and @overrun() is some(step) {
     @run_to(edit motion, step)

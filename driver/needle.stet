@@ -204,6 +204,9 @@ pub fn Needle.sensor_changed(edit self, edit motion: Motion, phase: Int, is_on: 
       @target += error
       @slips_corrected += 1
       @aim(edit motion)
+
+      // Aiming a compass may change its count by whole turns. Saying so keeps the proof quick.
+      prove @is_same_place(@count(motion), actual)
     }
 
     :homed | :run_up | :crossing | :given_up => {}
@@ -240,6 +243,7 @@ fn Needle.aim(edit self, edit motion: Motion) {
   claim @is_safe(motion) and motion.continues(old motion)
   claim @wanted == old @wanted
   claim @is_aimed_the_short_way(motion)
+  claim @keeps_count(@count(motion), (old self).count(old motion))
 
   goal = @goal()
 

@@ -78,14 +78,16 @@ fn Panel.check_homing(edit self) {
 
   var is_any_homing = false
   for needle in 0..@size() {
+    // The prover can find this for itself, but only with a long search.
+    invariant every later in needle..@size() { @is_untouched_since(old self, later) }
+
     if @needles[needle].status() != :homing { continue }
     is_any_homing = true
     if not @motion(needle).is_settled() { continue }
     is_on = has_bit(@last_sensors[needle / lanes], needle)
-    @chain.steer(
-      needle,
-      (edit motion, phase) => @needles[needle].end_run(edit motion, phase, is_on),
-    )
+    @chain.steer(needle, (edit motion, phase) => {
+      @needles[needle].end_run(edit motion, phase, is_on)
+    })
   }
 
   @is_any_homing = is_any_homing
