@@ -132,16 +132,16 @@ fn Needle.end_run_up(edit self, edit motion: Motion) {
 fn Needle.end_crossing(edit self, edit motion: Motion, phase: Int) {
   proved require @is_safe(motion) and @stage == :crossing
 
-  edit survey = @survey else never
-  had_pulse = survey.record_crossing(@dial.travel, @motor.coils, @target, phase)
-  if had_pulse and not survey.is_complete() {
+  if edit @survey is some(survey)
+      and survey.record_crossing(@dial.travel, @motor.coils, @target, phase)
+      and not survey.is_complete() {
     @run_to(edit motion, survey.begin_crossing(@dial.travel, @target))
   } else {
     @stop_looking(edit motion, phase)
   }
 }
 
-// Call this after a search that found nothing, or the last crossing.
+// Call this after a search that found nothing, or a crossing that was the last or had no pulse.
 fn Needle.stop_looking(edit self, edit motion: Motion, phase: Int) {
   proved require @is_clear(motion) and @status() == :homing
 
@@ -159,13 +159,22 @@ fn Needle.stop_looking(edit self, edit motion: Motion, phase: Int) {
 fn Needle.conclude(edit self, edit motion: Motion, phase: Int) {
   proved require @is_clear(motion) and @status() == :homing
 
-  if @survey is none { @stage = :given_up } else { @finish_measuring(edit motion, phase) }
+  if @survey is some(survey) and @dial.sensor is some(given) {
+    @finish_measuring(edit motion, phase, survey, given)
+  } else {
+    @stage = :given_up
+  }
 }
 
-fn Needle.finish_measuring(edit self, edit motion: Motion, phase: Int) {
-  proved require @is_clear(motion) and @survey is not none
+fn Needle.finish_measuring(
+  edit self,
+  edit motion: Motion,
+  phase: Int,
+  survey: Survey,
+  given: Sensor,
+) {
+  proved require @is_clear(motion)
 
-  (some(survey), some(given)) = (@survey, @dial.sensor) else never
   outcome = survey.outcome(@dial.travel, @motor.coils, given)
   if @dial.travel is not :end_stops(_) or survey.confirms(@dial.travel, @motor.coils, given) {
     @home(edit motion, phase)
